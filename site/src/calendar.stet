@@ -1,0 +1,78 @@
+// The season's working days, which are numbered from 1, and their weather.
+import json { Json }
+import time { Date }
+
+pub type FirstDay = Date where 1900 <= it.year <= 2200
+pub type Week = Int where 1 <= it <= 12
+pub type DaysInWeek = Int where 1 <= it <= 7
+
+const weekdays: List<Text> = ["Mon", "Tue", "Wed", "Thu", "Fri", "Sat", "Sun"]
+
+const months: List<Text> = [
+  "Jan", "Feb", "Mar", "Apr", "May", "Jun", "Jul", "Aug", "Sep", "Oct", "Nov", "Dec",
+]
+
+pub data Calendar {
+  first_day: FirstDay,
+  weeks: Week,
+  days_a_week: DaysInWeek,
+  rainy_weeks: List<Week>,
+  days_lost_to_rain: DaysInWeek,
+}
+
+pub Calendar is Json
+
+pub fn Calendar.last_day(self) -> Size { @weeks * @days_a_week }
+
+pub fn Calendar.week_of(self, day: Int) -> Int { (day - 1) / @days_a_week + 1 }
+
+// A rainy week loses its first days. Days after the season, which only measure an overrun, are dry.
+pub fn Calendar.is_wet(self, day: Int) -> Bool {
+  day <= @last_day()
+    and @rainy_weeks.any(week => week == @week_of(day))
+    and (day - 1) % @days_a_week < @days_lost_to_rain
+}
+
+pub fn Calendar.toggle_rain(edit self, week: Week) {
+  if @rainy_weeks.has(week) {
+    @rainy_weeks.retain(other => other != week)
+  } else {
+    @rainy_weeks.push(week)
+  }
+}
+
+spec fn dry_days_from(calendar: Calendar, day: Int) -> Int {
+  if day > calendar.last_day() or day < 1 { return 0 }
+  dry_days_from(calendar, day + 1) + (if calendar.is_wet(day) { 0 } else { 1 })
+}
+
+// The last day on which a job that takes `dry_days` can start, or none if day 1 is too late.
+pub fn Calendar.last_start(self, dry_days: Int) -> Int? {
+  require dry_days >= 1
+  claim match result {
+    some(day) => dry_days_from(self, day) == dry_days and dry_days_from(self, day + 1) < dry_days
+    none => dry_days_from(self, 1) < dry_days
+  }
+
+  var day = @last_day(), found = 0
+  while day >= 1 {
+    invariant day <= @last_day() and found == dry_days_from(self, day + 1) and found < dry_days
+
+    if not @is_wet(day) { found += 1 }
+    if found == dry_days { return day }
+    day -= 1
+  }
+
+  none
+}
+
+pub fn Calendar.date_of(self, day: Int) -> Date {
+  offset = (@week_of(day) - 1) * 7 + (day - 1) % @days_a_week
+  @first_day.plus_days(offset) else panic("a season ends within a few years of its first day")
+}
+
+// The day's date, as in "Mon 5 Jul".
+pub fn Calendar.name_of(self, day: Int) -> Text {
+  date = @date_of(day)
+  "{weekdays[date.weekday() - 1]} {date.day} {months[date.month - 1]}"
+}
