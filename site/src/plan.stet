@@ -1,0 +1,77 @@
+// Everything that the director chooses or assumes. Amounts are whole numbers of small units, so
+// that the season's sums are exact.
+import json { Json }
+import ./calendar { Calendar }
+import ./crew { Crew, Hands }
+import ./trench { Trench }
+
+pub const most_layers = 10
+pub const thinnest = 5
+pub const thickest = 300
+
+pub type Thickness = Int where thinnest <= it <= thickest
+pub type LitersADay = Int where 50 <= it <= 50_000
+pub type Tenths = Int where 0 <= it <= 500
+pub type TenthsADay = Int where 1 <= it <= 500
+pub type Percent = Int where 0 <= it <= 100
+
+// A layer's soil only decides how it's drawn.
+pub table Soil | label: Str {
+  loam         | "Loam"
+  rubble       | "Rubble"
+  silt         | "Silt"
+  midden       | "Midden"
+  burnt        | "Burnt"
+  clay         | "Clay"
+  sand         | "Sand"
+  ash          | "Ash"
+  peat         | "Peat"
+  gravel       | "Gravel"
+}
+
+// `trays` of finds and record `sheets` are for each cubic meter. `pace` is one digger's.
+pub data Layer {
+  key id: Int,
+  name: Text,
+  soil: Soil,
+  thickness: Thickness,
+  pace: LitersADay,
+  trays: Tenths,
+  sheets: Tenths,
+  loosening: Percent,
+}
+
+// The daily rates are for one person. `floor_sheets` is for each square meter of the floor.
+pub data Rates {
+  sheets_a_day: TenthsADay,
+  floor_sheets: Tenths,
+  trays_a_day: TenthsADay,
+  washing_places: Hands,
+  backfill_a_day: LitersADay,
+}
+
+// From the top down. The earliest floor lies under the last one.
+pub type Layers = List<Layer> where 1 <= it.size <= most_layers
+
+pub data Plan { layers: Layers, trench: Trench, crew: Crew, calendar: Calendar, rates: Rates }
+
+pub Soil is Json
+pub Layer is Json
+pub Rates is Json
+pub Plan is Json
+
+pub fn Plan.top_of(self, layer: Size) -> Size { @layers[..layer].sum(above => above.thickness) }
+
+pub fn Plan.floor_depth(self) -> Size { @top_of(@layers.size) }
+
+// How much of the earliest floor the trench lays bare, in square centimeters.
+pub fn Plan.floor_area(self) -> Int { @trench.floor_area(@floor_depth()) }
+
+pub fn Plan.has_room_at_floor(self) -> Bool { @floor_area() > 0 }
+
+pub fn Plan.reach(self) -> Size { @trench.reach(@floor_depth()) }
+
+// How much of a layer lies inside the trench.
+pub fn Plan.liters_in(self, layer: Size) -> Size {
+  @trench.liters_above(@top_of(layer + 1)) - @trench.liters_above(@top_of(layer))
+}
