@@ -1,0 +1,47 @@
+import ./alder_knap { first_plan }
+import ./crew { Crew }
+import ./plan { Layer, Plan, Rates }
+
+// A pit of 2 by 2 m with no steps, small enough to work out by hand. It has ten working days.
+// - The upper layer is 2 m³, which gives 2.5 m³ of spoil, 4 trays and 1 sheet.
+// - The lower layer is 1 m³, which gives 1.5 m³ of spoil, 10 trays and 4 sheets.
+// - The floor needs 2 sheets.
+pub fn small_pit() -> Plan {
+  var pit = first_plan()
+  pit.layers = [
+    Layer {
+      id: 1,
+      name: "Upper",
+      soil: :loam,
+      thickness: 50,
+      pace: 750,
+      trays: 20,
+      sheets: 5,
+      loosening: 25,
+    },
+    Layer {
+      id: 2,
+      name: "Lower",
+      soil: :clay,
+      thickness: 25,
+      pace: 500,
+      trays: 100,
+      sheets: 40,
+      loosening: 50,
+    },
+  ]
+  pit.trench.length = 200
+  pit.trench.width = 200
+  pit.crew = Crew { diggers: 2, recorders: 1, washers: 1 }
+  pit.calendar.weeks = 2
+  pit.calendar.rainy_weeks = []
+  pit.rates = Rates {
+    sheets_a_day: 20,
+    floor_sheets: 5,
+    trays_a_day: 10,
+    washing_places: 2,
+    backfill_a_day: 600,
+  }
+
+  pit
+}

@@ -1,0 +1,149 @@
+// The state of the excavation on one evening, and how a day's work changes it.
+//
+// Soil in the ground is in liters, and loosened soil in centiliters. Trays and record sheets are
+// counted in parts. With those units nothing is ever rounded.
+import ./crew { Roster, Stage }
+import ./plan { LitersADay, Percent, Plan, Rates, Tenths }
+
+pub const parts_in_one = 10_000
+const parts_in_tenth = parts_in_one / 10
+
+// The part of one layer that lies inside the trench.
+pub data Cut {
+  liters: Size,
+  dug: Size,
+  pace: LitersADay,
+  trays: Tenths,
+  sheets: Tenths,
+  loosening: Percent,
+} where dug <= liters
+
+pub type Works {
+  pub readonly cuts: List<Cut>,
+  pub readonly heap: Size = 0,
+  pub readonly returned: Size = 0,
+  pub readonly unwashed: Size = 0,
+  pub readonly washed: Size = 0,
+  pub readonly unrecorded: Size = 0,
+  pub readonly recorded: Size = 0,
+  pub readonly floor_unrecorded: Size,
+}
+  // Soil dug equals soil on the heap plus soil returned, allowing for each layer's loosening.
+  claim @heap + @returned == @cuts.sum(cut => cut.dug * (100 + cut.loosening))
+  // No tray of finds and no record sheet goes missing either.
+  claim @unwashed + @washed == @cuts.sum(cut => cut.dug * cut.trays)
+  claim @unrecorded + @recorded == @cuts.sum(cut => cut.dug * cut.sheets)
+  // Backfill never buries anything that's still to be dug or recorded.
+  claim if @returned > 0 {
+    @unrecorded == 0 and @floor_unrecorded == 0 and every cut in @cuts { cut.dug == cut.liters }
+  }
+
+pub fn Works.new(plan: Plan) -> Works {
+  claim result.cuts.size == plan.layers.size and result.heap == 0 and result.returned == 0
+
+  var cuts = List<Cut>()
+  for at, layer in plan.layers {
+    cuts.push(Cut {
+      liters: plan.liters_in(at),
+      dug: 0,
+      pace: layer.pace,
+      trays: layer.trays,
+      sheets: layer.sheets,
+      loosening: layer.loosening,
+    })
+  }
+
+  // A tenth of a sheet for each square meter is one part for every ten square centimeters.
+  Works { cuts, floor_unrecorded: (plan.floor_area() * plan.rates.floor_sheets).ceil_div(10) }
+}
+
+pub fn Works.dug(self) -> Int { @cuts.sum(cut => cut.dug) }
+
+// How large the heap will be when the digging is over.
+pub fn Works.full_heap(self) -> Int { @cuts.sum(cut => cut.liters * (100 + cut.loosening)) }
+
+pub fn Works.is_closed(self) -> Bool {
+  @heap == 0
+    and @unrecorded == 0
+    and @floor_unrecorded == 0
+    and @cuts.all(cut => cut.dug == cut.liters)
+}
+
+// A layer is begun on a fresh morning, once the one above it has been recorded.
+fn Works.next_stage(self, is_wet: Bool) -> Stage {
+  if @is_closed() { return :closed }
+  if is_wet { return :rained_off }
+
+  next = @cuts.find_where(cut => cut.dug < cut.liters)
+  if next is some(layer) and (@cuts[layer].dug > 0 or @unrecorded == 0) { return :digging(layer) }
+  if @unrecorded > 0 {
+    return :recording(
+      @cuts.find_last_where(cut => cut.dug > 0) else panic("only digging makes records due")
+    )
+  }
+
+  if @floor_unrecorded > 0 { :recording_floor } else { :backfilling }
+}
+
+pub data Shift { stage: Stage, roster: Roster }
+
+pub fn Works.work(edit self, plan: Plan, day: Int) -> Shift {
+  // No job gets more done than the people who are on it that day can do.
+  claim @washed - old @washed <= result.roster.washing * plan.rates.trays_a_day * parts_in_tenth
+  claim @recorded - old @recorded + old @floor_unrecorded - @floor_unrecorded
+    <= result.roster.recording * plan.rates.sheets_a_day * parts_in_tenth
+  claim @returned - old @returned <= result.roster.backfilling * plan.rates.backfill_a_day * 100
+  claim @cuts.size == old @cuts.size and every at, before in old @cuts {
+    most = if result.stage == :digging(at) { result.roster.digging * before.pace } else { 0 }
+    @cuts[at].liters == before.liters and 0 <= @cuts[at].dug - before.dug <= most
+  }
+
+  rates = plan.rates
+  stage = @next_stage(plan.calendar.is_wet(day))
+  roster = plan.crew.roster(stage, @washers_wanted(rates))
+
+  // Washing comes first, since the day's own finds are only brought in at dusk.
+  @wash(roster.washing * rates.trays_a_day * parts_in_tenth)
+  sheets = roster.recording * rates.sheets_a_day * parts_in_tenth
+  match stage {
+    :digging(layer) => {
+      @dig(layer, roster.digging * @cuts[layer].pace)
+      @record(sheets)
+    }
+    :recording(_) => @record(sheets)
+    :recording_floor => @floor_unrecorded -= min(sheets, @floor_unrecorded)
+    :backfilling => {
+      soil = min(roster.backfilling * rates.backfill_a_day * 100, @heap)
+      @heap -= soil
+      @returned += soil
+    }
+    :rained_off | :closed => {}
+  }
+
+  Shift { stage, roster }
+}
+
+fn Works.washers_wanted(self, rates: Rates) -> Size {
+  min(rates.washing_places, @unwashed.ceil_div(rates.trays_a_day * parts_in_tenth))
+}
+
+fn Works.dig(edit self, layer: Size, most: Size) {
+  edit cut = @cuts[layer]
+  liters = min(most, cut.liters - cut.dug)
+  cut.dug += liters
+  @heap += liters * (100 + cut.loosening)
+  @unwashed += liters * cut.trays
+  @unrecorded += liters * cut.sheets
+}
+
+fn Works.record(edit self, most: Size) {
+  sheets = min(most, @unrecorded)
+  @unrecorded -= sheets
+  @recorded += sheets
+}
+
+fn Works.wash(edit self, most: Size) {
+  trays = min(most, @unwashed)
+  @unwashed -= trays
+  @washed += trays
+}

@@ -1,0 +1,46 @@
+import ./samples { small_pit }
+
+test "a small pit goes as it was worked out by hand" {
+  pit = small_pit()
+  var works = Works(pit), evenings = List<(Stage, Int, Int, Int)>()
+  for day in 1..=8 {
+    shift = works.work(pit, day)
+    evenings.push(
+      (
+        shift.stage,
+        works.heap / 100,
+        works.unwashed / parts_in_one,
+        works.unrecorded / parts_in_one,
+      )
+    )
+  }
+
+  // The stage, the liters on the heap, the unwashed trays and the sheets that are due.
+  expect evenings == [
+    (:digging(0), 1875, 3, 0),
+    (:digging(0), 2500, 3, 0),
+    (:digging(1), 4000, 12, 2),
+    (:recording(1), 4000, 10, 0),
+    (:recording_floor, 4000, 8, 0),
+    (:backfilling, 1600, 8, 0),
+    (:backfilling, 0, 8, 0),
+    (:closed, 0, 6, 0),
+  ]
+}
+
+test "rain stops the digging but not the washing" {
+  var pit = small_pit()
+  pit.calendar.rainy_weeks = [2]
+  var works = Works(pit)
+  _ = works.work(pit, 5)
+  expect works.work(pit, 6).stage == :rained_off
+  expect works.dug() == 1500 and works.washed == 2 * parts_in_one
+}
+
+test "with no recorder, the second layer is never begun" {
+  var pit = small_pit()
+  pit.crew.recorders = 0
+  var works = Works(pit)
+  for day in 1..=20 { _ = works.work(pit, day) }
+  expect works.dug() == 2000 and works.returned == 0 and not works.is_closed()
+}
