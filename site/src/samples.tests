@@ -1,4 +1,5 @@
 import ./alder_knap { first_plan }
+import ./calendar { Week }
 import ./crew { Crew }
 import ./plan { Layer, Plan, Rates }
 
@@ -44,4 +45,26 @@ pub fn small_pit() -> Plan {
   }
 
   pit
+}
+
+pub type Few = Int where 0 <= it <= 7
+
+// Wholly random plans are mostly hopeless. These are near enough to the first one that many fit.
+pub data Variation {
+  length: Few,
+  width: Few,
+  diggers: Few,
+  recorders: Few,
+  weeks: Few,
+  rain: List<Week>,
+}
+
+pub fn Variation.plan(self) -> Plan {
+  var varied = first_plan()
+  varied.trench.length = 500 + 50 * @length
+  varied.trench.width = 500 + 30 * @width
+  varied.crew = Crew { diggers: 3 + @diggers, recorders: 1 + @recorders, washers: 1 }
+  varied.calendar.weeks = 4 + @weeks
+  varied.calendar.rainy_weeks = @rain
+  varied
 }

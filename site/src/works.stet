@@ -39,7 +39,8 @@ pub type Works {
   }
 
 pub fn Works.new(plan: Plan) -> Works {
-  claim result.cuts.size == plan.layers.size and result.heap == 0 and result.returned == 0
+  claim result.cuts.size == plan.layers.size
+  claim every at, cut in result.cuts { cut.liters == plan.liters_in(at) and cut.dug == 0 }
 
   var cuts = List<Cut>()
   for at, layer in plan.layers {

@@ -1,0 +1,116 @@
+// A whole season, day by day, and whether the plan fits in it.
+import ./crew { Roster, Stage }
+import ./plan { Plan }
+import ./works { Works }
+
+// A plan that's late is followed for this many working days past the end, to see how late it is.
+pub const longest_overrun = 30
+
+// `works` is how things stand in the evening.
+pub data Day { key number: Int, stage: Stage, roster: Roster, works: Works }
+
+pub type Verdict = fits(spare_days: Int) | late(days_over: Int) | far_too_late | too_narrow
+
+pub type Season {
+  pub readonly plan: Plan,
+  pub readonly days: List<Day>,
+  pub readonly verdict: Verdict,
+}
+
+spec fn is_finished(plan: Plan, works: Works) -> Bool {
+  is_dug = every at, cut in works.cuts { cut.dug == plan.liters_in(at) }
+  is_recorded =
+    works.recorded == works.cuts.sum(cut => cut.dug * cut.sheets) and works.floor_unrecorded == 0
+  is_backfilled = works.returned == works.cuts.sum(cut => cut.dug * (100 + cut.loosening))
+  plan.floor_area() > 0 and is_dug and is_recorded and is_backfilled
+}
+
+pub fn Season.new(plan: Plan) -> Season {
+  // A plan fits just when the digging, the recording and the backfilling are all over in time.
+  claim result.days.size >= plan.calendar.last_day()
+  claim (result.verdict is :fits(_))
+    == is_finished(plan, result.days[plan.calendar.last_day() - 1].works)
+
+  days = work_through(plan)
+  Season { plan, verdict: judge(plan, days), days }
+}
+
+fn work_through(plan: Plan) -> List<Day> {
+  claim result.size >= plan.calendar.last_day()
+  claim every day in result {
+    every at, cut in day.works.cuts { cut.liters == plan.liters_in(at) }
+  }
+
+  last_day = plan.calendar.last_day()
+  var works = Works(plan), days = List<Day>()
+  while days.size < last_day or (days.size < last_day + longest_overrun and not works.is_closed()) {
+    invariant every at, cut in works.cuts { cut.liters == plan.liters_in(at) }
+
+    number = days.size + 1
+    shift = works.work(plan, number)
+    days.push(Day { number, stage: shift.stage, roster: shift.roster, works })
+  }
+
+  days
+}
+
+fn judge(plan: Plan, days: [Day]) -> Verdict {
+  if not plan.has_room_at_floor() { return :too_narrow }
+
+  last_day = plan.calendar.last_day()
+  days_needed = days.count(day => day.stage != :closed)
+  if days[last_day - 1].works.is_closed() { return :fits(last_day - days_needed) }
+  if days[days.size - 1].works.is_closed() { :late(days_needed - last_day) } else { :far_too_late }
+}
+
+// Gives the same answer as a Season's verdict but keeps no diary, for searches that try many plans.
+pub fn fits(plan: Plan) -> Bool {
+  if not plan.has_room_at_floor() { return false }
+
+  var works = Works(plan)
+  for day in 1..=plan.calendar.last_day() {
+    _ = works.work(plan, day)
+    if works.is_closed() { return true }
+  }
+
+  false
+}
+
+pub fn Season.day(self, number: Int) -> read Day { @days[number - 1] }
+
+pub fn Season.last_day(self) -> read Day { @day(@plan.calendar.last_day()) }
+
+pub fn Season.backfill_days(self) -> Int {
+  @day(1).works.full_heap().ceil_div(@plan.crew.size() * @plan.rates.backfill_a_day * 100)
+}
+
+// The last day on which backfilling can start, or none if it would take more than the season.
+pub fn Season.last_backfill_start(self) -> Int? { @plan.calendar.last_start(@backfill_days()) }
+
+pub fn Season.backfill_start(self) -> Int? {
+  @days.first_where(day => day.stage == :backfilling)?.number
+}
+
+// The days on which a layer is being dug or recorded.
+pub fn Season.days_of(self, layer: Size) -> List<Int> {
+  @days.filter(day => day.stage.layer() == layer).map(day => day.number)
+}
+
+// The first day of the season on which the most soil has been dug.
+pub fn Season.deepest_day(self) -> Int {
+  most = @last_day().works.dug()
+  1 + @days.count(day => day.works.dug() < most)
+}
+
+// How far down the crew has dug, in centimeters.
+pub fn Season.depth_dug(self, day: Day) -> Size {
+  @plan.trench.depth_after(day.works.dug(), @plan.floor_depth())
+}
+
+// How deep the hole still is. Backfill is tamped down, so half the heap fills half the hole.
+pub fn Season.depth_open(self, day: Day) -> Size {
+  works = day.works
+  if works.heap == 0 { return 0 }
+  liters_open = works.dug() * works.heap / (works.heap + works.returned)
+  @plan.trench.depth_after(liters_open, @plan.floor_depth())
+}

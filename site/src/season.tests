@@ -1,0 +1,70 @@
+import ./alder_knap { first_plan }
+import ./samples { Variation, small_pit }
+
+test "the small pit is closed on day 7 of 10" {
+  season = Season(small_pit())
+  expect season.verdict == :fits(3)
+  expect season.backfill_start() == 6 and season.last_backfill_start() == 9
+  expect season.days_of(0) == [1, 2] and season.days_of(1) == [3, 4]
+  expect season.deepest_day() == 3
+  expect season.days.map(day => season.depth_open(day)) == [37, 50, 75, 75, 75, 30, 0, 0, 0, 0]
+}
+
+fn verdict_in(days: u8) -> Verdict {
+  var pit = small_pit()
+  pit.calendar.weeks = 1
+  pit.calendar.days_a_week = days
+  Season(pit).verdict
+}
+
+test "reaching the floor isn't enough: recording and backfilling have to finish too" {
+  expect verdict_in(3) == :late(4)
+  expect verdict_in(5) == :late(2)
+  expect verdict_in(6) == :late(1)
+  expect verdict_in(7) == :fits(0)
+}
+
+test "a trench that closes in never fits, however quickly it's dug" {
+  var site = first_plan()
+  site.trench.width = 450
+  season = Season(site)
+  expect season.verdict == :too_narrow and season.last_day().works.is_closed()
+}
+
+test "a crew with no diggers gets nowhere" {
+  var pit = small_pit()
+  pit.crew.diggers = 0
+  season = Season(pit)
+  expect season.verdict == :far_too_late and season.days.size == 40
+  expect season.deepest_day() == 1 and season.backfill_start() is none
+}
+
+fn check_season(plan: Plan) {
+  season = Season(plan)
+  expect fits(plan) == (season.verdict is :fits(_))
+
+  // The deadline is counted back from the end, and the season is run forward. They have to meet.
+  starts_in_time = season.backfill_start() is some(start)
+    and season.last_backfill_start() is some(latest)
+    and start <= latest
+  expect fits(plan) == (plan.has_room_at_floor() and starts_in_time)
+}
+
+test "a likely plan fits just when backfilling starts by its last day" (variation: Variation) {
+  check_season(variation.plan())
+}
+
+test "so does any plan at all" (plan: Plan) { check_season(plan) }
+
+test "the largest trench through the deepest site can be dug and filled" {
+  var site = first_plan()
+  var layer = copy site.layers[0]
+  (layer.thickness, layer.pace, layer.loosening, layer.sheets) = (300, 50_000, 100, 0)
+  site.layers = List.filled(10, layer)
+  (site.trench.length, site.trench.width, site.trench.step_width) = (2000, 1200, 0)
+  (site.rates.backfill_a_day, site.rates.floor_sheets) = (50_000, 0)
+  site.crew = site.crew.resized(24)
+  season = Season(site)
+  expect season.verdict == :fits(5)
+  expect season.days.map(day => season.depth_open(day)).max() == 3000
+}
