@@ -75,3 +75,9 @@ pub fn Plan.reach(self) -> Size { @trench.reach(@floor_depth()) }
 pub fn Plan.liters_in(self, layer: Size) -> Size {
   @trench.liters_above(@top_of(layer + 1)) - @trench.liters_above(@top_of(layer))
 }
+
+pub fn Plan.with_thickness(self, layer: Size, thickness: Thickness) -> Plan {
+  var changed = self
+  changed.layers[layer].thickness = thickness
+  changed
+}

@@ -33,6 +33,7 @@ pub fn small_pit() -> Plan {
   ]
   pit.trench.length = 200
   pit.trench.width = 200
+  pit.trench.step_width = 0
   pit.crew = Crew { diggers: 2, recorders: 1, washers: 1 }
   pit.calendar.weeks = 2
   pit.calendar.rainy_weeks = []

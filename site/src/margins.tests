@@ -1,0 +1,33 @@
+import ./alder_knap { first_plan }
+import ./samples { small_pit }
+
+// At 114 cm the upper layer takes four days, and the lower one and the floor take three. The heap
+// is then 7200 liters, which is exactly what the last three days can put back.
+test "the small pit's upper layer can be 114 cm thick" {
+  expect margin(small_pit(), 0) == Margin { up_to: 114, limit: :time }
+}
+
+test "a margin can end because the sides would meet" {
+  var pit = small_pit()
+  pit.trench.step_width = 100
+  expect margin(pit, 0) == Margin { up_to: 95, limit: :sides }
+}
+
+test "a margin stops at the thickest layer that can be entered" {
+  var pit = small_pit()
+  pit.calendar.weeks = 12
+  expect margin(pit, 0) == Margin { up_to: 300, limit: :thickest_layer }
+}
+
+test "a plan that doesn't fit has no margin" {
+  var pit = small_pit()
+  pit.calendar.weeks = 1
+  expect margin(pit, 1) is none
+}
+
+test "a thicker topsoil can make a late plan fit, by pushing a slow layer below a step" {
+  var site = first_plan()
+  site.layers = [site.layers[0], site.layers[5]]
+  site.layers[1].pace = 100
+  expect not fits_with(site, 0, 30) and fits_with(site, 0, 240)
+}
