@@ -1,0 +1,6 @@
+// The plan that the director is working on.
+import ./alder_knap { first_plan }
+import ./season { Season }
+
+pub var plan = first_plan()
+pub live season = Season(@plan)

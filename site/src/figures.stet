@@ -1,0 +1,35 @@
+// How the model's small units are written for people.
+import ./works { parts_in_one }
+
+pub fn meters(cm: Int) -> Text { "{cm / 100}.{(cm % 100).zero_pad(2)} m" }
+
+// Writes `amount / per_unit` with no more decimals than it needs.
+pub fn plain(amount: Int, per_unit: Int) -> Text {
+  var text = (F64(amount) / F64(per_unit)).to_fixed(3)
+  while text.ends_with("0") { text.truncate(text.size - 1) }
+  text.strip_suffix(".") else text
+}
+
+pub fn sides(length: Int, width: Int) -> Text { "{plain(length, 100)} × {plain(width, 100)} m" }
+
+fn to_tenths(amount: Int, per_unit: Int) -> Text {
+  tenths = (amount * 10 + per_unit / 2) / per_unit
+  "{tenths / 10}.{tenths % 10}"
+}
+
+pub fn area(square_cm: Int) -> Text { "{to_tenths(square_cm, 10_000)} m²" }
+
+pub fn volume(liters: Int) -> Text { "{to_tenths(liters, 1000)} m³" }
+
+pub fn loose_volume(centiliters: Int) -> Text { "{to_tenths(centiliters, 100_000)} m³" }
+
+// A tray that's partly full still counts, so that a backlog never reads as none.
+pub fn whole_trays(parts: Int) -> Int { parts.ceil_div(parts_in_one) }
+
+pub fn trays(parts: Int) -> Text { whole_trays(parts).with_noun("tray", "trays") }
+
+pub fn days(count: Int) -> Text { count.with_noun("day", "days") }
+
+expect meters(5) == "0.05 m" and sides(1000, 650) == "10 × 6.5 m" and plain(0, 10) == "0"
+expect volume(14_449) == "14.4 m³" and volume(14_450) == "14.5 m³"
+expect trays(0) == "0 trays" and trays(1) == "1 tray" and trays(10_001) == "2 trays"

@@ -1,0 +1,35 @@
+// The answer to the page's question, and the three figures that go with it.
+import ./figures
+import ./season { Season }
+import ./wording
+
+pub view Verdict(season: Season) {
+  trench = season.plan.trench
+  opening = trench.length * trench.width
+  floor = season.plan.floor_area()
+  works = season.last_day().works
+
+  <section class="verdict" class.fits={season.verdict is :fits(_)} aria-label="Verdict">
+    <div role="status">
+      <h2>{wording.answer(season.verdict)}</h2>
+      <p>{wording.reason(season)}</p>
+    </div>
+    <dl>
+      <div>
+        <dt>"Floor within reach"</dt>
+        <dd>{figures.area(floor)}</dd>
+        <dd class="note">"of {figures.area(opening)} opened"</dd>
+      </div>
+      <div class="deadline">
+        <dt>"Start backfilling by"</dt>
+        <dd>{wording.backfill_deadline(season)}</dd>
+        <dd class="note">"it takes {season.backfill_days().with_noun("dry day", "dry days")}"</dd>
+      </div>
+      <div>
+        <dt>"Left unwashed"</dt>
+        <dd>{figures.trays(works.unwashed)}</dd>
+        <dd class="note">"of {figures.whole_trays(works.unwashed + works.washed)} found"</dd>
+      </div>
+    </dl>
+  </section>
+}

@@ -1,0 +1,55 @@
+// What the page says about a season.
+import ./figures
+import ./season { Season, Verdict, longest_overrun }
+
+pub fn answer(verdict: Verdict) -> Text {
+  match verdict {
+    :fits(0) => "Yes, on the very last day."
+    :fits(spare) => "Yes, with {figures.days(spare)} to spare."
+    :late(over) => "Not in time: {figures.days(over)} over."
+    :far_too_late => "Not in time: more than {longest_overrun} days over."
+    :too_narrow => "No. The sides close in."
+  }
+}
+
+// Says how the season ends.
+pub fn reason(season: Season) -> Text {
+  plan = season.plan
+  match season.verdict {
+    :fits(spare) => {
+      reached = plan.calendar.name_of(season.deepest_day())
+      closed = plan.calendar.name_of(plan.calendar.last_day() - spare)
+      "The floor is bare on {reached}, and the trench is recorded and filled in by {closed}."
+    }
+    :too_narrow => {
+      short = figures.meters(plan.floor_depth() - plan.reach())
+      "The steps leave no room to dig below {figures.meters(plan.reach())}, which is {short} above the floor. Open a broader trench."
+    }
+    :late(_) | :far_too_late => what_is_unfinished(season)
+  }
+}
+
+fn what_is_unfinished(season: Season) -> Text {
+  if season.plan.crew.diggers == 0 { return "Nobody is digging." }
+
+  last = season.last_day()
+  is_recorded = last.works.unrecorded + last.works.floor_unrecorded == 0
+  if season.plan.crew.recorders == 0 and not is_recorded {
+    return "Nobody is recording, so the trench can never be closed."
+  }
+
+  short = season.plan.floor_depth() - season.depth_dug(last)
+  if short > 0 {
+    return "On the last evening, the crew is still {figures.meters(short)} above the floor."
+  }
+
+  if not is_recorded {
+    return "The floor is reached, but the season ends before the recording does."
+  }
+
+  "The floor is reached and recorded, but {figures.loose_volume(last.works.heap)} is still on the heap on the last evening."
+}
+
+pub fn backfill_deadline(season: Season) -> Text {
+  season.plan.calendar.name_of(season.last_backfill_start() else return "No day will do")
+}
