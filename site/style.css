@@ -35,3 +35,31 @@
 }
 .masthead h1 { font-size: 1.35rem; font-weight: 400; letter-spacing: 0.09em; text-transform: uppercase; }
 .masthead p { flex: 1 1 16rem; margin: 0; font-style: italic; color: var(--faded-ink); }
+
+/* A plate has a double frame, and a title in small capitals. */
+.plate {
+  min-width: 0;
+  padding: 0.7rem 1rem 0.9rem;
+  background: var(--plate);
+  border: 1px solid var(--ink);
+  outline: 1px solid var(--rule);
+  outline-offset: -5px;
+}
+.plate > h2 { margin-bottom: 0.4rem; font-size: 1rem; font-weight: 400; font-style: italic; letter-spacing: 0; text-align: center; }
+.plate > h2 span { font-style: normal; font-variant-caps: small-caps; letter-spacing: 0.08em; }
+
+/* Each soil has a tint and a hatching, wherever it's drawn. */
+.hatching { position: absolute; width: 0; height: 0; }
+.hatching path { fill: none; stroke: var(--ink); stroke-width: 0.75; stroke-linecap: round; opacity: 0.65; }
+.soil-loam { --tint: #a8916b; --hatch: url(#hatch-loam); }
+.soil-rubble { --tint: #cdc3ad; --hatch: url(#hatch-rubble); }
+.soil-silt { --tint: #aebfae; --hatch: url(#hatch-silt); }
+.soil-midden { --tint: #8f8268; --hatch: url(#hatch-midden); }
+.soil-burnt { --tint: #d2825c; --hatch: url(#hatch-burnt); }
+.soil-clay { --tint: #dcb25f; --hatch: url(#hatch-clay); }
+.soil-sand { --tint: #ecd79f; --hatch: url(#hatch-sand); }
+.soil-ash { --tint: #b4b0b8; --hatch: url(#hatch-ash); }
+.soil-peat { --tint: #8a6a58; --hatch: url(#hatch-peat); }
+.soil-gravel { --tint: #cfa48d; --hatch: url(#hatch-gravel); }
+.soil-natural { --tint: #efe6cf; --hatch: url(#hatch-natural); }
+.soil-spoil { --tint: #cdb48c; --hatch: url(#hatch-spoil); }

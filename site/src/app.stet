@@ -1,4 +1,6 @@
 import ./desk
+import ./hatching { Hatching }
+import ./section { Section }
 import ./verdict { Verdict }
 
 view Page() {
@@ -9,6 +11,11 @@ view Page() {
     </header>
     <main class="desk">
       <Verdict season={desk.season}/>
+      <section class="plate">
+        <h2><span>"Plate I."</span>" Section across the trench"</h2>
+        <Section season={desk.season} day={desk.season.day(desk.season.deepest_day())}/>
+      </section>
     </main>
+    <Hatching/>
   </div>
 }

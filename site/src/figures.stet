@@ -30,6 +30,18 @@ pub fn trays(parts: Int) -> Text { whole_trays(parts).with_noun("tray", "trays")
 
 pub fn days(count: Int) -> Text { count.with_noun("day", "days") }
 
+pub fn shortened(name: Str, most: Size) -> Text {
+  if name.char_count() <= most { return name }
+
+  var kept = ""
+  for char in name.chars {
+    if kept.char_count() < most - 1 { kept.push_char(char) }
+  }
+
+  "{kept.trim()}…"
+}
+
+expect shortened("Löss", 4) == "Löss" and shortened("Lösslehm", 5) == "Löss…"
 expect meters(5) == "0.05 m" and sides(1000, 650) == "10 × 6.5 m" and plain(0, 10) == "0"
 expect volume(14_449) == "14.4 m³" and volume(14_450) == "14.5 m³"
 expect trays(0) == "0 trays" and trays(1) == "1 tray" and trays(10_001) == "2 trays"

@@ -59,6 +59,12 @@ proof fn smaller_area(length: Int, width: Int, longer: Int, wider: Int) {
 // foot of a wall needs no further step.
 pub fn Trench.floor_area(self, depth: Size) -> Int { @area_under(max(depth - 1, 0)) }
 
+// The length and width of the trench's bottom, when it has been dug to a `depth` that it can reach.
+pub fn Trench.sides_at(self, depth: Size) -> (Int, Int) {
+  lost = 2 * @inset(max(depth - 1, 0))
+  (@length - lost, @width - lost)
+}
+
 // How far down the trench can go on its way to `depth`.
 pub fn Trench.reach(self, depth: Size) -> Size {
   var top = 0

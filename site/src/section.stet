@@ -1,0 +1,112 @@
+// The section drawing: the expected layers, and the trench as it stands on one evening.
+import ./figures
+import ./plan { Plan }
+import ./season { Day, Season }
+import ./section_layout {
+  Frame, bottom, ground, left, middle, mound, plate_height, plate_width, points, right,
+}
+import ./section_scales { DepthScale, FromAbove, ScaleBar }
+
+pub view Section(season: Season, day: Day) {
+  plan = season.plan
+  frame = Frame.around([plan])
+
+  <svg
+    class="section"
+    viewBox="0 0 {plate_width} {plate_height}"
+    role="group"
+    aria-label="Section across the trench"
+  >
+    <FromAbove plan={plan}/>
+    <Heap day={day}/>
+    <Floor frame={frame} depth={plan.floor_depth()}/>
+    for at, layer in plan.layers { <Stratum frame={frame} plan={plan} at={at}/> }
+    <Cutting frame={frame} season={season} day={day}/>
+    <FloorNote frame={frame} plan={plan}/>
+    <DepthScale frame={frame}/>
+    <ScaleBar frame={frame}/>
+  </svg>
+}
+
+view Stratum(frame: Frame, plan: Plan, at: Size) {
+  layer = plan.layers.get(at) else return
+  band = points(frame.band(plan, at))
+  level = frame.label_levels(plan)[at]
+
+  <g class="stratum soil-{layer.soil.name}">
+    <polygon class="tint" points={band}/>
+    <polygon class="hatch" points={band}/>
+    <line
+      class="leader"
+      x1={right + 2.0}
+      y1={frame.middle_of(plan, at)}
+      x2={right + 11.0}
+      y2={level}
+    />
+    <text class="name" x={right + 14.0} y={level + 4.0}>{figures.shortened(layer.name, 16)}</text>
+  </g>
+}
+
+// The earliest floor, and the undisturbed ground under it.
+view Floor(frame: Frame, depth: Int) {
+  top = frame.y(depth)
+
+  <g class="soil-natural">
+    <rect class="tint" x={left} y={top} width={right - left} height={bottom - top}/>
+    <rect class="hatch faint" x={left} y={top} width={right - left} height={bottom - top}/>
+    <line class="paving" x1={left} y1={top + 3.0} x2={right} y2={top + 3.0}/>
+  </g>
+}
+
+view Cutting(frame: Frame, season: Season, day: Day) {
+  trench = season.plan.trench
+  (dug, open) = (season.depth_dug(day), season.depth_open(day))
+  hole = points(frame.outline(trench, 0, dug))
+  backfill = points(frame.outline(trench, open, dug))
+
+  <g class="cutting">
+    <polygon class="hole" points={hole}/>
+    <g class="backfill soil-spoil">
+      <polygon class="tint" points={backfill}/>
+      <polygon class="hatch" points={backfill}/>
+    </g>
+    <polyline class="planned" points={points(frame.outline(trench, 0, season.plan.reach()))}/>
+    <polyline class="surface" points="{left},{ground} {hole} {right},{ground}"/>
+  </g>
+}
+
+view FloorNote(frame: Frame, plan: Plan) {
+  level = frame.y(plan.reach())
+  (length, width) = plan.trench.sides_at(plan.reach())
+  half = F64(min(length, width)) / 2.0
+
+  <g class="floor-note">
+    if plan.has_room_at_floor() {
+      <line
+        class="paving bare"
+        x1={frame.x(-half)}
+        y1={level + 3.0}
+        x2={frame.x(half)}
+        y2={level + 3.0}
+      />
+      <text x={middle} y={level + 20.0}>
+        "Earliest floor: {figures.sides(length, width)}, at {figures.meters(plan.reach())}"
+      </text>
+    } else {
+      <text x={middle} y={level + 18.0}>"No room to dig below {figures.meters(plan.reach())}"</text>
+    }
+  </g>
+}
+
+view Heap(day: Day) {
+  if day.works.heap == 0 { return }
+
+  outline = mound(F64(day.works.heap) / F64(day.works.full_heap()))
+  peak = outline[outline.size / 2]
+
+  <g class="heap soil-spoil">
+    <polygon class="tint" points={points(outline)}/>
+    <polygon class="hatch" points={points(outline)}/>
+    <text x={peak.x} y={peak.y - 9.0}>"Spoil, {figures.loose_volume(day.works.heap)}"</text>
+  </g>
+}
