@@ -33,7 +33,7 @@
   margin-bottom: 1rem;
   border-bottom: 4px double var(--ink);
 }
-.masthead h1 { font-size: 1.35rem; font-weight: 400; letter-spacing: 0.09em; text-transform: uppercase; }
+.masthead h1 { margin: 0; font-size: 1.35rem; font-weight: 400; letter-spacing: 0.09em; text-transform: uppercase; }
 .masthead p { flex: 1 1 16rem; margin: 0; font-style: italic; color: var(--faded-ink); }
 
 /* A plate has a double frame, and a title in small capitals. */
@@ -63,3 +63,25 @@
 .soil-gravel { --tint: #cfa48d; --hatch: url(#hatch-gravel); }
 .soil-natural { --tint: #efe6cf; --hatch: url(#hatch-natural); }
 .soil-spoil { --tint: #cdb48c; --hatch: url(#hatch-spoil); }
+
+/* So does each job. */
+.job-digging { --tint: #8f5524; }
+.job-recording { --tint: #74447a; }
+.job-washing { --tint: #246d73; }
+.job-backfilling { --tint: #cdb48c; }
+.job-idle { --tint: #e9e1cd; }
+
+.hint { margin: 0; font-size: 0.9rem; font-style: italic; line-height: 1.3; color: var(--faded-ink); }
+
+/* On a wide screen the choices stay in view, beside whatever they change. */
+.desk { display: grid; grid-template-columns: minmax(0, 1fr); gap: 1rem; max-width: none; padding: 0; }
+
+@media (width >= 56rem) {
+  .desk { grid-template-columns: minmax(0, 1.15fr) minmax(0, 1fr); }
+  .desk > :is(.verdict, .choices, .spread) { grid-column: span 2; }
+}
+
+@media (width >= 75rem) {
+  .desk { grid-template-columns: 15.5rem minmax(0, 1.15fr) minmax(0, 1fr); }
+  .desk > .choices { grid-area: 1 / 1 / span 4; position: sticky; top: 1rem; align-self: start; padding-right: 0.75rem; }
+}

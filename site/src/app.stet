@@ -1,3 +1,4 @@
+import ./choices { Choices }
 import ./desk
 import ./hatching { Hatching }
 import ./section { Section }
@@ -11,6 +12,7 @@ view Page() {
     </header>
     <main class="desk">
       <Verdict season={desk.season}/>
+      <Choices/>
       <section class="plate">
         <h2><span>"Plate I."</span>" Section across the trench"</h2>
         <Section season={desk.season} day={desk.season.day(desk.season.deepest_day())}/>

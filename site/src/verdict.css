@@ -1,6 +1,6 @@
 .verdict { display: flex; flex-wrap: wrap; gap: 0.75rem 2rem; align-items: start; }
 .verdict > div { flex: 1 1 22rem; min-height: 5.2rem; }
-h2 { font-size: 1.9rem; font-weight: 400; line-height: 1.15; color: var(--madder); }
+h2 { margin: 0; font-size: 1.9rem; font-weight: 400; line-height: 1.15; color: var(--madder); }
 .fits h2 { color: var(--verdigris); }
 p { margin: 0.2rem 0 0; color: var(--faded-ink); line-height: 1.35; }
 

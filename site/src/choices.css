@@ -1,0 +1,25 @@
+.choices { display: grid; grid-template-columns: repeat(auto-fit, minmax(13.5rem, 1fr)); gap: 1.1rem 2rem; align-content: start; }
+fieldset { display: grid; gap: 0.45rem; align-content: start; min-width: 0; margin: 0; padding: 0; border: 0; }
+legend {
+  width: 100%;
+  margin-bottom: 0.5rem;
+  padding: 0;
+  font-size: 1.1rem;
+  font-weight: 400;
+  font-variant-caps: small-caps;
+  letter-spacing: 0.06em;
+  border-bottom: 1px solid var(--ink);
+}
+
+.slider { display: grid; grid-template-columns: 1fr auto; gap: 0.1rem; }
+.slider input { grid-column: 1 / -1; width: 100%; margin: 0; }
+
+.split { display: grid; gap: 0.15rem; }
+.line-up { display: flex; margin-inline: 16px; }
+.line-up svg { flex: 1; min-width: 0; height: 2.1rem; fill: var(--tint); }
+.jobs { display: flex; justify-content: space-between; margin: 0; padding: 0; list-style: none; font-size: 0.9rem; }
+.jobs li { margin: 0; font-weight: 700; color: var(--tint); }
+
+.weather { display: grid; grid-template-columns: repeat(6, 1fr); gap: 0.25rem; }
+.weather button { flex-direction: column; gap: 0; min-width: 0; height: auto; padding: 0.35rem 0 0.1rem; color: #85590f; }
+.weather button[aria-pressed="true"] { color: var(--plate); background: #4c6a80; border-color: #4c6a80; }

@@ -1,0 +1,167 @@
+// What the director tries out: the size of the trench, the crew, and the weeks with their weather.
+import icons { Icon }
+import widgets/range_slider { Range }
+import ./calendar { Calendar }
+import ./crew { Crew, largest_crew }
+import ./desk
+import ./figures
+
+pub view Choices() {
+  plan = desk.plan
+
+  <section class="choices" aria-label="The plan">
+    <fieldset>
+      <legend>"The opening"</legend>
+      <Slider
+        label="Length"
+        reading="{figures.plain(plan.trench.length, 100)} m"
+        amount={plan.trench.length}
+        low={200}
+        high={2000}
+        step={50}
+        on.slide={desk.revise(it => it.trench.length = value)}
+      />
+      <Slider
+        label="Width"
+        reading="{figures.plain(plan.trench.width, 100)} m"
+        amount={plan.trench.width}
+        low={200}
+        high={1200}
+        step={50}
+        on.slide={desk.revise(it => it.trench.width = value)}
+      />
+      <p class="hint">
+        if plan.trench.step_width == 0 {
+          "The sides are assumed to be shored, with no steps."
+        } else {
+          "Each side is assumed to step in {figures.plain(plan.trench.step_width, 100)} m "
+          "for every {figures.plain(plan.trench.wall_height, 100)} m of depth."
+        }
+      </p>
+    </fieldset>
+    <fieldset>
+      <legend>"The crew"</legend>
+      <Slider
+        label="People"
+        reading="{plan.crew.size()}"
+        amount={plan.crew.size()}
+        low={1}
+        high={largest_crew}
+        on.slide={desk.revise(it => it.crew = it.crew.resized(value))}
+      />
+      <Split crew={plan.crew}/>
+    </fieldset>
+    <fieldset>
+      <legend>"The season"</legend>
+      <Slider
+        label="Weeks"
+        reading="{plan.calendar.weeks}, to {plan.calendar.name_of(plan.calendar.last_day())}"
+        amount={plan.calendar.weeks}
+        low={1}
+        high={12}
+        on.slide={desk.revise(it => it.calendar.weeks = value)}
+      />
+      <Weather calendar={plan.calendar}/>
+    </fieldset>
+  </section>
+}
+
+view Slider(
+  label: Str,
+  reading: Str,
+  amount: Int,
+  low: Int,
+  high: Int,
+  step: Int = 1,
+  on.slide: Int,
+) {
+  <div class="slider">
+    <span aria-hidden="true">{label}</span>
+    <b aria-hidden="true">{reading}</b>
+    <input
+      type="range"
+      aria-label={label}
+      aria-valuetext={reading}
+      min={low}
+      max={high}
+      step={step}
+      value={amount}
+      on.input={on.slide(value)}
+    />
+  </div>
+}
+
+// The crew stands in a line, and the two thumbs mark where the recorders begin and end.
+fn recorders_in_line(crew: Crew) -> Range {
+  Range { low: crew.diggers, high: crew.diggers + crew.recorders }
+}
+
+view Split(crew: Crew) {
+  var thumbs = recorders_in_line(crew)
+
+  task follow_plan {
+    restart on crew
+
+    @thumbs = recorders_in_line(crew)
+  }
+
+  fn share_out() {
+    split = Crew {
+      diggers: @thumbs.low,
+      recorders: @thumbs.high - @thumbs.low,
+      washers: desk.plan.crew.size() - @thumbs.high,
+    }
+
+    desk.revise(it => it.crew = split)
+  }
+
+  <div class="split">
+    <div class="line-up" aria-hidden="true">
+      for person in 0..crew.size() {
+        job: HtmlName = if person < crew.diggers {
+          "job-digging"
+        } else if person < crew.diggers + crew.recorders {
+          "job-recording"
+        } else {
+          "job-washing"
+        }
+        <svg class={job} viewBox="0 0 14 28">
+          <path d="M1 4.6l3.2-1Q4.6 1 7 1t2.8 2.6l3.2 1-3.4.6a2.6 2.9 0 1 1-5.2 0zM4 10h6l2.5 8-1.5.5-1.3-3.5.3 12H7.8L7 19l-.8 8H4l.3-12L3 18.5 1.5 18z"/>
+        </svg>
+      }
+    </div>
+    <range_slider.Slider
+      aria-label="Split of the crew"
+      low_label="Diggers"
+      high_label="Diggers and recorders"
+      max={crew.size()}
+      value={edit @thumbs}
+      on.input={share_out()}
+    />
+    <ul class="jobs">
+      <li class="job-digging">"{crew.diggers} digging"</li>
+      <li class="job-recording">"{crew.recorders} recording"</li>
+      <li class="job-washing">"{crew.washers} washing"</li>
+    </ul>
+  </div>
+}
+
+view Weather(calendar: Calendar) {
+  <div class="weather">
+    for week in 1..=calendar.weeks {
+      is_rainy = calendar.rainy_weeks.has(week)
+      <button
+        aria-label="Rain in week {week}"
+        aria-pressed={is_rainy}
+        on.click={desk.revise(it => it.calendar.toggle_rain(week))}
+      >
+        <Icon name={if is_rainy { icons.cloud_rain } else { icons.sun }}/>
+        "{week}"
+      </button>
+    }
+  </div>
+  <p class="hint">
+    "Press a week to make it rainy. That's assumed to close the trench for "
+    "{figures.days(min(calendar.days_lost_to_rain, calendar.days_a_week))}."
+  </p>
+}
