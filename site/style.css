@@ -15,6 +15,13 @@
   --background: var(--paper);
   --foreground: var(--ink);
   --card: var(--plate);
+  --popover: var(--plate);
+  --muted: #efe6d0;
+  --secondary: #e7dbc0;
+  --accent: #dfd0af;
+  --border: var(--rule);
+  --input: #85755a;
+  --muted-foreground: var(--faded-ink);
   --radius: 3px;
   --font-size: 16px;
   --font-sans: "Iowan Old Style", "Palatino Linotype", Palatino, "Book Antiqua", "Liberation Serif", serif;
@@ -38,6 +45,8 @@
 
 /* A plate has a double frame, and a title in small capitals. */
 .plate {
+  display: flex;
+  flex-direction: column;
   min-width: 0;
   padding: 0.7rem 1rem 0.9rem;
   background: var(--plate);

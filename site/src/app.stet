@@ -1,3 +1,5 @@
+import ./attention
+import ./charts { Charts }
 import ./choices { Choices }
 import ./desk
 import ./hatching { Hatching }
@@ -5,6 +7,8 @@ import ./section { Section }
 import ./verdict { Verdict }
 
 view Page() {
+  live day = desk.season.day(attention.day)
+
   <div class="monograph light">
     <header class="masthead">
       <h1>"Will We Reach the Bottom?"</h1>
@@ -15,7 +19,11 @@ view Page() {
       <Choices/>
       <section class="plate">
         <h2><span>"Plate I."</span>" Section across the trench"</h2>
-        <Section season={desk.season} day={desk.season.day(desk.season.deepest_day())}/>
+        <Section season={desk.season} day={@day}/>
+      </section>
+      <section class="plate">
+        <h2><span>"Plate II."</span>" The season, evening by evening"</h2>
+        <Charts season={desk.season} day={@day}/>
       </section>
     </main>
     <Hatching/>

@@ -73,6 +73,10 @@ pub fn Calendar.date_of(self, day: Int) -> Date {
 
 // The day's date, as in "Mon 5 Jul".
 pub fn Calendar.name_of(self, day: Int) -> Text {
+  "{weekdays[@date_of(day).weekday() - 1]} {@short_name_of(day)}"
+}
+
+pub fn Calendar.short_name_of(self, day: Int) -> Text {
   date = @date_of(day)
-  "{weekdays[date.weekday() - 1]} {date.day} {months[date.month - 1]}"
+  "{date.day} {months[date.month - 1]}"
 }

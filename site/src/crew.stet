@@ -61,6 +61,18 @@ pub data Roster {
   idle: Hands,
 }
 
+pub type Job = digging | recording | backfilling | washing | idle
+
+pub fn Roster.on(self, job: Job) -> Hands {
+  match job {
+    :digging => @digging
+    :recording => @recording
+    :backfilling => @backfilling
+    :washing => @washing
+    :idle => @idle
+  }
+}
+
 // Whoever has no work in the trench washes pottery, as long as `washers_wanted` has room for them.
 pub fn Crew.roster(self, stage: Stage, washers_wanted: Size) -> Roster {
   // Nobody works two jobs at once, and nobody goes missing.

@@ -23,6 +23,9 @@ pub fn volume(liters: Int) -> Text { "{to_tenths(liters, 1000)} m³" }
 
 pub fn loose_volume(centiliters: Int) -> Text { "{to_tenths(centiliters, 100_000)} m³" }
 
+// Rounds loosened soil to the tenth of a cubic meter that's printed.
+pub fn to_printed(centiliters: Int) -> Int { (centiliters + 5000) / 10_000 * 10_000 }
+
 // A tray that's partly full still counts, so that a backlog never reads as none.
 pub fn whole_trays(parts: Int) -> Int { parts.ceil_div(parts_in_one) }
 

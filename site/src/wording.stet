@@ -1,6 +1,9 @@
 // What the page says about a season.
+import ./crew { Job, Roster, Stage }
 import ./figures
+import ./plan { Plan }
 import ./season { Season, Verdict, longest_overrun }
+import ./works { Works }
 
 pub fn answer(verdict: Verdict) -> Text {
   match verdict {
@@ -52,4 +55,25 @@ fn what_is_unfinished(season: Season) -> Text {
 
 pub fn backfill_deadline(season: Season) -> Text {
   season.plan.calendar.name_of(season.last_backfill_start() else return "No day will do")
+}
+
+pub fn activity(plan: Plan, stage: Stage) -> Text {
+  match stage {
+    :digging(layer) if plan.crew.diggers == 0 => "{plan.layers[layer].name}: no diggers"
+    :digging(layer) => "{plan.layers[layer].name}: digging"
+    :recording(layer) => "{plan.layers[layer].name}: held up by recording"
+    :recording_floor => "Recording the floor"
+    :backfilling => "Backfilling"
+    :rained_off => "Rained off"
+    :closed => "Trench closed"
+  }
+}
+
+// The soil that's been dug, and where it is now. What has been returned is rounded so that the
+// figures add up as they're printed.
+pub fn soil_account(works: Works) -> Text {
+  (heap, loosened) =
+    (figures.to_printed(works.heap), figures.to_printed(works.heap + works.returned))
+  dug = "{figures.volume(works.dug())} dug loosens to {figures.loose_volume(loosened)}"
+  "{dug}: {figures.loose_volume(heap)} on the heap and {figures.loose_volume(loosened - heap)} returned."
 }

@@ -1,0 +1,81 @@
+import test_tabs { BrowserTab, css, open_tab, wait }
+
+with test_tabs
+
+fn height(tab: BrowserTab, chart: Str, day: Int) -> Text? {
+  tab.attribute(css(`.chart-` + chart + ` .column[x="` + "{day - 1}" + `"]`), "height")
+}
+
+// On day 1, six diggers take 12 m³ from 48 m² of topsoil. It loosens by 25%, and gives 3.6 trays.
+test "each chart draws its own series" {
+  tab = open_tab("/")
+  expect ["depth", "spoil", "trays"].map(chart => height(tab, chart, 1)) == ["25", "1500", "360"]
+  expect [2, 5, 21, 28].map(day => height(tab, "depth", day)) == ["30", "80", "260", "0"]
+  expect [23, 24].map(day => height(tab, "spoil", day)) == ["11320", "8620"]
+  expect tab.attribute(css(`.chart-spoil .column[x="0"]`), "y") == "10500"
+  expect tab.texts(css(".chart-spoil .axis span")) == ["120 m³", "0"]
+  expect tab.attribute(css(`.chart-crew .job-recording[x="0"]`), "y") == "1"
+  expect tab.attribute(css(`.chart-crew .job-recording[x="0"]`), "height") == "2"
+}
+
+test "the charts mark the rain, the morning of the deadline, and an overrun" {
+  tab = open_tab("/")
+  expect tab.count(css(".chart-depth .rain")) == 3 and tab.count(css(".overrun")) == 0
+  expect tab.attribute(css(".chart-depth .deadline"), "x1") == "25"
+  tab.type("Weeks", "5")
+  expect tab.attribute(css(".chart-depth .deadline"), "x1") == "20"
+  expect tab.attribute(css(".chart-depth .overrun"), "x") == "25"
+  expect tab.attribute(css(".chart-depth .overrun"), "width") == "3"
+}
+
+test "choosing a day shows it in the readings and in the section" {
+  tab = open_tab("/")
+  tab.type("Day", "1")
+  expect tab.texts(css("figcaption b")) == ["0.25 m", "15.0 m³", "4 trays"]
+  expect tab.texts(css(".chart-crew .swatch")) == ["6 digging", "2 recording", "1 idle"]
+  expect tab.attribute(css(".hole"), "points") == "109.4,132.0 109.4,152.0 442.6,152.0 442.6,132.0"
+  tab.type("Day", "25")
+  expect tab.texts(css(".today")) == ["Day 25, Fri 6 Aug. Backfilling."]
+  expect tab.texts(css(".account"))
+    == ["88.0 m³ dug loosens to 113.2 m³: 59.2 m³ on the heap and 54.0 m³ returned."]
+  expect tab.texts(css(".heap text")) == ["Spoil, 59.2 m³"]
+
+  // That leaves 46.0 m³ of the hole open, which is 95 cm of its top step.
+  expect (tab.attribute(css(".backfill .tint"), "points") else "").starts_with("109.4,208.0 ")
+}
+
+test "the season plays, pauses, stops at its end and can be played again" {
+  tab = open_tab("/")
+  tab.click("Play the season")
+  wait(1s)
+  tab.click("Pause")
+  wait(1s)
+  expect tab.value("Day") == "4"
+  tab.click("Play the season")
+  wait(10s)
+  expect tab.value("Day") == "30"
+  tab.click("Play the season")
+  expect tab.value("Day") == "1"
+}
+
+test "changing the plan during play goes back to the deepest day" {
+  tab = open_tab("/")
+  tab.type("Day", "29")
+  tab.click("Play the season")
+  tab.type("Weeks", "1")
+  wait(2s)
+  expect tab.value("Day") == "5" and tab.is_visible("Play the season")
+}
+
+test "pointing at a chart previews a day, and a click keeps it" {
+  tab = open_tab("/")
+  tab.point_at(css(".chart-depth svg"), 0.5, 10.0)
+  expect tab.value("Day") == "1"
+  tab.hover(css("h1"))
+  expect tab.value("Day") == "21"
+  tab.point_at(css(".chart-depth svg"), 0.5, 10.0)
+  tab.pointer_down()
+  tab.pointer_up()
+  tab.hover(css("h1"))
+  expect tab.value("Day") == "1"
+}

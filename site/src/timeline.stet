@@ -1,0 +1,65 @@
+// What runs along the charts' shared axis: the deadline above it, and the weeks and a slider below.
+import icons { Icon }
+import ./attention
+import ./calendar { Calendar }
+import ./season { Day, Season }
+import ./wording
+
+fn percent(days: Int, span: Int) -> F64 { 100.0 * F64(days) / F64(span) }
+
+pub view DeadlineFlag(season: Season, span: Int) {
+  <div class="strip">
+    if season.last_backfill_start() is some(latest) {
+      <span
+        class="flag"
+        class.flipped={latest * 2 > span}
+        style.left="{percent(latest - 1, span)}%"
+      >
+        "Last day to start backfill"
+      </span>
+    }
+  </div>
+}
+
+pub view Weeks(calendar: Calendar, span: Int) {
+  // At most six dates fit along the axis.
+  days_apart = span.ceil_div(calendar.days_a_week * 6) * calendar.days_a_week
+
+  <div class="strip" aria-hidden="true">
+    for tick in 0..span / days_apart {
+      <span class="week" style.left="{percent(tick * days_apart, span)}%">
+        {calendar.short_name_of(tick * days_apart + 1)}
+      </span>
+    }
+  </div>
+}
+
+pub view DayPicker(season: Season, day: Day, span: Int) {
+  calendar = season.plan.calendar
+
+  <div class="day-picker">
+    <button
+      class="icon small"
+      aria-label={if attention.is_playing { "Pause" } else { "Play the season" }}
+      on.click={attention.play_or_pause()}
+    >
+      <Icon name={if attention.is_playing { icons.pause } else { icons.play }}/>
+    </button>
+    <input
+      type="range"
+      aria-label="Day"
+      aria-valuetext={calendar.name_of(day.number)}
+      min="1"
+      max={season.days.size}
+      style.width="{percent(season.days.size, span)}%"
+      value={day.number}
+      on.input={attention.choose_day(value)}
+    />
+  </div>
+  <p class="today">
+    <b>"Day {day.number}, {calendar.name_of(day.number)}"</b>
+    if day.number > calendar.last_day() { " (past the end)" }
+    ". {wording.activity(season.plan, day.stage)}."
+  </p>
+  <p class="account hint">{wording.soil_account(day.works)}</p>
+}
