@@ -94,3 +94,16 @@
   .desk { grid-template-columns: 15.5rem minmax(0, 1.15fr) minmax(0, 1fr); }
   .desk > .choices { grid-area: 1 / 1 / span 4; position: sticky; top: 1rem; align-self: start; padding-right: 0.75rem; }
 }
+
+/* Tables are ruled as in a book. */
+.ruled { border: 0; border-radius: 0; background: none; }
+.ruled table { font-size: 0.95rem; }
+.ruled tr { --row-background: var(--plate); }
+.ruled tr.lit { --row-background: #ffe9a3; }
+.ruled :is(th, td) { height: auto; padding: 0.1rem 0.4rem; }
+.ruled th { font-size: inherit; font-style: italic; font-weight: 400; background: var(--plate); border-bottom: 1px solid var(--ink); }
+
+@media (width < 34rem) {
+  .layer-key table { font-size: 0.85rem; }
+  .layer-key td:is(:first-child, :last-child) { white-space: normal; }
+}

@@ -3,6 +3,7 @@ import ./charts { Charts }
 import ./choices { Choices }
 import ./desk
 import ./hatching { Hatching }
+import ./layer_key { LayerKey }
 import ./section { Section }
 import ./verdict { Verdict }
 
@@ -20,6 +21,7 @@ view Page() {
       <section class="plate">
         <h2><span>"Plate I."</span>" Section across the trench"</h2>
         <Section season={desk.season} day={@day}/>
+        <LayerKey season={desk.season}/>
       </section>
       <section class="plate">
         <h2><span>"Plate II."</span>" The season, evening by evening"</h2>

@@ -1,13 +1,27 @@
-// The day that the director is looking at, which links the section to the charts.
+// The day and the layer that the director is looking at, which link the section to the charts.
 import ./desk
 
 var chosen_day: Int? = none
 var hovered_day: Int? = none
 pub var is_playing = false
 
+// These are ids, so that they stay with a layer that's moved.
+pub var chosen_layer: Int? = none
+var hovered_layer: Int? = none
+
+// The position of the layer whose days are lit up.
+pub live lit_layer =
+  desk.plan.layers.find_where(layer => layer.id == (@hovered_layer else @chosen_layer))
+
 // Until a day is chosen, the page shows the trench at its deepest.
 pub live day =
   min(@hovered_day else @chosen_day else desk.season.deepest_day(), desk.season.days.size)
+
+pub fn hover_layer(id: Int?) { @hovered_layer = id }
+
+pub fn toggle_layer(id: Int) {
+  @chosen_layer = if @chosen_layer == id { none } else { id }
+}
 
 pub fn choose_day(number: Int) {
   @is_playing = false

@@ -16,6 +16,8 @@ svg * { vector-effect: non-scaling-stroke; }
 .stage-rain { --tint: #9db4c4; }
 .stage-floor { --tint: #b9594a; }
 .rain { fill: #dde6ea; }
+.lit { fill: #ffe9a3; mix-blend-mode: multiply; shape-rendering: crispEdges; }
+.veil { fill: var(--plate); opacity: 0.68; shape-rendering: crispEdges; }
 .overrun { fill: var(--madder); opacity: 0.14; }
 .season-end { stroke: var(--ink); stroke-width: 1.5; }
 .deadline { stroke: var(--madder); stroke-width: 2; stroke-dasharray: 5 3; }

@@ -92,7 +92,7 @@ fn day_under(event: PointerEvent, span: Int) -> Int {
   1 + (event.x / max(event.width, 1.0) * F64(span)).floor().to_int_clamped(0, span - 1)
 }
 
-// What every chart has: its rain, the days past the season's end, the deadline and the cursor.
+// What every chart has: its rain, the lit layer's days, any overrun, the deadline and the cursor.
 view Plot(label: Str, season: Season, span: Int, height: Int, children: view()) {
   last_day = season.plan.calendar.last_day()
 
@@ -111,6 +111,16 @@ view Plot(label: Str, season: Season, span: Int, height: Int, children: view()) 
       }
     }
     children()
+    if attention.lit_layer is some(layer) {
+      for at, day in season.days {
+        <rect
+          class={if day.stage.layer() == layer { "lit" } else { "veil" }}
+          x={at}
+          width="1"
+          height={height}
+        />
+      }
+    }
     if season.days.size > last_day {
       <rect class="overrun" x={last_day} width={season.days.size - last_day} height={height}/>
     }

@@ -1,6 +1,9 @@
 .section { display: block; width: 100%; user-select: none; }
 text { font-size: 14px; font-style: italic; fill: var(--ink); }
 
+.stratum { cursor: pointer; transition: opacity 0.15s; }
+.dimmed { opacity: 0.35; }
+
 .tint { fill: var(--tint); }
 .hatch { fill: var(--hatch); stroke: var(--ink); stroke-width: 0.7; stroke-linejoin: round; }
 .faint { opacity: 0.3; }

@@ -1,4 +1,5 @@
 // The section drawing: the expected layers, and the trench as it stands on one evening.
+import ./attention
 import ./figures
 import ./plan { Plan }
 import ./season { Day, Season }
@@ -33,7 +34,15 @@ view Stratum(frame: Frame, plan: Plan, at: Size) {
   band = points(frame.band(plan, at))
   level = frame.label_levels(plan)[at]
 
-  <g class="stratum soil-{layer.soil.name}">
+  // The key has a button for each layer, which does the same for the keyboard.
+  <g
+    class="stratum soil-{layer.soil.name}"
+    role="presentation"
+    class.dimmed={attention.lit_layer is some(lit) and lit != at}
+    on.pointerenter={if not event.touch { attention.hover_layer(layer.id) }}
+    on.pointerleave={attention.hover_layer(none)}
+    on.click={attention.toggle_layer(layer.id)}
+  >
     <polygon class="tint" points={band}/>
     <polygon class="hatch" points={band}/>
     <line

@@ -1,0 +1,85 @@
+// The key under the section: what each layer costs, and how much thicker it could be.
+import fields
+import extra/data_table
+import ./attention
+import ./figures
+import ./margins { Margin, margin }
+import ./plan { Soil }
+import ./season { Season }
+
+pub data Entry { id: Int, name: Text, soil: Soil, volume: Text, days: Int, could_be: Text }
+
+pub Entry is fields.Fields
+
+fn describe(found: Margin, thickness: Int) -> Text {
+  extra = "+{found.up_to - thickness} cm"
+  match found.limit {
+    :time => "{extra}, then time runs out"
+    :sides => "{extra}, then the sides meet"
+    :thickest_layer => "{extra}, to the model's limit"
+  }
+}
+
+fn entry_for(season: Season, at: Size) -> Entry {
+  layer = season.plan.layers[at]
+  Entry {
+    id: layer.id,
+    name: layer.name,
+    soil: layer.soil,
+    volume: figures.volume(season.plan.liters_in(at)),
+    days: season.days_of(at).size,
+    could_be: margin(season.plan, at).map(found => describe(found, layer.thickness))
+      else "no margin",
+  }
+}
+
+pub view LayerKey(season: Season) {
+  live entries = List.filled_by(season.plan.layers.size, at => entry_for(season, at))
+  live columns = [
+    data_table.column("name", "Layer", sortable: false),
+    data_table.column("volume", "To dig", sortable: false, numeric: true),
+    data_table.column("days", "Days", sortable: false),
+    data_table.column("could_be", "Could be thicker by", sortable: false),
+  ]
+  live table = data_table.table(@entries, entry => "{entry.id}", @columns)
+
+  <data_table.Table
+    table={@table}
+    label="Layers and their margins"
+    cards={false}
+    class="ruled layer-key"
+  >
+    view row(index, row) {
+      <data_table.TableRow
+        table={@table}
+        index={index}
+        row={row}
+        cell={Cell}
+        class.lit={attention.lit_layer == index}
+        on.pointerenter={if not event.touch { attention.hover_layer(row.record.id) }}
+        on.pointerleave={attention.hover_layer(none)}
+      />
+    }
+  </data_table.Table>
+  <p class="hint">
+    "Touch a layer to light up its days. Each margin is for one layer alone, "
+    "which pushes those under it down into narrower steps."
+  </p>
+}
+
+view Cell(entry: Entry, field: Text) {
+  match field {
+    "name" => {
+      <button
+        class="plain soil-{entry.soil.name}"
+        aria-pressed={attention.chosen_layer == entry.id}
+        on.click={attention.toggle_layer(entry.id)}
+      >
+        <span>{entry.name}</span>
+      </button>
+    }
+    "volume" => "{entry.volume}"
+    "days" => "{entry.days}"
+    else => "{entry.could_be}"
+  }
+}

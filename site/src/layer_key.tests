@@ -1,0 +1,44 @@
+import test_tabs { BrowserTab, css, open_tab, role }
+
+with test_tabs
+
+fn lit_days(tab: BrowserTab, chart: Str) -> List<Int> {
+  List
+    .filled_by(30, at => at + 1)
+    .filter(day => tab.count(css(".chart-{chart} .lit[x=\"{day - 1}\"]")) == 1)
+}
+
+// Each centimeter of the yard is 80 liters. Its three days and the two spare ones can dig 13.5 m³,
+// which is 73 cm more than its 7.6 m³. Those 40.3 sheets would need a sixth day, and 71 cm gives
+// 39.8.
+test "the key gives each layer's volume, days and margin" {
+  tab = open_tab("/")
+  expect tab.texts(css(".layer-key td:nth-child(2)"))
+    == ["14.4 m³", "24.0 m³", "22.8 m³", "12.0 m³", "7.2 m³", "7.6 m³"]
+  expect tab.texts(css(".layer-key td:nth-child(3)")) == ["2", "3", "2", "4", "4", "3"]
+  expect tab.texts(css(".layer-key td:nth-child(4)"))[5] == "+71 cm, then time runs out"
+  tab.type("Weeks", "12")
+  expect tab.texts(css(".layer-key td:nth-child(4)"))[5] == "+100 cm, then the sides meet"
+  tab.type("Weeks", "5")
+  expect tab.texts(css(".layer-key td:nth-child(4)")).all(text => text == "no margin")
+}
+
+test "choosing a layer lights up its days in every chart, but not the rain between them" {
+  tab = open_tab("/")
+  tab.click(role(:button, "Roman midden"))
+  tab.hover(css("h1"))
+  for chart in ["depth", "spoil", "trays", "crew"] { expect lit_days(tab, chart) == [8, 9, 10, 14] }
+  expect tab.texts(css(".stratum:not(.dimmed) .name")) == ["Roman midden"]
+  tab.click(role(:button, "Roman midden"))
+  tab.hover(css("h1"))
+  expect tab.count(css(".lit")) == 0
+}
+
+test "pointing at the section lights a layer for the moment, and a click keeps it lit" {
+  tab = open_tab("/")
+  tab.click(css(".stratum.soil-loam .name"))
+  tab.hover(css(".stratum.soil-burnt .name"))
+  expect lit_days(tab, "trays") == [15, 16, 17, 18]
+  tab.hover(css("h1"))
+  expect lit_days(tab, "trays") == [1, 2]
+}
