@@ -1,10 +1,12 @@
 import ./attention
 import ./charts { Charts }
 import ./choices { Choices }
+import ./comparison { Comparison }
 import ./desk
 import ./hatching { Hatching }
 import ./layer_key { LayerKey }
 import ./section { Section }
+import ./toolbar { Toolbar }
 import ./verdict { Verdict }
 
 view Page() {
@@ -14,18 +16,20 @@ view Page() {
     <header class="masthead">
       <h1>"Will We Reach the Bottom?"</h1>
       <p>"One season at Alder Knap, an imaginary site. Every layer and rate is an assumption."</p>
+      <Toolbar/>
     </header>
     <main class="desk">
       <Verdict season={desk.season}/>
       <Choices/>
+      if desk.pinned is some(pinned) { <Comparison season={desk.season} pinned={pinned}/> }
       <section class="plate">
         <h2><span>"Plate I."</span>" Section across the trench"</h2>
-        <Section season={desk.season} day={@day}/>
+        <Section season={desk.season} pinned={desk.pinned?.plan} day={@day}/>
         <LayerKey season={desk.season}/>
       </section>
       <section class="plate">
         <h2><span>"Plate II."</span>" The season, evening by evening"</h2>
-        <Charts season={desk.season} day={@day}/>
+        <Charts season={desk.season} pinned={desk.pinned} day={@day}/>
       </section>
     </main>
     <Hatching/>

@@ -3,6 +3,7 @@
 figure { display: grid; flex: 3; grid-template: auto minmax(4.5rem, 1fr) / var(--axis-width) minmax(0, 1fr); gap: 0; margin: 0 0 0.4rem; }
 .chart-crew { flex: 2.2; grid-template-rows: auto minmax(3rem, 1fr); margin: 0; }
 figcaption { display: flex; grid-column: 2; gap: 0.6rem; align-items: baseline; margin: 0; font-size: 0.95rem; color: var(--ink); white-space: nowrap; }
+figcaption i { color: var(--indigo); }
 .swatch { font-size: 0.85rem; }
 .swatch::before { content: ""; display: inline-block; width: 0.65em; height: 0.65em; margin-right: 0.25em; background: var(--tint); outline: 1px solid #2e251b55; }
 
@@ -19,6 +20,7 @@ svg * { vector-effect: non-scaling-stroke; }
 .lit { fill: #ffe9a3; mix-blend-mode: multiply; shape-rendering: crispEdges; }
 .veil { fill: var(--plate); opacity: 0.68; shape-rendering: crispEdges; }
 .overrun { fill: var(--madder); opacity: 0.14; }
+.pinned { fill: none; stroke: var(--indigo); stroke-width: 2; }
 .season-end { stroke: var(--ink); stroke-width: 1.5; }
 .deadline { stroke: var(--madder); stroke-width: 2; stroke-dasharray: 5 3; }
 .cursor { fill: none; stroke: var(--ink); stroke-width: 1.3; }

@@ -8,13 +8,13 @@ import ./season { Day, Season }
 import ./series { Series, axis_end }
 import ./timeline { DeadlineFlag, DayPicker, Weeks }
 
-pub view Charts(season: Season, day: Day) {
-  span = season.days.size
+pub view Charts(season: Season, pinned: Season?, day: Day) {
+  span = max(season.days.size, pinned?.days.size else 0)
 
   <div class="charts">
     <DeadlineFlag season={season} span={span}/>
     for series in Series.all {
-      <SeriesChart series={series} season={season} day={day} span={span}/>
+      <SeriesChart series={series} season={season} pinned={pinned} day={day} span={span}/>
     }
     <CrewChart season={season} day={day} span={span}/>
     <Weeks calendar={season.plan.calendar} span={span}/>
@@ -32,13 +32,25 @@ fn tint_of(plan: Plan, stage: Stage) -> HtmlName {
   }
 }
 
-view SeriesChart(series: Series, season: Season, day: Day, span: Int) {
+// A line that's level across each day.
+fn stairs(levels: [Int]) -> Text {
+  List.filled_by(levels.size, at => "{at},{levels[at]} {at + 1},{levels[at]}").join(" ")
+}
+
+view SeriesChart(series: Series, season: Season, pinned: Season?, day: Day, span: Int) {
   live amounts = series.amounts(season)
-  live end = axis_end(@amounts.max() else 0)
+  live pinned_amounts = pinned.map(other => series.amounts(other)) else []
+  live end = axis_end((@amounts + @pinned_amounts).max() else 0)
   hangs = series == :depth
 
   <figure class="chart-{series.name}" class.hangs={hangs}>
-    <figcaption>{series.title}<b>{series.reading(season, day)}</b></figcaption>
+    <figcaption>
+      {series.title}
+      <b>{series.reading(season, day)}</b>
+      if pinned is some(other) and other.days.get(day.number - 1) is some(same_day) {
+        <i>"pinned {series.reading(other, same_day)}"</i>
+      }
+    </figcaption>
     <div class="axis" aria-hidden="true">
       <span>"{figures.plain(@end, 100)} {series.unit}"</span><span>"0"</span>
     </div>
@@ -50,6 +62,12 @@ view SeriesChart(series: Series, season: Season, day: Day, span: Int) {
           width="1"
           y={if hangs { 0 } else { @end - @amounts[at] }}
           height={@amounts[at]}
+        />
+      }
+      if pinned is not none {
+        <polyline
+          class="pinned"
+          points={stairs(@pinned_amounts.map(amount => if hangs { amount } else { @end - amount }))}
         />
       }
     </Plot>

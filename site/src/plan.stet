@@ -81,3 +81,17 @@ pub fn Plan.with_thickness(self, layer: Size, thickness: Thickness) -> Plan {
   changed.layers[layer].thickness = thickness
   changed
 }
+
+// Whether two plans differ at most in their opening, their crew, their weeks and their weather.
+pub fn Plan.has_assumptions_of(self, other: Plan) -> Bool {
+  other == Plan {
+    ..self,
+    trench: Trench { ..@trench, length: other.trench.length, width: other.trench.width },
+    crew: other.crew,
+    calendar: Calendar {
+      ..@calendar,
+      weeks: other.calendar.weeks,
+      rainy_weeks: other.calendar.rainy_weeks,
+    },
+  }
+}

@@ -8,9 +8,9 @@ import ./section_layout {
 }
 import ./section_scales { DepthScale, FromAbove, ScaleBar }
 
-pub view Section(season: Season, day: Day) {
+pub view Section(season: Season, pinned: Plan?, day: Day) {
   plan = season.plan
-  frame = Frame.around([plan])
+  frame = Frame.around([plan, pinned else plan])
 
   <svg
     class="section"
@@ -23,6 +23,9 @@ pub view Section(season: Season, day: Day) {
     <Floor frame={frame} depth={plan.floor_depth()}/>
     for at, layer in plan.layers { <Stratum frame={frame} plan={plan} at={at}/> }
     <Cutting frame={frame} season={season} day={day}/>
+    if pinned is some(other) {
+      <polyline class="pinned" points={points(frame.outline(other.trench, 0, other.reach()))}/>
+    }
     <FloorNote frame={frame} plan={plan}/>
     <DepthScale frame={frame}/>
     <ScaleBar frame={frame}/>

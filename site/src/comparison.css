@@ -1,0 +1,2 @@
+.row { margin-top: 0.4rem; }
+.comparison :global(tbody tr + tr td) { color: var(--indigo); }

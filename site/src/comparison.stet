@@ -1,0 +1,61 @@
+// The plan on the desk, set against the one that's pinned.
+import fields
+import extra/data_table
+import ./desk
+import ./figures
+import ./season { Season }
+import ./wording
+
+pub data Summary {
+  plan: Text,
+  opening: Text,
+  crew: Text,
+  weeks: Text,
+  floor: Text,
+  deadline: Text,
+  unwashed: Text,
+  answer: Text,
+}
+
+pub Summary is fields.Fields
+
+fn summarize(name: Str, season: Season) -> Summary {
+  (trench, crew, calendar) = (season.plan.trench, season.plan.crew, season.plan.calendar)
+  Summary {
+    plan: name,
+    opening: figures.sides(trench.length, trench.width),
+    crew: "{crew.diggers} + {crew.recorders} + {crew.washers}",
+    weeks: "{calendar.weeks}, {calendar.rainy_weeks.count(week => week <= calendar.weeks)} rainy",
+    floor: figures.area(season.plan.floor_area()),
+    deadline: wording.backfill_deadline(season),
+    unwashed: figures.trays(season.last_day().works.unwashed),
+    answer: wording.answer(season.verdict),
+  }
+}
+
+pub view Comparison(season: Season, pinned: Season) {
+  live summaries: List<Summary> = [summarize("This plan", season), summarize("Pinned", pinned)]
+  live columns = [
+    data_table.column("plan", "Plan", sortable: false),
+    data_table.column("opening", "Opening", sortable: false),
+    data_table.column("crew", "Dig + record + wash", sortable: false),
+    data_table.column("weeks", "Weeks", sortable: false),
+    data_table.column("floor", "Floor", sortable: false),
+    data_table.column("deadline", "Start backfill by", sortable: false),
+    data_table.column("unwashed", "Unwashed", sortable: false),
+    data_table.column("answer", "Does it fit?", sortable: false),
+  ]
+  live table = data_table.table(@summaries, summary => summary.plan, @columns)
+
+  <section class="plate spread comparison" aria-label="Comparison">
+    <data_table.Table table={@table} label="This plan and the pinned one" class="ruled"/>
+    <div class="row">
+      <p class="hint">
+        "The pinned plan is drawn in blue, working day against working day."
+        if not season.plan.has_assumptions_of(pinned.plan) { <b>" Its assumptions differ too."</b> }
+      </p>
+      <button class="small end" on.click={desk.swap_with_pinned()}>"Swap plans"</button>
+      <button class="small" on.click={desk.unpin()}>"Unpin"</button>
+    </div>
+  </section>
+}

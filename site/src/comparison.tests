@@ -1,0 +1,41 @@
+import test_tabs { BrowserTab, css, open_tab }
+
+with test_tabs
+
+const first =
+  "8 × 6 m | 6 + 2 + 1 | 6, 1 rainy | 8.0 m² | Mon 9 Aug | 16 trays | Yes, with 2 days to spare."
+
+fn rows(tab: BrowserTab) -> List<Text> {
+  tab.texts(css(".comparison td")).chunks(8).map(cells => cells.join(" | "))
+}
+
+test "a pinned plan stays as it was while the other changes" {
+  tab = open_tab("/")
+  tab.click("Pin this plan")
+  tab.type("Width", "400")
+  expect rows(tab)[0].starts_with("This plan | 8 × 4 m | 6 + 2 + 1 | 6, 1 rainy | 0.0 m²")
+  expect rows(tab)[1] == "Pinned | {first}"
+
+  // The narrower trench has all 9.6 m³ of its topsoil out on the first day.
+  tab.type("Day", "1")
+  expect tab.texts(css("figcaption b")) == ["0.30 m", "12.0 m³", "3 trays"]
+  expect tab.texts(css("figcaption i")) == ["pinned 0.25 m", "pinned 15.0 m³", "pinned 4 trays"]
+  expect (tab.attribute(css(".chart-depth .pinned"), "points") else "").starts_with(
+    "0,25 1,25 1,30"
+  )
+  expect (tab.attribute(css(".chart-spoil .pinned"), "points") else "").starts_with("0,10500 ")
+  expect (tab.attribute(css(".section .pinned"), "points") else "").starts_with("109.4,132.0 ")
+}
+
+test "plans can be swapped and unpinned" {
+  tab = open_tab("/")
+  tab.click("Pin this plan")
+  tab.type("Weeks", "12")
+  tab.type("Day", "60")
+  expect tab.count(css("figcaption i")) == 0
+  tab.click("Swap plans")
+  expect rows(tab)[0] == "This plan | {first}" and rows(tab)[1].contains("12, 1 rainy")
+  expect tab.attribute(css(".chart-depth svg"), "viewBox") == "0 0 60 300"
+  tab.click("Unpin")
+  expect rows(tab).is_empty() and tab.count(css(".pinned")) == 0 and tab.value("Weeks") == "6"
+}
