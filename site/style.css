@@ -107,3 +107,15 @@
   .layer-key table { font-size: 0.85rem; }
   .layer-key td:is(:first-child, :last-child) { white-space: normal; }
 }
+
+fieldset { display: grid; gap: 0.45rem; align-content: start; min-width: 0; margin: 0; padding: 0; border: 0; }
+legend {
+  width: 100%;
+  margin-bottom: 0.5rem;
+  padding: 0;
+  font-size: 1.1rem;
+  font-weight: 400;
+  font-variant-caps: small-caps;
+  letter-spacing: 0.06em;
+  border-bottom: 1px solid var(--ink);
+}

@@ -1,3 +1,4 @@
+import widgets/toasts
 import ./attention
 import ./charts { Charts }
 import ./choices { Choices }
@@ -5,6 +6,7 @@ import ./comparison { Comparison }
 import ./desk
 import ./hatching { Hatching }
 import ./layer_key { LayerKey }
+import ./rates_editor { RatesEditor }
 import ./section { Section }
 import ./toolbar { Toolbar }
 import ./verdict { Verdict }
@@ -31,7 +33,12 @@ view Page() {
         <h2><span>"Plate II."</span>" The season, evening by evening"</h2>
         <Charts season={desk.season} pinned={desk.pinned} day={@day}/>
       </section>
+      <section class="plate spread">
+        <h2><span>"Assumptions."</span>" The rates, which are invented. Put in your own."</h2>
+        <RatesEditor/>
+      </section>
     </main>
+    <toasts.ToastList/>
     <Hatching/>
   </div>
 }

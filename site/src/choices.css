@@ -1,15 +1,4 @@
 .choices { display: grid; grid-template-columns: repeat(auto-fit, minmax(13.5rem, 1fr)); gap: 1.1rem 2rem; align-content: start; }
-fieldset { display: grid; gap: 0.45rem; align-content: start; min-width: 0; margin: 0; padding: 0; border: 0; }
-legend {
-  width: 100%;
-  margin-bottom: 0.5rem;
-  padding: 0;
-  font-size: 1.1rem;
-  font-weight: 400;
-  font-variant-caps: small-caps;
-  letter-spacing: 0.06em;
-  border-bottom: 1px solid var(--ink);
-}
 
 .slider { display: grid; grid-template-columns: 1fr auto; gap: 0.1rem; }
 .slider input { grid-column: 1 / -1; width: 100%; margin: 0; }

@@ -1,0 +1,132 @@
+// The assumptions that hold for the whole site.
+import time { Date }
+import widgets/toasts
+import ./calendar { FirstDay }
+import ./desk
+import ./measures { Measure }
+import ./number_field { NumberField }
+
+pub view RatesEditor() {
+  (trench, rates, calendar) = (desk.plan.trench, desk.plan.rates, desk.plan.calendar)
+
+  <div class="rates">
+    <fieldset>
+      <legend>"The sides"</legend>
+      <Rate
+        label="Tallest wall"
+        unit="m"
+        measure={:wall_height}
+        amount={trench.wall_height}
+        on.enter={desk.revise(it => it.trench.wall_height = value)}
+      />
+      <Rate
+        label="Width of a step"
+        unit="m, or 0 if shored"
+        measure={:step_width}
+        amount={trench.step_width}
+        on.enter={desk.revise(it => it.trench.step_width = value)}
+      />
+      <Rate
+        label="Least room to dig in"
+        unit="m"
+        measure={:working_room}
+        amount={trench.working_room}
+        on.enter={desk.revise(it => it.trench.working_room = value)}
+      />
+      <p class="hint">
+        "These are guesses for planning, and not advice on what's safe in your soil."
+      </p>
+    </fieldset>
+    <fieldset>
+      <legend>"The work"</legend>
+      <Rate
+        label="One recorder finishes"
+        unit="sheets a day"
+        measure={:tenths_a_day}
+        amount={rates.sheets_a_day}
+        on.enter={desk.revise(it => it.rates.sheets_a_day = value)}
+      />
+      <Rate
+        label="The floor needs"
+        unit="sheets per m²"
+        measure={:tenths}
+        amount={rates.floor_sheets}
+        on.enter={desk.revise(it => it.rates.floor_sheets = value)}
+      />
+      <Rate
+        label="One washer cleans"
+        unit="trays a day"
+        measure={:tenths_a_day}
+        amount={rates.trays_a_day}
+        on.enter={desk.revise(it => it.rates.trays_a_day = value)}
+      />
+      <Rate
+        label="Places at the wash tubs"
+        unit="people"
+        measure={:hands}
+        amount={rates.washing_places}
+        on.enter={desk.revise(it => it.rates.washing_places = value)}
+      />
+      <Rate
+        label="One person backfills"
+        unit="m³ of spoil a day"
+        measure={:soil_a_day}
+        amount={rates.backfill_a_day}
+        on.enter={desk.revise(it => it.rates.backfill_a_day = value)}
+      />
+    </fieldset>
+    <fieldset>
+      <legend>"The calendar"</legend>
+      <FirstDayField first_day={calendar.first_day}/>
+      <Rate
+        label="Working days"
+        unit="in each week"
+        measure={:days_in_week}
+        amount={calendar.days_a_week}
+        on.enter={desk.revise(it => it.calendar.days_a_week = value)}
+      />
+      <Rate
+        label="Days lost"
+        unit="in a rainy week"
+        measure={:days_in_week}
+        amount={calendar.days_lost_to_rain}
+        on.enter={desk.revise(it => it.calendar.days_lost_to_rain = value)}
+      />
+    </fieldset>
+  </div>
+}
+
+view Rate(label: Str, unit: Str, measure: Measure, amount: Int, on.enter: Int) {
+  <label>
+    <span>"{label} " <i>"({unit})"</i></span>
+    <NumberField label={label} measure={measure} amount={amount} on.enter={on.enter(value)}/>
+  </label>
+}
+
+// A date that's half typed, such as one in the year 20, is left alone until the field is.
+view FirstDayField(first_day: FirstDay) {
+  var typed: Date? = first_day
+  live valid = FirstDay.of(try @typed)
+
+  task follow_plan {
+    restart on first_day
+
+    @typed = first_day
+  }
+
+  fn take_date() {
+    day = @valid else return
+    desk.revise(it => it.calendar.first_day = day)
+  }
+
+  fn leave() {
+    if @valid is not none { return }
+    toasts.show("The first day needs a date from 1900 to 2200.", kind: :error)
+    @typed = first_day
+  }
+
+  <label>
+    <span>"First day"</span>
+    <input type="date" value={edit @typed} on.input={take_date()} on.blur={leave()}/>
+  </label>
+}

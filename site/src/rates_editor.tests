@@ -1,0 +1,61 @@
+import test_tabs { BrowserTab, css, open_tab }
+
+with test_tabs
+
+fn after_entering(label: Str, text: Str) -> BrowserTab {
+  tab = open_tab("/", browser: label)
+  tab.type(label, text)
+  tab.focus("Length")
+  tab
+}
+
+fn figure(tab: BrowserTab, at: Size) -> Text { tab.texts(css(".verdict dd"))[at] }
+
+test "the assumptions about the sides decide how much floor there is" {
+  expect figure(after_entering("Tallest wall", "1.3"), 0) == "24.0 m²"
+  expect figure(after_entering("Width of a step", "0"), 0) == "48.0 m²"
+  tab = after_entering("Least room to dig in", "1.6")
+  tab.type("Width", "550")
+  expect figure(tab, 0) == "0.0 m²"
+}
+
+test "each rate of work changes the season" {
+  // The daub's day of waiting goes, and the floor takes one day and not two.
+  expect after_entering("One recorder finishes", "8").is_visible("Yes, with 4 days to spare.")
+  expect after_entering("The floor needs", "4").is_visible("Yes, on the very last day.")
+  expect figure(after_entering("One washer cleans", "50"), 4) == "0 trays"
+  expect figure(after_entering("Places at the wash tubs", "0"), 4) == "135 trays"
+  expect figure(after_entering("One person backfills", "13"), 2) == "Fri 13 Aug"
+}
+
+test "a season can end with the floor bare but unrecorded, or too soon for any backfill" {
+  expect after_entering("The floor needs", "10").has_text(css(".verdict p"), "before the recording")
+  expect figure(after_entering("One person backfills", "0.4"), 2) == "No day will do"
+}
+
+test "the calendar moves the deadline" {
+  expect figure(after_entering("First day", "2028-06-06"), 2) == "Tue 11 Jul"
+  expect figure(after_entering("Working days", "6"), 2) == "Tue 10 Aug"
+  expect after_entering("Days lost", "4").is_visible("Yes, with 1 day to spare.")
+}
+
+test "a number that's blank or out of range is turned down" {
+  tab = after_entering("Tallest wall", each("", "0", "-1", "3.5"))
+  expect tab.has_text(css(".toast"), "Tallest wall needs a number from 0.5 to 3. It's still 1.2.")
+  expect tab.value("Tallest wall") == "1.2" and figure(tab, 0) == "8.0 m²"
+}
+
+test "so is a date" {
+  tab = after_entering("First day", each("", "0020-07-05"))
+  expect tab.has_text(css(".toast"), "from 1900 to 2200") and tab.value("First day") == "2027-07-05"
+}
+
+test "a comparison says when the two plans' assumptions differ" {
+  tab = open_tab("/")
+  tab.click("Pin this plan")
+  tab.type("Width", "700")
+  expect not tab.has_text(css(".comparison"), "assumptions differ")
+  tab.type("Days lost", "1")
+  tab.press("enter")
+  expect tab.has_text(css(".comparison"), "assumptions differ")
+}
