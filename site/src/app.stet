@@ -6,6 +6,7 @@ import ./comparison { Comparison }
 import ./desk
 import ./hatching { Hatching }
 import ./layer_key { LayerKey }
+import ./layers_editor { LayersEditor }
 import ./rates_editor { RatesEditor }
 import ./section { Section }
 import ./toolbar { Toolbar }
@@ -32,6 +33,10 @@ view Page() {
       <section class="plate">
         <h2><span>"Plate II."</span>" The season, evening by evening"</h2>
         <Charts season={desk.season} pinned={desk.pinned} day={@day}/>
+      </section>
+      <section class="plate spread">
+        <h2><span>"Assumptions."</span>" The layers that you expect, from the top down."</h2>
+        <LayersEditor/>
       </section>
       <section class="plate spread">
         <h2><span>"Assumptions."</span>" The rates, which are invented. Put in your own."</h2>

@@ -57,4 +57,7 @@ task follow_plan {
 
   @is_playing = false
   @chosen_day = none
+
+  // A removed layer's id may be given to a new one.
+  if desk.plan.layers.all(layer => layer.id != @chosen_layer) { @chosen_layer = none }
 }

@@ -95,3 +95,29 @@ pub fn Plan.has_assumptions_of(self, other: Plan) -> Bool {
     },
   }
 }
+
+// Adds a layer just above the floor, with a soil and an id that no other layer has.
+pub fn Plan.add_layer(edit self) {
+  if @layers.size == most_layers { return }
+
+  var id = 1
+  while @layers.any(layer => layer.id == id) { id += 1 }
+  soil = Soil.all.first_where(kind => @layers.all(layer => layer.soil != kind))
+    else panic("there are as many soils as layers")
+  @layers.push(Layer {
+    id,
+    name: "New layer {id}",
+    soil,
+    thickness: 20,
+    pace: 800,
+    trays: 10,
+    sheets: 10,
+    loosening: 25,
+  })
+}
+
+// The last layer stays.
+pub fn Plan.remove_layer(edit self, id: Int) {
+  at = @layers.find_where(layer => layer.id == id) else return
+  if @layers.size > 1 { _ = @layers.remove(at) }
+}
