@@ -20,7 +20,9 @@
   --secondary: #e7dbc0;
   --accent: #dfd0af;
   --border: var(--rule);
-  --input: #85755a;
+  --input: #786950;
+  --primary-text: #6b3e19;
+  --success-mark: #2f6349;
   --muted-foreground: var(--faded-ink);
   --radius: 3px;
   --font-size: 16px;
@@ -92,7 +94,7 @@
 
 @media (width >= 75rem) {
   .desk { grid-template-columns: 15.5rem minmax(0, 1.15fr) minmax(0, 1fr); }
-  .desk > .choices { grid-area: 1 / 1 / span 4; position: sticky; top: 1rem; align-self: start; padding-right: 0.75rem; }
+  .desk > .choices { grid-area: 1 / 1 / span 7; position: sticky; top: 1rem; align-self: start; padding-right: 0.75rem; }
 }
 
 /* Tables are ruled as in a book. */

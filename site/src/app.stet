@@ -1,4 +1,5 @@
 import widgets/toasts
+import widgets/tooltips
 import ./attention
 import ./charts { Charts }
 import ./choices { Choices }
@@ -9,6 +10,7 @@ import ./layer_key { LayerKey }
 import ./layers_editor { LayersEditor }
 import ./rates_editor { RatesEditor }
 import ./section { Section }
+import ./size_map { SizeMap }
 import ./toolbar { Toolbar }
 import ./verdict { Verdict }
 
@@ -35,6 +37,10 @@ view Page() {
         <Charts season={desk.season} pinned={desk.pinned} day={@day}/>
       </section>
       <section class="plate spread">
+        <h2><span>"Plate III."</span>" How large a trench can this crew finish?"</h2>
+        <SizeMap/>
+      </section>
+      <section class="plate spread">
         <h2><span>"Assumptions."</span>" The layers that you expect, from the top down."</h2>
         <LayersEditor/>
       </section>
@@ -44,6 +50,7 @@ view Page() {
       </section>
     </main>
     <toasts.ToastList/>
+    <tooltips.Tooltips/>
     <Hatching/>
   </div>
 }

@@ -1,7 +1,7 @@
 // What the director tries out: the size of the trench, the crew, and the weeks with their weather.
 import icons { Icon }
 import widgets/range_slider { Range }
-import ./calendar { Calendar }
+import ./calendar { Calendar, Week }
 import ./crew { Crew, largest_crew }
 import ./desk
 import ./figures
@@ -149,7 +149,7 @@ view Split(crew: Crew) {
 view Weather(calendar: Calendar) {
   <div class="weather">
     for week in 1..=calendar.weeks {
-      is_rainy = calendar.rainy_weeks.has(week)
+      is_rainy = calendar.rainy_weeks.has(Week(week))
       <button
         aria-label="Rain in week {week}"
         aria-pressed={is_rainy}

@@ -19,6 +19,11 @@ fn to_tenths(amount: Int, per_unit: Int) -> Text {
 
 pub fn area(square_cm: Int) -> Text { "{to_tenths(square_cm, 10_000)} m²" }
 
+// In whole square meters, with no unit.
+pub fn rough_area(square_cm: Int) -> Text {
+  if square_cm < 10_000 { "<1" } else { "{(square_cm + 5000) / 10_000}" }
+}
+
 pub fn volume(liters: Int) -> Text { "{to_tenths(liters, 1000)} m³" }
 
 pub fn loose_volume(centiliters: Int) -> Text { "{to_tenths(centiliters, 100_000)} m³" }

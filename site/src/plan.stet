@@ -3,7 +3,7 @@
 import json { Json }
 import ./calendar { Calendar }
 import ./crew { Crew, Hands }
-import ./trench { Trench }
+import ./trench { Length, Trench, Width }
 
 pub const most_layers = 10
 pub const thinnest = 5
@@ -120,4 +120,8 @@ pub fn Plan.add_layer(edit self) {
 pub fn Plan.remove_layer(edit self, id: Int) {
   at = @layers.find_where(layer => layer.id == id) else return
   if @layers.size > 1 { _ = @layers.remove(at) }
+}
+
+pub fn Plan.with_opening(take self, length: Length, width: Width) -> Plan {
+  Plan { ..self, trench: Trench { ..@trench, length, width } }
 }

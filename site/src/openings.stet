@@ -1,0 +1,49 @@
+// Tries a plan with every opening in whole meters, to find how large a trench the crew can finish.
+import ./plan { Plan }
+import ./season { fits }
+import ./trench { Length, Width }
+
+pub type Outcome = fits | late | too_narrow
+
+pub data Opening { length: Length, width: Width, floor_area: Int, outcome: Outcome }
+
+// A row for each width, from the widest down, with the lengths rising along it.
+pub fn survey(plan: Plan) -> List<List<Opening>> {
+  List.filled_by(
+    11,
+    row => List.filled_by(19, column => try_opening(plan, 200 + 100 * column, 1200 - 100 * row)),
+  )
+}
+
+fn try_opening(plan: Plan, length: Length, width: Width) -> Opening {
+  tried = plan.with_opening(length, width)
+  outcome: Outcome = if fits(tried) {
+    :fits
+  } else if tried.has_room_at_floor() {
+    :late
+  } else {
+    :too_narrow
+  }
+
+  Opening { length, width, floor_area: tried.floor_area(), outcome }
+}
+
+// The opening that fits and lays the most floor bare. Of equals it's the last, which in a survey is
+// the narrowest.
+pub fn best(openings: [Opening]) -> Opening? {
+  claim (result is none) == every opening in openings { opening.outcome != :fits }
+  claim if result is some(chosen) {
+    openings.has(chosen) and chosen.outcome == :fits and every other in openings {
+      other.outcome != :fits or other.floor_area <= chosen.floor_area
+    }
+  }
+
+  var found: Opening? = none
+  for opening in openings {
+    if opening.outcome != :fits { continue }
+    if found is some(leader) and leader.floor_area > opening.floor_area { continue }
+    found = opening
+  }
+
+  found
+}

@@ -1,0 +1,77 @@
+// A map of every opening, colored by whether it fits.
+import ./desk
+import ./figures
+import ./openings { Opening, Outcome, best, survey }
+
+table meaning(outcome: Outcome) -> Str {
+  :fits       => "Fits, with this many m² of floor"
+  :late       => "Time runs out"
+  :too_narrow => "The sides close in"
+}
+
+fn choose(opening: Opening) {
+  desk.revise(it => it = it.with_opening(opening.length, opening.width))
+}
+
+pub view SizeMap() {
+  // The map doesn't depend on the plan's own opening, so changing that needn't survey it again.
+  live sizeless = desk.plan.with_opening(200, 200)
+  live rows = survey(@sizeless)
+
+  <div class="size-map">
+    <div class="map" role="img" aria-label="Which openings fit, by length and width">
+      <span class="upright">"Width, m"</span>
+      for at, row in @rows key at {
+        <span>"{row[0].width / 100}"</span>
+        for opening in row key opening.length { <Square opening={opening}/> }
+      }
+      <span></span>
+      for opening in @rows[0] key opening.length { <span>"{opening.length / 100}"</span> }
+      <span class="across">"Length, m"</span>
+    </div>
+    <div class="stack">
+      <Advice choice={best(@rows.flat_map(row => row))}/>
+      <ul>
+        for outcome in Outcome.all { <li class="outcome-{outcome.name}">{meaning(outcome)}</li> }
+      </ul>
+      <p class="hint">
+        "Each square is a whole season with this crew and weather. Touch one to try it."
+      </p>
+    </div>
+  </div>
+}
+
+fn is_current(opening: Opening) -> Bool {
+  desk.plan.trench.length == opening.length and desk.plan.trench.width == opening.width
+}
+
+// From the keyboard, the sliders reach the same openings.
+view Square(opening: Opening) {
+  <div
+    class="square outcome-{opening.outcome.name}"
+    class.current={is_current(opening)}
+    role="presentation"
+    data-tip={figures.sides(opening.length, opening.width)}
+    on.click={choose(opening)}
+  >
+    if opening.outcome == :fits { {figures.rough_area(opening.floor_area)} }
+  </div>
+}
+
+view Advice(choice: Opening?) {
+  if choice is some(opening) {
+    sides = figures.sides(opening.length, opening.width)
+    <p class="advice">
+      "In whole meters, the most floor that this crew can finish is "
+      <b>{figures.area(opening.floor_area)}</b>
+      ", from an opening of "
+      <b>{sides}</b>
+      "."
+    </p>
+    <button disabled={is_current(opening)} on.click={choose(opening)}>"Try {sides}"</button>
+  } else {
+    <p class="advice">
+      "No opening in whole meters fits. Try more weeks, more people or another split."
+    </p>
+  }
+}

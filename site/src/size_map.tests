@@ -1,0 +1,27 @@
+import test_tabs { css, open_tab }
+
+with test_tabs
+
+test "each square agrees with the verdict that a click on it gives" {
+  (sides, outcome, label, answer) = each(
+    ("7 × 5 m", "fits", "3", "Yes"),
+    ("20 × 4 m", "too_narrow", "", "The sides close in"),
+    ("12 × 9 m", "late", "", "Not in time"),
+  )
+  tab = open_tab("/")
+  tab.click(css(".outcome-{outcome}[data-tip=\"{sides}\"]"))
+  expect tab.texts(css(".square.current")) == [label]
+  expect tab.has_text(css(".verdict h2"), answer)
+  expect tab.texts(css(".from-above text")) == ["From above, {sides}"]
+}
+
+// By hand, the layers of a 7 × 7 m trench take 2 + 3 + 2 + 4 + 4 + 4 days. With 3 for the floor, 3
+// of rain and 5 of backfilling, that's all 30. The next larger floor, from 9 × 6 m, would take 33.
+test "the best opening can be tried, and there may be none" {
+  tab = open_tab("/")
+  expect tab.texts(css(".advice b")) == ["9.0 m²", "7 × 7 m"]
+  tab.click("Try 7 × 7 m")
+  expect tab.value("Length") == "700" and tab.is_visible("Yes, on the very last day.")
+  tab.type("Weeks", "1")
+  expect tab.has_text(css(".advice"), "No opening") and tab.count(css(".square.outcome-fits")) == 0
+}
