@@ -1,3 +1,4 @@
+import widgets/dialog
 import widgets/toasts
 import widgets/tooltips
 import ./attention
@@ -23,6 +24,11 @@ view Page() {
       <p>"One season at Alder Knap, an imaginary site. Every layer and rate is an assumption."</p>
       <Toolbar/>
     </header>
+    if desk.is_unreadable {
+      <p class="alert warning">
+        "Your saved plan couldn't be read, so this is the imaginary site again."
+      </p>
+    }
     <main class="desk">
       <Verdict season={desk.season}/>
       <Choices/>
@@ -49,6 +55,7 @@ view Page() {
         <RatesEditor/>
       </section>
     </main>
+    <dialog.ConfirmDialog/>
     <toasts.ToastList/>
     <tooltips.Tooltips/>
     <Hatching/>

@@ -9,7 +9,8 @@ import ./figures
 pub view Choices() {
   plan = desk.plan
 
-  <section class="choices" aria-label="The plan">
+  // A slider sends its change when it's let go.
+  <section class="choices" aria-label="The plan" on.change={desk.end_gesture()}>
     <fieldset>
       <legend>"The opening"</legend>
       <Slider
@@ -19,7 +20,7 @@ pub view Choices() {
         low={200}
         high={2000}
         step={50}
-        on.slide={desk.revise(it => it.trench.length = value)}
+        on.slide={desk.revise(it => it.trench.length = value, gesture: "length")}
       />
       <Slider
         label="Width"
@@ -28,7 +29,7 @@ pub view Choices() {
         low={200}
         high={1200}
         step={50}
-        on.slide={desk.revise(it => it.trench.width = value)}
+        on.slide={desk.revise(it => it.trench.width = value, gesture: "width")}
       />
       <p class="hint">
         if plan.trench.step_width == 0 {
@@ -47,7 +48,7 @@ pub view Choices() {
         amount={plan.crew.size()}
         low={1}
         high={largest_crew}
-        on.slide={desk.revise(it => it.crew = it.crew.resized(value))}
+        on.slide={desk.revise(it => it.crew = it.crew.resized(value), gesture: "people")}
       />
       <Split crew={plan.crew}/>
     </fieldset>
@@ -59,7 +60,7 @@ pub view Choices() {
         amount={plan.calendar.weeks}
         low={1}
         high={12}
-        on.slide={desk.revise(it => it.calendar.weeks = value)}
+        on.slide={desk.revise(it => it.calendar.weeks = value, gesture: "weeks")}
       />
       <Weather calendar={plan.calendar}/>
     </fieldset>
@@ -112,7 +113,7 @@ view Split(crew: Crew) {
       washers: desk.plan.crew.size() - @thumbs.high,
     }
 
-    desk.revise(it => it.crew = split)
+    desk.revise(it => it.crew = split, gesture: "split")
   }
 
   <div class="split">

@@ -116,10 +116,11 @@ view FirstDayField(first_day: FirstDay) {
 
   fn take_date() {
     day = @valid else return
-    desk.revise(it => it.calendar.first_day = day)
+    desk.revise(it => it.calendar.first_day = day, gesture: "first day")
   }
 
   fn leave() {
+    desk.end_gesture()
     if @valid is not none { return }
     toasts.show("The first day needs a date from 1900 to 2200.", kind: :error)
     @typed = first_day

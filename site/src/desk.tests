@@ -1,0 +1,58 @@
+import json
+import test_tabs { css, open_tab }
+
+with test_tabs
+
+test "both plans are still there after a reload" {
+  tab = open_tab("/")
+  tab.click("Pin this plan")
+  tab.type("Length", "950")
+  tab.reload()
+  expect tab.texts(css(".comparison td:nth-child(2)")) == ["9.5 × 6 m", "8 × 6 m"]
+}
+
+test "each change can be undone and redone, even starting over" {
+  tab = open_tab("/")
+  tab.type("Diggers", "5")
+  tab.type("Diggers", "4")
+  tab.click("Start over")
+  tab.click("Go back to Alder Knap")
+  expect tab.value("Diggers") == "6"
+  for diggers in ["4", "5", "6"] {
+    tab.click("Undo")
+    expect tab.value("Diggers") == diggers
+  }
+
+  expect tab.is_disabled("Undo")
+  tab.click("Redo")
+  expect tab.texts(css(".jobs li")) == ["5 digging", "3 recording", "1 washing"]
+}
+
+test "one drag of a slider is one step" {
+  tab = open_tab("/")
+  tab.point_at("Length", 100.0, 8.0)
+  tab.pointer_down()
+  for x in [120.0, 150.0] { tab.point_at("Length", x, 8.0) }
+  tab.pointer_up()
+  tab.click("Undo")
+  expect tab.value("Length") == "800" and tab.is_disabled("Undo")
+}
+
+test "two tabs share the plan, and neither can undo the other's work" {
+  (first, second) = (open_tab("/"), open_tab("/"))
+  first.type("Length", "900")
+  second.type("Width", "700")
+  expect first.value("Width") == "700" and second.value("Length") == "900"
+  expect first.is_disabled("Undo") and not second.is_disabled("Undo")
+}
+
+test "a damaged save is reported, and the page still works" {
+  sound = json.encode(Board { plan: first_plan() })
+  damaged =
+    each("nonsense", sound.replace(`"pace":2000`, `"pace":0`), sound.replace(`"id":2`, `"id":1`))
+  tab = open_tab("/")
+  tab.store(:local, "board", damaged)
+  tab.reload()
+  expect tab.has_text(css(".alert"), "couldn't be read")
+    and tab.is_visible("Yes, with 2 days to spare.")
+}
