@@ -62,8 +62,8 @@ pub view LayerKey(season: Season) {
     }
   </data_table.Table>
   <p class="hint">
-    "Touch a layer to light up its days. Each margin is for one layer alone, "
-    "which pushes those under it down into narrower steps."
+    "Touch a layer to light up its days, or drag a ◇ to sketch its thickness. Each margin is for "
+    "one layer alone, which pushes those under it down into narrower steps."
   </p>
 }
 

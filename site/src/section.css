@@ -1,3 +1,4 @@
+.drawing { position: relative; }
 .section { display: block; width: 100%; user-select: none; }
 text { font-size: 14px; font-style: italic; fill: var(--ink); }
 

@@ -1,6 +1,7 @@
 // The section drawing: the expected layers, and the trench as it stands on one evening.
 import ./attention
 import ./figures
+import ./grips { Grips }
 import ./plan { Plan }
 import ./season { Day, Season }
 import ./section_layout {
@@ -12,24 +13,27 @@ pub view Section(season: Season, pinned: Plan?, day: Day) {
   plan = season.plan
   frame = Frame.around([plan, pinned else plan])
 
-  <svg
-    class="section"
-    viewBox="0 0 {plate_width} {plate_height}"
-    role="group"
-    aria-label="Section across the trench"
-  >
-    <FromAbove plan={plan}/>
-    <Heap day={day}/>
-    <Floor frame={frame} depth={plan.floor_depth()}/>
-    for at, layer in plan.layers { <Stratum frame={frame} plan={plan} at={at}/> }
-    <Cutting frame={frame} season={season} day={day}/>
-    if pinned is some(other) {
-      <polyline class="pinned" points={points(frame.outline(other.trench, 0, other.reach()))}/>
-    }
-    <FloorNote frame={frame} plan={plan}/>
-    <DepthScale frame={frame}/>
-    <ScaleBar frame={frame}/>
-  </svg>
+  <div class="drawing">
+    <svg
+      class="section"
+      viewBox="0 0 {plate_width} {plate_height}"
+      role="group"
+      aria-label="Section across the trench"
+    >
+      <FromAbove plan={plan}/>
+      <Heap day={day}/>
+      <Floor frame={frame} depth={plan.floor_depth()}/>
+      for at, layer in plan.layers { <Stratum frame={frame} plan={plan} at={at}/> }
+      <Cutting frame={frame} season={season} day={day}/>
+      if pinned is some(other) {
+        <polyline class="pinned" points={points(frame.outline(other.trench, 0, other.reach()))}/>
+      }
+      <FloorNote frame={frame} plan={plan}/>
+      <DepthScale frame={frame}/>
+      <ScaleBar frame={frame}/>
+    </svg>
+    <Grips frame={frame} plan={plan}/>
+  </div>
 }
 
 view Stratum(frame: Frame, plan: Plan, at: Size) {
