@@ -3,6 +3,7 @@
 @palette { color: #7a4a22; gray: warm; buttons: ink }
 
 :root {
+  color-scheme: light;
   --paper: #f3ebd9;
   --plate: #fbf6e9;
   --ink: #2e251b;
@@ -16,13 +17,9 @@
   --foreground: var(--ink);
   --card: var(--plate);
   --popover: var(--plate);
-  --muted: #efe6d0;
-  --secondary: #e7dbc0;
-  --accent: #dfd0af;
+  --secondary: rgb(160 120 40 / 16%);
+  --accent: rgb(160 120 40 / 26%);
   --border: var(--rule);
-  --input: #786950;
-  --primary-text: #6b3e19;
-  --success-mark: #2f6349;
   --muted-foreground: var(--faded-ink);
   --radius: 3px;
   --font-size: 16px;
@@ -43,6 +40,7 @@
   border-bottom: 4px double var(--ink);
 }
 .masthead h1 { margin: 0; font-size: 1.35rem; font-weight: 400; letter-spacing: 0.09em; text-transform: uppercase; }
+.toolbar { --gap: 0.25rem; align-self: center; }
 .masthead p { flex: 1 1 16rem; margin: 0; font-style: italic; color: var(--faded-ink); }
 
 /* A plate has a double frame, and a title in small capitals. */
@@ -87,6 +85,11 @@
 /* On a wide screen the choices stay in view, beside whatever they change. */
 .desk { display: grid; grid-template-columns: minmax(0, 1fr); gap: 1rem; max-width: none; padding: 0; }
 
+/* On a narrow one the drawings come first. */
+@media (width < 56rem) {
+  .desk > :is(.choices, .spread) { order: 1; }
+}
+
 @media (width >= 56rem) {
   .desk { grid-template-columns: minmax(0, 1.15fr) minmax(0, 1fr); }
   .desk > :is(.verdict, .choices, .spread) { grid-column: span 2; }
@@ -94,7 +97,7 @@
 
 @media (width >= 75rem) {
   .desk { grid-template-columns: 15.5rem minmax(0, 1.15fr) minmax(0, 1fr); }
-  .desk > .choices { grid-area: 1 / 1 / span 7; position: sticky; top: 1rem; align-self: start; padding-right: 0.75rem; }
+  .desk > .choices { grid-area: 1 / 1 / span 7; position: sticky; top: 1rem; align-self: start; max-height: calc(100dvh - 1rem); overflow-y: auto; padding-inline: 3px 0.75rem; }
 }
 
 /* Tables are ruled as in a book. */

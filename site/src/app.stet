@@ -9,6 +9,7 @@ import ./desk
 import ./hatching { Hatching }
 import ./layer_key { LayerKey }
 import ./layers_editor { LayersEditor }
+import ./method { Method }
 import ./rates_editor { RatesEditor }
 import ./section { Section }
 import ./size_map { SizeMap }
@@ -33,31 +34,44 @@ view Page() {
       <Verdict season={desk.season}/>
       <Choices/>
       if desk.pinned is some(pinned) { <Comparison season={desk.season} pinned={pinned}/> }
-      <section class="plate">
-        <h2><span>"Plate I."</span>" Section across the trench"</h2>
+      <Plate name="Plate I." caption="Section across the trench">
         <Section season={desk.season} pinned={desk.pinned?.plan} day={@day}/>
         <LayerKey season={desk.season}/>
-      </section>
-      <section class="plate">
-        <h2><span>"Plate II."</span>" The season, evening by evening"</h2>
+      </Plate>
+      <Plate name="Plate II." caption="The season, evening by evening">
         <Charts season={desk.season} pinned={desk.pinned} day={@day}/>
-      </section>
-      <section class="plate spread">
-        <h2><span>"Plate III."</span>" How large a trench can this crew finish?"</h2>
+      </Plate>
+      <Plate name="Plate III." caption="How large a trench can this crew finish?" is_spread={true}>
         <SizeMap/>
-      </section>
-      <section class="plate spread">
-        <h2><span>"Assumptions."</span>" The layers that you expect, from the top down."</h2>
+      </Plate>
+      <Plate
+        name="Assumptions."
+        caption="The layers that you expect, from the top down"
+        is_spread={true}
+      >
         <LayersEditor/>
-      </section>
-      <section class="plate spread">
-        <h2><span>"Assumptions."</span>" The rates, which are invented. Put in your own."</h2>
+      </Plate>
+      <Plate
+        name="Assumptions."
+        caption="Invented rates, to replace with your own"
+        is_spread={true}
+      >
         <RatesEditor/>
-      </section>
+      </Plate>
+      <Plate name="Assumptions." caption="How the season is worked" is_spread={true}>
+        <Method/>
+      </Plate>
     </main>
     <dialog.ConfirmDialog/>
     <toasts.ToastList/>
     <tooltips.Tooltips/>
     <Hatching/>
   </div>
+}
+
+view Plate(name: Str, caption: Str, is_spread: Bool = false, children: view()) {
+  <section class="plate" class.spread={is_spread}>
+    <h2><span>{name}</span>" {caption}"</h2>
+    children()
+  </section>
 }

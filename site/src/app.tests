@@ -19,3 +19,16 @@ test "the first screen answers the question" {
     "of 135 found",
   ]
 }
+
+test "the page fits a phone" {
+  tab = open_tab("/")
+  tab.click("Pin this plan")
+  tab.type("People", "24")
+  tab.resize(360, 740)
+  expect not tab.overflows_horizontally(css("html"))
+}
+
+test "random clicks, entries and reloads never break the page" {
+  set_time_limit(120s)
+  open_tab("/").run_random_steps(120)
+}

@@ -5,6 +5,7 @@ import ./calendar { Calendar, Week }
 import ./crew { Crew, largest_crew }
 import ./desk
 import ./figures
+import ./wording
 
 pub view Choices() {
   plan = desk.plan
@@ -64,6 +65,10 @@ pub view Choices() {
       />
       <Weather calendar={plan.calendar}/>
     </fieldset>
+    // The verdict itself may have scrolled out of sight.
+    <p class="echo" class.fits={desk.season.verdict is :fits(_)} aria-hidden="true">
+      {wording.answer(desk.season.verdict)}
+    </p>
   </section>
 }
 
@@ -116,7 +121,7 @@ view Split(crew: Crew) {
     desk.revise(it => it.crew = split, gesture: "split")
   }
 
-  <div class="split">
+  <div class="crew-split">
     <div class="line-up" aria-hidden="true">
       for person in 0..crew.size() {
         job: HtmlName = if person < crew.diggers {

@@ -43,12 +43,20 @@ pub view Comparison(season: Season, pinned: Season) {
     data_table.column("floor", "Floor", sortable: false),
     data_table.column("deadline", "Start backfill by", sortable: false),
     data_table.column("unwashed", "Unwashed", sortable: false),
-    data_table.column("answer", "Does it fit?", sortable: false),
+    data_table.column("answer", "Fits", sortable: false),
   ]
   live table = data_table.table(@summaries, summary => summary.plan, @columns)
 
   <section class="plate spread comparison" aria-label="Comparison">
-    <data_table.Table table={@table} label="This plan and the pinned one" class="ruled"/>
+    <data_table.Table table={@table} label="This plan and the pinned one" class="ruled">
+      view cell(summary, field) {
+        // On a phone each row becomes a card, which has no headings.
+        if field != "plan" and @table.column_for(field) is some(column) {
+          <i class="narrow-only">"{column.label}: "</i>
+        }
+        <span>{@table.cell_text(summary, field)}</span>
+      }
+    </data_table.Table>
     <div class="row">
       <p class="hint">
         "The pinned plan is drawn in blue, working day against working day."

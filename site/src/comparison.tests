@@ -6,7 +6,7 @@ const first =
   "8 × 6 m | 6 + 2 + 1 | 6, 1 rainy | 8.0 m² | Mon 9 Aug | 16 trays | Yes, with 2 days to spare."
 
 fn rows(tab: BrowserTab) -> List<Text> {
-  tab.texts(css(".comparison td")).chunks(8).map(cells => cells.join(" | "))
+  tab.texts(css(".comparison td span")).chunks(8).map(cells => cells.join(" | "))
 }
 
 test "a pinned plan stays as it was while the other changes" {

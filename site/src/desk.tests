@@ -8,7 +8,7 @@ test "both plans are still there after a reload" {
   tab.click("Pin this plan")
   tab.type("Length", "950")
   tab.reload()
-  expect tab.texts(css(".comparison td:nth-child(2)")) == ["9.5 × 6 m", "8 × 6 m"]
+  expect tab.texts(css(".comparison td:nth-child(2) span")) == ["9.5 × 6 m", "8 × 6 m"]
 }
 
 test "each change can be undone and redone, even starting over" {

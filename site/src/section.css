@@ -21,3 +21,8 @@ text { font-size: 14px; font-style: italic; fill: var(--ink); }
 
 .heap text, .floor-note text { text-anchor: middle; }
 .floor-note text { fill: var(--madder); stroke: var(--plate); stroke-width: 4; stroke-linejoin: round; paint-order: stroke; }
+
+@media (width < 34rem) {
+  .section { overflow: visible; }
+  text { font-size: 18px; }
+}

@@ -9,3 +9,7 @@ text { font-size: 13px; fill: var(--ink); }
 
 .step { fill: #a8845030; stroke: var(--ink); stroke-width: 0.8; }
 .floor { fill: var(--madder); }
+
+@media (width < 34rem) {
+  text { font-size: 15px; }
+}

@@ -1,0 +1,35 @@
+// The assumptions that are built into the model, and so have no field.
+
+pub view Method() {
+  <ol>
+    <li>
+      <b>"One job a day. "</b>
+      "Anyone with no work in the trench washes pottery, if there are trays waiting and a place "
+      "at the tubs. Otherwise they're idle."
+    </li>
+    <li>
+      <b>"One layer at a time. "</b>
+      "Recorders work alongside the diggers. The next layer is begun on a fresh morning, once "
+      "this one's sheets are done. The floor is recorded last."
+    </li>
+    <li>
+      <b>"Four stepped sides. "</b>
+      "The layers lie level. The section is drawn across the narrower way, where the steps bite "
+      "first."
+    </li>
+    <li>
+      <b>"Rain closes the trench "</b>
+      "for the first days of a rainy week, and only washing goes on. Days past the season's end "
+      "are counted as dry."
+    </li>
+    <li>
+      <b>"Everyone backfills, "</b>
+      "as soon as the recording is over. The whole heap goes back, and is tamped down."
+    </li>
+    <li>
+      <b>"A plan fits "</b>
+      "if the floor is reached, everything is recorded and the trench is filled by the last "
+      "evening. Unwashed trays can go home dirty."
+    </li>
+  </ol>
+}
