@@ -7,6 +7,9 @@ figcaption i { color: var(--indigo); }
 .swatch { font-size: 0.85rem; }
 .swatch::before { content: ""; display: inline-block; width: 0.65em; height: 0.65em; margin-right: 0.25em; background: var(--tint); outline: 1px solid #2e251b55; }
 
+.legend { display: flex; flex-wrap: wrap; gap: 0 0.8rem; justify-content: center; margin: 0; color: var(--faded-ink); }
+.past-the-end { --tint: #efdacd; }
+
 .axis { display: flex; flex-direction: column; justify-content: space-between; align-items: end; padding-right: 0.3rem; font-size: 0.8rem; line-height: 1; color: var(--faded-ink); white-space: nowrap; }
 .hangs .axis { flex-direction: column-reverse; }
 

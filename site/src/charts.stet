@@ -19,6 +19,12 @@ pub view Charts(season: Season, pinned: Season?, day: Day) {
     <CrewChart season={season} day={day} span={span}/>
     <Weeks calendar={season.plan.calendar} span={span}/>
     <DayPicker season={season} day={day} span={span}/>
+    <p class="legend">
+      <span class="swatch stage-rain">"rain"</span>
+      <span class="swatch stage-floor">"recording the floor"</span>
+      <span class="swatch job-backfilling">"backfilling"</span>
+      <span class="swatch past-the-end">"past the end"</span>
+    </p>
   </div>
 }
 

@@ -7,7 +7,7 @@ import ./margins { Margin, margin }
 import ./plan { Soil }
 import ./season { Season }
 
-pub data Entry { id: Int, name: Text, soil: Soil, volume: Text, days: Int, could_be: Text }
+pub data Entry { id: Int, name: Text, soil: Soil, volume: Text, days: Text, could_be: Text }
 
 pub Entry is fields.Fields
 
@@ -20,6 +20,12 @@ fn describe(found: Margin, thickness: Int) -> Text {
   }
 }
 
+// A very late plan isn't followed to its end, so some of its layers' days are never counted.
+fn days_taken(season: Season, at: Size) -> Text {
+  count = season.days_of(at).size
+  if season.finishes(at) { "{count}" } else if count == 0 { "not begun" } else { "over {count}" }
+}
+
 fn entry_for(season: Season, at: Size) -> Entry {
   layer = season.plan.layers[at]
   Entry {
@@ -27,7 +33,7 @@ fn entry_for(season: Season, at: Size) -> Entry {
     name: layer.name,
     soil: layer.soil,
     volume: figures.volume(season.plan.liters_in(at)),
-    days: season.days_of(at).size,
+    days: days_taken(season, at),
     could_be: margin(season.plan, at).map(found => describe(found, layer.thickness))
       else "no margin",
   }
@@ -38,7 +44,7 @@ pub view LayerKey(season: Season) {
   live columns = [
     data_table.column("name", "Layer", sortable: false),
     data_table.column("volume", "To dig", sortable: false, numeric: true),
-    data_table.column("days", "Days", sortable: false),
+    data_table.column("days", "Days", sortable: false, numeric: true),
     data_table.column("could_be", "Could be thicker by", sortable: false),
   ]
   live table = data_table.table(@entries, entry => "{entry.id}", @columns)

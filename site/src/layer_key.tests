@@ -42,3 +42,10 @@ test "pointing at the section lights a layer for the moment, and a click keeps i
   tab.hover(css("h1"))
   expect lit_days(tab, "trays") == [1, 2]
 }
+
+// The plan is followed for 60 days, of which 3 are wet.
+test "the key doesn't pass off an unfinished layer's days as all that it needs" {
+  tab = open_tab("/")
+  tab.type("Diggers", each("0", "8"))
+  expect tab.texts(css(".layer-key td:nth-child(3)"))[..2] == ["over 57", "not begun"]
+}

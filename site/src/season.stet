@@ -96,6 +96,14 @@ pub fn Season.days_of(self, layer: Size) -> List<Int> {
   @days.filter(day => day.stage.layer() == layer).map(day => day.number)
 }
 
+// Whether a layer is dug and recorded by the last day that's followed.
+pub fn Season.finishes(self, layer: Size) -> Bool {
+  works = @day(@days.size).works
+  is_being_recorded =
+    works.unrecorded > 0 and works.cuts.find_last_where(cut => cut.dug > 0) == layer
+  works.cuts[layer].dug == works.cuts[layer].liters and not is_being_recorded
+}
+
 // The first day of the season on which the most soil has been dug.
 pub fn Season.deepest_day(self) -> Int {
   most = @last_day().works.dug()
