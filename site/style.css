@@ -17,8 +17,8 @@
   --foreground: var(--ink);
   --card: var(--plate);
   --popover: var(--plate);
-  --secondary: rgb(160 120 40 / 16%);
-  --accent: rgb(160 120 40 / 26%);
+  --secondary: color-mix(in srgb, #a07828 20%, var(--plate));
+  --accent: color-mix(in srgb, #a07828 30%, var(--plate));
   --border: var(--rule);
   --muted-foreground: var(--faded-ink);
   --radius: 3px;
