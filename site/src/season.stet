@@ -1,7 +1,7 @@
 // A whole season, day by day, and whether the plan fits in it.
 import ./crew { Roster, Stage }
 import ./plan { Plan }
-import ./works { Works }
+import ./works { Works, follows_plan }
 
 // A plan that's late is followed for this many working days past the end, to see how late it is.
 pub const longest_overrun = 30
@@ -37,14 +37,12 @@ pub fn Season.new(plan: Plan) -> Season {
 
 fn work_through(plan: Plan) -> List<Day> {
   claim result.size >= plan.calendar.last_day()
-  claim every day in result {
-    every at, cut in day.works.cuts { cut.liters == plan.liters_in(at) }
-  }
+  claim every day in result { follows_plan(day.works, plan) }
 
   last_day = plan.calendar.last_day()
   var works = Works(plan), days = List<Day>()
   while days.size < last_day or (days.size < last_day + longest_overrun and not works.is_closed()) {
-    invariant every at, cut in works.cuts { cut.liters == plan.liters_in(at) }
+    invariant follows_plan(works, plan)
 
     number = days.size + 1
     shift = works.work(plan, number)

@@ -38,9 +38,21 @@ pub type Works {
     @unrecorded == 0 and @floor_unrecorded == 0 and every cut in @cuts { cut.dug == cut.liters }
   }
 
+// There's a cut for each of the plan's layers, with that layer's volume and its rates.
+pub spec fn follows_plan(works: Works, plan: Plan) -> Bool {
+  works.cuts.size == plan.layers.size and every at, cut in works.cuts {
+    layer = plan.layers[at]
+    cut.liters == plan.liters_in(at)
+      and cut.pace == layer.pace
+      and cut.trays == layer.trays
+      and cut.sheets == layer.sheets
+      and cut.loosening == layer.loosening
+  }
+}
+
 pub fn Works.new(plan: Plan) -> Works {
-  claim result.cuts.size == plan.layers.size
-  claim every at, cut in result.cuts { cut.liters == plan.liters_in(at) and cut.dug == 0 }
+  claim follows_plan(result, plan) and every cut in result.cuts { cut.dug == 0 }
+  claim result.floor_unrecorded * 10 >= plan.floor_area() * plan.rates.floor_sheets
 
   var cuts = List<Cut>()
   for at, layer in plan.layers {
@@ -89,6 +101,15 @@ fn Works.next_stage(self, is_wet: Bool) -> Stage {
 pub data Shift { stage: Stage, roster: Roster }
 
 pub fn Works.work(edit self, plan: Plan, day: Int) -> Shift {
+  // The people on each job add up to the crew.
+  claim result.roster.digging
+      + result.roster.recording
+      + result.roster.backfilling
+      + result.roster.washing
+      + result.roster.idle
+    == plan.crew.size()
+  claim if follows_plan(old self, plan) { follows_plan(self, plan) }
+
   // No job gets more done than the people who are on it that day can do.
   claim @washed - old @washed <= result.roster.washing * plan.rates.trays_a_day * parts_in_tenth
   claim @recorded - old @recorded + old @floor_unrecorded - @floor_unrecorded
