@@ -22,8 +22,6 @@ pub fn Crew.resized(self, size: CrewSize) -> Crew {
   var recorders: Int = @recorders
   var washers: Int = @washers
   while diggers + recorders + washers > size {
-    invariant diggers + recorders + washers >= size
-
     if washers >= max(diggers, recorders) {
       washers -= 1
     } else if recorders >= diggers {

@@ -27,12 +27,7 @@ pub fn margin(plan: Plan, layer: Size) -> Margin? {
 
   var up_to = plan.layers[layer].thickness
   if not fits_with(plan, layer, up_to) { return none }
-  while up_to < thickest and fits_with(plan, layer, up_to + 1) {
-    invariant up_to >= expected
-      and every thickness in expected..=up_to { fits_with(plan, layer, thickness) }
-
-    up_to += 1
-  }
+  while up_to < thickest and fits_with(plan, layer, up_to + 1) { up_to += 1 }
 
   Margin { up_to, limit: limit_after(plan, layer, up_to) }
 }

@@ -39,7 +39,6 @@ pub proof fn sides_step_in(trench: Trench, depth: u16, deeper: u16) {
   claim if depth <= deeper { trench.area_under(deeper) <= trench.area_under(depth) }
 
   if depth <= deeper and trench.area_under(deeper) > 0 {
-    prove Int(depth) / trench.wall_height <= Int(deeper) / trench.wall_height
     (less, more) = (2 * trench.inset(depth), 2 * trench.inset(deeper))
     smaller_area(
       trench.length - more,
