@@ -79,3 +79,11 @@ test "pointing at a chart previews a day, and a click keeps it" {
   tab.hover(css("h1"))
   expect tab.value("Day") == "1"
 }
+
+test "the axis is dated, the deadline is flagged, and days have their layer's tint" {
+  tab = open_tab("/")
+  expect tab.texts(css(".week")) == ["5 Jul", "12 Jul", "19 Jul", "26 Jul", "2 Aug", "9 Aug"]
+  expect (tab.attribute(css(".flag"), "style") else "").contains("83.33")
+  expect tab.count(css(".chart-spoil .soil-rubble")) == 3
+  expect tab.count(css(".chart-spoil .job-backfilling")) == 5
+}

@@ -39,3 +39,10 @@ test "plans can be swapped and unpinned" {
   tab.click("Unpin")
   expect rows(tab).is_empty() and tab.count(css(".pinned")) == 0 and tab.value("Weeks") == "6"
 }
+
+test "a rainy week that's outside a shortened season isn't counted" {
+  tab = open_tab("/")
+  tab.click("Pin this plan")
+  tab.type("Weeks", "2")
+  expect rows(tab)[0].contains("| 2, 0 rainy |")
+}
