@@ -43,7 +43,8 @@ Proved, for every plan:
 
 The proofs are about calls that return, and don't rule out a panic. Also only tested: each layer's
 volume, the counts of days spare or over, dates, that a plan which can reach the floor fits just
-when backfilling starts by its last day, and all that the page draws, says, saves and undoes. The page tests read the figures and drawings back.
+when backfilling starts by its last day, and all that the page draws, says, saves and undoes. The
+page tests read the figures and drawings back.
 
 ## What the brief left open
 

@@ -39,7 +39,13 @@
   margin-bottom: 1rem;
   border-bottom: 4px double var(--ink);
 }
-.masthead h1 { margin: 0; font-size: 1.35rem; font-weight: 400; letter-spacing: 0.09em; text-transform: uppercase; }
+.masthead h1 {
+  margin: 0;
+  font-size: 1.35rem;
+  font-weight: 400;
+  letter-spacing: 0.09em;
+  text-transform: uppercase;
+}
 .toolbar { --gap: 0.25rem; align-self: center; }
 .masthead p { flex: 1 1 16rem; margin: 0; font-style: italic; color: var(--faded-ink); }
 
@@ -54,12 +60,25 @@
   outline: 1px solid var(--rule);
   outline-offset: -5px;
 }
-.plate > h2 { margin-bottom: 0.4rem; font-size: 1rem; font-weight: 400; font-style: italic; letter-spacing: 0; text-align: center; }
+.plate > h2 {
+  margin-bottom: 0.4rem;
+  font-size: 1rem;
+  font-weight: 400;
+  font-style: italic;
+  letter-spacing: 0;
+  text-align: center;
+}
 .plate > h2 span { font-style: normal; font-variant-caps: small-caps; letter-spacing: 0.08em; }
 
 /* Each soil has a tint and a hatching, wherever it's drawn. */
 .hatching { position: absolute; width: 0; height: 0; }
-.hatching path { fill: none; stroke: var(--ink); stroke-width: 0.75; stroke-linecap: round; opacity: 0.65; }
+.hatching path {
+  fill: none;
+  stroke: var(--ink);
+  stroke-width: 0.75;
+  stroke-linecap: round;
+  opacity: 0.65;
+}
 .soil-loam { --tint: #a8916b; --hatch: url(#hatch-loam); }
 .soil-rubble { --tint: #cdc3ad; --hatch: url(#hatch-rubble); }
 .soil-silt { --tint: #aebfae; --hatch: url(#hatch-silt); }
@@ -80,10 +99,22 @@
 .job-backfilling { --tint: #cdb48c; }
 .job-idle { --tint: #e9e1cd; }
 
-.hint { margin: 0; font-size: 0.9rem; font-style: italic; line-height: 1.3; color: var(--faded-ink); }
+.hint {
+  margin: 0;
+  font-size: 0.9rem;
+  font-style: italic;
+  line-height: 1.3;
+  color: var(--faded-ink);
+}
 
 /* On a wide screen the choices stay in view, beside whatever they change. */
-.desk { display: grid; grid-template-columns: minmax(0, 1fr); gap: 1rem; max-width: none; padding: 0; }
+.desk {
+  display: grid;
+  grid-template-columns: minmax(0, 1fr);
+  gap: 1rem;
+  max-width: none;
+  padding: 0;
+}
 
 /* On a narrow one the drawings come first. */
 @media (width < 56rem) {
@@ -97,7 +128,15 @@
 
 @media (width >= 75rem) {
   .desk { grid-template-columns: 15.5rem minmax(0, 1.15fr) minmax(0, 1fr); }
-  .desk > .choices { grid-area: 1 / 1 / span 7; position: sticky; top: 1rem; align-self: start; max-height: calc(100dvh - 1rem); overflow-y: auto; padding-inline: 3px 0.75rem; }
+  .desk > .choices {
+    grid-area: 1 / 1 / span 7;
+    position: sticky;
+    top: 1rem;
+    align-self: start;
+    max-height: calc(100dvh - 1rem);
+    overflow-y: auto;
+    padding-inline: 3px 0.75rem;
+  }
 }
 
 /* Tables are ruled as in a book. */
@@ -106,14 +145,28 @@
 .ruled tr { --row-background: var(--plate); }
 .ruled tr.lit { --row-background: #ffe9a3; }
 .ruled :is(th, td) { height: auto; padding: 0.1rem 0.4rem; }
-.ruled th { font-size: inherit; font-style: italic; font-weight: 400; background: var(--plate); border-bottom: 1px solid var(--ink); }
+.ruled th {
+  font-size: inherit;
+  font-style: italic;
+  font-weight: 400;
+  background: var(--plate);
+  border-bottom: 1px solid var(--ink);
+}
 
 @media (width < 34rem) {
   .layer-key table { font-size: 0.85rem; }
   .layer-key td:is(:first-child, :last-child) { white-space: normal; }
 }
 
-fieldset { display: grid; gap: 0.45rem; align-content: start; min-width: 0; margin: 0; padding: 0; border: 0; }
+fieldset {
+  display: grid;
+  gap: 0.45rem;
+  align-content: start;
+  min-width: 0;
+  margin: 0;
+  padding: 0;
+  border: 0;
+}
 legend {
   width: 100%;
   margin-bottom: 0.5rem;

@@ -1,19 +1,66 @@
 .charts { --axis-width: 2.9rem; display: flex; flex: 1; flex-direction: column; }
 
-figure { display: grid; flex: 3; grid-template: auto minmax(4.5rem, 1fr) / var(--axis-width) minmax(0, 1fr); gap: 0; margin: 0 0 0.4rem; }
+figure {
+  display: grid;
+  flex: 3;
+  grid-template: auto minmax(4.5rem, 1fr) / var(--axis-width) minmax(0, 1fr);
+  gap: 0;
+  margin: 0 0 0.4rem;
+}
 .chart-crew { flex: 2.2; grid-template-rows: auto minmax(3rem, 1fr); margin: 0; }
-figcaption { display: flex; grid-column: 2; gap: 0.6rem; align-items: baseline; margin: 0; font-size: 0.95rem; color: var(--ink); white-space: nowrap; }
+figcaption {
+  display: flex;
+  grid-column: 2;
+  gap: 0.6rem;
+  align-items: baseline;
+  margin: 0;
+  font-size: 0.95rem;
+  color: var(--ink);
+  white-space: nowrap;
+}
 figcaption i { color: var(--indigo); }
 .swatch { font-size: 0.85rem; }
-.swatch::before { content: ""; display: inline-block; width: 0.65em; height: 0.65em; margin-right: 0.25em; background: var(--tint); outline: 1px solid #2e251b55; }
+.swatch::before {
+  content: "";
+  display: inline-block;
+  width: 0.65em;
+  height: 0.65em;
+  margin-right: 0.25em;
+  background: var(--tint);
+  outline: 1px solid #2e251b55;
+}
 
-.legend { display: flex; flex-wrap: wrap; gap: 0 0.8rem; justify-content: center; margin: 0; color: var(--faded-ink); }
+.legend {
+  display: flex;
+  flex-wrap: wrap;
+  gap: 0 0.8rem;
+  justify-content: center;
+  margin: 0;
+  color: var(--faded-ink);
+}
 .past-the-end { --tint: #efdacd; }
 
-.axis { display: flex; flex-direction: column; justify-content: space-between; align-items: end; padding-right: 0.3rem; font-size: 0.8rem; line-height: 1; color: var(--faded-ink); white-space: nowrap; }
+.axis {
+  display: flex;
+  flex-direction: column;
+  justify-content: space-between;
+  align-items: end;
+  padding-right: 0.3rem;
+  font-size: 0.8rem;
+  line-height: 1;
+  color: var(--faded-ink);
+  white-space: nowrap;
+}
 .hangs .axis { flex-direction: column-reverse; }
 
-svg { width: 100%; height: 100%; contain: size; overflow: visible; outline: 1px solid var(--rule); cursor: crosshair; }
+svg {
+  width: 100%;
+  height: 100%;
+  contain: size;
+  overflow: visible;
+  outline: 1px solid var(--rule);
+  cursor: crosshair;
+}
 svg * { vector-effect: non-scaling-stroke; }
 
 .column { fill: var(--tint); stroke: #2e251b66; stroke-width: 0.5; }

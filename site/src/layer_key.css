@@ -1,5 +1,19 @@
-button { display: flex; gap: 0.5rem; align-items: center; min-height: 1.5rem; padding: 0; text-align: start; }
-button::before { content: ""; flex: none; width: 1.3rem; height: 0.8rem; background: var(--tint); border: 1px solid var(--ink); }
+button {
+  display: flex;
+  gap: 0.5rem;
+  align-items: center;
+  min-height: 1.5rem;
+  padding: 0;
+  text-align: start;
+}
+button::before {
+  content: "";
+  flex: none;
+  width: 1.3rem;
+  height: 0.8rem;
+  background: var(--tint);
+  border: 1px solid var(--ink);
+}
 button span { max-width: 9rem; overflow: hidden; text-overflow: ellipsis; }
 button[aria-pressed="true"] { text-decoration: underline; }
 p.hint { margin-top: 0.5rem; }

@@ -1,4 +1,10 @@
-.layer { display: grid; flex: 1; grid-template-columns: repeat(3, minmax(0, 1fr)); gap: 0.4rem; align-items: end; }
+.layer {
+  display: grid;
+  flex: 1;
+  grid-template-columns: repeat(3, minmax(0, 1fr));
+  gap: 0.4rem;
+  align-items: end;
+}
 label { gap: 0.2rem; min-width: 0; font-size: 0.9rem; font-weight: 400; line-height: 1.1; }
 i { display: block; font-size: 0.8rem; color: var(--faded-ink); }
 .name { grid-column: span 2; }

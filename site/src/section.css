@@ -16,11 +16,23 @@ text { font-size: 14px; font-style: italic; fill: var(--ink); }
 /* The far wall of the trench shows faintly through the hole. */
 .hole { fill: var(--plate); opacity: 0.74; }
 .planned { fill: none; stroke: var(--ink); stroke-width: 1.3; stroke-dasharray: 7 3 1.5 3; }
-.pinned { fill: none; stroke: var(--indigo); stroke-width: 2.2; stroke-dasharray: 6 3; pointer-events: none; }
+.pinned {
+  fill: none;
+  stroke: var(--indigo);
+  stroke-width: 2.2;
+  stroke-dasharray: 6 3;
+  pointer-events: none;
+}
 .surface { fill: none; stroke: var(--ink); stroke-width: 2.2; stroke-linejoin: round; }
 
 .heap text, .floor-note text { text-anchor: middle; }
-.floor-note text { fill: var(--madder); stroke: var(--plate); stroke-width: 4; stroke-linejoin: round; paint-order: stroke; }
+.floor-note text {
+  fill: var(--madder);
+  stroke: var(--plate);
+  stroke-width: 4;
+  stroke-linejoin: round;
+  paint-order: stroke;
+}
 
 @media (width < 34rem) {
   .section { overflow: visible; }

@@ -19,10 +19,24 @@
 .outcome-fits { --fill: #a9c6a8; }
 .outcome-late { --fill: #edcdbb; }
 .outcome-too_narrow { --fill: repeating-linear-gradient(135deg, #c9bda3 0 1px, #f0e8d5 1px 5px); }
-.square { display: grid; place-content: center; height: 1.55rem; background: var(--fill); cursor: pointer; }
+.square {
+  display: grid;
+  place-content: center;
+  height: 1.55rem;
+  background: var(--fill);
+  cursor: pointer;
+}
 .square:hover { outline: 1px solid var(--ink); }
 .square.current { z-index: 1; font-weight: 700; outline: 2px solid var(--ink); }
 
 ul { margin: 0; padding: 0; list-style: none; }
 li { margin: 0; }
-li::before { content: ""; display: inline-block; width: 1.3rem; height: 0.8rem; margin-right: 0.5rem; background: var(--fill); border: 1px solid var(--ink); }
+li::before {
+  content: "";
+  display: inline-block;
+  width: 1.3rem;
+  height: 0.8rem;
+  margin-right: 0.5rem;
+  background: var(--fill);
+  border: 1px solid var(--ink);
+}

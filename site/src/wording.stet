@@ -26,7 +26,8 @@ pub fn reason(season: Season) -> Text {
     }
     :too_narrow => {
       short = figures.meters(plan.floor_depth() - plan.reach())
-      "The steps leave no room to dig below {figures.meters(plan.reach())}, which is {short} above the floor. Open a broader trench."
+      stop = "The steps leave no room to dig below {figures.meters(plan.reach())}"
+      "{stop}, which is {short} above the floor. Open a broader trench."
     }
     :late(_) | :far_too_late => what_is_unfinished(season)
   }
@@ -50,7 +51,8 @@ fn what_is_unfinished(season: Season) -> Text {
     return "The floor is reached, but the season ends before the recording does."
   }
 
-  "The floor is reached and recorded, but {figures.loose_volume(last.works.heap)} is still on the heap on the last evening."
+  left = figures.loose_volume(last.works.heap)
+  "The floor is reached and recorded, but {left} is still on the heap on the last evening."
 }
 
 pub fn backfill_deadline(season: Season) -> Text {

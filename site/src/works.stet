@@ -1,7 +1,7 @@
 // The state of the excavation on one evening, and how a day's work changes it.
 //
 // Soil in the ground is in liters, and loosened soil in centiliters. Trays and record sheets are
-// counted in parts. With those units nothing is ever rounded.
+// counted in parts. With those units a day's work is never rounded.
 import ./crew { Roster, Stage }
 import ./plan { LitersADay, Percent, Plan, Rates, Tenths }
 
