@@ -3,7 +3,7 @@
 import json { Json }
 import ./calendar { Calendar }
 import ./crew { Crew, Hands }
-import ./trench { Length, Trench, Width }
+import ./trench { Length, Trench, Width, slice_area, volume_between, volumes_add_up }
 
 pub const most_layers = 10
 pub const thinnest = 5
@@ -60,12 +60,36 @@ pub Layer is Json
 pub Rates is Json
 pub Plan is Json
 
-pub fn Plan.top_of(self, layer: Size) -> Size { @layers[..layer].sum(above => above.thickness) }
+// How deep the first `count` layers go.
+pub spec fn depth_of(plan: Plan, count: Int) -> Int {
+  require 0 <= count <= plan.layers.size
+  claim thinnest * count <= result <= thickest * count
+
+  if count == 0 { 0 } else { depth_of(plan, count - 1) + plan.layers[count - 1].thickness }
+}
+
+// The soil that the trench takes from the first `count` layers, rounded up to whole liters.
+pub spec fn liters_of(plan: Plan, count: Int) -> Int {
+  require 0 <= count <= plan.layers.size
+
+  volume_between(plan.trench, 0, depth_of(plan, count)).ceil_div(1000)
+}
+
+pub fn Plan.top_of(self, layer: Size) -> Size {
+  require layer <= @layers.size
+  claim result == depth_of(self, layer)
+
+  @layers[..layer].sum(above => above.thickness)
+}
 
 pub fn Plan.floor_depth(self) -> Size { @top_of(@layers.size) }
 
 // How much of the earliest floor the trench lays bare, in square centimeters.
-pub fn Plan.floor_area(self) -> Int { @trench.floor_area(@floor_depth()) }
+pub fn Plan.floor_area(self) -> Int {
+  claim result == slice_area(@trench, depth_of(self, @layers.size) - 1)
+
+  @trench.floor_area(@floor_depth())
+}
 
 pub fn Plan.has_room_at_floor(self) -> Bool { @floor_area() > 0 }
 
@@ -73,6 +97,16 @@ pub fn Plan.reach(self) -> Size { @trench.reach(@floor_depth()) }
 
 // How much of a layer lies inside the trench.
 pub fn Plan.liters_in(self, layer: Size) -> Size {
+  require layer < @layers.size
+
+  // It's within a liter of the layer's exact volume, and the roundings never pile up.
+  spec exact = volume_between(@trench, depth_of(self, layer), depth_of(self, layer + 1))
+  claim exact - 1000 < result * 1000 < exact + 1000
+  claim liters_of(self, layer) + result == liters_of(self, layer + 1)
+  claim never panics
+  claim terminates
+
+  proof volumes_add_up(@trench, depth_of(self, layer), depth_of(self, layer + 1))
   @trench.liters_above(@top_of(layer + 1)) - @trench.liters_above(@top_of(layer))
 }
 

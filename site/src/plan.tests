@@ -14,3 +14,10 @@ test "a narrow trench leaves the lowest layers alone" {
   expect List.filled_by(6, layer => site.liters_in(layer)) == [6000, 10_000, 8000, 0, 0, 0]
   expect site.reach() == 120 and not site.has_room_at_floor()
 }
+
+// Each layer is 202.005 liters. Rounding each up by itself would make 2030.
+test "the layers' volumes add up to the trench's, which is rounded only once" {
+  var site = first_plan().with_opening(201, 201).with_thickness(0, 5)
+  site.layers = List.filled(10, site.layers[0])
+  expect List.filled_by(10, layer => site.liters_in(layer)).sum() == 2021
+}

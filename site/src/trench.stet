@@ -1,6 +1,9 @@
 // The shape of a trench whose sides are stepped in. Lengths are in centimeters.
 import json { Json }
 
+// No plan's layers go deeper than this.
+const deepest = 3000
+
 pub type Length = Int where 200 <= it <= 2000
 pub type Width = Int where 200 <= it <= 1200
 pub type WallHeight = Int where 50 <= it <= 300
@@ -24,8 +27,26 @@ pub fn Trench.narrow_side(self) -> Int { min(@length, @width) }
 // How far each side has moved in, for the centimeter of soil that lies just under `depth`.
 pub fn Trench.inset(self, depth: Size) -> Int { depth / @wall_height * @step_width }
 
+// For the claims, a trench is a stack of slices that are each a centimeter thick.
+pub spec fn slice_area(trench: Trench, depth: Int) -> Int {
+  claim 0 <= result <= 2000 * 1200
+
+  steps = max(depth, 0) / trench.wall_height
+  length = trench.length - 2 * (steps * trench.step_width)
+  width = trench.width - 2 * (steps * trench.step_width)
+  if length >= trench.working_room and width >= trench.working_room { length * width } else { 0 }
+}
+
+// The exact volume between two depths, in cubic centimeters.
+pub spec fn volume_between(trench: Trench, top: Int, bottom: Int) -> Int {
+  claim if top <= bottom { 0 <= result <= 2000 * 1200 * (bottom - top) }
+
+  range_list(top, bottom).sum(depth => slice_area(trench, depth))
+}
+
 // The area of the centimeter of soil just under `depth`, or 0 if there's no room to dig it.
 pub fn Trench.area_under(self, depth: Size) -> Int {
+  claim result == slice_area(self, depth)
   claim 0 <= result <= @length * @width
 
   lost = 2 * @inset(depth)
@@ -66,20 +87,57 @@ pub fn Trench.sides_at(self, depth: Size) -> (Int, Int) {
 
 // How far down the trench can go on its way to `depth`.
 pub fn Trench.reach(self, depth: Size) -> Size {
+  claim result <= depth and every above in 0..result { slice_area(self, above) > 0 }
+  claim result == depth or slice_area(self, result) == 0
+
   var top = 0
-  while top < depth and @area_under(top) > 0 { top += @wall_height }
+  while top < depth and @area_under(top) > 0 {
+    invariant top >= 0 and top % @wall_height == 0
+    invariant every above in 0..top { slice_area(self, above) > 0 }
+
+    prove every above in top..top + @wall_height { above / @wall_height == top / @wall_height }
+    top += @wall_height
+  }
+
   min(top, depth)
 }
 
 // The soil between the surface and `depth`, rounded up to whole liters.
 pub fn Trench.liters_above(self, depth: Size) -> Int {
+  require depth <= deepest
+  claim result == volume_between(self, 0, depth).ceil_div(1000)
+  claim never panics
+  claim terminates
+
   var volume = 0, top = 0
   while top < depth {
+    invariant top >= 0 and top % @wall_height == 0
+    invariant volume == volume_between(self, 0, min(top, depth))
+
+    proof one_wall(self, top, min(top + @wall_height, depth))
+    proof volumes_add_up(self, top, min(top + @wall_height, depth))
     volume += @area_under(top) * min(@wall_height, depth - top)
     top += @wall_height
   }
 
   volume.ceil_div(1000)
+}
+
+// Behind one wall, every slice has the same area.
+proof fn one_wall(trench: Trench, top: Int, bottom: Int) {
+  require 0 <= top <= bottom <= top + trench.wall_height and top % trench.wall_height == 0
+  claim volume_between(trench, top, bottom) == slice_area(trench, top) * (bottom - top)
+
+  if bottom > top {
+    one_wall(trench, top, bottom - 1)
+    prove (bottom - 1) / trench.wall_height == top / trench.wall_height
+  }
+}
+
+pub proof fn volumes_add_up(trench: Trench, top: Int, bottom: Int) {
+  require 0 <= top <= bottom
+  claim volume_between(trench, 0, bottom)
+    == volume_between(trench, 0, top) + volume_between(trench, top, bottom)
 }
 
 // The whole centimeters that are cleared by taking out `liters`, on the way to `depth`.
