@@ -22,18 +22,38 @@ pub data Calendar {
 
 pub Calendar is Json
 
-pub fn Calendar.last_day(self) -> Size { @weeks * @days_a_week }
+pub fn Calendar.last_day(self) -> Size {
+  claim @week_of(result) == @weeks and @week_of(result + 1) == @weeks + 1
+
+  @weeks * @days_a_week
+}
 
 pub fn Calendar.week_of(self, day: Int) -> Int { (day - 1) / @days_a_week + 1 }
 
 // A rainy week loses its first days. Days after the season, which only measure an overrun, are dry.
+pub spec fn rains_on(calendar: Calendar, day: Int) -> Bool {
+  any week in calendar.rainy_weeks {
+    eve = (week - 1) * calendar.days_a_week
+    week <= calendar.weeks
+      and eve < day <= eve + min(calendar.days_lost_to_rain, calendar.days_a_week)
+  }
+}
+
 pub fn Calendar.is_wet(self, day: Int) -> Bool {
+  require day >= 1
+  claim result == rains_on(self, day)
+  claim never panics
+
   day <= @last_day()
     and @rainy_weeks.any(week => week == @week_of(day))
     and (day - 1) % @days_a_week < @days_lost_to_rain
 }
 
 pub fn Calendar.toggle_rain(edit self, week: Week) {
+  claim every other: Week {
+    (@rainy_weeks.has(other) != old @rainy_weeks.has(other)) == (other == week)
+  }
+
   if @rainy_weeks.has(week) {
     @rainy_weeks.retain(other => other != week)
   } else {
@@ -41,9 +61,9 @@ pub fn Calendar.toggle_rain(edit self, week: Week) {
   }
 }
 
-spec fn dry_days_from(calendar: Calendar, day: Int) -> Int {
+pub spec fn dry_days_from(calendar: Calendar, day: Int) -> Int {
   if day > calendar.last_day() or day < 1 { return 0 }
-  dry_days_from(calendar, day + 1) + (if calendar.is_wet(day) { 0 } else { 1 })
+  dry_days_from(calendar, day + 1) + (if rains_on(calendar, day) { 0 } else { 1 })
 }
 
 // The last day on which a job that takes `dry_days` can start, or none if day 1 is too late.

@@ -71,11 +71,22 @@ pub fn Roster.on(self, job: Job) -> Hands {
   }
 }
 
+// Each person has one job, and the crew's split decides who goes into the trench.
+pub spec fn follows_split(crew: Crew, stage: Stage, roster: Roster) -> Bool {
+  everyone = crew.diggers + crew.recorders + crew.washers
+  needs_recorders = stage is :digging(_) | :recording(_) | :recording_floor
+  roster.digging + roster.recording + roster.backfilling + roster.washing + roster.idle == everyone
+    and roster.digging == (if stage is :digging(_) { crew.diggers } else { 0 })
+    and roster.recording == (if needs_recorders { crew.recorders } else { 0 })
+    and roster.backfilling == (if stage is :backfilling { everyone } else { 0 })
+}
+
 // Whoever has no work in the trench washes pottery, as long as `washers_wanted` has room for them.
 pub fn Crew.roster(self, stage: Stage, washers_wanted: Size) -> Roster {
   // Nobody works two jobs at once, and nobody goes missing.
   claim result.digging + result.recording + result.backfilling + result.washing + result.idle
     == @size()
+  claim follows_split(self, stage, result)
   claim if stage is :rained_off { result.digging + result.recording + result.backfilling == 0 }
   claim result.washing <= washers_wanted and (result.idle == 0 or result.washing == washers_wanted)
 

@@ -2,7 +2,8 @@
 //
 // Soil in the ground is in liters, and loosened soil in centiliters. Trays and record sheets are
 // counted in parts. With those units a day's work is never rounded.
-import ./crew { Roster, Stage }
+import ./calendar { rains_on }
+import ./crew { Roster, Stage, follows_split }
 import ./plan { LitersADay, Percent, Plan, Rates, Tenths }
 
 pub const parts_in_one = 10_000
@@ -101,6 +102,12 @@ fn Works.next_stage(self, is_wet: Bool) -> Stage {
 pub data Shift { stage: Stage, roster: Roster }
 
 pub fn Works.work(edit self, plan: Plan, day: Int) -> Shift {
+  require day >= 1
+
+  // The day has the plan's weather and the plan's split.
+  claim (result.stage is :rained_off) == (rains_on(plan.calendar, day) and not old @is_closed())
+  claim follows_split(plan.crew, result.stage, result.roster)
+
   // The people on each job add up to the crew.
   claim result.roster.digging
       + result.roster.recording
