@@ -2,8 +2,8 @@
 //
 // Soil in the ground is in liters, and loosened soil in centiliters. Trays and record sheets are
 // counted in parts. With those units a day's work is never rounded.
-import ./calendar { rains_on }
-import ./crew { Roster, Stage, follows_split }
+import ./crew { Roster, Stage }
+import ./day_rules { is_days_work, is_dug_above }
 import ./plan { LitersADay, Percent, Plan, Rates, Tenths }
 
 pub const parts_in_one = 10_000
@@ -34,6 +34,16 @@ pub type Works {
   // No tray of finds and no record sheet goes missing either.
   claim @unwashed + @washed == @cuts.sum(cut => cut.dug * cut.trays)
   claim @unrecorded + @recorded == @cuts.sum(cut => cut.dug * cut.sheets)
+  // No layer is broken into until all those above it are dug and recorded.
+  claim every at, cut in @cuts {
+    if cut.dug > 0 {
+      every above in 0..at { @cuts[above].dug == @cuts[above].liters }
+    }
+  }
+  claim every at, cut in @cuts {
+    is_lowest_begun = cut.dug > 0 and every below in at + 1..@cuts.size { @cuts[below].dug == 0 }
+    if is_lowest_begun { @unrecorded <= cut.dug * cut.sheets }
+  }
   // Backfill never buries anything that's still to be dug or recorded.
   claim if @returned > 0 {
     @unrecorded == 0 and @floor_unrecorded == 0 and every cut in @cuts { cut.dug == cut.liters }
@@ -54,6 +64,7 @@ pub spec fn follows_plan(works: Works, plan: Plan) -> Bool {
 pub fn Works.new(plan: Plan) -> Works {
   claim follows_plan(result, plan) and every cut in result.cuts { cut.dug == 0 }
   claim result.floor_unrecorded * 10 >= plan.floor_area() * plan.rates.floor_sheets
+  claim result.floor_unrecorded * 10 < plan.floor_area() * plan.rates.floor_sheets + 10
 
   var cuts = List<Cut>()
   for at, layer in plan.layers {
@@ -104,9 +115,8 @@ pub data Shift { stage: Stage, roster: Roster }
 pub fn Works.work(edit self, plan: Plan, day: Int) -> Shift {
   require day >= 1
 
-  // The day has the plan's weather and the plan's split.
-  claim (result.stage is :rained_off) == (rains_on(plan.calendar, day) and not old @is_closed())
-  claim follows_split(plan.crew, result.stage, result.roster)
+  // The day follows the plan's weather, its split and its rates, and keeps the order of work.
+  claim is_days_work(plan, day, result.stage, result.roster, old self, self)
 
   // The people on each job add up to the crew.
   claim result.roster.digging
@@ -157,6 +167,9 @@ fn Works.washers_wanted(self, rates: Rates) -> Size {
 }
 
 fn Works.dig(edit self, layer: Size, most: Size) {
+  proved require layer < @cuts.size and is_dug_above(self, layer)
+  proved require @cuts[layer].dug > 0 or @unrecorded == 0
+
   edit cut = @cuts[layer]
   liters = min(most, cut.liters - cut.dug)
   cut.dug += liters

@@ -44,3 +44,13 @@ test "with no recorder, the second layer is never begun" {
   for day in 1..=20 { _ = works.work(pit, day) }
   expect works.dug() == 2000 and works.returned == 0 and not works.is_closed()
 }
+
+// The upper layer now needs 9 sheets, and its recorder does 2 a day.
+test "the next layer waits for the last sheet, and then for a fresh morning" {
+  var pit = small_pit()
+  pit.layers[0].sheets = 45
+  var works = Works(pit), stages = List<Stage>()
+  for day in 1..=6 { stages.push(works.work(pit, day).stage) }
+  expect stages
+    == [:digging(0), :digging(0), :recording(0), :recording(0), :recording(0), :digging(1)]
+}

@@ -1,0 +1,89 @@
+// What one day's work has to be, from the morning's state to the evening's. These are only for
+// claims, and share no code with works.stet, which they judge.
+import ./calendar { rains_on }
+import ./crew { Roster, Stage, follows_split }
+import ./plan { Plan }
+import ./works { Works }
+
+pub spec fn is_days_work(
+  plan: Plan,
+  day: Int,
+  stage: Stage,
+  roster: Roster,
+  morning: Works,
+  evening: Works,
+) -> Bool {
+  keeps_order(stage, morning, rains_on(plan.calendar, day))
+    and follows_split(plan.crew, stage, roster)
+    and is_days_digging(stage, roster, morning, evening)
+    and is_days_recording(plan, stage, roster, morning, evening)
+    and is_days_backfilling(plan, roster, morning, evening)
+    and is_days_washing(plan, roster, morning, evening)
+}
+
+pub spec fn is_dug_above(works: Works, layer: Int) -> Bool {
+  every at, cut in works.cuts { at >= layer or cut.dug == cut.liters }
+}
+
+spec fn is_untouched_below(works: Works, layer: Int) -> Bool {
+  every at, cut in works.cuts { at <= layer or cut.dug == 0 }
+}
+
+// The order of work. The trench is only left alone when it's wet or closed.
+spec fn keeps_order(stage: Stage, morning: Works, is_wet: Bool) -> Bool {
+  are_layers_done = is_dug_above(morning, morning.cuts.size) and morning.unrecorded == 0
+  is_closed = are_layers_done and morning.floor_unrecorded == 0 and morning.heap == 0
+  match stage {
+    // A layer isn't begun while any sheet is due on the one above.
+    :digging(layer) => not is_wet
+      and morning.cuts.get(layer) is some(cut)
+      and is_dug_above(morning, layer)
+      and cut.dug < cut.liters
+      and (cut.dug > 0 or morning.unrecorded == 0)
+    :recording(layer) => not is_wet
+      and morning.cuts.get(layer) is some(cut)
+      and 0 < cut.dug == cut.liters
+      and is_untouched_below(morning, layer)
+      and morning.unrecorded > 0
+    :recording_floor => not is_wet and are_layers_done and morning.floor_unrecorded > 0
+    :backfilling =>
+      not is_wet and are_layers_done and morning.floor_unrecorded == 0 and morning.heap > 0
+    :rained_off => is_wet and not is_closed
+    :closed => is_closed
+  }
+}
+
+// Each job gets just as much done as its people can do, unless the work runs out first.
+spec fn is_days_digging(stage: Stage, roster: Roster, morning: Works, evening: Works) -> Bool {
+  evening.cuts.size == morning.cuts.size and every at, cut in morning.cuts {
+    most = if stage == :digging(at) { roster.digging * cut.pace } else { 0 }
+    evening.cuts[at].dug == min(cut.dug + most, cut.liters)
+  }
+}
+
+// The day's own digging can be recorded. A tenth of a sheet, or of a tray, is 1000 parts.
+spec fn is_days_recording(
+  plan: Plan,
+  stage: Stage,
+  roster: Roster,
+  morning: Works,
+  evening: Works,
+) -> Bool {
+  most = roster.recording * plan.rates.sheets_a_day * 1000
+  (on_floor, on_layers) = if stage is :recording_floor { (most, 0) } else { (0, most) }
+  evening.floor_unrecorded == max(morning.floor_unrecorded - on_floor, 0)
+    and evening.recorded == min(morning.recorded + on_layers, evening.recorded + evening.unrecorded)
+}
+
+spec fn is_days_backfilling(plan: Plan, roster: Roster, morning: Works, evening: Works) -> Bool {
+  most = roster.backfilling * plan.rates.backfill_a_day * 100
+  evening.returned == morning.returned + min(most, morning.heap)
+}
+
+// Only the morning's trays are washed. Nobody is idle while there's a place and a tray for them.
+spec fn is_days_washing(plan: Plan, roster: Roster, morning: Works, evening: Works) -> Bool {
+  each_washes = plan.rates.trays_a_day * 1000
+  wanted = min(plan.rates.washing_places, morning.unwashed.ceil_div(each_washes))
+  roster.washing == min(roster.washing + roster.idle, wanted)
+    and evening.washed == morning.washed + min(roster.washing * each_washes, morning.unwashed)
+}
