@@ -1,5 +1,6 @@
 // A whole season, day by day, and whether the plan fits in it.
 import ./crew { Roster, Stage }
+import ./day_rules { is_days_work }
 import ./plan { Plan }
 import ./works { Works, follows_plan }
 
@@ -16,6 +17,43 @@ pub type Season {
   pub readonly days: List<Day>,
   pub readonly verdict: Verdict,
 }
+  // Every day is there once, in order, and is one day's work on what the day before it left.
+  claim @days.size >= @plan.calendar.last_day() and is_diary(@plan, @days)
+  // Nobody works two jobs at once, and no job gets more done in a day than its people can do.
+  claim every day in @days { has_one_job_each(@plan, day.roster) }
+  claim every at, day in @days { is_within_means(@plan, morning_of(@plan, @days, at), day) }
+
+spec fn morning_of(plan: Plan, days: [Day], at: Int) -> Works {
+  require 0 <= at <= days.size
+
+  if at == 0 { Works(plan) } else { days[at - 1].works }
+}
+
+spec fn is_diary(plan: Plan, days: [Day]) -> Bool {
+  every at, day in days {
+    day.number == at + 1
+      and follows_plan(day.works, plan)
+      and is_days_work(plan, at + 1, day.stage, day.roster, morning_of(plan, days, at), day.works)
+  }
+}
+
+spec fn has_one_job_each(plan: Plan, roster: Roster) -> Bool {
+  roster.digging + roster.recording + roster.backfilling + roster.washing + roster.idle
+    == plan.crew.diggers + plan.crew.recorders + plan.crew.washers
+}
+
+spec fn is_within_means(plan: Plan, morning: Works, day: Day) -> Bool {
+  (evening, roster, rates) = (day.works, day.roster, plan.rates)
+  sheets = evening.recorded - morning.recorded + morning.floor_unrecorded - evening.floor_unrecorded
+  sheets <= roster.recording * rates.sheets_a_day * 1000
+    and evening.washed - morning.washed <= roster.washing * rates.trays_a_day * 1000
+    and evening.returned - morning.returned <= roster.backfilling * rates.backfill_a_day * 100
+    and evening.cuts.size == morning.cuts.size == plan.layers.size
+    and every at, layer in plan.layers {
+      diggers = if day.stage == :digging(at) { roster.digging } else { 0 }
+      evening.cuts[at].dug - morning.cuts[at].dug <= diggers * layer.pace
+    }
+}
 
 spec fn is_finished(plan: Plan, works: Works) -> Bool {
   is_dug = every at, cut in works.cuts { cut.dug == plan.liters_in(at) }
@@ -26,6 +64,8 @@ spec fn is_finished(plan: Plan, works: Works) -> Bool {
 }
 
 pub fn Season.new(plan: Plan) -> Season {
+  claim identical(result.plan, plan)
+
   // A plan fits just when the digging, the recording and the backfilling are all over in time.
   claim result.days.size >= plan.calendar.last_day()
   claim (result.verdict is :fits(_))
@@ -38,11 +78,13 @@ pub fn Season.new(plan: Plan) -> Season {
 fn work_through(plan: Plan) -> List<Day> {
   claim result.size >= plan.calendar.last_day()
   claim every day in result { follows_plan(day.works, plan) }
+  claim is_diary(plan, result)
 
   last_day = plan.calendar.last_day()
   var works = Works(plan), days = List<Day>()
   while days.size < last_day or (days.size < last_day + longest_overrun and not works.is_closed()) {
     invariant follows_plan(works, plan)
+    invariant is_diary(plan, days) and identical(works, morning_of(plan, days, days.size))
 
     number = days.size + 1
     shift = works.work(plan, number)

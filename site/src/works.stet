@@ -65,6 +65,8 @@ pub fn Works.new(plan: Plan) -> Works {
   claim follows_plan(result, plan) and every cut in result.cuts { cut.dug == 0 }
   claim result.floor_unrecorded * 10 >= plan.floor_area() * plan.rates.floor_sheets
   claim result.floor_unrecorded * 10 < plan.floor_area() * plan.rates.floor_sheets + 10
+  claim never panics
+  claim terminates
 
   var cuts = List<Cut>()
   for at, layer in plan.layers {
