@@ -2,7 +2,9 @@
 import ./crew { Roster, Stage }
 import ./day_rules { is_days_work }
 import ./plan { Plan }
-import ./works { Works, follows_plan }
+import ./works { Shift, Works, follows_plan }
+
+part proofs/season
 
 // A plan that's late is followed for this many working days past the end, to see how late it is.
 pub const longest_overrun = 30
@@ -22,6 +24,8 @@ pub type Season {
   // Nobody works two jobs at once, and no job gets more done in a day than its people can do.
   claim every day in @days { has_one_job_each(@plan, day.roster) }
   claim every at, day in @days { is_within_means(@plan, morning_of(@plan, @days, at), day) }
+  // A plan fits just when the digging, the recording and the backfilling are all over in time.
+  claim (@verdict is :fits(_)) == is_finished(@plan, @days[@plan.calendar.last_day() - 1].works)
 
 spec fn morning_of(plan: Plan, days: [Day], at: Int) -> Works {
   require 0 <= at <= days.size
@@ -65,11 +69,8 @@ spec fn is_finished(plan: Plan, works: Works) -> Bool {
 
 pub fn Season.new(plan: Plan) -> Season {
   claim identical(result.plan, plan)
-
-  // A plan fits just when the digging, the recording and the backfilling are all over in time.
-  claim result.days.size >= plan.calendar.last_day()
-  claim (result.verdict is :fits(_))
-    == is_finished(plan, result.days[plan.calendar.last_day() - 1].works)
+  claim never panics
+  claim terminates
 
   days = work_through(plan)
   Season { plan, verdict: judge(plan, days), days }
@@ -95,6 +96,8 @@ fn work_through(plan: Plan) -> List<Day> {
 }
 
 fn judge(plan: Plan, days: [Day]) -> Verdict {
+  require days.size >= plan.calendar.last_day()
+
   if not plan.has_room_at_floor() { return :too_narrow }
 
   last_day = plan.calendar.last_day()
@@ -105,11 +108,21 @@ fn judge(plan: Plan, days: [Day]) -> Verdict {
 
 // Gives the same answer as a Season's verdict but keeps no diary, for searches that try many plans.
 pub fn fits(plan: Plan) -> Bool {
+  spec season = Season(plan)
+  claim result == (season.verdict is :fits(_))
+  claim never panics
+  claim terminates
+
   if not plan.has_room_at_floor() { return false }
 
   var works = Works(plan)
-  for day in 1..=plan.calendar.last_day() {
-    _ = works.work(plan, day)
+  for day in 1..plan.calendar.last_day() + 1 {
+    invariant identical(works, morning_of(plan, season.days, day - 1))
+    invariant day == 1 or not works.is_closed()
+
+    shift = works.work(plan, day)
+    proof goes_one_way(season, day - 1, shift, works)
+    proof stays_closed(season, day - 1, plan.calendar.last_day() - 1)
     if works.is_closed() { return true }
   }
 

@@ -4,10 +4,13 @@
 // counted in parts. With those units a day's work is never rounded.
 import ./crew { Roster, Stage }
 import ./day_rules { is_days_work, is_dug_above }
-import ./plan { LitersADay, Percent, Plan, Rates, Tenths }
+import ./plan { LitersADay, Percent, Plan, Rates, Tenths, most_layers }
 
 pub const parts_in_one = 10_000
 const parts_in_tenth = parts_in_one / 10
+
+// What the largest trench holds, at 20 × 12 × 30 m.
+const most_liters = 7_200_000
 
 // The part of one layer that lies inside the trench.
 pub data Cut {
@@ -44,6 +47,8 @@ pub type Works {
     is_lowest_begun = cut.dug > 0 and every below in at + 1..@cuts.size { @cuts[below].dug == 0 }
     if is_lowest_begun { @unrecorded <= cut.dug * cut.sheets }
   }
+  // With these limits, none of the sums can overflow.
+  claim @cuts.size <= most_layers and every cut in @cuts { cut.liters <= most_liters }
   // Backfill never buries anything that's still to be dug or recorded.
   claim if @returned > 0 {
     @unrecorded == 0 and @floor_unrecorded == 0 and every cut in @cuts { cut.dug == cut.liters }
@@ -116,6 +121,7 @@ pub data Shift { stage: Stage, roster: Roster }
 
 pub fn Works.work(edit self, plan: Plan, day: Int) -> Shift {
   require day >= 1
+  claim never panics
 
   // The day follows the plan's weather, its split and its rates, and keeps the order of work.
   claim is_days_work(plan, day, result.stage, result.roster, old self, self)
@@ -139,6 +145,7 @@ pub fn Works.work(edit self, plan: Plan, day: Int) -> Shift {
     @cuts[at].liters == before.liters and 0 <= @cuts[at].dug - before.dug <= most
   }
 
+  proof sums_are_small(self)
   rates = plan.rates
   stage = @next_stage(plan.calendar.is_wet(day))
   roster = plan.crew.roster(stage, @washers_wanted(rates))
@@ -190,4 +197,14 @@ fn Works.wash(edit self, most: Size) {
   trays = min(most, @unwashed)
   @unwashed -= trays
   @washed += trays
+}
+
+proof fn sums_are_small(works: Works) {
+  claim works.heap + works.returned <= most_layers * most_liters * 200
+  claim works.unwashed + works.washed <= most_layers * most_liters * 500
+  claim works.unrecorded + works.recorded <= most_layers * most_liters * 500
+
+  sum_bounds(works.cuts, cut => cut.dug * (100 + cut.loosening), 0, most_liters * 200)
+  sum_bounds(works.cuts, cut => cut.dug * cut.trays, 0, most_liters * 500)
+  sum_bounds(works.cuts, cut => cut.dug * cut.sheets, 0, most_liters * 500)
 }
