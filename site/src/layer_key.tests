@@ -23,6 +23,15 @@ test "the key gives each layer's volume, days and margin" {
   expect tab.texts(css(".layer-key td:nth-child(4)")).all(text => text == "no margin")
 }
 
+test "the key says when a margin ends only at the model's limit" {
+  tab = open_tab("/")
+  tab.type("Weeks", "12")
+  tab.type("Width", "200")
+  tab.type("Width of a step", "0")
+  tab.press("enter")
+  expect tab.texts(css(".layer-key td:nth-child(4)"))[0] == "+270 cm, to the model's limit"
+}
+
 test "choosing a layer lights up its days in every chart, but not the rain between them" {
   tab = open_tab("/")
   tab.click(role(:button, "Roman midden"))

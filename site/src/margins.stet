@@ -1,29 +1,55 @@
 // How much thicker a layer could turn out to be before the plan stops fitting.
 import ./plan { Plan, Thickness, thickest }
-import ./season { fits }
+import ./season { Season, Verdict, fits }
 
 // What the next centimeter would run into.
 pub type Limit = time | sides | thickest_layer
 
 pub data Margin { up_to: Thickness, limit: Limit }
 
+// What the headline would say, if the director gave the layer this thickness.
+spec fn verdict_with(plan: Plan, layer: Size, thickness: Thickness) -> Verdict {
+  require layer < plan.layers.size
+
+  Season(plan.with_thickness(layer, thickness)).verdict
+}
+
 fn fits_with(plan: Plan, layer: Size, thickness: Thickness) -> Bool {
+  require layer < plan.layers.size
+  claim result == (verdict_with(plan, layer, thickness) is :fits(_))
+  claim never panics
+  claim terminates
+
   fits(plan.with_thickness(layer, thickness))
 }
 
 // Every centimeter is tried in turn. Halving the range could skip a thickness that fails, since a
 // thicker layer can save time by pushing a slow one down into a narrower step.
 pub fn margin(plan: Plan, layer: Size) -> Margin? {
+  require layer < plan.layers.size
   spec expected = plan.layers[layer].thickness
-  claim (result is none) == not fits_with(plan, layer, expected)
+  claim (result is none) == (verdict_with(plan, layer, expected) is not :fits(_))
   claim if result is some(found) {
-    found.up_to >= expected
-      and every thickness in expected..=found.up_to { fits_with(plan, layer, thickness) }
+    found.up_to >= expected and every thickness in expected..=found.up_to {
+      verdict_with(plan, layer, thickness) is :fits(_)
+    }
+  }
+
+  // A centimeter more doesn't fit, and the reason that's given is the headline's.
+  claim if result is some(found) {
+    (found.limit is :thickest_layer) == (found.up_to == thickest)
   }
 
   claim if result is some(found) and found.up_to < thickest {
-    not fits_with(plan, layer, found.up_to + 1)
+    match verdict_with(plan, layer, found.up_to + 1) {
+      :late(_) | :far_too_late => found.limit is :time
+      :too_narrow => found.limit is :sides
+      :fits(_) => false
+    }
   }
+
+  claim never panics
+  claim terminates
 
   var up_to = plan.layers[layer].thickness
   if not fits_with(plan, layer, up_to) { return none }

@@ -1,14 +1,35 @@
 // Tries a plan with every opening in whole meters, to find how large a trench the crew can finish.
 import ./plan { Plan }
-import ./season { fits }
+import ./season { Season, fits }
 import ./trench { Length, Width }
 
 pub type Outcome = fits | late | too_narrow
 
 pub data Opening { length: Length, width: Width, floor_area: Int, outcome: Outcome }
 
+// An opening has the floor and the outcome that the headline would give, if the director chose it.
+spec fn agrees_with_headline(plan: Plan, opening: Opening) -> Bool {
+  chosen = plan.with_opening(opening.length, opening.width)
+  opening.floor_area == chosen.floor_area() and match Season(chosen).verdict {
+    :fits(_) => opening.outcome is :fits
+    :late(_) | :far_too_late => opening.outcome is :late
+    :too_narrow => opening.outcome is :too_narrow
+  }
+}
+
 // A row for each width, from the widest down, with the lengths rising along it.
 pub fn survey(plan: Plan) -> List<List<Opening>> {
+  claim result.size == 11 and every down, row in result {
+    row.size == 19 and every along, opening in row {
+      opening.length == 100 * (2 + along)
+        and opening.width == 100 * (12 - down)
+        and agrees_with_headline(plan, opening)
+    }
+  }
+
+  claim never panics
+  claim terminates
+
   List.filled_by(
     11,
     row => List.filled_by(19, column => try_opening(plan, 200 + 100 * column, 1200 - 100 * row)),
@@ -16,6 +37,8 @@ pub fn survey(plan: Plan) -> List<List<Opening>> {
 }
 
 fn try_opening(plan: Plan, length: Length, width: Width) -> Opening {
+  claim result.length == length and result.width == width and agrees_with_headline(plan, result)
+
   tried = plan.with_opening(length, width)
   outcome: Outcome = if fits(tried) {
     :fits

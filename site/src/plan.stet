@@ -111,6 +111,14 @@ pub fn Plan.liters_in(self, layer: Size) -> Size {
 }
 
 pub fn Plan.with_thickness(self, layer: Size, thickness: Thickness) -> Plan {
+  require layer < @layers.size
+  claim identical(result, Plan { ..self, layers: result.layers })
+  claim result.layers.size == @layers.size and every at, was in @layers {
+    identical(result.layers[at], if at == layer { Layer { ..was, thickness } } else { was })
+  }
+
+  claim never panics
+
   var changed = self
   changed.layers[layer].thickness = thickness
   changed
@@ -157,5 +165,8 @@ pub fn Plan.remove_layer(edit self, id: Int) {
 }
 
 pub fn Plan.with_opening(take self, length: Length, width: Width) -> Plan {
+  claim identical(result, Plan { ..old self, trench: result.trench })
+  claim result.trench == Trench { ..old @trench, length, width }
+
   Plan { ..self, trench: Trench { ..@trench, length, width } }
 }

@@ -26,6 +26,7 @@ pub type Season {
   claim every at, day in @days { is_within_means(@plan, morning_of(@plan, @days, at), day) }
   // A plan fits just when the digging, the recording and the backfilling are all over in time.
   claim (@verdict is :fits(_)) == is_finished(@plan, @days[@plan.calendar.last_day() - 1].works)
+  claim (@verdict is :too_narrow) == (@plan.floor_area() == 0)
 
 spec fn morning_of(plan: Plan, days: [Day], at: Int) -> Works {
   require 0 <= at <= days.size

@@ -25,3 +25,12 @@ test "the best opening can be tried, and there may be none" {
   tab.type("Weeks", "1")
   expect tab.has_text(css(".advice"), "No opening") and tab.count(css(".square.outcome-fits")) == 0
 }
+
+test "the legend gives each color its own meaning, and the axes run as the squares do" {
+  tab = open_tab("/")
+  expect tab.texts(css("li.outcome-fits")) == ["Fits, with this many m² of floor"]
+  expect tab.texts(css("li.outcome-late")) == ["Time runs out"]
+  expect tab.texts(css("li.outcome-too_narrow")) == ["The sides close in"]
+  labels = tab.texts(css(".map > span")).filter_map(text => text.to_int())
+  expect labels == List.filled_by(11, at => 12 - at) + List.filled_by(19, at => 2 + at)
+}
