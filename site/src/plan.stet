@@ -103,9 +103,11 @@ pub fn Plan.liters_in(self, layer: Size) -> Size {
   spec exact = volume_between(@trench, depth_of(self, layer), depth_of(self, layer + 1))
   claim exact - 1000 < result * 1000 < exact + 1000
   claim liters_of(self, layer) + result == liters_of(self, layer + 1)
+  claim layer > 0 or result > 0
   claim never panics
   claim terminates
 
+  proof volumes_add_up(@trench, 1, depth_of(self, 1))
   proof volumes_add_up(@trench, depth_of(self, layer), depth_of(self, layer + 1))
   @trench.liters_above(@top_of(layer + 1)) - @trench.liters_above(@top_of(layer))
 }

@@ -1,9 +1,11 @@
 // A whole season, day by day, and whether the plan fits in it.
+import ./calendar { Calendar, dry_days_from, rains_on }
 import ./crew { Roster, Stage }
 import ./day_rules { is_days_work }
 import ./plan { Plan }
 import ./works { Shift, Works, follows_plan }
 
+part proofs/deadline
 part proofs/season
 
 // A plan that's late is followed for this many working days past the end, to see how late it is.
@@ -27,6 +29,7 @@ pub type Season {
   // A plan fits just when the digging, the recording and the backfilling are all over in time.
   claim (@verdict is :fits(_)) == is_finished(@plan, @days[@plan.calendar.last_day() - 1].works)
   claim (@verdict is :too_narrow) == (@plan.floor_area() == 0)
+  claim counts_days(@plan, @days, @verdict)
 
 spec fn morning_of(plan: Plan, days: [Day], at: Int) -> Works {
   require 0 <= at <= days.size
@@ -68,12 +71,34 @@ spec fn is_finished(plan: Plan, works: Works) -> Bool {
   plan.floor_area() > 0 and is_dug and is_recorded and is_backfilled
 }
 
+// The days spare or over are counted to the first evening on which everything is finished.
+spec fn counts_days(plan: Plan, days: [Day], verdict: Verdict) -> Bool {
+  last_day = plan.calendar.last_day()
+  match verdict {
+    :fits(spare) => spare >= 0 and ends_on(plan, days, last_day - spare)
+    :late(over) => 1 <= over <= longest_overrun and ends_on(plan, days, last_day + over)
+    :far_too_late => days.size == last_day + longest_overrun
+      and every day in days { not is_finished(plan, day.works) }
+    :too_narrow => true
+  }
+}
+
+spec fn ends_on(plan: Plan, days: [Day], number: Int) -> Bool {
+  1 <= number <= days.size
+    and every day in days { is_finished(plan, day.works) == (day.number >= number) }
+}
+
 pub fn Season.new(plan: Plan) -> Season {
   claim identical(result.plan, plan)
   claim never panics
   claim terminates
 
   days = work_through(plan)
+  proof open_days_come_first(plan, days, days.size)
+  prove every day in days {
+    is_finished(plan, day.works) == (plan.floor_area() > 0 and day.works.is_closed())
+  }
+
   Season { plan, verdict: judge(plan, days), days }
 }
 
@@ -81,6 +106,9 @@ fn work_through(plan: Plan) -> List<Day> {
   claim result.size >= plan.calendar.last_day()
   claim every day in result { follows_plan(day.works, plan) }
   claim is_diary(plan, result)
+  spec most_days = plan.calendar.last_day() + longest_overrun
+  claim result.size == most_days
+    or (result.size < most_days and result[result.size - 1].works.is_closed())
 
   last_day = plan.calendar.last_day()
   var works = Works(plan), days = List<Day>()
@@ -134,14 +162,78 @@ pub fn Season.day(self, number: Int) -> read Day { @days[number - 1] }
 
 pub fn Season.last_day(self) -> read Day { @day(@plan.calendar.last_day()) }
 
+// All the soil that the trench gives, once each layer has loosened, in centiliters.
+spec fn spoil_of(plan: Plan) -> Int {
+  range_list(0, plan.layers.size).sum(at => if 0 <= at < plan.layers.size {
+    plan.liters_in(at) * (100 + plan.layers[at].loosening)
+  } else {
+    0
+  })
+}
+
+// What the whole crew can put back in that many dry days.
+spec fn backfill_in(plan: Plan, dry_days: Int) -> Int {
+  everyone = plan.crew.diggers + plan.crew.recorders + plan.crew.washers
+  dry_days * (everyone * plan.rates.backfill_a_day * 100)
+}
+
 pub fn Season.backfill_days(self) -> Int {
+  // That many dry days are enough to put all the spoil back, and one fewer is too few.
+  claim backfill_in(@plan, result - 1) < spoil_of(@plan) <= backfill_in(@plan, result)
+  claim result >= 1
+  claim never panics
+
+  proof full_heap_is_spoil(@plan, @days[0].works)
   @day(1).works.full_heap().ceil_div(@plan.crew.size() * @plan.rates.backfill_a_day * 100)
 }
 
 // The last day on which backfilling can start, or none if it would take more than the season.
-pub fn Season.last_backfill_start(self) -> Int? { @plan.calendar.last_start(@backfill_days()) }
+pub fn Season.last_backfill_start(self) -> Int? {
+  spec calendar = @plan.calendar
+
+  // A crew that starts on that day, or earlier, has time to put all the spoil back. One that starts
+  // later hasn't.
+  claim every day in 1..=calendar.last_day() {
+    has_time = spoil_of(@plan) <= backfill_in(@plan, dry_days_from(calendar, day))
+    has_time == (result is some(latest) and day <= latest)
+  }
+
+  claim if result is some(latest) {
+    1 <= latest <= calendar.last_day() and not rains_on(calendar, latest)
+  }
+
+  // A plan with room at the floor fits just when its backfilling starts by that day.
+  claim (@verdict is :fits(_))
+    == (@plan.floor_area() > 0
+      and result is some(latest)
+      and @backfill_start() is some(start)
+      and start <= latest)
+  claim never panics
+  claim terminates
+
+  prove every day in 1..=calendar.last_day() {
+    every later in day..=calendar.last_day() + 1 {
+      dry_days_from(calendar, later) <= dry_days_from(calendar, day)
+    }
+  } by {
+    dry_days_dwindle(calendar, day)
+  }
+
+  proof fits_if_time_is_left(self)
+  @plan.calendar.last_start(@backfill_days())
+}
 
 pub fn Season.backfill_start(self) -> Int? {
+  claim if result is some(start) {
+    1 <= start <= @days.size and @days[start - 1].stage is :backfilling
+  }
+
+  claim every at, day in @days {
+    if day.stage is :backfilling { result is some(start) and start <= at + 1 }
+  }
+
+  claim never panics
+
   @days.first_where(day => day.stage == :backfilling)?.number
 }
 

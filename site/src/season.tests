@@ -75,3 +75,26 @@ test "in the longest season and its overrun, each day digs one day's soil" {
   expect Season(pit).days.map(day => (day.number, day.works.dug()))
     == List.filled_by(84 + 30, at => (at + 1, 100 * (at + 1)))
 }
+
+// The small pit's heap is 4000 liters, and its four people can begin on it on day 6 of 10.
+test "a liter a day decides whether backfilling needs another day" {
+  (rate, days, latest, verdict) = each<(Int, Int, Int?, Verdict)>(
+    (200, 5, 6, :fits(0)),
+    (199, 6, 5, :late(1)),
+    (100, 10, 1, :late(5)),
+    (99, 11, none, :late(6)),
+  )
+  var pit = small_pit()
+  pit.rates.backfill_a_day = rate
+  season = Season(pit)
+  expect season.backfill_days() == days and season.last_backfill_start() == latest
+  expect season.verdict == verdict
+}
+
+test "a season that's rained off altogether has no day to start backfilling" {
+  var pit = small_pit()
+  pit.calendar.rainy_weeks = [2, 12, 1, 2]
+  pit.calendar.days_lost_to_rain = 7
+  season = Season(pit)
+  expect season.last_backfill_start() is none and season.verdict == :late(7)
+}

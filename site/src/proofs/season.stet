@@ -20,15 +20,42 @@ proof fn goes_one_way(season: Season, at: Int, shift: Shift, evening: Works) {
   prove identical(evening.cuts, day.works.cuts)
 }
 
+// A trench that's closed is never opened again.
+proof fn closed_all_day(plan: Plan, morning: Works, day: Day) {
+  require follows_plan(morning, plan) and follows_plan(day.works, plan)
+  require is_days_work(plan, day.number, day.stage, day.roster, morning, day.works)
+  claim (day.stage == :closed) == morning.is_closed()
+  claim if morning.is_closed() { day.works.is_closed() }
+
+  if morning.is_closed() {
+    prove day.stage == :closed
+    prove every layer, cut in day.works.cuts { identical(cut, morning.cuts[layer]) }
+    prove identical(day.works.cuts, morning.cuts)
+  }
+}
+
 proof fn stays_closed(season: Season, at: Int, later: Int) {
   require 0 <= at <= later < season.days.size
   claim if season.days[at].works.is_closed() { season.days[later].works.is_closed() }
 
   if later > at and season.days[at].works.is_closed() {
     stays_closed(season, at, later - 1)
-    (morning, day) = (season.days[later - 1].works, season.days[later])
-    prove day.stage == :closed
-    prove every layer, cut in day.works.cuts { identical(cut, morning.cuts[layer]) }
-    prove identical(day.works.cuts, morning.cuts)
+    closed_all_day(season.plan, season.days[later - 1].works, season.days[later])
   }
+}
+
+// So counting the days on which the trench is open finds the evening on which it's closed.
+proof fn open_days_come_first(plan: Plan, days: [Day], count: Int) {
+  require is_diary(plan, days) and 1 <= count <= days.size
+
+  spec open_days = days[..count].count(day => day.stage != :closed)
+  claim open_days >= 1
+  claim if days[count - 1].works.is_closed() {
+    every at in 0..count { days[at].works.is_closed() == (at + 1 >= open_days) }
+  } else {
+    open_days == count and every at in 0..count { not days[at].works.is_closed() }
+  }
+
+  if count > 1 { open_days_come_first(plan, days, count - 1) }
+  closed_all_day(plan, morning_of(plan, days, count - 1), days[count - 1])
 }

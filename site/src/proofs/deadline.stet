@@ -1,0 +1,87 @@
+// Why the deadline, which is counted back from the end, meets the season, which is run forward.
+part of season
+
+proof fn full_heap_is_spoil(plan: Plan, works: Works) {
+  require follows_plan(works, plan)
+  claim works.cuts.sum(cut => cut.liters * (100 + cut.loosening)) == spoil_of(plan)
+  claim spoil_of(plan) > 0
+}
+
+proof fn all_dug_is_spoil(plan: Plan, works: Works) {
+  require follows_plan(works, plan) and every cut in works.cuts { cut.dug == cut.liters }
+  claim works.heap + works.returned == spoil_of(plan) and spoil_of(plan) > 0
+
+  full_heap_is_spoil(plan, works)
+  sum_same(
+    works.cuts,
+    cut => cut.dug * (100 + cut.loosening),
+    cut => cut.liters * (100 + cut.loosening),
+  )
+}
+
+proof fn dry_days_dwindle(calendar: Calendar, day: Int) {
+  require day >= 1
+  claim every later in day..=calendar.last_day() + 1 {
+    dry_days_from(calendar, later) <= dry_days_from(calendar, day)
+  }
+}
+
+// Nothing goes back until a day is given to backfilling.
+proof fn before_backfilling(season: Season, at: Int) {
+  require 0 <= at < season.days.size
+  require every earlier in 0..=at { season.days[earlier].stage is not :backfilling }
+  claim season.days[at].works.returned == 0
+
+  if at > 0 { before_backfilling(season, at - 1) }
+}
+
+// From then on, every dry day puts back a full day's soil, until there's none left.
+proof fn backfills_if_dry(plan: Plan, morning: Works, day: Day) {
+  require follows_plan(morning, plan)
+    and is_days_work(plan, day.number, day.stage, day.roster, morning, day.works)
+  require morning.returned > 0 or day.stage is :backfilling
+
+  spec most = if rains_on(plan.calendar, day.number) { 0 } else { backfill_in(plan, 1) }
+  claim day.works.returned == min(spoil_of(plan), morning.returned + most)
+  claim day.works.returned > 0
+
+  all_dug_is_spoil(plan, morning)
+}
+
+proof fn during_backfilling(season: Season, start: Int, day: Int) {
+  require season.backfill_start() is some(first)
+    and first == start
+    and start <= day <= season.plan.calendar.last_day()
+
+  spec plan = season.plan
+  spec dry_days = dry_days_from(plan.calendar, start) - dry_days_from(plan.calendar, day + 1)
+  claim season.days[day - 1].works.returned == min(spoil_of(plan), backfill_in(plan, dry_days))
+  claim season.days[day - 1].works.returned > 0
+
+  if day > start {
+    during_backfilling(season, start, day - 1)
+  } else if day > 1 {
+    before_backfilling(season, day - 2)
+  }
+
+  backfills_if_dry(plan, morning_of(plan, season.days, day - 1), season.days[day - 1])
+}
+
+proof fn fits_if_time_is_left(season: Season) {
+  spec plan = season.plan
+  claim (season.verdict is :fits(_))
+    == (plan.floor_area() > 0
+      and season.backfill_start() is some(start)
+      and spoil_of(plan) <= backfill_in(plan, dry_days_from(plan.calendar, start)))
+
+  last_day = plan.calendar.last_day()
+  works = season.days[last_day - 1].works
+  full_heap_is_spoil(plan, works)
+  if works.returned > 0 or season.verdict is :fits(_) { all_dug_is_spoil(plan, works) }
+  prove (season.verdict is :fits(_)) == (plan.floor_area() > 0 and works.returned == spoil_of(plan))
+  if season.backfill_start() is some(start) and start <= last_day {
+    during_backfilling(season, start, last_day)
+  } else {
+    before_backfilling(season, last_day - 1)
+  }
+}
