@@ -30,3 +30,25 @@ test "rain can be turned on and off" {
   changed.toggle_rain(3)
   expect changed.is_wet(1) and not changed.is_wet(11)
 }
+
+test "dates match a walk through the calendar that skips the days off" (calendar: Calendar) {
+  var date = copy calendar.first_day, day = 0
+  for _ in 0..12 + 30 {
+    for place_in_week in 0..7 {
+      if place_in_week < calendar.days_a_week {
+        day += 1
+        expect calendar.date_of(day) == date
+      }
+
+      date = date.plus_days(1) else panic("the walk is under a year")
+    }
+  }
+}
+
+test "every month and weekday has its name, across a new year and a leap day" {
+  daily = Calendar { ..summer, days_a_week: 7 }
+  expect List.filled_by(12, at => daily.name_of(30 * at + 11)) == [
+    "Thu 15 Jul", "Sat 14 Aug", "Mon 13 Sep", "Wed 13 Oct", "Fri 12 Nov", "Sun 12 Dec",
+    "Tue 11 Jan", "Thu 10 Feb", "Sat 11 Mar", "Mon 10 Apr", "Wed 10 May", "Fri 9 Jun",
+  ]
+}

@@ -44,6 +44,31 @@ test "choosing a day shows it in the readings and in the section" {
   expect (tab.attribute(css(".backfill .tint"), "points") else "").starts_with("109.4,208.0 ")
 }
 
+// The days are of digging, rain, waiting for records, recording the floor, backfilling and closure.
+test "the crew's chart gives each of the nine people one job, on every kind of day" {
+  tab = open_tab("/")
+  for (day, jobs) in [
+    (2, "6 digging, 2 recording, 1 washing"),
+    (11, "4 washing, 5 idle"),
+    (18, "2 recording, 4 washing, 3 idle"),
+    (22, "2 recording, 4 washing, 3 idle"),
+    (24, "9 backfilling"),
+    (29, "4 washing, 5 idle"),
+  ] {
+    tab.type("Day", "{day}")
+    expect tab.texts(css(".chart-crew .swatch")).join(", ") == jobs
+    var drawn = List<Text>()
+    for job in Job.all {
+      bar = css(".chart-crew .column.job-{job.name}[x=\"{day - 1}\"]")
+      if tab.count(bar) > 0 {
+        drawn.push("{tab.attribute(bar, "height") else ""} {job.name}")
+      }
+    }
+
+    expect drawn.join(", ") == jobs
+  }
+}
+
 test "the season plays, pauses, stops at its end and can be played again" {
   tab = open_tab("/")
   tab.click("Play the season")

@@ -98,3 +98,20 @@ test "a season that's rained off altogether has no day to start backfilling" {
   season = Season(pit)
   expect season.last_backfill_start() is none and season.verdict == :late(7)
 }
+
+fn check_depths(plan: Plan) {
+  season = Season(plan)
+  most = season.last_day().works.dug()
+  expect season.days.first_where(day => day.works.dug() == most)?.number == season.deepest_day()
+  for day in season.days {
+    expect season.depth_open(day) <= season.depth_dug(day) <= plan.reach()
+    is_all_dug = day.works.cuts.all(cut => cut.dug == cut.liters)
+    expect (season.depth_dug(day) == plan.reach()) == is_all_dug
+  }
+}
+
+test "the section shows the bottom just when all the soil is out" (variation: Variation) {
+  check_depths(variation.plan())
+}
+
+test "it does so for any plan at all" (plan: Plan) { check_depths(plan) }
