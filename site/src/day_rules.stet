@@ -1,5 +1,5 @@
 // What one day's work has to be, from the morning's state to the evening's. These are only for
-// claims, and share no code with works.stet, which they judge.
+// claims, and call none of the code that they judge.
 import ./calendar { rains_on }
 import ./crew { Roster, Stage, follows_split }
 import ./plan { Plan }

@@ -3,7 +3,7 @@
 import json { Json }
 import ./calendar { Calendar }
 import ./crew { Crew, Hands }
-import ./trench { Length, Trench, Width, slice_area, volume_between, volumes_add_up }
+import ./trench { Length, Trench, Width, slice_area, volume_between }
 
 pub const most_layers = 10
 pub const thinnest = 5
@@ -61,7 +61,7 @@ pub Rates is Json
 pub Plan is Json
 
 // How deep the first `count` layers go.
-pub spec fn depth_of(plan: Plan, count: Int) -> Int {
+spec fn depth_of(plan: Plan, count: Int) -> Int {
   require 0 <= count <= plan.layers.size
   claim thinnest * count <= result <= thickest * count
 
@@ -69,7 +69,7 @@ pub spec fn depth_of(plan: Plan, count: Int) -> Int {
 }
 
 // The soil that the trench takes from the first `count` layers, rounded up to whole liters.
-pub spec fn liters_of(plan: Plan, count: Int) -> Int {
+spec fn liters_of(plan: Plan, count: Int) -> Int {
   require 0 <= count <= plan.layers.size
 
   volume_between(plan.trench, 0, depth_of(plan, count)).ceil_div(1000)
@@ -103,12 +103,12 @@ pub fn Plan.liters_in(self, layer: Size) -> Size {
   spec exact = volume_between(@trench, depth_of(self, layer), depth_of(self, layer + 1))
   claim exact - 1000 < result * 1000 < exact + 1000
   claim liters_of(self, layer) + result == liters_of(self, layer + 1)
+
+  // There's always something to dig, and so something to put back.
   claim layer > 0 or result > 0
   claim never panics
   claim terminates
 
-  proof volumes_add_up(@trench, 1, depth_of(self, 1))
-  proof volumes_add_up(@trench, depth_of(self, layer), depth_of(self, layer + 1))
   @trench.liters_above(@top_of(layer + 1)) - @trench.liters_above(@top_of(layer))
 }
 

@@ -1,5 +1,5 @@
 // A whole season, day by day, and whether the plan fits in it.
-import ./calendar { Calendar, dry_days_from, rains_on }
+import ./calendar { dry_days_from, rains_on }
 import ./crew { Roster, Stage }
 import ./day_rules { is_days_work }
 import ./plan { Plan }
@@ -113,7 +113,6 @@ fn work_through(plan: Plan) -> List<Day> {
   last_day = plan.calendar.last_day()
   var works = Works(plan), days = List<Day>()
   while days.size < last_day or (days.size < last_day + longest_overrun and not works.is_closed()) {
-    invariant follows_plan(works, plan)
     invariant is_diary(plan, days) and identical(works, morning_of(plan, days, days.size))
 
     number = days.size + 1
@@ -211,12 +210,11 @@ pub fn Season.last_backfill_start(self) -> Int? {
   claim never panics
   claim terminates
 
+  // A later start never has more dry days.
   prove every day in 1..=calendar.last_day() {
     every later in day..=calendar.last_day() + 1 {
       dry_days_from(calendar, later) <= dry_days_from(calendar, day)
     }
-  } by {
-    dry_days_dwindle(calendar, day)
   }
 
   proof fits_if_time_is_left(self)

@@ -93,9 +93,7 @@ pub fn Trench.reach(self, depth: Size) -> Size {
   var top = 0
   while top < depth and @area_under(top) > 0 {
     invariant top >= 0 and top % @wall_height == 0
-    invariant every above in 0..top { slice_area(self, above) > 0 }
 
-    prove every above in top..top + @wall_height { above / @wall_height == top / @wall_height }
     top += @wall_height
   }
 
@@ -111,7 +109,6 @@ pub fn Trench.liters_above(self, depth: Size) -> Int {
 
   var volume = 0, top = 0
   while top < depth {
-    invariant top >= 0 and top % @wall_height == 0
     invariant volume == volume_between(self, 0, min(top, depth))
 
     proof one_wall(self, top, min(top + @wall_height, depth))
@@ -134,7 +131,7 @@ proof fn one_wall(trench: Trench, top: Int, bottom: Int) {
   }
 }
 
-pub proof fn volumes_add_up(trench: Trench, top: Int, bottom: Int) {
+proof fn volumes_add_up(trench: Trench, top: Int, bottom: Int) {
   require 0 <= top <= bottom
   claim volume_between(trench, 0, bottom)
     == volume_between(trench, 0, top) + volume_between(trench, top, bottom)

@@ -203,8 +203,4 @@ proof fn sums_are_small(works: Works) {
   claim works.heap + works.returned <= most_layers * most_liters * 200
   claim works.unwashed + works.washed <= most_layers * most_liters * 500
   claim works.unrecorded + works.recorded <= most_layers * most_liters * 500
-
-  sum_bounds(works.cuts, cut => cut.dug * (100 + cut.loosening), 0, most_liters * 200)
-  sum_bounds(works.cuts, cut => cut.dug * cut.trays, 0, most_liters * 500)
-  sum_bounds(works.cuts, cut => cut.dug * cut.sheets, 0, most_liters * 500)
 }

@@ -19,13 +19,6 @@ proof fn all_dug_is_spoil(plan: Plan, works: Works) {
   )
 }
 
-proof fn dry_days_dwindle(calendar: Calendar, day: Int) {
-  require day >= 1
-  claim every later in day..=calendar.last_day() + 1 {
-    dry_days_from(calendar, later) <= dry_days_from(calendar, day)
-  }
-}
-
 // Nothing goes back until a day is given to backfilling.
 proof fn before_backfilling(season: Season, at: Int) {
   require 0 <= at < season.days.size
@@ -78,6 +71,8 @@ proof fn fits_if_time_is_left(season: Season) {
   works = season.days[last_day - 1].works
   full_heap_is_spoil(plan, works)
   if works.returned > 0 or season.verdict is :fits(_) { all_dug_is_spoil(plan, works) }
+
+  // Backfilling comes last, so it's enough to ask how much is back on the last evening.
   prove (season.verdict is :fits(_)) == (plan.floor_area() > 0 and works.returned == spoil_of(plan))
   if season.backfill_start() is some(start) and start <= last_day {
     during_backfilling(season, start, last_day)

@@ -27,11 +27,7 @@ proof fn closed_all_day(plan: Plan, morning: Works, day: Day) {
   claim (day.stage == :closed) == morning.is_closed()
   claim if morning.is_closed() { day.works.is_closed() }
 
-  if morning.is_closed() {
-    prove day.stage == :closed
-    prove every layer, cut in day.works.cuts { identical(cut, morning.cuts[layer]) }
-    prove identical(day.works.cuts, morning.cuts)
-  }
+  if morning.is_closed() { prove identical(day.works.cuts, morning.cuts) }
 }
 
 proof fn stays_closed(season: Season, at: Int, later: Int) {
