@@ -23,28 +23,50 @@ experimental, and it has only been tried in Chromium.
 
 ## The rules that it keeps
 
-Proved, for every plan:
+Proved, for every plan and for every day of the season that the page shows:
 
 - **Soil dug equals soil on the heap plus soil returned,** allowing for each layer's loosening, on
   every evening. Trays and record sheets balance in the same way. (works.stet)
-- **Nobody works two jobs at once.** The people on each job and the idle add up to the crew, and no
-  job gets more done in a day than its people can do. (crew.stet, works.stet)
+- **Nobody works two jobs at once.** The people on each job and the idle add up to the crew, and from
+  one evening to the next, no job gets more done than its people can do. (season.stet)
 - **A plan fits just when** there's room at the floor, and all the digging, recording and
-  backfilling is over by the last evening. (season.stet)
-- Backfill never buries anything that's still to be dug or recorded. (works.stet)
-- The sides move in by a step for each wall's height, and the trench never widens. (trench.stet)
-- The last day to start a job leaves just the dry days that it needs, and a day later leaves too
-  few. Which days are wet, and how many backfilling needs, are only tested. (calendar.stet)
-- A layer passes a quick check of fit at every thickness up to its margin, and fails it a centimeter
-  later, unless the margin ends at the model's limit. That the quick check agrees with the
-  headline is only tested, on generated plans. (margins.stet)
-- Of the openings that Plate III marks as fitting, it names one with the most floor. Marking them is
-  only tested. (openings.stet)
+  backfilling is over by the last evening. The days spare or over are counted to the first evening
+  on which that's so. (season.stet)
+- **The last day to start backfilling** is the latest that leaves the whole crew enough dry days to
+  put all the spoil back, and there's none only if no day does. The dry days that it's said to take
+  are enough, and one fewer is too few. A plan with room at the floor fits just when its backfilling
+  starts by that day. (season.stet)
+- Each day is worked once, in order, with that day's weather and the plan's split and rates. Each job
+  gets as much done as its people can do, unless the work runs out. (season.stet, day_rules.stet)
+- No layer is begun until those above it are dug and recorded, and the floor is recorded last.
+  Backfill never buries anything that's still to be dug or recorded. (works.stet, day_rules.stet)
+- The sides move in by a step for each wall's height, and the trench never widens. Each layer's
+  volume is within a liter of the sum of its one-centimeter slices, and the roundings don't pile up.
+  The floor has the area of the lowest slice. (trench.stet, plan.stet)
+- Just the plans that fit have margins. Such a plan fits at every thickness from a layer's own up to
+  its margin. Unless that's the model's limit, it doesn't fit a centimeter later, and the reason is
+  the sides if they leave no room at the floor, and otherwise time. (margins.stet)
+- Plate III's survey has every opening in whole meters, each with the floor and the outcome that the
+  headline would give it. Of the openings that it's handed, the advice picks one that fits and has
+  the most floor, if any fits. (openings.stet)
+- Working out a season, its deadline, a margin or the survey always ends, and never panics.
 
-The proofs are about calls that return, and don't rule out a panic. Also only tested: each layer's
-volume, the counts of days spare or over, dates, that a plan which can reach the floor fits just
-when backfilling starts by its last day, and all that the page draws, says, saves and undoes. The
-page tests read the figures and drawings back.
+### Where the proofs stop
+
+They're about the model's own numbers, in which a day is the number of a working day, and people are
+counted but not named. They don't say that its assumptions are true of any real site. Apart from
+the calls in the last point above, they don't rule out a panic: indexes and ranges that the compiler
+can't settle are checked at run time.
+
+Checked at run time: that a saved plan is within the model's limits, and that its layers' ids differ.
+
+Only tested:
+
+- Turning a working day into a date, and that includes the deadline's.
+- The depth on each evening, the day on which the floor is bare, and picking out a layer's days.
+- Handing the plan on the desk to the model, and the whole survey to the advice.
+- All that the page rounds, says, draws, edits, saves and undoes. The page tests read the figures and
+  drawings back, on the JavaScript that ships, and one of them uses the largest trench.
 
 ## What the brief left open
 
@@ -62,8 +84,9 @@ page tests read the figures and drawings back.
 ## The code
 
 It's all in site/src. The rules have no vars or views, and read best in this order: trench, calendar,
-crew, plan, works, season, margins and openings. The state is in desk, which has the plans, and in
-attention, which has the day and the layer being looked at. app.stet lays out the views.
+crew, plan, works, day_rules, season, margins and openings. The season's lemmas are in
+site/src/proofs. The state is in desk, which has the plans, and in attention, which has the day and
+the layer being looked at. app.stet lays out the views.
 
 It uses Stet's look, icons, data_table, sortable, undo, range_slider, dialog, toasts and tooltips.
 These parts were left:
