@@ -5,6 +5,10 @@ proof fn full_heap_is_spoil(plan: Plan, works: Works) {
   require follows_plan(works, plan)
   claim works.cuts.sum(cut => cut.liters * (100 + cut.loosening)) == spoil_of(plan)
   claim spoil_of(plan) > 0
+
+  // The top layer alone gives some.
+  sum_without(works.cuts, 0, cut => cut.liters * (100 + cut.loosening))
+  prove works.cuts[0].liters * (100 + works.cuts[0].loosening) > 0
 }
 
 proof fn all_dug_is_spoil(plan: Plan, works: Works) {
