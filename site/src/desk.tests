@@ -56,3 +56,14 @@ test "a damaged save is reported, and the page still works" {
   expect tab.has_text(css(".alert"), "couldn't be read")
     and tab.is_visible("Yes, with 2 days to spare.")
 }
+
+// A tab that's frozen, or that's been left and come back to, isn't told what was saved meanwhile.
+test "a tab that missed another's save doesn't write over it" {
+  tab = open_tab("/")
+  elsewhere = Board { plan: first_plan().with_thickness(0, 77), pinned: first_plan() }
+  tab.store(:local, "board", json.encode(elsewhere), is_heard: false)
+  tab.type("Width", "700")
+  tab.reload()
+  expect tab.value("Thickness of Topsoil") == "77"
+  expect tab.texts(css(".comparison td:nth-child(2) span")) == ["8 × 7 m", "8 × 6 m"]
+}
