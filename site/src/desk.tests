@@ -1,5 +1,5 @@
 import json
-import test_tabs { css, open_tab }
+import test_tabs { BrowserTab, css, open_tab }
 
 with test_tabs
 
@@ -66,4 +66,67 @@ test "a tab that missed another's save doesn't write over it" {
   tab.reload()
   expect tab.value("Thickness of Topsoil") == "77"
   expect tab.texts(css(".comparison td:nth-child(2) span")) == ["8 × 7 m", "8 × 6 m"]
+}
+
+// Opens a tab that has a step to undo and one to redo, and then saves other plans behind it.
+fn overtaken_tab(is_heard: Bool) -> BrowserTab {
+  tab = open_tab("/", browser: if is_heard { "awake" } else { "frozen" })
+  for button in ["Pin this plan", "Rain in week 1", "Undo"] { tab.click(button) }
+
+  var theirs = first_plan().with_thickness(5, 77)
+  theirs.remove_layer(1)
+  elsewhere = Board { plan: theirs, pinned: theirs.with_opening(900, 900) }
+  tab.store(:local, "board", json.encode(elsewhere), is_heard: is_heard)
+  tab
+}
+
+// A tab that missed a save has to end up as one that heard it does, and so does its next Undo.
+fn check_catches_up(act: fn(BrowserTab)) {
+  (awake, frozen) = (overtaken_tab(true), overtaken_tab(false))
+  for tab in [awake, frozen] { act(tab) }
+  expect frozen.stored(:local, "board") == awake.stored(:local, "board")
+  for tab in [awake, frozen] { press_if_enabled(tab, "Undo") }
+  expect frozen.stored(:local, "board") == awake.stored(:local, "board")
+}
+
+fn press_if_enabled(tab: BrowserTab, button: Str) {
+  if tab.is_enabled(button) { tab.click(button) }
+}
+
+test "no button loses a save that its tab missed" {
+  button = each(
+    "Undo",
+    "Redo",
+    "Pin this one instead",
+    "Unpin",
+    "Swap plans",
+    "Rain in week 2",
+    "Add a layer",
+    "Remove Flood silt",
+  )
+  check_catches_up(tab => press_if_enabled(tab, button))
+}
+
+test "no field does" {
+  (field, text) = each(
+    ("Length", "950"),
+    ("People", "12"),
+    ("Diggers", "4"),
+    ("Name of Flood silt", "Alluvium"),
+    ("Pace of Iron Age yard", "3"),
+    ("Tallest wall", "1.5"),
+    ("First day", "2028-06-05"),
+  )
+  check_catches_up(tab => {
+    tab.type(field, text)
+    tab.focus("Width")
+  })
+}
+
+test "nor does sketching a layer, or moving one" {
+  (handle, keys) = each(("Foot of Flood silt", "down"), ("Move Flood silt", "space down space"))
+  check_catches_up(tab => {
+    tab.focus(handle)
+    for key in keys.words() { tab.press(key) }
+  })
 }
