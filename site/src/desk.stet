@@ -31,8 +31,14 @@ fn forget_history() {
   end_gesture()
 }
 
+// A tab that was frozen isn't told what the others saved meanwhile, so it looks before it writes.
+fn newest_board() -> Board {
+  @saved.read_again()
+  @saved.value
+}
+
 fn update(change: fn(edit Board), gesture: Text? = none) {
-  var board = copy @saved.value
+  var board = newest_board()
   change(edit board)
   if board == @saved.value { return }
 
@@ -48,8 +54,10 @@ pub fn revise(change: fn(edit Plan), gesture: Text? = none) {
 }
 
 pub fn revise_layer(id: Int, change: fn(edit Layer), gesture: Text? = none) {
-  at = @plan.layers.find_where(layer => layer.id == id) else return
-  revise(it => change(edit it.layers[at]), gesture: gesture)
+  revise(it => {
+    at = it.layers.find_where(layer => layer.id == id) else return
+    change(edit it.layers[at])
+  }, gesture: gesture)
 }
 
 pub fn pin() { update(board => board.pinned = board.plan) }
@@ -61,13 +69,13 @@ pub fn swap_with_pinned() { update(board => board.swap()) }
 pub fn start_over() { update(board => board = Board { plan: first_plan() }) }
 
 pub fn undo() {
-  var board = copy @saved.value
+  var board = newest_board()
   if @history.undo(edit board) { @saved.set(board) }
   end_gesture()
 }
 
 pub fn redo() {
-  var board = copy @saved.value
+  var board = newest_board()
   if @history.redo(edit board) { @saved.set(board) }
   end_gesture()
 }

@@ -1,5 +1,5 @@
 import json
-import test_tabs { BrowserTab, css, open_tab }
+import test_tabs { BrowserTab, css, open_tab, role }
 
 with test_tabs
 
@@ -129,4 +129,17 @@ test "nor does sketching a layer, or moving one" {
     tab.focus(handle)
     for key in keys.words() { tab.press(key) }
   })
+}
+
+test "changes that can't be saved are kept, and are saved once there's room" {
+  tab = open_tab("/")
+  tab.type("Weeks", "7")
+  tab.set_storage_full(true)
+  for side in ["Width", "Length"] { tab.type(side, "700") }
+  expect tab.has_text(role(:alert), "couldn't be saved")
+  tab.click("Undo")
+  tab.set_storage_full(false)
+  tab.type("Weeks", "8")
+  tab.reload()
+  expect ["Width", "Length", "Weeks"].map(slider => tab.value(slider)) == ["700", "800", "8"]
 }

@@ -8,9 +8,11 @@ import ./number_field { NumberField }
 import ./plan { Layer, Soil, most_layers }
 
 fn reorder(move: Move<Int>) {
-  var layers: List<Layer> = desk.plan.layers
-  move.apply(edit layers, layer => layer.id)
-  desk.revise(it => it.layers = layers)
+  desk.revise(it => {
+    var layers: List<Layer> = it.layers
+    move.apply(edit layers, layer => layer.id)
+    it.layers = layers
+  })
 }
 
 // A layer keeps its name if the new one is blank.
