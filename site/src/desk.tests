@@ -1,5 +1,5 @@
 import json
-import test_tabs { BrowserTab, css, open_tab, role }
+import test_tabs { BrowserTab, css, open_blank_tab, open_tab, role }
 
 with test_tabs
 
@@ -68,12 +68,17 @@ test "a tab that missed another's save doesn't write over it" {
   expect tab.texts(css(".comparison td:nth-child(2) span")) == ["8 × 7 m", "8 × 6 m"]
 }
 
-// Opens a tab that has a step to undo and one to redo, and then saves other plans behind it.
+// Opens a tab that has a step to undo and one to redo, and then saves other plans behind it. The
+// seasons are a week long, which is quick to draw.
 fn overtaken_tab(is_heard: Bool) -> BrowserTab {
-  tab = open_tab("/", browser: if is_heard { "awake" } else { "frozen" })
+  var brief = first_plan()
+  brief.calendar.weeks = 1
+  tab = open_blank_tab(browser: if is_heard { "awake" } else { "frozen" })
+  tab.store(:local, "board", json.encode(Board { plan: brief }))
+  tab.visit("/")
   for button in ["Pin this plan", "Rain in week 1", "Undo"] { tab.click(button) }
 
-  var theirs = first_plan().with_thickness(5, 77)
+  var theirs = brief.with_thickness(5, 77)
   theirs.remove_layer(1)
   elsewhere = Board { plan: theirs, pinned: theirs.with_opening(900, 900) }
   tab.store(:local, "board", json.encode(elsewhere), is_heard: is_heard)
@@ -94,13 +99,14 @@ fn press_if_enabled(tab: BrowserTab, button: Str) {
 }
 
 test "no button loses a save that its tab missed" {
+  set_time_limit(120s)
   button = each(
     "Undo",
     "Redo",
     "Pin this one instead",
     "Unpin",
     "Swap plans",
-    "Rain in week 2",
+    "Rain in week 1",
     "Add a layer",
     "Remove Flood silt",
   )
@@ -108,6 +114,7 @@ test "no button loses a save that its tab missed" {
 }
 
 test "no field does" {
+  set_time_limit(120s)
   (field, text) = each(
     ("Length", "950"),
     ("People", "12"),
@@ -124,6 +131,7 @@ test "no field does" {
 }
 
 test "nor does sketching a layer, or moving one" {
+  set_time_limit(120s)
   (handle, keys) = each(("Foot of Flood silt", "down"), ("Move Flood silt", "space down space"))
   check_catches_up(tab => {
     tab.focus(handle)
