@@ -45,3 +45,10 @@ test "the thumbs share the crew out, and follow it when its size changes" {
   expect tab.texts(css(".jobs li")) == ["11 digging", "3 recording", "6 washing"]
   expect tab.value("Diggers") == "11" and tab.value("Diggers and recorders") == "14"
 }
+
+test "trying one person fewer and going back keeps the split" {
+  tab = open_tab("/")
+  tab.type("Diggers", "4")
+  for size in ["8", "9"] { tab.type("People", size) }
+  expect tab.texts(css(".jobs li")) == ["4 digging", "4 recording", "1 washing"]
+}
