@@ -52,3 +52,20 @@ test "trying one person fewer and going back keeps the split" {
   for size in ["8", "9"] { tab.type("People", size) }
   expect tab.texts(css(".jobs li")) == ["4 digging", "4 recording", "1 washing"]
 }
+
+test "once she has split the crew, each size has one split, however she comes to it" {
+  set_time_limit(120s)
+  tab = open_tab("/")
+  tab.type("Weeks", "1")
+  for (diggers, in_trench) in [(6, 8), (3, 7), (0, 2), (1, 9), (9, 9)] {
+    tab.type("Diggers", "{diggers}")
+    tab.type("Diggers and recorders", "{in_trench}")
+
+    var splits = Map<Int, List<Text>>()
+    for size in [9, 10, 9, 8, 3, 1, 3, 24, 10, 8, 9] {
+      tab.type("People", "{size}")
+      shown = tab.texts(css(".jobs li"))
+      expect splits.get_or_insert(size, shown) == shown
+    }
+  }
+}
