@@ -2,7 +2,7 @@
 import icons { Icon }
 import widgets/range_slider { Range }
 import ./calendar { Calendar, Week }
-import ./crew { Crew, largest_crew }
+import ./crew { Crew, CrewSize, largest_crew }
 import ./desk
 import ./figures
 import ./wording
@@ -43,14 +43,7 @@ pub view Choices() {
     </fieldset>
     <fieldset>
       <legend>"The crew"</legend>
-      <Slider
-        label="People"
-        reading="{plan.crew.size()}"
-        amount={plan.crew.size()}
-        low={1}
-        high={largest_crew}
-        on.slide={desk.revise(it => it.crew = it.crew.resized(value), gesture: "people")}
-      />
+      <People crew={plan.crew}/>
       <Split crew={plan.crew}/>
     </fieldset>
     <fieldset>
@@ -95,6 +88,27 @@ view Slider(
       on.input={on.slide(value)}
     />
   </div>
+}
+
+view People(crew: Crew) {
+  // Every size is worked out from the split that she chose, so that sliding back restores it.
+  var chosen = crew
+
+  fn resize(size: CrewSize) {
+    current = desk.plan.crew
+    is_new_split = current != @chosen.resized(current.size())
+    if is_new_split { @chosen = current }
+    desk.revise(it => it.crew = @chosen.resized(size), gesture: "people")
+  }
+
+  <Slider
+    label="People"
+    reading="{crew.size()}"
+    amount={crew.size()}
+    low={1}
+    high={largest_crew}
+    on.slide={resize(value)}
+  />
 }
 
 // The crew stands in a line, and the two thumbs mark where the recorders begin and end.
