@@ -54,3 +54,13 @@ test "the next layer waits for the last sheet, and then for a fresh morning" {
   expect stages
     == [:digging(0), :digging(0), :recording(0), :recording(0), :recording(0), :digging(1)]
 }
+
+// Three trays are waiting on the third morning, and there are two places at the tubs.
+test "a recorder washes while a layer that needs no records is dug" {
+  var pit = small_pit()
+  pit.layers[1].sheets = 0
+  var works = Works(pit)
+  for day in 1..=2 { _ = works.work(pit, day) }
+  expect works.work(pit, 3).roster
+    == Roster { digging: 2, recording: 0, backfilling: 0, washing: 2, idle: 0 }
+}
