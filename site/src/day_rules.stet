@@ -15,6 +15,7 @@ pub spec fn is_days_work(
 ) -> Bool {
   keeps_order(stage, morning, rains_on(plan.calendar, day))
     and follows_split(plan.crew, stage, roster)
+    and has_work_for_each_job(roster, morning, evening)
     and is_days_digging(stage, roster, morning, evening)
     and is_days_recording(plan, stage, roster, morning, evening)
     and is_days_backfilling(plan, roster, morning, evening)
@@ -51,6 +52,16 @@ spec fn keeps_order(stage: Stage, morning: Works, is_wet: Bool) -> Bool {
     :rained_off => is_wet and not is_closed
     :closed => is_closed
   }
+}
+
+// Nobody is kept on a job at which nothing gets done.
+spec fn has_work_for_each_job(roster: Roster, morning: Works, evening: Works) -> Bool {
+  has_recorded =
+    evening.recorded > morning.recorded or evening.floor_unrecorded < morning.floor_unrecorded
+  (roster.digging == 0 or evening.heap > morning.heap)
+    and (roster.recording == 0 or has_recorded)
+    and (roster.backfilling == 0 or evening.returned > morning.returned)
+    and (roster.washing == 0 or evening.washed > morning.washed)
 }
 
 // Each job gets just as much done as its people can do, unless the work runs out first.
