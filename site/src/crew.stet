@@ -71,10 +71,11 @@ pub fn Roster.on(self, job: Job) -> Hands {
   }
 }
 
-// Each person has one job, and the crew's split decides who goes into the trench.
-pub spec fn follows_split(crew: Crew, stage: Stage, roster: Roster) -> Bool {
+// Each person has one job, and the crew's split decides who goes into the trench. The recorders
+// only go if there are sheets to write.
+pub spec fn follows_split(crew: Crew, stage: Stage, has_sheets: Bool, roster: Roster) -> Bool {
   everyone = crew.diggers + crew.recorders + crew.washers
-  needs_recorders = stage is :digging(_) | :recording(_) | :recording_floor
+  needs_recorders = has_sheets and stage is :digging(_) | :recording(_) | :recording_floor
   roster.digging + roster.recording + roster.backfilling + roster.washing + roster.idle == everyone
     and roster.digging == (if stage is :digging(_) { crew.diggers } else { 0 })
     and roster.recording == (if needs_recorders { crew.recorders } else { 0 })
@@ -82,17 +83,18 @@ pub spec fn follows_split(crew: Crew, stage: Stage, roster: Roster) -> Bool {
 }
 
 // Whoever has no work in the trench washes pottery, as long as `washers_wanted` has room for them.
-pub fn Crew.roster(self, stage: Stage, washers_wanted: Size) -> Roster {
+pub fn Crew.roster(self, stage: Stage, has_sheets: Bool, washers_wanted: Size) -> Roster {
   // Nobody works two jobs at once, and nobody goes missing.
   claim result.digging + result.recording + result.backfilling + result.washing + result.idle
     == @size()
-  claim follows_split(self, stage, result)
+  claim follows_split(self, stage, has_sheets, result)
   claim if stage is :rained_off { result.digging + result.recording + result.backfilling == 0 }
   claim result.washing <= washers_wanted and (result.idle == 0 or result.washing == washers_wanted)
 
+  recorders = if has_sheets { @recorders } else { 0 }
   (digging, recording, backfilling) = match stage {
-    :digging(_) => (@diggers, @recorders, 0)
-    :recording(_) | :recording_floor => (0, @recorders, 0)
+    :digging(_) => (@diggers, recorders, 0)
+    :recording(_) | :recording_floor => (0, recorders, 0)
     :backfilling => (0, 0, @size())
     :rained_off | :closed => (0, 0, 0)
   }

@@ -1,16 +1,16 @@
 const nine = Crew { diggers: 6, recorders: 2, washers: 1 }
 
 test "people who can't work in the trench wash, if they're wanted" {
-  expect nine.roster(:digging(0), 4)
+  expect nine.roster(:digging(0), true, 4)
     == Roster { digging: 6, recording: 2, backfilling: 0, washing: 1, idle: 0 }
-  expect nine.roster(:recording(0), 4)
+  expect nine.roster(:recording(0), true, 4)
     == Roster { digging: 0, recording: 2, backfilling: 0, washing: 4, idle: 3 }
-  expect nine.roster(:rained_off, 0)
+  expect nine.roster(:rained_off, true, 0)
     == Roster { digging: 0, recording: 0, backfilling: 0, washing: 0, idle: 9 }
 }
 
 test "everyone backfills" {
-  expect nine.roster(:backfilling, 4)
+  expect nine.roster(:backfilling, true, 4)
     == Roster { digging: 0, recording: 0, backfilling: 9, washing: 0, idle: 0 }
 }
 

@@ -14,7 +14,7 @@ pub spec fn is_days_work(
   evening: Works,
 ) -> Bool {
   keeps_order(stage, morning, rains_on(plan.calendar, day))
-    and follows_split(plan.crew, stage, roster)
+    and follows_split(plan.crew, stage, has_sheets(stage, morning, evening), roster)
     and has_work_for_each_job(roster, morning, evening)
     and is_days_digging(stage, roster, morning, evening)
     and is_days_recording(plan, stage, roster, morning, evening)
@@ -52,6 +52,11 @@ spec fn keeps_order(stage: Stage, morning: Works, is_wet: Bool) -> Bool {
     :rained_off => is_wet and not is_closed
     :closed => is_closed
   }
+}
+
+// Whether any sheet was due in the morning, or fell due during the day.
+spec fn has_sheets(stage: Stage, morning: Works, evening: Works) -> Bool {
+  stage is :recording_floor or evening.recorded + evening.unrecorded > morning.recorded
 }
 
 // Nobody is kept on a job at which nothing gets done.

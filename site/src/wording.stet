@@ -64,6 +64,7 @@ pub fn activity(plan: Plan, stage: Stage) -> Text {
     :digging(layer) if plan.crew.diggers == 0 => "{plan.layers[layer].name}: no diggers"
     :digging(layer) => "{plan.layers[layer].name}: digging"
     :recording(layer) => "{plan.layers[layer].name}: held up by recording"
+    :recording_floor if plan.crew.recorders == 0 => "The floor: no recorders"
     :recording_floor => "Recording the floor"
     :backfilling => "Backfilling"
     :rained_off => "Rained off"

@@ -2,7 +2,7 @@
 //
 // Soil in the ground is in liters, and loosened soil in centiliters. Trays and record sheets are
 // counted in parts. With those units a day's work is never rounded.
-import ./crew { Roster, Stage }
+import ./crew { Crew, Roster, Stage }
 import ./day_rules { is_days_work, is_dug_above }
 import ./plan { LitersADay, Percent, Plan, Rates, Tenths, most_layers }
 
@@ -148,7 +148,7 @@ pub fn Works.work(edit self, plan: Plan, day: Int) -> Shift {
   proof sums_are_small(self)
   rates = plan.rates
   stage = @next_stage(plan.calendar.is_wet(day))
-  roster = plan.crew.roster(stage, @washers_wanted(rates))
+  roster = plan.crew.roster(stage, @will_have_sheets(stage, plan.crew), @washers_wanted(rates))
 
   // Washing comes first, since the day's own finds are only brought in at dusk.
   @wash(roster.washing * rates.trays_a_day * parts_in_tenth)
@@ -169,6 +169,14 @@ pub fn Works.work(edit self, plan: Plan, day: Int) -> Shift {
   }
 
   Shift { stage, roster }
+}
+
+fn Works.will_have_sheets(self, stage: Stage, crew: Crew) -> Bool {
+  match stage {
+    :digging(layer) => @unrecorded > 0 or (crew.diggers > 0 and @cuts[layer].sheets > 0)
+    :recording_floor => true
+    else => @unrecorded > 0
+  }
 }
 
 fn Works.washers_wanted(self, rates: Rates) -> Size {

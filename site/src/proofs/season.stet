@@ -15,9 +15,10 @@ proof fn goes_one_way(season: Season, at: Int, shift: Shift, evening: Works) {
 
   day = season.days[at]
   prove shift.stage == day.stage
-  prove shift.roster == day.roster
+  prove shift.roster.digging == day.roster.digging
   prove every layer, cut in evening.cuts { identical(cut, day.works.cuts[layer]) }
   prove identical(evening.cuts, day.works.cuts)
+  prove shift.roster == day.roster
 }
 
 // A trench that's closed is never opened again.
