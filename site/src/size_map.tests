@@ -34,3 +34,12 @@ test "the legend gives each color its own meaning, and the axes run as the squar
   labels = tab.texts(css(".map > span")).filter_map(text => text.to_int())
   expect labels == List.filled_by(11, at => 12 - at) + List.filled_by(19, at => 2 + at)
 }
+
+// Two steps of 3 m on each side use up all 12 m of the broadest opening.
+test "more weeks aren't advised when the sides close in on every opening" {
+  tab = open_tab("/")
+  tab.type("Width of a step", "3")
+  tab.press("enter")
+  expect tab.count(css(".square.outcome-too_narrow")) == 11 * 19
+  expect not tab.has_text(css(".advice"), "Try more weeks")
+}
