@@ -1,4 +1,7 @@
+import json
 import test_tabs { css, open_tab }
+import ./board { Board }
+import ./samples { small_pit }
 
 with test_tabs
 
@@ -42,4 +45,22 @@ test "more weeks aren't advised when the sides close in on every opening" {
   tab.press("enter")
   expect tab.count(css(".square.outcome-too_narrow")) == 11 * 19
   expect not tab.has_text(css(".advice"), "Try more weeks")
+}
+
+// There are two steps. At 2.8 m each, only a width of 12 m leaves the 0.8 m that digging needs.
+test "the advice blames whatever the map shows to be in the way" {
+  set_time_limit(120s)
+  tab = open_tab("/")
+  var pit = small_pit().with_thickness(0, 250)
+  for step_width in [0, 280, 281] {
+    for weeks in [1, 12] {
+      (pit.trench.step_width, pit.calendar.weeks) = (step_width, weeks)
+      tab.store(:local, "board", json.encode(Board { plan: pit }))
+      (fitting, late) =
+        (tab.count(css(".square.outcome-fits")), tab.count(css(".square.outcome-late")))
+      expect tab.has_text(css(".advice"), "the most floor") == (fitting > 0)
+      expect tab.has_text(css(".advice"), "Try more weeks") == (fitting == 0 and late > 0)
+      expect tab.has_text(css(".advice"), "The sides close in") == (fitting + late == 0)
+    }
+  }
 }
