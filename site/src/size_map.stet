@@ -30,7 +30,7 @@ pub view SizeMap() {
       <span class="across">"Length, m"</span>
     </div>
     <div class="stack">
-      <Advice choice={best(@rows.flat_map(row => row))}/>
+      <Advice openings={@rows.flat_map(row => row)}/>
       <ul>
         for outcome in Outcome.all { <li class="outcome-{outcome.name}">{meaning(outcome)}</li> }
       </ul>
@@ -58,8 +58,8 @@ view Square(opening: Opening) {
   </div>
 }
 
-view Advice(choice: Opening?) {
-  if choice is some(opening) {
+view Advice(openings: [Opening]) {
+  if best(openings) is some(opening) {
     sides = figures.sides(opening.length, opening.width)
     <p class="advice">
       "In whole meters, the most floor that this crew can finish is "
@@ -69,6 +69,11 @@ view Advice(choice: Opening?) {
       "."
     </p>
     <button disabled={is_current(opening)} on.click={choose(opening)}>"Try {sides}"</button>
+  } else if openings.all(opening => opening.outcome == :too_narrow) {
+    <p class="advice">
+      "The sides close in above the floor in every one of these openings, so more weeks or more "
+      "people won't help."
+    </p>
   } else {
     <p class="advice">
       "No opening in whole meters fits. Try more weeks, more people or another split."
