@@ -12,8 +12,18 @@ pub fn plain(amount: Int, per_unit: Int) -> Text {
 
 pub fn sides(length: Int, width: Int) -> Text { "{plain(length, 100)} × {plain(width, 100)} m" }
 
+fn count_tenths(amount: Int, tenth: Int) -> Int {
+  require amount >= 0 and tenth > 0
+
+  // Only nothing reads as nothing, and anything from a tenth up goes to the nearest.
+  claim (result == 0) == (amount == 0)
+  claim if amount < tenth { 0 <= result <= 1 } else { 2 * (result * tenth - amount).abs() <= tenth }
+
+  (amount + tenth / 2) / tenth
+}
+
 fn to_tenths(amount: Int, per_unit: Int) -> Text {
-  tenths = (amount * 10 + per_unit / 2) / per_unit
+  tenths = count_tenths(amount, per_unit / 10)
   "{tenths / 10}.{tenths % 10}"
 }
 
@@ -29,7 +39,7 @@ pub fn volume(liters: Int) -> Text { "{to_tenths(liters, 1000)} m³" }
 pub fn loose_volume(centiliters: Int) -> Text { "{to_tenths(centiliters, 100_000)} m³" }
 
 // Rounds loosened soil to the tenth of a cubic meter that's printed.
-pub fn to_printed(centiliters: Int) -> Int { (centiliters + 5000) / 10_000 * 10_000 }
+pub fn to_printed(centiliters: Int) -> Int { count_tenths(centiliters, 10_000) * 10_000 }
 
 // A tray that's partly full still counts, so that a backlog never reads as none.
 pub fn whole_trays(parts: Int) -> Int { parts.ceil_div(parts_in_one) }
