@@ -19,7 +19,7 @@ fn count_tenths(amount: Int, tenth: Int) -> Int {
   claim (result == 0) == (amount == 0)
   claim if amount < tenth { 0 <= result <= 1 } else { 2 * (result * tenth - amount).abs() <= tenth }
 
-  (amount + tenth / 2) / tenth
+  if 0 < amount < tenth { 1 } else { (amount + tenth / 2) / tenth }
 }
 
 fn to_tenths(amount: Int, per_unit: Int) -> Text {
