@@ -58,3 +58,13 @@ test "the key doesn't pass off an unfinished layer's days as all that it needs" 
   tab.type("Diggers", each("0", "8"))
   expect tab.texts(css(".layer-key td:nth-child(3)"))[..2] == ["over 57", "not begun"]
 }
+
+test "a layer that's removed from under the pointer doesn't keep others from being lit" {
+  tab = open_tab("/")
+  tab.click("Add a layer")
+  tab.focus("Undo")
+  tab.hover(css(".stratum.soil-sand .name"))
+  tab.press("enter")
+  tab.press_in(role(:button, "Topsoil"), "enter")
+  expect lit_days(tab, "depth") == [1, 2]
+}
