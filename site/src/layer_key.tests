@@ -68,3 +68,24 @@ test "a layer that's removed from under the pointer doesn't keep others from bei
   tab.press_in(role(:button, "Topsoil"), "enter")
   expect lit_days(tab, "depth") == [1, 2]
 }
+
+test "wherever the pointer was left, the keyboard lights just the layer that it chooses" {
+  set_time_limit(120s)
+  resting_on = each(css(".stratum.soil-clay .name"), role(:button, "Iron Age yard"))
+  tab = open_tab("/")
+  tab.type("Weeks", "1")
+  tab.hover(resting_on)
+  if each(false, true) {
+    // The new layer has the removed one's id.
+    for button in ["Remove Iron Age yard", "Add a layer"] { tab.press_in(button, "enter") }
+    expect tab.count(css(".lit")) == 0
+  }
+
+  for name in ["Topsoil", "Flood silt"] {
+    tab.press_in(role(:button, name), "enter")
+    expect tab.texts(css(".stratum:not(.dimmed) .name")) == [name]
+  }
+
+  tab.press("enter")
+  expect tab.count(css(".lit")) == 0
+}
