@@ -20,6 +20,7 @@ pub live day =
 pub fn hover_layer(id: Int?) { @hovered_layer = id }
 
 pub fn toggle_layer(id: Int) {
+  @hovered_layer = none
   @chosen_layer = if @chosen_layer == id { none } else { id }
 }
 
@@ -60,4 +61,5 @@ task follow_plan {
 
   // A removed layer's id may be given to a new one.
   if desk.plan.layers.all(layer => layer.id != @chosen_layer) { @chosen_layer = none }
+  if desk.plan.layers.all(layer => layer.id != @hovered_layer) { @hovered_layer = none }
 }
