@@ -59,3 +59,23 @@ test "a comparison says when the two plans' assumptions differ" {
   tab.press("enter")
   expect tab.has_text(css(".comparison"), "assumptions differ")
 }
+
+// A field's range is written apart from its type's, and a number that only one allows would panic.
+test "every number field takes both ends of the range that it offers" {
+  set_time_limit(120s)
+  tab = open_tab("/")
+  tab.type("Weeks", "1")
+  for label in [
+    "Thickness of Topsoil", "Pace of Topsoil", "Finds of Topsoil", "Records of Topsoil",
+    "Loosening of Topsoil", "Tallest wall", "Width of a step", "Least room to dig in",
+    "One recorder finishes", "The floor needs", "One washer cleans", "Places at the wash tubs",
+    "One person backfills", "Working days", "Days lost",
+  ] {
+    for end in ["min", "max"] {
+      limit = tab.attribute(label, end) else panic("a number field has a range")
+      tab.type(label, limit)
+      tab.press("enter")
+      expect tab.value(label) == limit
+    }
+  }
+}
