@@ -8,6 +8,27 @@ experimental, and it has only been tried in Chromium.
     stet prove && stet test
     stet release        # writes the site to site/dist
 
+## Questions for the owner
+
+The brief doesn't settle these. Each could mislead a director or cost her work, and the proofs allow it.
+
+1. **Should the key warn of a thinner layer too?** That lifts slow layers into a broader step. The
+   advised 7 × 7 m trench is late if the topsoil is 3 cm thinner, though its margin reads +220 cm.
+   The advice also keeps no days in hand.
+2. **Should a margin stop where the floor shrinks?** With seven weeks and a yard of 25 cm, it reads
+   +120 cm, yet the first centimeter cuts the floor from 24 m² to 8 m².
+3. **Should rain take a week's last days, and not its first?** In a rainy last week, two days of
+   backfilling can wait for Thursday, which is too late if the rain comes on Wednesday.
+4. **Should an overrun keep its rain?** A rainy week that's cut off the season counts as dry, so the
+   days over can be too few.
+5. **Should the days off be the weekend?** Each working week begins on the first day's weekday, so a
+   crew that starts on a Wednesday works Wednesday to Sunday.
+6. **Should unwashed trays stop a plan from fitting?** The first plan fits with 16 left.
+7. **Should rates be finer?** Trays and sheets go to the nearest tenth, so 0.04 becomes 0 and 0.25
+   becomes 0.3. Only the field shows that it was rounded.
+8. **Should saving be stronger?** A field isn't saved until Enter is pressed or it's left, Undo doesn't
+   outlast a reload, and a browser that's killed can lose its last minute of saves.
+
 ## Using it
 
 - Set the opening, the crew, its split and the rainy weeks. The headline says whether the plan fits,
@@ -37,7 +58,8 @@ Proved, for every plan and for every day of the season that the page shows:
   are enough, and one fewer is too few. A plan with room at the floor fits just when its backfilling
   starts by that day. (season.stet)
 - Each day is worked once, in order, with that day's weather and the plan's split and rates. Each job
-  gets as much done as its people can do, unless the work runs out. (season.stet, day_rules.stet)
+  gets as much done as its people can do, unless the work runs out, and nobody is kept on a job at
+  which nothing gets done. (season.stet, day_rules.stet)
 - No layer is begun until those above it are dug and recorded, and the floor is recorded last.
   Backfill never buries anything that's still to be dug or recorded. (works.stet, day_rules.stet)
 - The sides move in by a step for each wall's height, and the trench never widens. Each layer's
@@ -64,22 +86,32 @@ Only tested:
 
 - Turning a working day into a date, and that includes the deadline's.
 - The depth on each evening, the day on which the floor is bare, and picking out a layer's days.
+- The floor's length and width, and the depth at which the headline says that the sides close in.
+- Who joins or leaves which job when the crew's size changes.
 - Handing the plan on the desk to the model, and the whole survey to the advice.
 - All that the page rounds, says, draws, edits, saves and undoes. The page tests read the figures and
-  drawings back, on the JavaScript that ships, and one of them uses the largest trench.
+  drawings back, on the JavaScript that ships, and one of them uses the largest trench. One step is
+  proved: rounding to tenths gives zero just for nothing, and the nearest from a tenth up.
+  (figures.stet)
 
 ## What the brief left open
 
 - Work goes by whole days. A layer is begun on a fresh morning, once the one above is recorded, and
   the floor is recorded last. Anyone who has no work in the trench washes, if there's a place at the
-  tubs. Finds can be washed from the day after they're dug.
+  tubs. All the recorders stay in the trench on a day with any sheet to write. Finds can be washed
+  from the day after they're dug.
+- Newcomers dig, and people leave from the largest group. Until the page is reloaded, going back to a
+  size of crew brings its split back.
 - Rain closes the trench on the first days of a rainy week.
 - Everyone backfills, and the whole heap goes back. Unwashed trays don't stop a plan from fitting.
 - A late plan is followed for up to 30 more working days, all dry.
 - A thicker layer pushes those under it into narrower steps, which can save time, and can shrink the
   floor. So a margin may end because the sides meet, and the key says which limit it met.
 - The model's limits are 20 × 12 m, ten layers of 5 cm to 3 m, 24 people and 12 weeks.
-- A tray that's partly full is shown as one. The page is always light, like paper.
+- A tray that's partly full is shown as one, and a heap or a layer with any soil as at least 0.1 m³.
+- Tabs share the plans, and each change is made to the newest save. If two change the same thing,
+  such as the crew, the later one wins.
+- The page is always light, like paper.
 
 ## The code
 
