@@ -8,26 +8,34 @@ experimental, and it has only been tried in Chromium.
     stet prove && stet test
     stet release        # writes the site to site/dist
 
-## Questions for the owner
+## The owner's rules
 
-The brief doesn't settle these. Each could mislead a director or cost her work, and the proofs allow it.
-
-1. **Should the key warn of a thinner layer too?** That lifts slow layers into a broader step. The
-   advised 7 × 7 m trench is late if the topsoil is 3 cm thinner, though its margin reads +220 cm.
-   The advice also keeps no days in hand.
-2. **Should a margin stop where the floor shrinks?** With seven weeks and a yard of 25 cm, it reads
-   +120 cm, yet the first centimeter cuts the floor from 24 m² to 8 m².
-3. **Should rain take a week's last days, and not its first?** In a rainy last week, two days of
-   backfilling can wait for Thursday, which is too late if the rain comes on Wednesday.
-4. **Should an overrun keep its rain?** A rainy week that's cut off the season counts as dry, so the
-   days over can be too few.
-5. **Should the days off be the weekend?** Each working week begins on the first day's weekday, so a
-   crew that starts on a Wednesday works Wednesday to Sunday.
-6. **Should unwashed trays stop a plan from fitting?** The first plan fits with 16 left.
-7. **Should rates be finer?** Trays and sheets go to the nearest tenth, so 0.04 becomes 0 and 0.25
-   becomes 0.3. Only the field shows that it was rounded.
-8. **Should saving be stronger?** A field isn't saved until Enter is pressed or it's left, Undo doesn't
+1. **The key says how much thinner each layer could be,** beside how much thicker. For that layer
+   alone, it's the most whole centimeters that can come off with the plan fitting at every thickness
+   on the way, and may be 0 cm. It ends when time runs out, since a thinner layer lifts those under it
+   into broader steps, or at the model's limit of 5 cm. A plan that doesn't fit has neither margin.
+   Plate III advises the opening with the most floor, and gives its days to spare.
+2. **The key warns where the floor shrinks.** If any thickness within a thicker margin bares less
+   floor than the plan does, that row gives the first such centimeter and the floor that's left there.
+   The margin doesn't stop there.
+3. **Rain takes a week's first days.** Later rain can bring the backfill deadline forward, and the
+   page says so.
+4. **An overrun is dry,** even in a week that was marked rainy before the season was shortened.
+5. **A week begins on the first day's weekday,** so a crew that starts on a Wednesday works Wednesday
+   to Sunday. The calendar's assumptions name the days.
+6. **Unwashed trays don't stop a plan from fitting.**
+7. **No typed number is rounded silently.** It goes to the field's nearest step, and a message names
+   the field and the number that was taken. One that's in range and above zero never becomes zero,
+   but the smallest step.
+8. **Saving has limits.** A field isn't saved until Enter is pressed or it's left, Undo doesn't
    outlast a reload, and a browser that's killed can lose its last minute of saves.
+9. **A late plan's floor is labeled as what it would finish with more time,** in the headline and in
+   the comparison.
+10. **The drawings stay readable.** The heap stands on solid ground, clear of the opening. Nothing
+    runs through the note that there's no room to dig, or veils the pinned plan's line. Idle people
+    and days past the end have tints of their own, which the legend names.
+11. **On a phone,** the opening, crew and season controls come before the plates. At a width of
+    390 px, the section's lettering is at least 11 px, and the key needs no scrolling sideways.
 
 ## Using it
 
@@ -102,9 +110,8 @@ Only tested:
   from the day after they're dug.
 - Newcomers dig, and people leave from the largest group. Until the page is reloaded, going back to a
   size of crew brings its split back.
-- Rain closes the trench on the first days of a rainy week.
-- Everyone backfills, and the whole heap goes back. Unwashed trays don't stop a plan from fitting.
-- A late plan is followed for up to 30 more working days, all dry.
+- Everyone backfills, and the whole heap goes back.
+- A late plan is followed for up to 30 more working days.
 - A thicker layer pushes those under it into narrower steps, which can save time, and can shrink the
   floor. So a margin may end because the sides meet, and the key says which limit it met.
 - The model's limits are 20 × 12 m, ten layers of 5 cm to 3 m, 24 people and 12 weeks.
