@@ -153,9 +153,23 @@
   border-bottom: 1px solid var(--ink);
 }
 
+.layer-key table { font-size: 0.9rem; }
+.layer-key :is(th, td):nth-child(n + 4) { line-height: 1.2; white-space: normal; }
+
+/* On a phone, a layer's two margins get a line of their own. */
 @media (width < 34rem) {
-  .layer-key table { font-size: 0.85rem; }
-  .layer-key td:is(:first-child, :last-child) { white-space: normal; }
+  .layer-key :is(table, thead, tbody) { display: block; font-size: 0.85rem; }
+  .layer-key tr {
+    display: grid;
+    grid-template-columns: 50% 27% 23%;
+    align-items: baseline;
+    padding-block: 0.15rem;
+    background: var(--row-background);
+    border-bottom: 1px solid var(--rule);
+  }
+  .layer-key thead tr { border-color: var(--ink); }
+  .layer-key tr :is(th, td) { padding-inline: 0.2rem; border: 0; }
+  .layer-key :is(th, td):last-child { grid-column: span 2; }
 }
 
 fieldset {

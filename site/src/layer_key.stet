@@ -1,17 +1,33 @@
-// The key under the section: what each layer costs, and how much thicker it could be.
+// The key under the section: what each layer costs, and how much thinner or thicker it could be.
 import fields
 import extra/data_table
 import ./attention
 import ./figures
-import ./margins { Margin, margin }
-import ./plan { Soil }
+import ./margins { Margin, ThinnerMargin, margin, thinner_margin }
+import ./plan { Soil, thinnest }
 import ./season { Season }
 
-pub data Entry { id: Int, name: Text, soil: Soil, volume: Text, days: Text, could_be: Text }
+pub data Entry {
+  id: Int,
+  name: Text,
+  soil: Soil,
+  volume: Text,
+  days: Text,
+  thinner: Text,
+  thicker: Text,
+}
 
 pub Entry is fields.Fields
 
-fn describe(found: Margin, thickness: Int) -> Text {
+fn describe_thinner(found: ThinnerMargin, thickness: Int) -> Text {
+  less = "{thickness - found.down_to} cm"
+  match found.limit {
+    :time => "{less}, then time runs out"
+    :thinnest_layer => "{less}, to the model's limit"
+  }
+}
+
+fn describe_thicker(found: Margin, thickness: Int) -> Text {
   extra = "+{found.up_to - thickness} cm"
   match found.limit {
     :time => "{extra}, then time runs out"
@@ -34,7 +50,9 @@ fn entry_for(season: Season, at: Size) -> Entry {
     soil: layer.soil,
     volume: figures.volume(season.plan.liters_in(at)),
     days: days_taken(season, at),
-    could_be: margin(season.plan, at).map(found => describe(found, layer.thickness))
+    thinner: thinner_margin(season.plan, at).map(found => describe_thinner(found, layer.thickness))
+      else "no margin",
+    thicker: margin(season.plan, at).map(found => describe_thicker(found, layer.thickness))
       else "no margin",
   }
 }
@@ -45,7 +63,8 @@ pub view LayerKey(season: Season) {
     data_table.column("name", "Layer", sortable: false),
     data_table.column("volume", "To dig", sortable: false, numeric: true),
     data_table.column("days", "Days", sortable: false, numeric: true),
-    data_table.column("could_be", "Could be thicker by", sortable: false),
+    data_table.column("thinner", "Could be thinner by", sortable: false),
+    data_table.column("thicker", "Could be thicker by", sortable: false),
   ]
   live table = data_table.table(@entries, entry => "{entry.id}", @columns)
 
@@ -69,7 +88,9 @@ pub view LayerKey(season: Season) {
   </data_table.Table>
   <p class="hint">
     "Touch a layer to light up its days, or drag a ◇ to sketch its thickness. Each margin is for "
-    "one layer alone, which pushes those under it down into narrower steps."
+    "one layer alone. A thicker layer pushes those under it down into narrower steps. A thinner "
+    "layer lifts those under it into broader steps, which can take longer. The model allows no "
+    "less than {thinnest} cm."
   </p>
 }
 
@@ -86,6 +107,7 @@ view Cell(entry: Entry, field: Text) {
     }
     "volume" => "{entry.volume}"
     "days" => "{entry.days}"
-    else => "{entry.could_be}"
+    "thinner" => <span class="thinner">{entry.thinner}</span>
+    else => <span class="thicker">{entry.thicker}</span>
   }
 }

@@ -8,6 +8,25 @@ fn lit_days(tab: BrowserTab, chart: Str) -> List<Int> {
     .filter(day => tab.count(css(".chart-{chart} .lit[x=\"{day - 1}\"]")) == 1)
 }
 
+fn enter(tab: BrowserTab, label: Str, text: Str) {
+  tab.type(label, text)
+  tab.press("enter")
+}
+
+fn open_trench(length: Int, width: Int) -> BrowserTab {
+  tab = open_tab("/")
+  tab.type("Length", "{length}")
+  tab.type("Width", "{width}")
+  tab
+}
+
+fn seven_weeks_with_yard(thickness: Int) -> BrowserTab {
+  tab = open_tab("/")
+  tab.type("Weeks", "7")
+  enter(tab, "Thickness of Iron Age yard", "{thickness}")
+  tab
+}
+
 // Each centimeter of the yard is 80 liters. Its three days and the two spare ones can dig 13.5 m³,
 // which is 73 cm more than its 7.6 m³. Those 40.3 sheets would need a sixth day, and 71 cm gives
 // 39.8.
@@ -16,11 +35,11 @@ test "the key gives each layer's volume, days and margin" {
   expect tab.texts(css(".layer-key td:nth-child(2)"))
     == ["14.4 m³", "24.0 m³", "22.8 m³", "12.0 m³", "7.2 m³", "7.6 m³"]
   expect tab.texts(css(".layer-key td:nth-child(3)")) == ["2", "3", "2", "4", "4", "3"]
-  expect tab.texts(css(".layer-key td:nth-child(4)"))[5] == "+71 cm, then time runs out"
+  expect tab.texts(css(".thicker"))[5] == "+71 cm, then time runs out"
   tab.type("Weeks", "12")
-  expect tab.texts(css(".layer-key td:nth-child(4)"))[5] == "+100 cm, then the sides meet"
+  expect tab.texts(css(".thicker"))[5] == "+100 cm, then the sides meet"
   tab.type("Weeks", "5")
-  expect tab.texts(css(".layer-key td:nth-child(4)")).all(text => text == "no margin")
+  expect tab.texts(css(".thicker")).all(text => text == "no margin")
 }
 
 test "the key says when a margin ends only at the model's limit" {
@@ -29,7 +48,43 @@ test "the key says when a margin ends only at the model's limit" {
   tab.type("Width", "200")
   tab.type("Width of a step", "0")
   tab.press("enter")
-  expect tab.texts(css(".layer-key td:nth-child(4)"))[0] == "+270 cm, to the model's limit"
+  expect tab.texts(css(".thicker"))[0] == "+270 cm, to the model's limit"
+}
+
+test "the first plan has both margins for every layer" {
+  tab = open_tab("/")
+  expect tab.texts(css(".layer-key th"))[3..] == ["Could be thinner by", "Could be thicker by"]
+  expect tab.texts(css("td:nth-child(4) .thinner")) == List.filled(6, "19 cm, then time runs out")
+  expect tab.texts(css("td:nth-child(5) .thicker")).map(text => text.cut(',').0)
+    == ["+100 cm", "+100 cm", "+100 cm", "+100 cm", "+35 cm", "+71 cm"]
+  expect tab.has_text(css(".layer-key ~ .hint"), "lifts those under it into broader steps")
+}
+
+test "the advised trench is late with 3 cm less topsoil, and the key says so" {
+  tab = open_trench(700, 700)
+  expect tab.texts(css(".thinner"))
+    == [2, 2, 16, 19, 19, 19].map(less => "{less} cm, then time runs out")
+  enter(tab, "Thickness of Topsoil", "28")
+  expect tab.has_text(css(".verdict h2"), "Yes")
+  expect tab.texts(css(".thinner"))[0] == "0 cm, then time runs out"
+  enter(tab, "Thickness of Topsoil", "27")
+  expect tab.texts(css(".verdict h2")) == ["Not in time: 1 day over."]
+}
+
+test "with time in hand, a layer can be as thin as the model allows" {
+  tab = seven_weeks_with_yard(25)
+  expect tab.texts(css(".thinner"))
+    == [25, 45, 50, 45, 25, 20].map(less => "{less} cm, to the model's limit")
+  enter(tab, "Thickness of Iron Age yard", "5")
+  expect tab.texts(css(".thinner"))[5] == "0 cm, to the model's limit"
+}
+
+test "a plan that's late or too narrow has neither margin" {
+  (length, width, answer) =
+    each((1100, 700, "Not in time: 18 days over."), (800, 400, "No. The sides close in."))
+  tab = open_trench(length, width)
+  expect tab.texts(css(".verdict h2")) == [answer]
+  expect tab.texts(css(".layer-key td:nth-child(n + 4)")) == List.filled(12, "no margin")
 }
 
 test "choosing a layer lights up its days in every chart, but not the rain between them" {

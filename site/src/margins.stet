@@ -1,11 +1,16 @@
-// How much thicker a layer could turn out to be before the plan stops fitting.
-import ./plan { Plan, Thickness, thickest }
+// How much thicker or thinner a layer could turn out to be before the plan stops fitting.
+import ./plan { Plan, Thickness, thickest, thinnest }
 import ./season { Season, Verdict, fits }
 
 // What the next centimeter would run into.
 pub type Limit = time | sides | thickest_layer
 
 pub data Margin { up_to: Thickness, limit: Limit }
+
+// A thinner layer raises the floor, so the sides can't be what stops it.
+pub type ThinnerLimit = time | thinnest_layer
+
+pub data ThinnerMargin { down_to: Thickness, limit: ThinnerLimit }
 
 // What the headline would say, if the director gave the layer this thickness.
 spec fn verdict_with(plan: Plan, layer: Size, thickness: Thickness) -> Verdict {
@@ -61,4 +66,34 @@ pub fn margin(plan: Plan, layer: Size) -> Margin? {
 fn limit_after(plan: Plan, layer: Size, thickness: Thickness) -> Limit {
   if thickness == thickest { return :thickest_layer }
   if plan.with_thickness(layer, thickness + 1).has_room_at_floor() { :time } else { :sides }
+}
+
+// A thinner layer can cost time, by lifting a slow one into a broader step or by baring more floor.
+pub fn thinner_margin(plan: Plan, layer: Size) -> ThinnerMargin? {
+  require layer < plan.layers.size
+  spec expected = plan.layers[layer].thickness
+  claim (result is none) == (verdict_with(plan, layer, expected) is not :fits(_))
+  claim if result is some(found) {
+    found.down_to <= expected and every thickness in found.down_to..=expected {
+      verdict_with(plan, layer, thickness) is :fits(_)
+    }
+  }
+
+  // A centimeter less is past the model's limit, or else the headline would call it late.
+  claim if result is some(found) {
+    (found.limit is :thinnest_layer) == (found.down_to == thinnest)
+  }
+
+  claim if result is some(found) and found.down_to > thinnest {
+    verdict_with(plan, layer, found.down_to - 1) is :late(_) | :far_too_late
+  }
+
+  claim never panics
+  claim terminates
+
+  var down_to = plan.layers[layer].thickness
+  if not fits_with(plan, layer, down_to) { return none }
+  while down_to > thinnest and fits_with(plan, layer, down_to - 1) { down_to -= 1 }
+
+  ThinnerMargin { down_to, limit: if down_to == thinnest { :thinnest_layer } else { :time } }
 }

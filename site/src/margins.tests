@@ -22,7 +22,7 @@ test "a margin stops at the thickest layer that can be entered" {
 test "a plan that doesn't fit has no margin" {
   var pit = small_pit()
   pit.calendar.weeks = 1
-  expect margin(pit, 1) is none
+  expect margin(pit, 1) is none and thinner_margin(pit, 1) is none
 }
 
 test "a thicker topsoil can make a late plan fit, by pushing a slow layer below a step" {
@@ -30,4 +30,23 @@ test "a thicker topsoil can make a late plan fit, by pushing a slow layer below 
   site.layers = [site.layers[0], site.layers[5]]
   site.layers[1].pace = 100
   expect not fits_with(site, 0, 30) and fits_with(site, 0, 240)
+}
+
+// With 20 cm off any layer, the floor is at the foot of the second wall, and is 24 m² and not 8.
+test "each of the first plan's layers can be 19 cm thinner" {
+  for at, layer in first_plan().layers {
+    expect thinner_margin(first_plan(), at)
+      == ThinnerMargin { down_to: layer.thickness - 19, limit: :time }
+  }
+}
+
+test "a thinner margin stops at the first thickness that's late, though a thinner one fits" {
+  site = first_plan().with_opening(700, 700)
+  expect thinner_margin(site, 0) == ThinnerMargin { down_to: 28, limit: :time }
+  expect fits_with(site, 0, 24)
+}
+
+test "a thinner margin stops at the thinnest layer that can be entered" {
+  pit = small_pit().with_thickness(0, each(5, 6, 50))
+  expect thinner_margin(pit, 0) == ThinnerMargin { down_to: 5, limit: :thinnest_layer }
 }
