@@ -162,13 +162,12 @@
   .layer-key tr {
     display: grid;
     grid-template-columns: 50% 27% 23%;
-    align-items: baseline;
     padding-block: 0.15rem;
     background: var(--row-background);
     border-bottom: 1px solid var(--rule);
   }
   .layer-key thead tr { border-color: var(--ink); }
-  .layer-key tr :is(th, td) { padding-inline: 0.2rem; border: 0; }
+  .layer-key tr :is(th, td) { padding-inline: 0.2rem; border: 0; box-shadow: none; }
   .layer-key :is(th, td):last-child { grid-column: span 2; }
 }
 

@@ -16,4 +16,5 @@ button::before {
 }
 button span { max-width: 9rem; overflow: hidden; text-overflow: ellipsis; }
 button[aria-pressed="true"] { text-decoration: underline; }
+.shrinkage { display: block; color: var(--madder); text-wrap: balance; }
 p.hint { margin-top: 0.5rem; }

@@ -3,7 +3,7 @@ import fields
 import extra/data_table
 import ./attention
 import ./figures
-import ./margins { Margin, ThinnerMargin, margin, thinner_margin }
+import ./margins { Margin, Shrinkage, ThinnerMargin, margin, thinner_margin }
 import ./plan { Soil, thinnest }
 import ./season { Season }
 
@@ -15,6 +15,7 @@ pub data Entry {
   days: Text,
   thinner: Text,
   thicker: Text,
+  warning: Text?,
 }
 
 pub Entry is fields.Fields
@@ -36,6 +37,10 @@ fn describe_thicker(found: Margin, thickness: Int) -> Text {
   }
 }
 
+fn warn_of(shrinkage: Shrinkage, thickness: Int) -> Text {
+  "Floor shrinks to {figures.area(shrinkage.floor_area)} at +{shrinkage.thickness - thickness} cm"
+}
+
 // A very late plan isn't followed to its end, so some of its layers' days are never counted.
 fn days_taken(season: Season, at: Size) -> Text {
   count = season.days_of(at).size
@@ -44,6 +49,7 @@ fn days_taken(season: Season, at: Size) -> Text {
 
 fn entry_for(season: Season, at: Size) -> Entry {
   layer = season.plan.layers[at]
+  thicker = margin(season.plan, at)
   Entry {
     id: layer.id,
     name: layer.name,
@@ -52,8 +58,8 @@ fn entry_for(season: Season, at: Size) -> Entry {
     days: days_taken(season, at),
     thinner: thinner_margin(season.plan, at).map(found => describe_thinner(found, layer.thickness))
       else "no margin",
-    thicker: margin(season.plan, at).map(found => describe_thicker(found, layer.thickness))
-      else "no margin",
+    thicker: thicker.map(found => describe_thicker(found, layer.thickness)) else "no margin",
+    warning: (thicker?.shrinkage).map(found => warn_of(found, layer.thickness)),
   }
 }
 
@@ -108,6 +114,9 @@ view Cell(entry: Entry, field: Text) {
     "volume" => "{entry.volume}"
     "days" => "{entry.days}"
     "thinner" => <span class="thinner">{entry.thinner}</span>
-    else => <span class="thicker">{entry.thicker}</span>
+    else => {
+      <span class="thicker">{entry.thicker}</span>
+      if entry.warning is some(warning) { <em class="shrinkage">{warning}</em> }
+    }
   }
 }

@@ -51,12 +51,13 @@ test "the key says when a margin ends only at the model's limit" {
   expect tab.texts(css(".thicker"))[0] == "+270 cm, to the model's limit"
 }
 
-test "the first plan has both margins for every layer" {
+test "the first plan has both margins for every layer, and no warning" {
   tab = open_tab("/")
   expect tab.texts(css(".layer-key th"))[3..] == ["Could be thinner by", "Could be thicker by"]
   expect tab.texts(css("td:nth-child(4) .thinner")) == List.filled(6, "19 cm, then time runs out")
   expect tab.texts(css("td:nth-child(5) .thicker")).map(text => text.cut(',').0)
     == ["+100 cm", "+100 cm", "+100 cm", "+100 cm", "+35 cm", "+71 cm"]
+  expect tab.count(css(".shrinkage")) == 0
   expect tab.has_text(css(".layer-key ~ .hint"), "lifts those under it into broader steps")
 }
 
@@ -79,7 +80,36 @@ test "with time in hand, a layer can be as thin as the model allows" {
   expect tab.texts(css(".thinner"))[5] == "0 cm, to the model's limit"
 }
 
-test "a plan that's late or too narrow has neither margin" {
+test "the advised trench's widest margins warn that the floor shrinks" {
+  tab = open_trench(700, 700)
+  expect tab.texts(css(".thicker"))[..3] == List.filled(3, "+220 cm, then the sides meet")
+  expect tab.texts(css("tr:nth-child(-n + 3) .shrinkage"))
+    == List.filled(3, "Floor shrinks to 1.0 m² at +101 cm")
+  expect tab.count(css(".shrinkage")) == 3
+}
+
+test "a floor at the foot of a wall shrinks with the first centimeter" {
+  tab = seven_weeks_with_yard(25)
+  expect tab.texts(css(".verdict dd"))[0] == "24.0 m²"
+  expect tab.texts(css(".thicker")) == List.filled(6, "+120 cm, then the sides meet")
+  expect tab.texts(css(".shrinkage")) == List.filled(6, "Floor shrinks to 8.0 m² at +1 cm")
+  enter(tab, "Thickness of Iron Age yard", "5")
+  expect tab.texts(css(".thicker"))[5] == "+140 cm, then the sides meet"
+  expect tab.texts(css(".shrinkage"))[5] == "Floor shrinks to 8.0 m² at +21 cm"
+}
+
+test "both margins and every warning can be read with no scrolling sideways" {
+  set_time_limit(120s)
+  tab = open_trench(700, 700)
+  for width in [360, 390, 560, 900, 1200] {
+    tab.resize(width, 800)
+    expect not tab.overflows_horizontally(css("html, .layer-key, .layer-key :is(div, th, td)"))
+    boxes = tab.bounding_boxes(css(".thinner, .thicker, .shrinkage"))
+    expect boxes.size == 15 and boxes.all(box => box.x >= 0.0 and box.x + box.width <= F64(width))
+  }
+}
+
+test "a plan that's late or too narrow has neither margin, and no warning" {
   (length, width, answer) =
     each((1100, 700, "Not in time: 18 days over."), (800, 400, "No. The sides close in."))
   tab = open_trench(length, width)

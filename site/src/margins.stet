@@ -5,7 +5,10 @@ import ./season { Season, Verdict, fits }
 // What the next centimeter would run into.
 pub type Limit = time | sides | thickest_layer
 
-pub data Margin { up_to: Thickness, limit: Limit }
+// The first thickness that bares less floor than the plan does, and the floor that's left there.
+pub data Shrinkage { thickness: Thickness, floor_area: Int }
+
+pub data Margin { up_to: Thickness, limit: Limit, shrinkage: Shrinkage? = none }
 
 // A thinner layer raises the floor, so the sides can't be what stops it.
 pub type ThinnerLimit = time | thinnest_layer
@@ -17,6 +20,12 @@ spec fn verdict_with(plan: Plan, layer: Size, thickness: Thickness) -> Verdict {
   require layer < plan.layers.size
 
   Season(plan.with_thickness(layer, thickness)).verdict
+}
+
+spec fn floor_with(plan: Plan, layer: Size, thickness: Thickness) -> Int {
+  require layer < plan.layers.size
+
+  plan.with_thickness(layer, thickness).floor_area()
 }
 
 fn fits_with(plan: Plan, layer: Size, thickness: Thickness) -> Bool {
@@ -53,6 +62,21 @@ pub fn margin(plan: Plan, layer: Size) -> Margin? {
     }
   }
 
+  // Within the margin, the floor is never smaller than the plan's until there's a warning.
+  claim if result is some(found) {
+    every thickness in expected..=found.up_to {
+      floor_with(plan, layer, thickness) >= plan.floor_area()
+        or (found.shrinkage is some(warning) and warning.thickness <= thickness)
+    }
+  }
+
+  // A warning is within the margin, and gives the smaller floor that the headline would.
+  claim if result is some(found) and found.shrinkage is some(warning) {
+    expected < warning.thickness <= found.up_to
+      and warning.floor_area == floor_with(plan, layer, warning.thickness)
+      and 0 < warning.floor_area < plan.floor_area()
+  }
+
   claim never panics
   claim terminates
 
@@ -60,7 +84,21 @@ pub fn margin(plan: Plan, layer: Size) -> Margin? {
   if not fits_with(plan, layer, up_to) { return none }
   while up_to < thickest and fits_with(plan, layer, up_to + 1) { up_to += 1 }
 
-  Margin { up_to, limit: limit_after(plan, layer, up_to) }
+  Margin {
+    up_to,
+    limit: limit_after(plan, layer, up_to),
+    shrinkage: first_shrinkage(plan, layer, up_to),
+  }
+}
+
+fn first_shrinkage(plan: Plan, layer: Size, up_to: Thickness) -> Shrinkage? {
+  planned = plan.floor_area()
+  for thickness in plan.layers[layer].thickness + 1..up_to + 1 {
+    floor_area = plan.with_thickness(layer, thickness).floor_area()
+    if floor_area < planned { return Shrinkage { thickness, floor_area } }
+  }
+
+  none
 }
 
 fn limit_after(plan: Plan, layer: Size, thickness: Thickness) -> Limit {

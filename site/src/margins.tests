@@ -50,3 +50,27 @@ test "a thinner margin stops at the thinnest layer that can be entered" {
   pit = small_pit().with_thickness(0, each(5, 6, 50))
   expect thinner_margin(pit, 0) == ThinnerMargin { down_to: 5, limit: :thinnest_layer }
 }
+
+// At 95 cm the floor is at the foot of the first wall. A step of 50 cm leaves 1 by 1 m below that.
+test "a margin goes on past the centimeter at which the floor shrinks" {
+  var pit = small_pit().with_thickness(0, each(50, 95))
+  (pit.trench.step_width, pit.calendar.weeks) = (50, 12)
+  shrinkage = Shrinkage { thickness: 96, floor_area: 10_000 }
+  expect margin(pit, 0) == Margin { up_to: 215, limit: :sides, shrinkage }
+}
+
+// The floor lies 5 cm under the upper layer, and steps in again below twice the wall's height.
+test "a floor that shrinks at a margin's last centimeter counts, but not one that shrinks later" {
+  var pit = small_pit().with_thickness(0, 200).with_thickness(1, 5)
+  (pit.trench.step_width, pit.trench.wall_height, pit.calendar.weeks) = (25, 152, 12)
+  expect margin(pit, 0)?.shrinkage == Shrinkage { thickness: 300, floor_area: 10_000 }
+  (pit.trench.wall_height, pit.layers[1].thickness) = (153, 6)
+  expect margin(pit, 0) == Margin { up_to: 300, limit: :thickest_layer, shrinkage: none }
+}
+
+test "of several steps within a margin, the first is the one that's given" {
+  var pit = small_pit()
+  (pit.trench.step_width, pit.calendar.weeks) = (25, 12)
+  shrinkage = Shrinkage { thickness: 96, floor_area: 22_500 }
+  expect margin(pit, 0) == Margin { up_to: 300, limit: :thickest_layer, shrinkage }
+}
