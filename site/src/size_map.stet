@@ -2,6 +2,8 @@
 import ./desk
 import ./figures
 import ./openings { Opening, Outcome, best, survey }
+import ./plan { Plan }
+import ./season { Season }
 
 table meaning(outcome: Outcome) -> Str {
   :fits       => "Fits, with this many m² of floor"
@@ -30,7 +32,7 @@ pub view SizeMap() {
       <span class="across">"Length, m"</span>
     </div>
     <div class="stack">
-      <Advice openings={@rows.flat_map(row => row)}/>
+      <Advice plan={@sizeless} openings={@rows.flat_map(row => row)}/>
       <ul>
         for outcome in Outcome.all { <li class="outcome-{outcome.name}">{meaning(outcome)}</li> }
       </ul>
@@ -58,7 +60,7 @@ view Square(opening: Opening) {
   </div>
 }
 
-view Advice(openings: [Opening]) {
+view Advice(plan: Plan, openings: [Opening]) {
   if best(openings) is some(opening) {
     sides = figures.sides(opening.length, opening.width)
     <p class="advice">
@@ -67,6 +69,9 @@ view Advice(openings: [Opening]) {
       ", from an opening of "
       <b>{sides}</b>
       "."
+      if Season(plan.with_opening(opening.length, opening.width)).verdict is :fits(spare) {
+        " It has {if spare == 0 { "no day" } else { figures.days(spare) }} to spare."
+      }
     </p>
     <button disabled={is_current(opening)} on.click={choose(opening)}>"Try {sides}"</button>
   } else if openings.all(opening => opening.outcome == :too_narrow) {

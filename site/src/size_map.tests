@@ -29,6 +29,26 @@ test "the best opening can be tried, and there may be none" {
   expect tab.has_text(css(".advice"), "No opening") and tab.count(css(".square.outcome-fits")) == 0
 }
 
+test "the advice says that its opening has no day to spare, though the plan in hand has two" {
+  advice = "In whole meters, the most floor that this crew can finish is 9.0 m², from an opening of"
+  expect open_tab("/").texts(css(".advice")) == ["{advice} 7 × 7 m. It has no day to spare."]
+}
+
+// The largest trench takes a day for each layer and one to fill in, and has nothing to record.
+test "the advice counts its days to spare as the headline does" {
+  (days_a_week, spare) = each((4, "1 day"), (7, "4 days"))
+  var pit = small_pit().with_thickness(0, 5)
+  for edit layer in pit.layers { (layer.pace, layer.sheets) = (50_000, 0) }
+  (pit.rates.backfill_a_day, pit.rates.floor_sheets) = (50_000, 0)
+  (pit.calendar.weeks, pit.calendar.days_a_week) = (1, days_a_week)
+
+  tab = open_tab("/")
+  tab.store(:local, "board", json.encode(Board { plan: pit }))
+  expect tab.has_text(css(".advice"), "It has {spare} to spare.")
+  tab.click("Try 20 × 12 m")
+  expect tab.texts(css(".verdict h2")) == ["Yes, with {spare} to spare."]
+}
+
 test "the legend gives each color its own meaning, and the axes run as the squares do" {
   tab = open_tab("/")
   expect tab.texts(css("li.outcome-fits")) == ["Fits, with this many m² of floor"]
