@@ -44,6 +44,11 @@ test "the figures are exact for the largest trench through the deepest site" {
     == ["7200.0 m³ dug loosens to 14400.0 m³: 7200.0 m³ on the heap and 7200.0 m³ returned."]
 }
 
+test "the assumption on rain warns that the deadline could be earlier" {
+  warning = "Rain later in the week can bring the backfill deadline forward."
+  expect open_tab("/").has_text(css("main"), warning)
+}
+
 test "the page fits a phone" {
   tab = open_tab("/")
   tab.click("Pin this plan")

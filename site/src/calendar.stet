@@ -6,7 +6,9 @@ pub type FirstDay = Date where 1900 <= it.year <= 2200
 pub type Week = Int where 1 <= it <= 12
 pub type DaysInWeek = Int where 1 <= it <= 7
 
-const weekdays: List<Text> = ["Mon", "Tue", "Wed", "Thu", "Fri", "Sat", "Sun"]
+const weekdays: List<Text> = [
+  "Monday", "Tuesday", "Wednesday", "Thursday", "Friday", "Saturday", "Sunday",
+]
 
 const months: List<Text> = [
   "Jan", "Feb", "Mar", "Apr", "May", "Jun", "Jul", "Aug", "Sep", "Oct", "Nov", "Dec",
@@ -91,9 +93,17 @@ pub fn Calendar.date_of(self, day: Int) -> Date {
   @first_day.plus_days(offset) else panic("a season ends within a few years of its first day")
 }
 
+fn Calendar.weekday_of(self, day: Int) -> Text { weekdays[@date_of(day).weekday() - 1] }
+
+// The weekdays that are worked, as in "Monday to Friday".
+pub fn Calendar.working_week(self) -> Text {
+  if @days_a_week == 1 { return "only on {@weekday_of(1)}" }
+  "{@weekday_of(1)} to {@weekday_of(@days_a_week)}"
+}
+
 // The day's date, as in "Mon 5 Jul".
 pub fn Calendar.name_of(self, day: Int) -> Text {
-  "{weekdays[@date_of(day).weekday() - 1]} {@short_name_of(day)}"
+  "{@weekday_of(day).first_bytes(3)} {@short_name_of(day)}"
 }
 
 pub fn Calendar.short_name_of(self, day: Int) -> Text {

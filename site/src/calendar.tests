@@ -12,6 +12,18 @@ test "working days skip the days off" {
   expect Calendar { ..summer, days_a_week: 7 }.name_of(7) == "Sun 11 Jul"
 }
 
+test "the working week is named from the first day's weekday, and can run past Sunday" {
+  names = List.filled_by(7, later => {
+    Calendar { ..summer, first_day: Date { year: 2027, month: 7, day: 5 + later } }.working_week()
+  })
+
+  expect names == [
+    "Monday to Friday", "Tuesday to Saturday", "Wednesday to Sunday", "Thursday to Monday",
+    "Friday to Tuesday", "Saturday to Wednesday", "Sunday to Thursday",
+  ]
+  expect Calendar { ..summer, days_a_week: 7 }.working_week() == "Monday to Sunday"
+}
+
 test "a rainy week loses its first days, but only inside the season" {
   expect List.filled_by(25, i => i + 1).filter(day => summer.is_wet(day)) == [11, 12, 13]
 }

@@ -19,8 +19,8 @@ pub view Method() {
     </li>
     <li>
       <b>"Rain closes the trench "</b>
-      "for the first days of a rainy week, and only washing goes on. Days past the season's end "
-      "are counted as dry."
+      "for the first days of a rainy week, and only washing goes on. Rain later in the week can "
+      "bring the backfill deadline forward. Days past the season's end are counted as dry."
     </li>
     <li>
       <b>"Everyone backfills, "</b>

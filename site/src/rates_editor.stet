@@ -92,6 +92,9 @@ pub view RatesEditor() {
         amount={calendar.days_lost_to_rain}
         on.enter={desk.revise(it => it.calendar.days_lost_to_rain = value)}
       />
+      <p class="hint working-week">
+        "The crew works {calendar.working_week()}. Each week begins on the first day's weekday."
+      </p>
     </fieldset>
   </div>
 }

@@ -39,6 +39,17 @@ test "the calendar moves the deadline" {
   expect after_entering("Days lost", "4").is_visible("Yes, with 1 day to spare.")
 }
 
+test "the calendar names the days that are worked" {
+  expect open_tab("/").has_text(css(".working-week"), "The crew works Monday to Friday.")
+  tab = after_entering("First day", "2027-07-07")
+  expect tab.has_text(css(".working-week"), "The crew works Wednesday to Sunday.")
+  expect tab.attribute("Weeks", "aria-valuetext") == "6, to Sun 15 Aug"
+  expect figure(tab, 2) == "Wed 11 Aug"
+  tab.type("Working days", "1")
+  tab.press("enter")
+  expect tab.has_text(css(".working-week"), "The crew works only on Wednesday.")
+}
+
 test "a number that's blank or out of range is turned down" {
   tab = after_entering("Tallest wall", each("", "0", "-1", "3.5"))
   expect tab.has_text(css(".toast"), "Tallest wall needs a number from 0.5 to 3. It's still 1.2.")
