@@ -17,22 +17,80 @@ pub table Measure | per_unit: Int | low: Int | high: Int | step: Int {
 
 pub fn Measure.write(self, amount: Int) -> Text { figures.plain(amount, @per_unit) }
 
+// A number's digits, without its exponent or the zeros at either end. Zero has none. They show what
+// a float would lose, as it does all of 1e-999.
+fn significant_digits(number: Str) -> Text {
+  var digits = ""
+  for char in number.chars {
+    if char is 'e' | 'E' { break }
+    if char is '1'..='9' or (char == '0' and not digits.is_empty()) { digits.push_char(char) }
+  }
+
+  while digits.ends_with("0") { digits.truncate(digits.size - 1) }
+  digits
+}
+
 // Rounds to the nearest step. Returns none for anything but a number in the measure's range.
 pub fn Measure.parse(self, text: Str) -> Int? {
   claim if result is some(found) { @low <= found <= @high }
 
   typed = try text.trim().to_float()
   if not (F64(@low) / F64(@per_unit) <= typed <= F64(@high) / F64(@per_unit)) { return none }
+
+  // Only zero is taken as zero, since that does away with a job altogether.
+  is_zero = significant_digits(text).is_empty()
+  if not is_zero and text.trim().starts_with("-") { return none }
   rounded = (typed * F64(@per_unit) / F64(@step)).round() * F64(@step)
-  rounded.to_int_clamped(@low, @high)
+  rounded.to_int_clamped(if is_zero { @low } else { max(@low, @step) }, @high)
 }
 
-test "every amount reads back as it's written" {
+// Whether `amount`, which `text` was parsed to, is a different number from the one that was typed.
+pub fn Measure.was_rounded(self, text: Str, amount: Int) -> Bool {
+  taken = @write(amount)
+  text.trim().to_float() != taken.to_float()
+    or significant_digits(text) != significant_digits(taken)
+}
+
+test "every amount reads back as it's written, and isn't said to be rounded" {
   for measure in Measure.all {
     for steps in measure.low / measure.step..=measure.high / measure.step {
-      expect measure.parse(measure.write(steps * measure.step)) == steps * measure.step
+      amount = steps * measure.step
+      expect measure.parse(measure.write(amount)) == amount
+      expect not measure.was_rounded(measure.write(amount), amount)
     }
   }
+}
+
+test "every number between two steps goes to the nearer that isn't zero, and is said to be rounded" {
+  for measure in Measure.all {
+    for steps in measure.low / measure.step..measure.high / measure.step {
+      for hundredths in [1, 49, 51, 99] {
+        exact = F64((100 * steps + hundredths) * measure.step) / F64(100 * measure.per_unit)
+        taken = measure.step * (if hundredths > 50 or steps == 0 { steps + 1 } else { steps })
+        expect measure.parse(exact.to_fixed(4)) == taken
+        expect measure.was_rounded(exact.to_fixed(4), taken)
+      }
+    }
+  }
+}
+
+test "another spelling of a number isn't a rounding" {
+  (text, amount) = each(
+    ("0.50", 5),
+    (" +.5 ", 5),
+    ("5E-1", 5),
+    ("010.0", 100),
+    ("1e1", 100),
+    ("-0", 0),
+    ("0e5", 0),
+  )
+  expect Measure.tenths.parse(text) == amount and not Measure.tenths.was_rounded(text, amount)
+}
+
+test "digits that a float can't hold still count" {
+  (text, amount) = each(("1e-999", 1), ("0.30000000000000000001", 3))
+  expect Measure.tenths.parse(text) == amount and Measure.tenths.was_rounded(text, amount)
+  expect Measure.tenths.parse("-{text}") is none
 }
 
 expect Measure.thickness.parse(each("", "deep", "-5", "4.9", "301", "1e99", "NaN")) is none

@@ -2,11 +2,17 @@ import widgets/toasts
 import ./measures { Measure }
 
 // A field that takes its number on Enter or when it's left. It turns down one that's out of range,
-// says why, and goes back to what it held.
+// says why, and goes back to what it held. If it rounds one, it says what it took.
 pub view NumberField(label: Str, measure: Measure, amount: Int, on.enter: Int) {
   fn submit(text: Str) {
     match measure.parse(text) {
-      some(entered) => on.enter(entered)
+      some(entered) => {
+        if measure.was_rounded(text, entered) {
+          toasts.show("{label}: your number was rounded to {measure.write(entered)}.")
+        }
+
+        on.enter(entered)
+      }
       none => {
         range = "from {measure.write(measure.low)} to {measure.write(measure.high)}"
         toasts.show(

@@ -61,6 +61,14 @@ test "so is a date" {
   expect tab.has_text(css(".toast"), "from 1900 to 2200") and tab.value("First day") == "2027-07-05"
 }
 
+test "a small number doesn't do away with the steps, the floor's recording or the washing" {
+  (label, step) =
+    each(("Width of a step", "0.01"), ("The floor needs", "0.1"), ("Places at the wash tubs", "1"))
+  tab = after_entering(label, "0.001")
+  expect tab.value(label) == step
+  expect tab.has_text(css(".toast"), "{label}: your number was rounded to {step}.")
+}
+
 test "a comparison says when the two plans' assumptions differ" {
   tab = open_tab("/")
   tab.click("Pin this plan")
