@@ -23,6 +23,19 @@ test "rain in the last week moves the deadline, and leaves soil on the heap" {
   expect tab.texts(css(".verdict h2")) == ["Yes, with 2 days to spare."]
 }
 
+test "a late plan's floor isn't called within reach, however late it is" {
+  (weeks, answer) = each(("6", "18 days over."), ("1", "more than 30 days over."))
+  tab = open_tab("/")
+  expect tab.texts(css(".verdict dt"))[0] == "Floor within reach"
+  for (slider, amount) in [("Length", "1100"), ("Width", "700"), ("Weeks", weeks)] {
+    tab.type(slider, amount)
+  }
+
+  expect tab.texts(css(".verdict h2")) == ["Not in time: {answer}"]
+  expect tab.texts(css(".verdict :is(dt, dd)"))[..2]
+    == ["Floor it would finish with more time", "21.0 m²"]
+}
+
 test "a short season ends above the floor" {
   tab = open_tab("/")
   tab.type("Weeks", "1")

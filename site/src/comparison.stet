@@ -21,12 +21,13 @@ pub Summary is fields.Fields
 
 fn summarize(name: Str, season: Season) -> Summary {
   (trench, crew, calendar) = (season.plan.trench, season.plan.crew, season.plan.calendar)
+  floor = figures.area(season.plan.floor_area())
   Summary {
     plan: name,
     opening: figures.sides(trench.length, trench.width),
     crew: "{crew.diggers} + {crew.recorders} + {crew.washers}",
     weeks: "{calendar.weeks}, {calendar.rainy_weeks.count(week => week <= calendar.weeks)} rainy",
-    floor: figures.area(season.plan.floor_area()),
+    floor: if season.verdict.is_late() { "would finish {floor} with more time" } else { floor },
     deadline: wording.backfill_deadline(season),
     unwashed: figures.trays(season.last_day().works.unwashed),
     answer: wording.answer(season.verdict),

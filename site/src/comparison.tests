@@ -46,3 +46,14 @@ test "a rainy week that's outside a shortened season isn't counted" {
   tab.type("Weeks", "2")
   expect rows(tab)[0].contains("| 2, 0 rainy |")
 }
+
+test "only the late plan's floor is said to need more time, whichever is pinned" {
+  tab = open_tab("/")
+  tab.click("Pin this plan")
+  tab.type("Length", "1100")
+  tab.type("Width", "700")
+  floors = css(".comparison td:nth-child(5) span")
+  expect tab.texts(floors) == ["would finish 21.0 m² with more time", "8.0 m²"]
+  tab.click("Swap plans")
+  expect tab.texts(floors) == ["8.0 m²", "would finish 21.0 m² with more time"]
+}

@@ -16,6 +16,8 @@ pub data Day { key number: Int, stage: Stage, roster: Roster, works: Works }
 
 pub type Verdict = fits(spare_days: Int) | late(days_over: Int) | far_too_late | too_narrow
 
+pub fn Verdict.is_late(self) -> Bool { self is :late(_) | :far_too_late }
+
 pub type Season {
   pub readonly plan: Plan,
   pub readonly days: List<Day>,

@@ -15,8 +15,8 @@ dl dd.note { font-size: 0.9rem; font-style: italic; color: var(--faded-ink); }
 @media (width < 34rem) {
   h2 { font-size: 1.6rem; }
   dl { flex: 1; }
-  dl > div { flex: auto; padding-inline: 0.55rem; }
-  dl > div:first-child { padding-inline-start: 0; border: 0; }
+  dl > div { flex: none; align-content: end; padding-inline: 0.55rem; }
+  dl > div:first-child { flex: 1; padding-inline-start: 0; border: 0; }
   dd { font-size: 1.15rem; }
   dt, dl dd.note { font-size: 0.8rem; }
 }

@@ -16,7 +16,9 @@ pub view Verdict(season: Season) {
     </div>
     <dl>
       <div>
-        <dt>"Floor within reach"</dt>
+        <dt>
+          if season.verdict.is_late() { "Floor it would finish with more time" } else { "Floor within reach" }
+        </dt>
         <dd>{figures.area(floor)}</dd>
         <dd class="note">"of {figures.area(opening)} opened"</dd>
       </div>
