@@ -33,7 +33,7 @@ test "choosing a day shows it in the readings and in the section" {
   tab.type("Day", "1")
   expect tab.texts(css("figcaption b")) == ["0.25 m", "15.0 m³", "4 trays"]
   expect tab.texts(css(".chart-crew .swatch")) == ["6 digging", "2 recording", "1 idle"]
-  expect tab.attribute(css(".hole"), "points") == "109.4,132.0 109.4,152.0 442.6,152.0 442.6,132.0"
+  expect tab.attribute(css(".hole"), "points") == "95.9,132.0 95.9,152.0 364.1,152.0 364.1,132.0"
   tab.type("Day", "25")
   expect tab.texts(css(".today")) == ["Day 25, Fri 6 Aug. Backfilling."]
   expect tab.texts(css(".account"))
@@ -41,7 +41,7 @@ test "choosing a day shows it in the readings and in the section" {
   expect tab.texts(css(".heap text")) == ["Spoil, 59.2 m³"]
 
   // That leaves 46.0 m³ of the hole open, which is 95 cm of its top step.
-  expect (tab.attribute(css(".backfill .tint"), "points") else "").starts_with("109.4,208.0 ")
+  expect (tab.attribute(css(".backfill .tint"), "points") else "").starts_with("95.9,208.0 ")
 }
 
 // The days are of digging, rain, waiting for records, recording the floor, backfilling and closure.

@@ -24,7 +24,7 @@ test "a pinned plan stays as it was while the other changes" {
     "0,25 1,25 1,30"
   )
   expect (tab.attribute(css(".chart-spoil .pinned"), "points") else "").starts_with("0,10500 ")
-  expect (tab.attribute(css(".section .pinned"), "points") else "").starts_with("109.4,132.0 ")
+  expect (tab.attribute(css(".section .pinned"), "points") else "").starts_with("95.9,132.0 ")
 }
 
 test "plans can be swapped and unpinned" {

@@ -14,20 +14,20 @@ test "the section draws each layer at its depth" {
   expect tab.count(css(".from-above .step")) == 3
 }
 
-// The drawing takes in 8.5 m across 472, so a meter is 55.5, and its middle is at 276.
+// The drawing takes in 8.5 m across 380, so a meter is 44.7, and the trench's middle is at 230.
 test "the whole planned trench and its floor show from the first day" {
   tab = open_tab("/")
   tab.type("Day", "1")
-  expect (tab.attribute(css(".planned"), "points") else "").contains("220.5,340.0 331.5,340.0")
-  expect (tab.attribute(css(".paving.bare"), "x1") else "").starts_with("220.4")
+  expect (tab.attribute(css(".planned"), "points") else "").contains("185.3,340.0 274.7,340.0")
+  expect (tab.attribute(css(".paving.bare"), "x1") else "").starts_with("185.2")
   expect tab.attribute(css(".from-above .step:first-child"), "width") == "104"
   expect tab.attribute(css(".from-above .floor"), "width") == "52"
 }
 
-// The full heap reaches 126 to either side of 385. The square root of 15 / 113.2 is 0.364.
+// The full heap reaches 56 to either side of 452. The square root of 15 / 113.2 is 0.364.
 test "the heap's area follows the spoil" {
   tab = open_tab("/")
-  expect (tab.attribute(css(".heap .tint"), "points") else "").starts_with("259.0,132.0 ")
+  expect (tab.attribute(css(".heap .tint"), "points") else "").starts_with("396.0,132.0 ")
   tab.type("Day", "1")
-  expect (tab.attribute(css(".heap .tint"), "points") else "").starts_with("339.1,132.0 ")
+  expect (tab.attribute(css(".heap .tint"), "points") else "").starts_with("431.6,132.0 ")
 }

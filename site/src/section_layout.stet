@@ -6,9 +6,12 @@ pub const plate_width = 640.0
 pub const plate_height = 430.0
 pub const left = 40.0
 pub const right = 512.0
-pub const middle = (left + right) / 2.0
 pub const ground = 132.0
 pub const bottom = 392.0
+
+// The trench is centered on the ground to the left of `bank`, and the rest is kept for the heap.
+const bank = 420.0
+pub const middle = (left + bank) / 2.0
 
 const deepest_floor = 372.0
 const label_height = 16.0
@@ -19,7 +22,7 @@ pub fn points(corners: [Point]) -> Text {
   corners.map(corner => "{corner.x.to_fixed(1)},{corner.y.to_fixed(1)}").join(" ")
 }
 
-// The centimeters of ground that the drawing takes in.
+// The centimeters of ground that the drawing takes in, as far as the bank.
 pub data Frame { across: Int, down: Int }
 
 // The frame grows in jumps, so that a small change to a plan shows as a change in its trench.
@@ -33,7 +36,7 @@ pub fn Frame.around(plans: [Plan]) -> Frame {
   Frame { across: across + 250, down }
 }
 
-pub fn Frame.x_scale(self) -> F64 { (right - left) / F64(@across) }
+pub fn Frame.x_scale(self) -> F64 { (bank - left) / F64(@across) }
 
 pub fn Frame.y_scale(self) -> F64 { (deepest_floor - ground) / F64(@down) }
 
@@ -92,13 +95,13 @@ pub fn Frame.label_levels(self, plan: Plan) -> List<F64> {
   levels
 }
 
-// A mound that stands behind the trench. Its area is in proportion to `share`, from 0 to 1.
+// A mound that stands beside the trench. Its area is in proportion to `share`, from 0 to 1.
 pub fn mound(share: F64) -> List<Point> {
   size = share.sqrt()
   List.filled_by(41, step => {
     along = F64(step) / 20.0 - 1.0
     bell = (1.0 - along * along) * (1.0 - along * along)
     height = bell * (1.0 + 0.05 * (along * 9.0 + 1.0).sin() + 0.02 * (along * 23.0).sin())
-    Point { x: 385.0 + along * 126.0 * size, y: ground - 88.0 * size * height }
+    Point { x: 452.0 + along * 56.0 * size, y: ground - 54.0 * size * height }
   })
 }
