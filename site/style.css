@@ -154,7 +154,7 @@
 }
 
 .layer-key table { font-size: 0.9rem; }
-.layer-key :is(th, td):nth-child(n + 4) { line-height: 1.2; white-space: normal; }
+.layer-key :is(th, td):nth-child(n + 4) { line-height: 1.2; text-wrap: balance; }
 
 /* On a phone, a layer's two margins get a line of their own. */
 @media (width < 34rem) {
