@@ -1,6 +1,6 @@
 .drawing { position: relative; }
-.section { display: block; width: 100%; user-select: none; }
-text { font-size: 14px; font-style: italic; fill: var(--ink); }
+.section { display: block; width: 100%; font-size: 14px; user-select: none; }
+text { font-style: italic; fill: var(--ink); }
 
 .stratum { cursor: pointer; transition: opacity 0.15s; }
 .dimmed { opacity: 0.35; }
@@ -33,8 +33,10 @@ text { font-size: 14px; font-style: italic; fill: var(--ink); }
   stroke-linejoin: round;
   paint-order: stroke;
 }
+.floor-note :is(rect, .leader) { fill: var(--plate); stroke: var(--madder); stroke-width: 1.2; }
+.stop { stroke: var(--madder); stroke-width: 2.2; }
 
 @media (width < 34rem) {
-  .section { overflow: visible; }
-  text { font-size: 18px; }
+  .drawing { margin-bottom: 0.9rem; }
+  .section { overflow: visible; font-size: 18px; }
 }

@@ -109,7 +109,14 @@ view FloorNote(frame: Frame, plan: Plan) {
         "Earliest floor: {figures.sides(length, width)}, at {figures.meters(plan.reach())}"
       </text>
     } else {
-      <text x={middle} y={level + 18.0}>"No room to dig below {figures.meters(plan.reach())}"</text>
+      // The label hangs under the floor, so that it hides none of the soil that's out of reach.
+      top = frame.y(plan.floor_depth()) + 9.0
+      <line class="stop" x1={frame.x(-half)} y1={level} x2={frame.x(half)} y2={level}/>
+      <line class="leader" x1={middle} y1={level} x2={middle} y2={top}/>
+      <g transform="translate({middle} {top})">
+        <rect x="-7.5em" width="15em" height="1.45em"/>
+        <text y="1.05em">"No room to dig below {figures.meters(plan.reach())}"</text>
+      </g>
     }
   </g>
 }

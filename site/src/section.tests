@@ -31,3 +31,23 @@ test "the heap's area follows the spoil" {
   tab.type("Day", "1")
   expect (tab.attribute(css(".heap .tint"), "points") else "").starts_with("431.6,132.0 ")
 }
+
+// With 85 cm of yard, the floor is as low on the drawing as it ever gets.
+test "the note that there's no room has a plain label, clear of the floor's line and the scale" {
+  set_time_limit(120s)
+  tab = open_tab("/")
+  tab.type("Width", "400")
+  for yard in ["45", "85"] {
+    tab.type("Thickness of Iron Age yard", yard)
+    tab.press("enter")
+    for width in [390, 1280] {
+      tab.resize(width, 800)
+      label = tab.bounding_box(css(".floor-note rect"))
+      words = tab.bounding_box(css(".floor-note rect + text"))
+      expect label.x < words.x and words.x + words.width < label.x + label.width
+      expect label.y < words.y and words.y + words.height < label.y + label.height
+      expect label.y > tab.bounding_box(css(".soil-natural .tint")).y + 3.0
+      expect tab.bounding_boxes(css(".scale-bar *")).all(box => not box.overlaps(label))
+    }
+  }
+}

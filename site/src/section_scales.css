@@ -12,4 +12,5 @@ text { font-size: 13px; fill: var(--ink); }
 
 @media (width < 34rem) {
   text { font-size: 15px; }
+  .scale-bar { translate: 0 21px; }
 }

@@ -37,13 +37,13 @@ pub view ScaleBar(frame: Frame) {
         class="rod"
         class.black={band != 1}
         x={left + F64(band) * meter}
-        y={bottom + 15.0}
+        y={bottom + 19.0}
         width={meter}
         height="4"
       />
     }
-    <text x={left + 3.0 * meter + 6.0} y={bottom + 21.0}>"3 m"</text>
-    <text class="before aside" x={right} y={bottom + 21.0}>
+    <text x={left + 3.0 * meter + 6.0} y={bottom + 25.0}>"3 m"</text>
+    <text class="before aside" x={right} y={bottom + 25.0}>
       "Heights drawn × {stretch.to_fixed(1)}. Heap not to scale."
     </text>
   </g>
