@@ -48,6 +48,7 @@ view SeriesChart(series: Series, season: Season, pinned: Season?, day: Day, span
   live pinned_amounts = pinned.map(other => series.amounts(other)) else []
   live end = axis_end((@amounts + @pinned_amounts).max() else 0)
   hangs = series == :depth
+  pinned_levels = @pinned_amounts.map(amount => if hangs { amount } else { @end - amount })
 
   <figure class="chart-{series.name}" class.hangs={hangs}>
     <figcaption>
@@ -60,7 +61,7 @@ view SeriesChart(series: Series, season: Season, pinned: Season?, day: Day, span
     <div class="axis" aria-hidden="true">
       <span>"{figures.plain(@end, 100)} {series.unit}"</span><span>"0"</span>
     </div>
-    <Plot label={series.title} season={season} span={span} height={@end}>
+    <Plot label={series.title} season={season} span={span} height={@end} pinned={pinned_levels}>
       for at, each_day in season.days {
         <rect
           class="column {tint_of(season.plan, each_day.stage)}"
@@ -68,12 +69,6 @@ view SeriesChart(series: Series, season: Season, pinned: Season?, day: Day, span
           width="1"
           y={if hangs { 0 } else { @end - @amounts[at] }}
           height={@amounts[at]}
-        />
-      }
-      if pinned is not none {
-        <polyline
-          class="pinned"
-          points={stairs(@pinned_amounts.map(amount => if hangs { amount } else { @end - amount }))}
         />
       }
     </Plot>
@@ -117,7 +112,15 @@ fn day_under(event: PointerEvent, span: Int) -> Int {
 }
 
 // What every chart has: its rain, the lit layer's days, any overrun, the deadline and the cursor.
-view Plot(label: Str, season: Season, span: Int, height: Int, children: view()) {
+// The pinned plan's line goes over all the tints, so that none of them veils it.
+view Plot(
+  label: Str,
+  season: Season,
+  span: Int,
+  height: Int,
+  pinned: List<Int> = [],
+  children: view(),
+) {
   last_day = season.plan.calendar.last_day()
 
   <svg
@@ -148,6 +151,7 @@ view Plot(label: Str, season: Season, span: Int, height: Int, children: view()) 
     if season.days.size > last_day {
       <rect class="overrun" x={last_day} width={season.days.size - last_day} height={height}/>
     }
+    if not pinned.is_empty() { <polyline class="pinned" points={stairs(pinned)}/> }
     <line class="season-end" x1={last_day} x2={last_day} y2={height}/>
     if season.last_backfill_start() is some(latest) {
       <line class="deadline" x1={latest - 1} x2={latest - 1} y2={height}/>

@@ -1,4 +1,4 @@
-import test_tabs { BrowserTab, css, open_tab, wait }
+import test_tabs { BrowserTab, css, open_tab, role, wait }
 
 with test_tabs
 
@@ -111,4 +111,14 @@ test "the axis is dated, the deadline is flagged, and days have their layer's ti
   expect (tab.attribute(css(".flag"), "style") else "").contains("83.33")
   expect tab.count(css(".chart-spoil .soil-rubble")) == 3
   expect tab.count(css(".chart-spoil .job-backfilling")) == 5
+}
+
+test "no tint is drawn over the pinned plan's line" {
+  tab = open_tab("/")
+  tab.click("Pin this plan")
+  tab.type("Weeks", "5")
+  tab.click(role(:button, "Roman midden"))
+  for tint in [".veil", ".lit", ".overrun"] {
+    expect tab.count(css("{tint} ~ .pinned")) == 3 and tab.count(css(".pinned ~ {tint}")) == 0
+  }
 }
