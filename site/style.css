@@ -97,7 +97,7 @@
 .job-recording { --tint: #74447a; }
 .job-washing { --tint: #246d73; }
 .job-backfilling { --tint: #cdb48c; }
-.job-idle { --tint: #e9e1cd; }
+.job-idle { --tint: #9fa3a1; }
 
 .hint {
   margin: 0;

@@ -66,6 +66,7 @@ svg * { vector-effect: non-scaling-stroke; }
 .column { fill: var(--tint); stroke: #2e251b66; stroke-width: 0.5; }
 .stage-rain { --tint: #9db4c4; }
 .stage-floor { --tint: #b9594a; }
+.stage-closed { --tint: #e9e1cd; }
 .rain { fill: #dde6ea; }
 .lit { fill: #ffe9a3; mix-blend-mode: multiply; shape-rendering: crispEdges; }
 .veil { fill: var(--plate); opacity: 0.68; shape-rendering: crispEdges; }

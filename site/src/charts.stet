@@ -23,6 +23,7 @@ pub view Charts(season: Season, pinned: Season?, day: Day) {
       <span class="swatch stage-rain">"rain"</span>
       <span class="swatch stage-floor">"recording the floor"</span>
       <span class="swatch job-backfilling">"backfilling"</span>
+      <span class="swatch job-idle">"idle"</span>
       <span class="swatch past-the-end">"past the end"</span>
     </p>
   </div>
@@ -34,7 +35,7 @@ fn tint_of(plan: Plan, stage: Stage) -> HtmlName {
     :rained_off => "stage-rain"
     :recording_floor => "stage-floor"
     :backfilling => "job-backfilling"
-    else => "job-idle"
+    else => "stage-closed"
   }
 }
 

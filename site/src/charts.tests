@@ -122,3 +122,11 @@ test "no tint is drawn over the pinned plan's line" {
     expect tab.count(css("{tint} ~ .pinned")) == 3 and tab.count(css(".pinned ~ {tint}")) == 0
   }
 }
+
+// The trench is closed for the last two days, on which four people wash and five are idle.
+test "the legend names idle, whose tint is kept for people" {
+  tab = open_tab("/")
+  expect tab.texts(css(".legend .job-idle, .legend .past-the-end")) == ["idle", "past the end"]
+  expect tab.count(css(".chart-trays .stage-closed")) == 2
+  expect tab.count(css(".column.job-idle")) == tab.count(css(".chart-crew .column.job-idle"))
+}
