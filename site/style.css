@@ -116,9 +116,9 @@
   padding: 0;
 }
 
-/* On a narrow one the drawings come first. */
+/* On a narrow one they come first, and the drawings follow before any comparison. */
 @media (width < 56rem) {
-  .desk > :is(.choices, .spread) { order: 1; }
+  .desk > .spread { order: 1; }
 }
 
 @media (width >= 56rem) {

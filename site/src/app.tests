@@ -57,6 +57,17 @@ test "the page fits a phone" {
   expect not tab.overflows_horizontally(css("html"))
 }
 
+test "on a phone, the opening, crew and season controls come before the plates" {
+  tab = open_tab("/")
+  tab.resize(390, 800)
+  for side in ["Length", "Width"] { tab.type(side, "700") }
+  plates = tab.bounding_boxes(css(".plate"))
+  for control in ["Length", "Width", "People", "Weeks", "Rain in week 6"] {
+    box = tab.bounding_box(control)
+    expect plates.all(plate => box.y + box.height < plate.y)
+  }
+}
+
 test "random clicks, entries and reloads never break the page" {
   set_time_limit(120s)
   open_tab("/").run_random_steps(120)
