@@ -60,6 +60,8 @@
   outline: 1px solid var(--rule);
   outline-offset: -5px;
 }
+/* A name in very wide letters mustn't widen the page. */
+.plate:has(.section) { overflow-x: clip; }
 .plate > h2 {
   margin-bottom: 0.4rem;
   font-size: 1rem;
@@ -168,6 +170,7 @@
   }
   .layer-key thead tr { border-color: var(--ink); }
   .layer-key tr :is(th, td) { padding-inline: 0.2rem; border: 0; box-shadow: none; }
+  .layer-key td:nth-child(-n + 3) { align-content: center; }
   .layer-key :is(th, td):last-child { grid-column: span 2; }
 }
 

@@ -2,6 +2,7 @@ button {
   display: flex;
   gap: 0.5rem;
   align-items: center;
+  max-width: 100%;
   min-height: 1.5rem;
   padding: 0;
   text-align: start;

@@ -36,7 +36,8 @@ text { font-style: italic; fill: var(--ink); }
 .floor-note :is(rect, .leader) { fill: var(--plate); stroke: var(--madder); stroke-width: 1.2; }
 .stop { stroke: var(--madder); stroke-width: 2.2; }
 
+/* At 390 px the drawing is about half size, so its lettering is 11.6 px. Names run past its edge. */
 @media (width < 34rem) {
-  .drawing { margin-bottom: 0.9rem; }
-  .section { overflow: visible; font-size: 18px; }
+  .drawing { width: 79.5vw; margin: 0 0 0.9rem -0.2rem; }
+  .section { overflow: visible; font-size: 24px; }
 }

@@ -59,7 +59,9 @@ view Stratum(frame: Frame, plan: Plan, at: Size) {
       x2={right + 11.0}
       y2={level}
     />
-    <text class="name" x={right + 14.0} y={level + 4.0}>{figures.shortened(layer.name, 16)}</text>
+    <text class="name" x={right + 14.0} y={level} dy="0.28em">
+      {figures.shortened(layer.name, 16)}
+    </text>
   </g>
 }
 
@@ -105,7 +107,7 @@ view FloorNote(frame: Frame, plan: Plan) {
         x2={frame.x(half)}
         y2={level + 3.0}
       />
-      <text x={middle} y={level + 20.0}>
+      <text x={middle} y={level + 4.0} dy="1.15em">
         "Earliest floor: {figures.sides(length, width)}, at {figures.meters(plan.reach())}"
       </text>
     } else {

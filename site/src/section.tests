@@ -1,4 +1,8 @@
-import test_tabs { css, open_tab }
+import json
+import test_tabs { BoundingBox, css, open_tab }
+import ./alder_knap { first_plan }
+import ./board { Board }
+import ./plan { Layer }
 
 with test_tabs
 
@@ -50,4 +54,40 @@ test "the note that there's no room has a plain label, clear of the floor's line
       expect tab.bounding_boxes(css(".scale-bar *")).all(box => not box.overlaps(label))
     }
   }
+}
+
+// Ten layers with long names, some of them very thin, over a floor at the foot of the drawing.
+fn crowded_site() -> Plan {
+  var site = first_plan().with_opening(1050, 1150)
+  layer = Layer { ..site.layers[0], name: "Roman demolition dump", thickness: 5 }
+  site.layers = List.filled_by(10, id => Layer { ..layer, id })
+  for at in 6..10 { site.layers[at].thickness = 242 }
+  site.trench.step_width = 11
+  site
+}
+
+// Type under 11 px has a box no more than 12 px high. A box's top and bottom pixels are blank.
+test "on a phone the lettering is large enough, stays on its plate and never collides" {
+  set_time_limit(120s)
+  tab = open_tab("/")
+  tab.resize(390, 800)
+  for site in [first_plan(), first_plan().with_opening(800, 400), crowded_site()] {
+    tab.store(:local, "board", json.encode(Board { plan: site }))
+    plate = tab.bounding_box(css(".plate:has(.section)"))
+    boxes = tab.bounding_boxes(css(".section text"))
+    for at, box in boxes {
+      expect box.height >= 12.5
+      expect plate.x < box.x and box.x + box.width < plate.x + plate.width
+      inked = BoundingBox { ..box, y: box.y + 1.0, height: box.height - 2.0 }
+      expect boxes[..at].all(other => not other.overlaps(inked))
+    }
+  }
+}
+
+test "a name in the widest letters doesn't make a phone scroll sideways" {
+  tab = open_tab("/")
+  tab.resize(390, 800)
+  tab.type("Name of Topsoil", "W".repeat(40))
+  tab.press("enter")
+  expect not tab.overflows_horizontally(css("html, .layer-key, .layer-key td"))
 }

@@ -14,7 +14,9 @@ const bank = 420.0
 pub const middle = (left + bank) / 2.0
 
 const deepest_floor = 372.0
-const label_height = 16.0
+
+// This leaves room for a phone's larger lettering.
+const label_height = 26.0
 
 pub data Point { x: F64, y: F64 }
 

@@ -11,6 +11,8 @@ text { font-size: 13px; fill: var(--ink); }
 .floor { fill: var(--madder); }
 
 @media (width < 34rem) {
-  text { font-size: 15px; }
-  .scale-bar { translate: 0 21px; }
+  text { font-size: inherit; }
+  .from-above { translate: 60px -8px; }
+  .scale-bar { translate: 0 24px; }
+  .scale-bar .aside { translate: 170px; }
 }

@@ -5,7 +5,7 @@ import ./section_layout { Frame, bottom, left, right }
 
 // A ranging rod, banded at each half meter.
 pub view DepthScale(frame: Frame) {
-  meters_apart = frame.down.ceil_div(1000)
+  meters_apart = frame.down.ceil_div(900)
 
   <g aria-hidden="true">
     for top in 0..frame.down by 50 {
@@ -62,7 +62,7 @@ pub view FromAbove(plan: Plan) {
     if plan.has_room_at_floor() {
       <Level class="floor" sides={trench.sides_at(plan.reach())} scale={scale}/>
     }
-    <text class="centered aside" y={F64(trench.width) * scale / 2.0 + 16.0}>
+    <text class="centered aside" y={F64(trench.width) * scale / 2.0 + 3.0} dy="1em">
       "From above, {figures.sides(trench.length, trench.width)}"
     </text>
   </g>
