@@ -17,7 +17,11 @@ pub view Verdict(season: Season) {
     <dl>
       <div>
         <dt>
-          if season.verdict.is_late() { "Floor it would finish with more time" } else { "Floor within reach" }
+          if season.verdict.is_late() {
+            "Floor it would finish with more time"
+          } else {
+            "Floor within reach"
+          }
         </dt>
         <dd>{figures.area(floor)}</dd>
         <dd class="note">"of {figures.area(opening)} opened"</dd>
