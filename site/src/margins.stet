@@ -1,5 +1,5 @@
 // How much thicker or thinner a layer could turn out to be before the plan stops fitting.
-import ./plan { Plan, Thickness, thickest, thinnest }
+import ./plan { Plan, Thickness, thickest, thinner_keeps_floor, thinnest }
 import ./season { Season, Verdict, fits }
 
 // What the next centimeter would run into.
@@ -133,5 +133,8 @@ pub fn thinner_margin(plan: Plan, layer: Size) -> ThinnerMargin? {
   if not fits_with(plan, layer, down_to) { return none }
   while down_to > thinnest and fits_with(plan, layer, down_to - 1) { down_to -= 1 }
 
-  ThinnerMargin { down_to, limit: if down_to == thinnest { :thinnest_layer } else { :time } }
+  if down_to == thinnest { return ThinnerMargin { down_to, limit: :thinnest_layer } }
+
+  proof thinner_keeps_floor(plan, layer, down_to - 1, down_to)
+  ThinnerMargin { down_to, limit: :time }
 }

@@ -3,7 +3,7 @@
 import json { Json }
 import ./calendar { Calendar }
 import ./crew { Crew, Hands }
-import ./trench { Length, Trench, Width, slice_area, volume_between }
+import ./trench { Length, Trench, Width, sides_step_in, slice_area, volume_between }
 
 pub const most_layers = 10
 pub const thinnest = 5
@@ -124,6 +124,26 @@ pub fn Plan.with_thickness(self, layer: Size, thickness: Thickness) -> Plan {
   var changed = self
   changed.layers[layer].thickness = thickness
   changed
+}
+
+// A thinner layer raises the floor, so it never leaves less of it.
+pub proof fn thinner_keeps_floor(plan: Plan, layer: Size, thinner: Thickness, thicker: Thickness) {
+  require layer < plan.layers.size and thinner <= thicker
+
+  spec shallow = plan.with_thickness(layer, thinner)
+  spec deep = plan.with_thickness(layer, thicker)
+  claim shallow.floor_area() >= deep.floor_area()
+
+  no_deeper(shallow, deep, plan.layers.size)
+  sides_step_in(plan.trench, u16(shallow.floor_depth() - 1), u16(deep.floor_depth() - 1))
+}
+
+proof fn no_deeper(shallow: Plan, deep: Plan, count: Int) {
+  require 0 <= count <= shallow.layers.size and shallow.layers.size == deep.layers.size
+  require every at, layer in shallow.layers { layer.thickness <= deep.layers[at].thickness }
+  claim depth_of(shallow, count) <= depth_of(deep, count)
+
+  if count > 0 { no_deeper(shallow, deep, count - 1) }
 }
 
 // Whether two plans differ at most in their opening, their crew, their weeks and their weather.
