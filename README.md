@@ -8,6 +8,12 @@ experimental, and it has only been tried in Chromium.
     stet prove && stet test
     stet release        # writes the site to site/dist
 
+## A question for the owner
+
+**Should a plan with no diggers, or no recorders, have another label for its floor?** It counts as
+late, so rule 9 gives it a "Floor it would finish with more time", though time alone won't do. The
+sentence beside that says that nobody is digging, or recording.
+
 ## The owner's rules
 
 1. **The key says how much thinner each layer could be,** beside how much thicker. For that layer
@@ -42,7 +48,7 @@ experimental, and it has only been tried in Chromium.
 - Set the opening, the crew, its split and the rainy weeks. The headline says whether the plan fits,
   beside the last day on which backfilling can start.
 - **Plate I** is the section. Touch a layer to light up its days in the charts, or drag a ◇ to change
-  its thickness. The key says how much thicker each layer could be.
+  its thickness. The key says how much thinner or thicker each layer could be.
 - **Plate II** charts depth, spoil, unwashed trays and jobs. Pick a day or press play, and the
   section shows that evening.
 - **Plate III** tries every opening in whole meters, and names the one that bares the most floor.
@@ -73,9 +79,13 @@ Proved, for every plan and for every day of the season that the page shows:
 - The sides move in by a step for each wall's height, and the trench never widens. Each layer's
   volume is within a liter of the sum of its one-centimeter slices, and the roundings don't pile up.
   The floor has the area of the lowest slice. (trench.stet, plan.stet)
-- Just the plans that fit have margins. Such a plan fits at every thickness from a layer's own up to
-  its margin. Unless that's the model's limit, it doesn't fit a centimeter later, and the reason is
-  the sides if they leave no room at the floor, and otherwise time. (margins.stet)
+- **A plan fits at every thickness of a layer from its thinner margin to its thicker one,** and
+  doesn't fit a centimeter beyond either, unless that's past the model's limit. Beyond the thicker,
+  the reason is the sides if they leave no room at the floor, and otherwise time. Beyond the thinner,
+  it's always time. Just the plans that fit have margins. (margins.stet)
+- **Up to a thicker margin, the floor is never smaller than the plan's until the centimeter of its
+  warning.** A warning is within the margin, and has the floor at that centimeter, which is smaller
+  than the plan's. (margins.stet)
 - Plate III's survey has every opening in whole meters, each with the floor and the outcome that the
   headline would give it. Of the openings that it's handed, the advice picks one that fits and has
   the most floor, if any fits. (openings.stet)
@@ -92,15 +102,19 @@ Checked at run time: that a saved plan is within the model's limits, and that it
 
 Only tested:
 
-- Turning a working day into a date, and that includes the deadline's.
+- Turning a working day into a date, and that includes the deadline's, and naming the weekdays.
 - The depth on each evening, the day on which the floor is bare, and picking out a layer's days.
 - The floor's length and width, and the depth at which the headline says that the sides close in.
 - Who joins or leaves which job when the crew's size changes.
-- Handing the plan on the desk to the model, and the whole survey to the advice.
+- Handing the plan on the desk to the model, the whole survey to the advice, and the advised opening
+  back to the model for its days to spare.
+- How a typed number is rounded, and whether there's a message. That it's in range is proved.
 - All that the page rounds, says, draws, edits, saves and undoes. The page tests read the figures and
   drawings back, on the JavaScript that ships, and one of them uses the largest trench. One step is
   proved: rounding to tenths gives zero just for nothing, and the nearest from a tenth up.
   (figures.stet)
+
+The tints have only been judged by eye.
 
 ## What the brief left open
 
