@@ -134,16 +134,7 @@ pub proof fn thinner_keeps_floor(plan: Plan, layer: Size, thinner: Thickness, th
   spec deep = plan.with_thickness(layer, thicker)
   claim shallow.floor_area() >= deep.floor_area()
 
-  no_deeper(shallow, deep, plan.layers.size)
   sides_step_in(plan.trench, u16(shallow.floor_depth() - 1), u16(deep.floor_depth() - 1))
-}
-
-proof fn no_deeper(shallow: Plan, deep: Plan, count: Int) {
-  require 0 <= count <= shallow.layers.size and shallow.layers.size == deep.layers.size
-  require every at, layer in shallow.layers { layer.thickness <= deep.layers[at].thickness }
-  claim depth_of(shallow, count) <= depth_of(deep, count)
-
-  if count > 0 { no_deeper(shallow, deep, count - 1) }
 }
 
 // Whether two plans differ at most in their opening, their crew, their weeks and their weather.

@@ -8,6 +8,8 @@ proof fn full_heap_is_spoil(plan: Plan, works: Works) {
 
   // The top layer alone gives some.
   sum_without(works.cuts, 0, cut => cut.liters * (100 + cut.loosening))
+
+  // The prover is slow to find this unaided.
   prove works.cuts[0].liters * (100 + works.cuts[0].loosening) > 0
 }
 
