@@ -1,3 +1,3 @@
 .row { margin-top: 0.4rem; }
 .comparison :global(tbody tr + tr td) { color: var(--indigo); }
-.comparison :global(td:nth-child(-n + 4)) { white-space: nowrap; }
+.comparison :global(td:is(:nth-child(5), :last-child)) { text-wrap: balance; }

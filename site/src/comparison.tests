@@ -57,3 +57,13 @@ test "only the late plan's floor is said to need more time, whichever is pinned"
   tab.click("Swap plans")
   expect tab.texts(floors) == ["8.0 m²", "would finish 21.0 m² with more time"]
 }
+
+test "a late plan's longer label doesn't make the comparison scroll sideways" {
+  tab = open_tab("/")
+  tab.click("Pin this plan")
+  tab.type("Length", "1100")
+  for width in [390, 900, 1200] {
+    tab.resize(width, 800)
+    expect not tab.overflows_horizontally(css("html, .comparison div"))
+  }
+}
