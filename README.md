@@ -8,12 +8,6 @@ experimental, and it has only been tried in Chromium.
     stet prove && stet test
     stet release        # writes the site to site/dist
 
-## A question for the owner
-
-**Should a plan with no diggers, or no recorders, have another label for its floor?** It counts as
-late, so rule 9 gives it a "Floor it would finish with more time", though time alone won't do. The
-sentence beside that says that nobody is digging, or recording.
-
 ## The owner's rules
 
 1. **The key says how much thinner each layer could be,** beside how much thicker. For that layer
@@ -36,12 +30,29 @@ sentence beside that says that nobody is digging, or recording.
 8. **Saving has limits.** A field isn't saved until Enter is pressed or it's left, Undo doesn't
    outlast a reload, and a browser that's killed can lose its last minute of saves.
 9. **A late plan's floor is labeled as what it would finish with more time,** in the headline and in
-   the comparison.
+   the comparison. With no diggers, or with no recorders though some sheet is needed, it's the floor
+   that this crew can't finish.
 10. **The drawings stay readable.** The heap stands on solid ground, clear of the opening. Nothing
     runs through the note that there's no room to dig, or veils the pinned plan's line. Idle people
-    and days past the end have tints of their own, which the legend names.
+    and days past the end have tints of their own, which the legend names. The key's days stand
+    apart from its margins, and the charts' mark for a halt is clear of the deadline's.
 11. **On a phone,** the opening, crew and season controls come before the plates. At a width of
     390 px, the section's lettering is at least 11 px, and the key needs no scrolling sideways.
+12. **A plan needs a halt** if its trench wouldn't be finished and closed by the last evening, even
+    one whose sides close in. The halt is the latest day of digging after which the trench can still
+    be closed in time. The headline gives its date, depth and layer, and the closing date. If no day
+    will do, it says not to open the trench.
+13. **Up to a halt's evening, every day is worked as usual, and nothing is dug afterward.** The
+    recorders finish any sheets due, and everyone backfills from the next dry morning. Soil left in
+    the ground, and the floor under it, need no sheets. A bare floor needs all of its own, so a halt
+    always comes before it's bared.
+14. **"If time runs out" belongs to the plan,** and isn't one of its assumptions. The first plan and
+    old saves have "Work on". With "Call a halt", the section, key, charts, deadline and trays are
+    the halted season's, which ends on the last evening. The comparison gives the halt, and Plate III
+    tints each late opening by its halt's layer. A trench that shouldn't be opened has nothing dug,
+    everyone idle and no backfill date.
+15. **A halt never makes a plan fit.** The verdict, its days over, the margins and Plate III's advice
+    are the same under either choice, and so is any season that needs no halt.
 
 ## Using it
 
