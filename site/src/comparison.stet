@@ -19,15 +19,21 @@ pub data Summary {
 
 pub Summary is fields.Fields
 
+fn describe_floor(season: Season) -> Text {
+  floor = figures.area(season.plan.floor_area())
+  if not season.verdict.is_late() { return floor }
+  if season.plan.lacks_hands() { return "this crew can't finish {floor}" }
+  "would finish {floor} with more time"
+}
+
 fn summarize(name: Str, season: Season) -> Summary {
   (trench, crew, calendar) = (season.plan.trench, season.plan.crew, season.plan.calendar)
-  floor = figures.area(season.plan.floor_area())
   Summary {
     plan: name,
     opening: figures.sides(trench.length, trench.width),
     crew: "{crew.diggers} + {crew.recorders} + {crew.washers}",
     weeks: "{calendar.weeks}, {calendar.rainy_weeks.count(week => week <= calendar.weeks)} rainy",
-    floor: if season.verdict.is_late() { "would finish {floor} with more time" } else { floor },
+    floor: describe_floor(season),
     deadline: wording.backfill_deadline(season),
     unwashed: figures.trays(season.last_day().works.unwashed),
     answer: wording.answer(season.verdict),

@@ -1,4 +1,7 @@
+import json
 import test_tabs { BrowserTab, css, open_tab }
+import ./board { Board }
+import ./samples { small_pit }
 
 with test_tabs
 
@@ -66,4 +69,30 @@ test "a late plan's longer label doesn't make the comparison scroll sideways" {
     tab.resize(width, 800)
     expect not tab.overflows_horizontally(css("html, .comparison div"))
   }
+}
+
+// The season has two days, so that even a crew with all that it needs is late.
+test "more time isn't promised to a crew with no diggers, or with sheets and no recorders" {
+  (diggers, recorders, lower_sheets, floor_sheets, can_finish) = each(
+    (0, 1, 0, 0, false),
+    (2, 0, 1, 0, false),
+    (2, 0, 0, 1, false),
+    (2, 0, 0, 0, true),
+    (2, 1, 1, 1, true),
+  )
+  var pit = small_pit()
+  (pit.crew.diggers, pit.crew.recorders, pit.calendar.days_a_week) = (diggers, recorders, 1)
+  (pit.layers[0].sheets, pit.layers[1].sheets) = (0, lower_sheets)
+  pit.rates.floor_sheets = floor_sheets
+
+  tab = open_tab("/")
+  tab.store(:local, "board", json.encode(Board { plan: pit, pinned: small_pit() }))
+  (label, cell) = if can_finish {
+    ("Floor it would finish with more time", "would finish 4.0 m² with more time")
+  } else {
+    ("Floor this crew can't finish", "this crew can't finish 4.0 m²")
+  }
+
+  expect tab.texts(css(".verdict :is(dt, dd)"))[..2] == [label, "4.0 m²"]
+  expect tab.texts(css(".comparison td:nth-child(5) span")) == [cell, "4.0 m²"]
 }

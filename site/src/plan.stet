@@ -95,6 +95,12 @@ pub fn Plan.has_room_at_floor(self) -> Bool { @floor_area() > 0 }
 
 pub fn Plan.reach(self) -> Size { @trench.reach(@floor_depth()) }
 
+// Whether nobody is on a job that the floor can't be finished without, so that time won't help.
+pub fn Plan.lacks_hands(self) -> Bool {
+  needs_sheets = @rates.floor_sheets > 0 or @layers.any(layer => layer.sheets > 0)
+  @crew.diggers == 0 or (@crew.recorders == 0 and needs_sheets)
+}
+
 // How much of a layer lies inside the trench.
 pub fn Plan.liters_in(self, layer: Size) -> Size {
   require layer < @layers.size

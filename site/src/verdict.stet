@@ -17,7 +17,9 @@ pub view Verdict(season: Season) {
     <dl>
       <div>
         <dt>
-          if season.verdict.is_late() {
+          if season.verdict.is_late() and season.plan.lacks_hands() {
+            "Floor this crew can't finish"
+          } else if season.verdict.is_late() {
             "Floor it would finish with more time"
           } else {
             "Floor within reach"
