@@ -158,6 +158,15 @@
 .layer-key table { font-size: 0.9rem; }
 .layer-key :is(th, td):nth-child(n + 4) { line-height: 1.2; text-wrap: balance; }
 
+/* A rule keeps a layer's days from being read as part of its margin. */
+@media (width >= 34rem) {
+  .layer-key :is(th, td):nth-child(3) { padding-inline-end: 0.7rem; }
+  .layer-key :is(th, td):nth-child(4) {
+    padding-inline-start: 0.7rem;
+    border-inline-start: 1px solid var(--faded-ink);
+  }
+}
+
 /* On a phone, a layer's two margins get a line of their own. */
 @media (width < 34rem) {
   .layer-key :is(table, thead, tbody) { display: block; font-size: 0.85rem; }

@@ -112,7 +112,7 @@ view Cell(entry: Entry, field: Text) {
       </button>
     }
     "volume" => "{entry.volume}"
-    "days" => "{entry.days}"
+    "days" => <span class="days">{entry.days}</span>
     "thinner" => <span class="thinner">{entry.thinner}</span>
     else => {
       <span class="thicker">{entry.thicker}</span>

@@ -109,6 +109,17 @@ test "both margins and every warning can be read with no scrolling sideways" {
   }
 }
 
+test "a layer's days stand well apart from its thinner margin" {
+  set_time_limit(120s)
+  tab = open_trench(700, 700)
+  for width in [390, 560, 900, 1200, 1600] {
+    tab.resize(width, 800)
+    days = tab.bounding_boxes(css(".layer-key .days"))[0]
+    thinner = tab.bounding_boxes(css(".thinner"))[0]
+    expect thinner.x - (days.x + days.width) >= 22.0 or thinner.y >= days.y + days.height
+  }
+}
+
 test "a plan that's late or too narrow has neither margin, and no warning" {
   (length, width, answer) =
     each((1100, 700, "Not in time: 18 days over."), (800, 400, "No. The sides close in."))
