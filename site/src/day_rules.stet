@@ -13,7 +13,7 @@ pub spec fn is_days_work(
   morning: Works,
   evening: Works,
 ) -> Bool {
-  keeps_order(stage, morning, rains_on(plan.calendar, day))
+  keeps_order(stage, morning, rains_on(plan.calendar, day), evening.is_halted)
     and follows_split(plan.crew, stage, has_sheets(stage, morning, evening), roster)
     and has_work_for_each_job(roster, morning, evening)
     and is_days_digging(stage, roster, morning, evening)
@@ -30,25 +30,29 @@ spec fn is_untouched_below(works: Works, layer: Int) -> Bool {
   every at, cut in works.cuts { at <= layer or cut.dug == 0 }
 }
 
-// The order of work. The trench is only left alone when it's wet or closed.
-spec fn keeps_order(stage: Stage, morning: Works, is_wet: Bool) -> Bool {
-  are_layers_done = is_dug_above(morning, morning.cuts.size) and morning.unrecorded == 0
-  is_closed = are_layers_done and morning.floor_unrecorded == 0 and morning.heap == 0
+// The order of work. The trench is only left alone when it's wet or closed. A halt lets off the soil
+// that's still in the ground, and the floor under it, but not a floor that's bare.
+spec fn keeps_order(stage: Stage, morning: Works, is_wet: Bool, is_after_halt: Bool) -> Bool {
+  is_all_dug = is_dug_above(morning, morning.cuts.size)
+  can_backfill = morning.unrecorded == 0
+    and (if is_all_dug { morning.floor_unrecorded == 0 } else { is_after_halt })
+  is_closed = can_backfill and morning.heap == 0
   match stage {
     // A layer isn't begun while any sheet is due on the one above.
     :digging(layer) => not is_wet
+      and not is_after_halt
       and morning.cuts.get(layer) is some(cut)
       and is_dug_above(morning, layer)
       and cut.dug < cut.liters
       and (cut.dug > 0 or morning.unrecorded == 0)
     :recording(layer) => not is_wet
       and morning.cuts.get(layer) is some(cut)
-      and 0 < cut.dug == cut.liters
+      and cut.dug > 0
+      and (cut.dug == cut.liters or is_after_halt)
       and is_untouched_below(morning, layer)
       and morning.unrecorded > 0
-    :recording_floor => not is_wet and are_layers_done and morning.floor_unrecorded > 0
-    :backfilling =>
-      not is_wet and are_layers_done and morning.floor_unrecorded == 0 and morning.heap > 0
+    :recording_floor => not is_wet and is_all_dug and morning.unrecorded == 0 and morning.floor_unrecorded > 0
+    :backfilling => not is_wet and can_backfill and morning.heap > 0
     :rained_off => is_wet and not is_closed
     :closed => is_closed
   }

@@ -31,6 +31,7 @@ pub type Works {
   pub readonly unrecorded: Size = 0,
   pub readonly recorded: Size = 0,
   pub readonly floor_unrecorded: Size,
+  pub readonly is_halted: Bool = false,
 }
   // Soil dug equals soil on the heap plus soil returned, allowing for each layer's loosening.
   claim @heap + @returned == @cuts.sum(cut => cut.dug * (100 + cut.loosening))
@@ -49,9 +50,11 @@ pub type Works {
   }
   // With these limits, none of the sums can overflow.
   claim @cuts.size <= most_layers and every cut in @cuts { cut.liters <= most_liters }
-  // Backfill never buries anything that's still to be dug or recorded.
+  // Backfill never buries anything that was dug or bared and is still to be recorded. Only after a
+  // halt does it bury soil that's left in the ground.
   claim if @returned > 0 {
-    @unrecorded == 0 and @floor_unrecorded == 0 and every cut in @cuts { cut.dug == cut.liters }
+    is_all_dug = every cut in @cuts { cut.dug == cut.liters }
+    @unrecorded == 0 and (if is_all_dug { @floor_unrecorded == 0 } else { @is_halted })
   }
 
 // There's a cut for each of the plan's layers, with that layer's volume and its rates.
@@ -68,6 +71,7 @@ pub spec fn follows_plan(works: Works, plan: Plan) -> Bool {
 
 pub fn Works.new(plan: Plan) -> Works {
   claim follows_plan(result, plan) and every cut in result.cuts { cut.dug == 0 }
+  claim not result.is_halted
   claim result.floor_unrecorded * 10 >= plan.floor_area() * plan.rates.floor_sheets
   claim result.floor_unrecorded * 10 < plan.floor_area() * plan.rates.floor_sheets + 10
   claim never panics
@@ -91,22 +95,31 @@ pub fn Works.new(plan: Plan) -> Works {
 
 pub fn Works.dug(self) -> Int { @cuts.sum(cut => cut.dug) }
 
-// How large the heap will be when the digging is over.
+// How large the heap will be if all the soil is dug.
 pub fn Works.full_heap(self) -> Int { @cuts.sum(cut => cut.liters * (100 + cut.loosening)) }
+
+fn Works.is_all_dug(self) -> Bool { @cuts.all(cut => cut.dug == cut.liters) }
 
 pub fn Works.is_closed(self) -> Bool {
   @heap == 0
     and @unrecorded == 0
-    and @floor_unrecorded == 0
-    and @cuts.all(cut => cut.dug == cut.liters)
+    and (if @is_all_dug() { @floor_unrecorded == 0 } else { @is_halted })
 }
+
+// A floor needs no sheets until it's bare.
+pub fn Works.floor_sheets_due(self) -> Size {
+  if @is_all_dug() { @floor_unrecorded } else { 0 }
+}
+
+// Nothing more will be dug.
+pub fn Works.halt(edit self) { @is_halted = true }
 
 // A layer is begun on a fresh morning, once the one above it has been recorded.
 fn Works.next_stage(self, is_wet: Bool) -> Stage {
   if @is_closed() { return :closed }
   if is_wet { return :rained_off }
 
-  next = @cuts.find_where(cut => cut.dug < cut.liters)
+  next = if @is_halted { none } else { @cuts.find_where(cut => cut.dug < cut.liters) }
   if next is some(layer) and (@cuts[layer].dug > 0 or @unrecorded == 0) { return :digging(layer) }
   if @unrecorded > 0 {
     return :recording(
@@ -114,7 +127,7 @@ fn Works.next_stage(self, is_wet: Bool) -> Stage {
     )
   }
 
-  if @floor_unrecorded > 0 { :recording_floor } else { :backfilling }
+  if @floor_sheets_due() > 0 { :recording_floor } else { :backfilling }
 }
 
 pub data Shift { stage: Stage, roster: Roster }
@@ -125,6 +138,7 @@ pub fn Works.work(edit self, plan: Plan, day: Int) -> Shift {
 
   // The day follows the plan's weather, its split and its rates, and keeps the order of work.
   claim is_days_work(plan, day, result.stage, result.roster, old self, self)
+  claim @is_halted == old @is_halted
 
   // The people on each job add up to the crew.
   claim result.roster.digging

@@ -64,3 +64,25 @@ test "a recorder washes while a layer that needs no records is dug" {
   expect works.work(pit, 3).roster
     == Roster { digging: 2, recording: 0, backfilling: 0, washing: 2, idle: 0 }
 }
+
+fn stages_with_halt(pit: Plan, halt: Int) -> List<Stage> {
+  var works = Works(pit), stages = List<Stage>()
+  while not works.is_closed() {
+    stages.push(works.work(pit, stages.size + 1).stage)
+    if stages.size == halt { works.halt() }
+  }
+
+  stages
+}
+
+// The first day's 1.5 m³ now needs 4.5 sheets, and its recorder does 2 a day.
+test "after a halt, what was dug is recorded and put back, and the rest needs no sheets" {
+  var pit = small_pit()
+  pit.layers[0].sheets = 30
+  expect stages_with_halt(pit, 1) == [:digging(0), :recording(0), :recording(0), :backfilling]
+}
+
+test "a halt doesn't let off a floor that's bare" {
+  expect stages_with_halt(small_pit(), 3)[3..]
+    == [:recording(1), :recording_floor, :backfilling, :backfilling]
+}
