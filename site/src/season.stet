@@ -2,6 +2,7 @@
 import ./calendar { dry_days_from, rains_on }
 import ./crew { Roster, Stage }
 import ./day_rules { is_days_work }
+import ./halt { Halt, Remedy, find_remedy, halt_after }
 import ./plan { Plan }
 import ./works { Shift, Works, follows_plan }
 
@@ -22,6 +23,7 @@ pub type Season {
   pub readonly plan: Plan,
   pub readonly days: List<Day>,
   pub readonly verdict: Verdict,
+  pub readonly remedy: Remedy,
 }
   // Every day is there once, in order, and is one day's work on what the day before it left.
   claim @days.size >= @plan.calendar.last_day() and is_diary(@plan, @days)
@@ -101,7 +103,7 @@ pub fn Season.new(plan: Plan) -> Season {
     is_finished(plan, day.works) == (plan.floor_area() > 0 and day.works.is_closed())
   }
 
-  Season { plan, verdict: judge(plan, days), days }
+  Season { plan, verdict: judge(plan, days), remedy: find_remedy(plan, days), days }
 }
 
 fn work_through(plan: Plan) -> List<Day> {
@@ -162,6 +164,12 @@ pub fn fits(plan: Plan) -> Bool {
 pub fn Season.day(self, number: Int) -> read Day { @days[number - 1] }
 
 pub fn Season.last_day(self) -> read Day { @day(@plan.calendar.last_day()) }
+
+// The day on which the trench is closed, if its halt is called.
+pub fn Season.closing_day(self, halt: Halt) -> Int {
+  halt_after(@plan, @days, halt.day).first_where(day => day.works.is_closed())?.number
+    else panic("a halt leaves time to close the trench")
+}
 
 // All the soil that the trench gives, once each layer has loosened, in centiliters.
 spec fn spoil_of(plan: Plan) -> Int {

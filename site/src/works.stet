@@ -7,7 +7,7 @@ import ./day_rules { is_days_work, is_dug_above }
 import ./plan { LitersADay, Percent, Plan, Rates, Tenths, most_layers }
 
 pub const parts_in_one = 10_000
-const parts_in_tenth = parts_in_one / 10
+pub const parts_in_tenth = parts_in_one / 10
 
 // What the largest trench holds, at 20 × 12 × 30 m.
 const most_liters = 7_200_000
