@@ -1,4 +1,5 @@
 import test_tabs { BrowserTab, css, open_tab, role }
+import ./visits { open_trench }
 
 with test_tabs
 
@@ -11,13 +12,6 @@ fn lit_days(tab: BrowserTab, chart: Str) -> List<Int> {
 fn enter(tab: BrowserTab, label: Str, text: Str) {
   tab.type(label, text)
   tab.press("enter")
-}
-
-fn open_trench(length: Int, width: Int) -> BrowserTab {
-  tab = open_tab("/")
-  tab.type("Length", "{length}")
-  tab.type("Width", "{width}")
-  tab
 }
 
 fn seven_weeks_with_yard(thickness: Int) -> BrowserTab {

@@ -27,6 +27,14 @@ pub view Method() {
       "as soon as the recording is over. The whole heap goes back, and is tamped down."
     </li>
     <li>
+      <b>"A halt "</b>
+      "is needed if the trench wouldn't be finished and closed by the last evening. It's called "
+      "after the latest whole day of digging that leaves time to record what was dug, and then to "
+      "backfill. Soil left in the ground, and the floor under it, need no sheets. A bare floor "
+      "needs all of its own, so a halt comes before that. A halt never makes a plan fit: the "
+      "verdict and the margins are for a crew that works on."
+    </li>
+    <li>
       <b>"A plan fits "</b>
       "if the floor is reached, everything is recorded and the trench is filled by the last "
       "evening. Unwashed trays can go home dirty."

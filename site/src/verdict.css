@@ -3,6 +3,7 @@
 h2 { margin: 0; font-size: 1.9rem; font-weight: 400; line-height: 1.15; color: var(--madder); }
 .fits h2 { color: var(--verdigris); }
 p { margin: 0.2rem 0 0; color: var(--faded-ink); line-height: 1.35; }
+.remedy { color: var(--ink); overflow-wrap: anywhere; }
 
 dl { display: flex; margin: 0; }
 dl > div { padding-inline: 1.1rem; border-inline-start: 1px solid var(--rule); }

@@ -13,6 +13,7 @@ pub view Verdict(season: Season) {
     <div role="status">
       <h2>{wording.answer(season.verdict)}</h2>
       <p>{wording.reason(season)}</p>
+      if wording.remedy(season) is some(remedy) { <p class="remedy">{remedy}</p> }
     </div>
     <dl>
       <div>

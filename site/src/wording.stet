@@ -1,6 +1,7 @@
 // What the page says about a season.
 import ./crew { Job, Roster, Stage }
 import ./figures
+import ./halt { Halt }
 import ./plan { Plan }
 import ./season { Season, Verdict, longest_overrun }
 import ./works { Works }
@@ -53,6 +54,25 @@ fn what_is_unfinished(season: Season) -> Text {
 
   left = figures.loose_volume(last.works.heap)
   "The floor is reached and recorded, but {left} is still on the heap on the last evening."
+}
+
+// As in "at 1.91 m, in the Burnt daub".
+pub fn halt_level(plan: Plan, halt: Halt) -> Text {
+  within = if halt.depth < plan.top_of(halt.layer + 1) { "in" } else { "at the foot of" }
+  "at {figures.meters(halt.depth)}, {within} the {plan.layers[halt.layer].name}"
+}
+
+// Says how to leave no open hole, if the plan would leave one.
+pub fn remedy(season: Season) -> Text? {
+  calendar = season.plan.calendar
+  match season.remedy {
+    :not_needed => none
+    :halt(halt) => {
+      call = "Call a halt on {calendar.name_of(halt.day)}, {halt_level(season.plan, halt)}"
+      "{call}, and the trench is closed on {calendar.name_of(season.closing_day(halt))}."
+    }
+    :leave_unopened => "Don't open this trench: no day will do for a halt."
+  }
 }
 
 pub fn backfill_deadline(season: Season) -> Text {

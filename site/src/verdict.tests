@@ -1,0 +1,49 @@
+import test_tabs { BrowserTab, css, open_tab }
+import ./visits { open_trench }
+
+with test_tabs
+
+fn headline(tab: BrowserTab) -> List<Text> { tab.texts(css(".verdict :is(h2, .remedy)")) }
+
+test "a plan that would leave its trench open is told when to halt, and no other is" {
+  expect headline(open_trench(1100, 700)) == [
+    "Not in time: 18 days over.",
+    "Call a halt on Tue 3 Aug, at 1.91 m, in the Burnt daub, and the trench is closed on Thu 12 Aug.",
+  ]
+  expect headline(open_trench(900, 600)) == [
+    "Not in time: 3 days over.",
+    "Call a halt on Thu 5 Aug, at 2.51 m, in the Iron Age yard, and the trench is closed on Fri 13 Aug.",
+  ]
+  expect headline(open_trench(2000, 400)) == [
+    "No. The sides close in.",
+    "Call a halt on Mon 2 Aug, at 2.01 m, in the Burnt daub, and the trench is closed on Wed 11 Aug.",
+  ]
+  expect headline(open_trench(800, 400)) == ["No. The sides close in."]
+  expect headline(open_trench(800, 600)) == ["Yes, with 2 days to spare."]
+}
+
+test "rain in the last week brings the halt forward, to the foot of a layer" {
+  tab = open_trench(1100, 700)
+  tab.click("Rain in week 6")
+  expect headline(tab)[1]
+    == "Call a halt on Mon 2 Aug, at 1.85 m, at the foot of the Roman midden, and the trench is closed on Fri 13 Aug."
+}
+
+test "so does a lone recorder" {
+  tab = open_tab("/")
+  tab.type("Diggers", "7")
+  expect headline(tab)[1]
+    == "Call a halt on Thu 29 Jul, at 2.15 m, at the foot of the Burnt daub, and the trench is closed on Wed 11 Aug."
+}
+
+test "a crew with no recorders can only dig what needs no sheets" {
+  tab = open_tab("/")
+  tab.type("Diggers", "8")
+  expect headline(tab)[1] == "Don't open this trench: no day will do for a halt."
+  expect tab.texts(css(".verdict :is(dt, dd)"))[..2] == ["Floor this crew can't finish", "8.0 m²"]
+  tab.type("Records of Topsoil", "0")
+  tab.press("enter")
+  expect headline(tab)[1]
+    == "Call a halt on Mon 5 Jul, at 0.30 m, at the foot of the Topsoil, and the trench is closed on Tue 6 Jul."
+  expect tab.texts(css(".verdict :is(dt, dd)"))[..2] == ["Floor this crew can't finish", "8.0 m²"]
+}

@@ -1,0 +1,8 @@
+import test_tabs { BrowserTab, open_tab }
+
+pub fn open_trench(length: Int, width: Int) -> BrowserTab {
+  tab = open_tab("/")
+  tab.type("Length", "{length}")
+  tab.type("Width", "{width}")
+  tab
+}
