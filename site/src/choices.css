@@ -36,6 +36,14 @@
   border-color: #4c6a80;
 }
 
+.course {
+  grid-template-columns: auto minmax(0, 1fr);
+  gap: 0.6rem;
+  align-items: center;
+  font-size: inherit;
+  font-weight: 400;
+}
+
 .echo {
   grid-column: 1 / -1;
   margin: 0;

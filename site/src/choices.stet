@@ -5,6 +5,7 @@ import ./calendar { Calendar, Week }
 import ./crew { Crew, CrewSize, largest_crew }
 import ./desk
 import ./figures
+import ./plan { Course }
 import ./wording
 
 pub view Choices() {
@@ -57,6 +58,7 @@ pub view Choices() {
         on.slide={desk.revise(it => it.calendar.weeks = value, gesture: "weeks")}
       />
       <Weather calendar={plan.calendar}/>
+      <IfTimeRunsOut chosen={plan.if_time_runs_out}/>
     </fieldset>
     // The verdict itself may have scrolled out of sight.
     <p class="echo" class.fits={desk.season.verdict is :fits(_)} aria-hidden="true">
@@ -184,4 +186,13 @@ view Weather(calendar: Calendar) {
     "Press a week to make it rainy. That's assumed to close the trench for "
     "{figures.days(min(calendar.days_lost_to_rain, calendar.days_a_week))}."
   </p>
+}
+
+view IfTimeRunsOut(chosen: Course) {
+  <label class="course">
+    "If time runs out"
+    <select value={chosen} on.change={desk.revise(it => it.if_time_runs_out = value)}>
+      for course in Course.all { <option value={course.name}>{course.label}</option> }
+    </select>
+  </label>
 }

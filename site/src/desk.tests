@@ -11,6 +11,24 @@ test "both plans are still there after a reload" {
   expect tab.texts(css(".comparison td:nth-child(2) span")) == ["9.5 × 6 m", "8 × 6 m"]
 }
 
+test "a save from before there were halts works on, and the choice is saved and undone" {
+  older = json
+    .encode(Board { plan: first_plan().with_opening(1100, 700), pinned: first_plan() })
+    .replace(`,"if_time_runs_out":"work_on"`, "")
+  expect not older.contains("work_on")
+  tab = open_tab("/")
+  expect tab.value("If time runs out") == "work_on"
+  tab.store(:local, "board", older)
+  tab.reload()
+  expect tab.value("Length") == "1100" and tab.value("If time runs out") == "work_on"
+  tab.type("If time runs out", "Call a halt")
+  tab.click("Undo")
+  expect tab.value("If time runs out") == "work_on"
+  tab.click("Redo")
+  tab.reload()
+  expect tab.value("If time runs out") == "call_halt"
+}
+
 test "each change can be undone and redone, even starting over" {
   tab = open_tab("/")
   tab.type("Diggers", "5")
@@ -119,6 +137,7 @@ test "no field does" {
     ("Length", "950"),
     ("People", "12"),
     ("Diggers", "4"),
+    ("If time runs out", "Call a halt"),
     ("Name of Flood silt", "Alluvium"),
     ("Pace of Iron Age yard", "3"),
     ("Tallest wall", "1.5"),

@@ -1,5 +1,4 @@
-// When a crew that can't finish has to stop digging, to leave the trench closed on the last
-// evening.
+// When a crew that can't finish has to stop digging, so as to close the trench in time.
 import ./plan { Plan }
 import ./season { Day }
 import ./works { Works, parts_in_tenth }
@@ -47,7 +46,7 @@ fn can_close_in(plan: Plan, works: Works, dry_days: Int) -> Bool {
 }
 
 // The season in which the first `kept` of these days are worked, and then a halt is called.
-pub fn halt_after(plan: Plan, days: [Day], kept: Size) -> List<Day> {
+pub fn halted_days(plan: Plan, days: [Day], kept: Size) -> List<Day> {
   require kept <= plan.calendar.last_day() <= days.size
 
   var halted: List<Day> = days[..kept]

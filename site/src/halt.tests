@@ -56,14 +56,25 @@ fn try_every_halt(plan: Plan) -> (Int, Int)? {
 }
 
 fn check_halt(plan: Plan) {
-  season = Season(plan)
+  season = Season(Plan { ..plan, if_time_runs_out: :work_on })
+  halted = Season(Plan { ..plan, if_time_runs_out: :call_halt })
+  expect halted.verdict == season.verdict and halted.remedy == season.remedy
+  expect halted.days.size == plan.calendar.last_day() and halted.last_day().works.heap == 0
   match season.remedy {
-    :not_needed => expect not season.verdict.is_late() and season.last_day().works.heap == 0
+    :not_needed => expect not season.verdict.is_late() and halted.days == season.days
     :halt(halt) => {
       expect try_every_halt(plan) == some((Int(halt.day), season.closing_day(halt)))
-      expect halt.depth < plan.reach()
+      expect halt.depth == halted.depth_dug(halted.last_day()) and halt.depth < plan.reach()
+      expect halted.days[..halt.day] == season.days[..halt.day] and halted.deepest_day() == halt.day
+      expect halted.backfill_start() is some(start)
+        and halted.last_backfill_start() is some(latest)
+        and halt.day < start <= latest
+      expect halted.days.count(day => day.stage == :backfilling) == halted.backfill_days()
     }
-    :leave_unopened => expect try_every_halt(plan) is none
+    :leave_unopened => {
+      expect try_every_halt(plan) is none and halted.last_backfill_start() is none
+      expect halted.days.all(day => day.roster.idle == plan.crew.size())
+    }
   }
 }
 

@@ -53,11 +53,24 @@ pub data Rates {
 // From the top down. The earliest floor lies under the last one.
 pub type Layers = List<Layer> where 1 <= it.size <= most_layers
 
-pub data Plan { layers: Layers, trench: Trench, crew: Crew, calendar: Calendar, rates: Rates }
+pub table Course | label: Str {
+  work_on | "Work on"
+  call_halt | "Call a halt"
+}
+
+pub data Plan {
+  layers: Layers,
+  trench: Trench,
+  crew: Crew,
+  calendar: Calendar,
+  rates: Rates,
+  if_time_runs_out: Course = :work_on,
+}
 
 pub Soil is Json
 pub Layer is Json
 pub Rates is Json
+pub Course is Json
 pub Plan is Json
 
 // How deep the first `count` layers go.
@@ -143,12 +156,14 @@ pub proof fn thinner_keeps_floor(plan: Plan, layer: Size, thinner: Thickness, th
   sides_step_in(plan.trench, u16(shallow.floor_depth() - 1), u16(deep.floor_depth() - 1))
 }
 
-// Whether two plans differ at most in their opening, their crew, their weeks and their weather.
+// Whether two plans differ at most in their opening, their crew, their weeks, their weather and
+// what they do if time runs out.
 pub fn Plan.has_assumptions_of(self, other: Plan) -> Bool {
   other == Plan {
     ..self,
     trench: Trench { ..@trench, length: other.trench.length, width: other.trench.width },
     crew: other.crew,
+    if_time_runs_out: other.if_time_runs_out,
     calendar: Calendar {
       ..@calendar,
       weeks: other.calendar.weeks,

@@ -2,7 +2,7 @@
 import ./calendar { dry_days_from, rains_on }
 import ./crew { Roster, Stage }
 import ./day_rules { is_days_work }
-import ./halt { Halt, Remedy, find_remedy, halt_after }
+import ./halt { Halt, Remedy, find_remedy, halted_days }
 import ./plan { Plan }
 import ./works { Shift, Works, follows_plan }
 
@@ -19,21 +19,25 @@ pub type Verdict = fits(spare_days: Int) | late(days_over: Int) | far_too_late |
 
 pub fn Verdict.is_late(self) -> Bool { self is :late(_) | :far_too_late }
 
+// `days` follows the plan's choice, and is what the page shows. The verdict and the remedy come from
+// `worked_on`, in which no halt is called.
 pub type Season {
   pub readonly plan: Plan,
   pub readonly days: List<Day>,
+  pub readonly worked_on: List<Day>,
   pub readonly verdict: Verdict,
   pub readonly remedy: Remedy,
 }
   // Every day is there once, in order, and is one day's work on what the day before it left.
   claim @days.size >= @plan.calendar.last_day() and is_diary(@plan, @days)
+  claim @worked_on.size >= @plan.calendar.last_day() and is_diary(@plan, @worked_on)
   // Nobody works two jobs at once, and no job gets more done in a day than its people can do.
   claim every day in @days { has_one_job_each(@plan, day.roster) }
   claim every at, day in @days { is_within_means(@plan, morning_of(@plan, @days, at), day) }
   // A plan fits just when the digging, the recording and the backfilling are all over in time.
-  claim (@verdict is :fits(_)) == is_finished(@plan, @days[@plan.calendar.last_day() - 1].works)
+  claim (@verdict is :fits(_)) == is_finished(@plan, @worked_on[@plan.calendar.last_day() - 1].works)
   claim (@verdict is :too_narrow) == (@plan.floor_area() == 0)
-  claim counts_days(@plan, @days, @verdict)
+  claim counts_days(@plan, @worked_on, @verdict)
 
 spec fn morning_of(plan: Plan, days: [Day], at: Int) -> Works {
   require 0 <= at <= days.size
@@ -97,13 +101,29 @@ pub fn Season.new(plan: Plan) -> Season {
   claim never panics
   claim terminates
 
-  days = work_through(plan)
-  proof open_days_come_first(plan, days, days.size)
-  prove every day in days {
+  worked_on = work_through(plan)
+  proof open_days_come_first(plan, worked_on, worked_on.size)
+  prove every day in worked_on {
     is_finished(plan, day.works) == (plan.floor_area() > 0 and day.works.is_closed())
   }
 
-  Season { plan, verdict: judge(plan, days), remedy: find_remedy(plan, days), days }
+  remedy = find_remedy(plan, worked_on)
+  days = match halts_after(plan, remedy) {
+    some(kept) => halted_days(plan, worked_on, kept)
+    none => worked_on
+  }
+
+  Season { plan, verdict: judge(plan, worked_on), remedy, days, worked_on }
+}
+
+// The day after which the season is halted, if it is. It's 0 for a trench that's left unopened.
+fn halts_after(plan: Plan, remedy: Remedy) -> Size? {
+  if plan.if_time_runs_out == :work_on { return none }
+  match remedy {
+    :not_needed => none
+    :halt(halt) => halt.day
+    :leave_unopened => 0
+  }
 }
 
 fn work_through(plan: Plan) -> List<Day> {
@@ -149,7 +169,7 @@ pub fn fits(plan: Plan) -> Bool {
 
   var works = Works(plan)
   for day in 1..plan.calendar.last_day() + 1 {
-    invariant identical(works, morning_of(plan, season.days, day - 1))
+    invariant identical(works, morning_of(plan, season.worked_on, day - 1))
     invariant day == 1 or not works.is_closed()
 
     shift = works.work(plan, day)
@@ -165,9 +185,13 @@ pub fn Season.day(self, number: Int) -> read Day { @days[number - 1] }
 
 pub fn Season.last_day(self) -> read Day { @day(@plan.calendar.last_day()) }
 
+pub fn Season.is_halted(self) -> Bool { halts_after(@plan, @remedy) is not none }
+
+pub fn Season.is_unopened(self) -> Bool { @is_halted() and @remedy == :leave_unopened }
+
 // The day on which the trench is closed, if its halt is called.
 pub fn Season.closing_day(self, halt: Halt) -> Int {
-  halt_after(@plan, @days, halt.day).first_where(day => day.works.is_closed())?.number
+  halted_days(@plan, @worked_on, halt.day).first_where(day => day.works.is_closed())?.number
     else panic("a halt leaves time to close the trench")
 }
 
@@ -180,6 +204,12 @@ spec fn spoil_of(plan: Plan) -> Int {
   })
 }
 
+// The soil that has to go back. After a halt, that's only what was dug.
+spec fn spoil_in(season: Season) -> Int {
+  if not season.is_halted() { return spoil_of(season.plan) }
+  season.last_day().works.cuts.sum(cut => cut.dug * (100 + cut.loosening))
+}
+
 // What the whole crew can put back in that many dry days.
 spec fn backfill_in(plan: Plan, dry_days: Int) -> Int {
   everyone = plan.crew.diggers + plan.crew.recorders + plan.crew.washers
@@ -188,22 +218,25 @@ spec fn backfill_in(plan: Plan, dry_days: Int) -> Int {
 
 pub fn Season.backfill_days(self) -> Int {
   // That many dry days are enough to put all the spoil back, and one fewer is too few.
-  claim backfill_in(@plan, result - 1) < spoil_of(@plan) <= backfill_in(@plan, result)
-  claim result >= 1
+  claim backfill_in(@plan, result - 1) < spoil_in(self) <= backfill_in(@plan, result)
+  claim if @is_unopened() { result == 0 } else { result >= 1 }
   claim never panics
 
-  proof full_heap_is_spoil(@plan, @days[0].works)
-  @day(1).works.full_heap().ceil_div(@plan.crew.size() * @plan.rates.backfill_a_day * 100)
+  proof full_heap_is_spoil(@plan, @last_day().works)
+  works = @last_day().works
+  spoil = if @is_halted() { works.heap + works.returned } else { works.full_heap() }
+  spoil.ceil_div(@plan.crew.size() * @plan.rates.backfill_a_day * 100)
 }
 
-// The last day on which backfilling can start, or none if it would take more than the season.
+// The last day on which backfilling can start. There's none if it would take more than the season,
+// or if nothing is dug.
 pub fn Season.last_backfill_start(self) -> Int? {
   spec calendar = @plan.calendar
 
   // A crew that starts on that day, or earlier, has time to put all the spoil back. One that starts
   // later hasn't.
   claim every day in 1..=calendar.last_day() {
-    has_time = spoil_of(@plan) <= backfill_in(@plan, dry_days_from(calendar, day))
+    has_time = 0 < spoil_in(self) <= backfill_in(@plan, dry_days_from(calendar, day))
     has_time == (result is some(latest) and day <= latest)
   }
 
@@ -211,14 +244,17 @@ pub fn Season.last_backfill_start(self) -> Int? {
     1 <= latest <= calendar.last_day() and not rains_on(calendar, latest)
   }
 
-  // A plan with room at the floor fits just when its backfilling starts by that day.
+  // A plan with room at the floor fits just when, with no halt, its backfilling starts by that day.
   claim (@verdict is :fits(_))
     == (@plan.floor_area() > 0
+      and not @is_halted()
       and result is some(latest)
       and @backfill_start() is some(start)
       and start <= latest)
   claim never panics
   claim terminates
+
+  if @is_unopened() { return none }
 
   // A later start never has more dry days.
   prove every day in 1..=calendar.last_day() {

@@ -40,7 +40,7 @@ test "a crew with no diggers gets nowhere" {
 }
 
 fn check_season(plan: Plan) {
-  season = Season(plan)
+  season = Season(Plan { ..plan, if_time_runs_out: :work_on })
   expect fits(plan) == (season.verdict is :fits(_))
 
   // The deadline is counted back from the end, and the season is run forward. They have to meet.

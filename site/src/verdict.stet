@@ -32,7 +32,13 @@ pub view Verdict(season: Season) {
       <div class="deadline">
         <dt>"Start backfilling by"</dt>
         <dd>{wording.backfill_deadline(season)}</dd>
-        <dd class="note">"it takes {season.backfill_days().with_noun("dry day", "dry days")}"</dd>
+        <dd class="note">
+          if season.is_unopened() {
+            "nothing is dug"
+          } else {
+            "it takes {season.backfill_days().with_noun("dry day", "dry days")}"
+          }
+        </dd>
       </div>
       <div>
         <dt>"Left unwashed"</dt>

@@ -1,5 +1,5 @@
 import test_tabs { BrowserTab, css, open_tab }
-import ./visits { open_trench }
+import ./visits { open_halted, open_trench }
 
 with test_tabs
 
@@ -46,4 +46,30 @@ test "a crew with no recorders can only dig what needs no sheets" {
   expect headline(tab)[1]
     == "Call a halt on Mon 5 Jul, at 0.30 m, at the foot of the Topsoil, and the trench is closed on Tue 6 Jul."
   expect tab.texts(css(".verdict :is(dt, dd)"))[..2] == ["Floor this crew can't finish", "8.0 m²"]
+}
+
+fn backfill_and_trays(tab: BrowserTab) -> List<Text> { tab.texts(css(".verdict dd"))[2..] }
+
+// Nine people put back 27 m³ a day, so the 159.9 m³ on the heap takes six days.
+test "calling the halt changes the deadline and the trays, but not the verdict or the floor" {
+  tab = open_halted(1100, 700)
+  unchanged = css(".verdict :is(h2, p, dl > :first-child)")
+  said = tab.texts(unchanged)
+  expect backfill_and_trays(tab)
+    == ["Fri 6 Aug", "it takes 6 dry days", "104 trays", "of 183 found"]
+  tab.type("If time runs out", "Work on")
+  expect backfill_and_trays(tab)[..3] == ["Wed 4 Aug", "it takes 8 dry days", "126 trays"]
+  expect tab.texts(unchanged) == said and said.size == 4
+}
+
+test "a halted season's deadline allows for the rain that follows it" {
+  tab = open_halted(1100, 700)
+  tab.click("Rain in week 6")
+  expect backfill_and_trays(tab)[..2] == ["Tue 3 Aug", "it takes 6 dry days"]
+}
+
+test "a trench that's left unopened has no backfill date and no finds" {
+  tab = open_halted(800, 600)
+  tab.type("Diggers", each("0", "8"))
+  expect backfill_and_trays(tab) == ["No date", "nothing is dug", "0 trays", "of 0 found"]
 }

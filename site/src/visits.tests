@@ -6,3 +6,9 @@ pub fn open_trench(length: Int, width: Int) -> BrowserTab {
   tab.type("Width", "{width}")
   tab
 }
+
+pub fn open_halted(length: Int, width: Int) -> BrowserTab {
+  tab = open_trench(length, width)
+  tab.type("If time runs out", "Call a halt")
+  tab
+}

@@ -16,7 +16,7 @@ pub fn answer(verdict: Verdict) -> Text {
   }
 }
 
-// Says how the season ends.
+// Says how the season ends, if the crew works on.
 pub fn reason(season: Season) -> Text {
   plan = season.plan
   match season.verdict {
@@ -37,7 +37,7 @@ pub fn reason(season: Season) -> Text {
 fn what_is_unfinished(season: Season) -> Text {
   if season.plan.crew.diggers == 0 { return "Nobody is digging." }
 
-  last = season.last_day()
+  last = season.worked_on[season.plan.calendar.last_day() - 1]
   is_recorded = last.works.unrecorded + last.works.floor_unrecorded == 0
   if season.plan.crew.recorders == 0 and not is_recorded {
     return "Nobody is recording, so the trench can never be closed."
@@ -76,6 +76,7 @@ pub fn remedy(season: Season) -> Text? {
 }
 
 pub fn backfill_deadline(season: Season) -> Text {
+  if season.is_unopened() { return "No date" }
   season.plan.calendar.name_of(season.last_backfill_start() else return "No day will do")
 }
 

@@ -2,18 +2,18 @@ part of season
 
 // The rules of a day leave no choice, so any work that keeps them ends as the season's own does.
 proof fn goes_one_way(season: Season, at: Int, shift: Shift, evening: Works) {
-  require 0 <= at < season.days.size and follows_plan(evening, season.plan)
+  require 0 <= at < season.worked_on.size and follows_plan(evening, season.plan)
   require is_days_work(
     season.plan,
     at + 1,
     shift.stage,
     shift.roster,
-    morning_of(season.plan, season.days, at),
+    morning_of(season.plan, season.worked_on, at),
     evening,
   )
-  claim identical(evening, season.days[at].works)
+  claim identical(evening, season.worked_on[at].works)
 
-  day = season.days[at]
+  day = season.worked_on[at]
   prove shift.stage == day.stage
   prove shift.roster.digging == day.roster.digging
   prove every layer, cut in evening.cuts { identical(cut, day.works.cuts[layer]) }
@@ -32,12 +32,12 @@ proof fn closed_all_day(plan: Plan, morning: Works, day: Day) {
 }
 
 proof fn stays_closed(season: Season, at: Int, later: Int) {
-  require 0 <= at <= later < season.days.size
-  claim if season.days[at].works.is_closed() { season.days[later].works.is_closed() }
+  require 0 <= at <= later < season.worked_on.size
+  claim if season.worked_on[at].works.is_closed() { season.worked_on[later].works.is_closed() }
 
-  if later > at and season.days[at].works.is_closed() {
+  if later > at and season.worked_on[at].works.is_closed() {
     stays_closed(season, at, later - 1)
-    closed_all_day(season.plan, season.days[later - 1].works, season.days[later])
+    closed_all_day(season.plan, season.worked_on[later - 1].works, season.worked_on[later])
   }
 }
 
