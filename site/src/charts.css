@@ -74,6 +74,7 @@ svg * { vector-effect: non-scaling-stroke; }
 .pinned { fill: none; stroke: var(--indigo); stroke-width: 2; }
 .season-end { stroke: var(--ink); stroke-width: 1.5; }
 .deadline { stroke: var(--madder); stroke-width: 2; stroke-dasharray: 5 3; }
+.halt { stroke: var(--verdigris); stroke-width: 2; }
 .cursor { fill: none; stroke: var(--ink); stroke-width: 1.3; }
 
 @media (width < 34rem) {

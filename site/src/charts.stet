@@ -6,12 +6,13 @@ import ./figures
 import ./plan { Plan }
 import ./season { Day, Season }
 import ./series { Series, axis_end }
-import ./timeline { DeadlineFlag, DayPicker, Weeks }
+import ./timeline { DeadlineFlag, DayPicker, HaltFlag, Weeks, halt_mark }
 
 pub view Charts(season: Season, pinned: Season?, day: Day) {
   span = max(season.days.size, pinned?.days.size else 0)
 
   <div class="charts">
+    if season.called_halt() is some(halt) { <HaltFlag day={halt.day} span={span}/> }
     <DeadlineFlag season={season} span={span}/>
     for series in Series.all {
       <SeriesChart series={series} season={season} pinned={pinned} day={day} span={span}/>
@@ -112,8 +113,8 @@ fn day_under(event: PointerEvent, span: Int) -> Int {
   1 + (event.x / max(event.width, 1.0) * F64(span)).floor().to_int_clamped(0, span - 1)
 }
 
-// What every chart has: its rain, the lit layer's days, any overrun, the deadline and the cursor.
-// The pinned plan's line goes over all the tints, so that none of them veils it.
+// What every chart has: its rain, the lit layer's days, any overrun or halt, the deadline and the
+// cursor. The pinned plan's line goes over all the tints, so that none of them veils it.
 view Plot(
   label: Str,
   season: Season,
@@ -156,6 +157,9 @@ view Plot(
     <line class="season-end" x1={last_day} x2={last_day} y2={height}/>
     if season.last_backfill_start() is some(latest) {
       <line class="deadline" x1={latest - 1} x2={latest - 1} y2={height}/>
+    }
+    if season.called_halt() is some(halt) {
+      <line class="halt" x1={halt_mark(halt.day, span)} x2={halt_mark(halt.day, span)} y2={height}/>
     }
     <rect class="cursor" x={attention.day - 1} width="1" height={height}/>
   </svg>

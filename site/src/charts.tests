@@ -1,4 +1,5 @@
 import test_tabs { BrowserTab, css, open_tab, role, wait }
+import ./visits { open_halted }
 
 with test_tabs
 
@@ -129,4 +130,74 @@ test "the legend names idle, whose tint is kept for people" {
   expect tab.texts(css(".legend .job-idle, .legend .past-the-end")) == ["idle", "past the end"]
   expect tab.count(css(".chart-trays .stage-closed")) == 2
   expect tab.count(css(".column.job-idle")) == tab.count(css(".chart-crew .column.job-idle"))
+}
+
+fn evening(tab: BrowserTab, day: Int) -> Text {
+  tab.type("Day", "{day}")
+  tab.texts(css(".today")).join("") + " " + tab.texts(css(".chart-crew .swatch")).join(", ")
+}
+
+test "a halted season is recorded and filled in, and plays to the last evening" {
+  tab = open_halted(1100, 700)
+  expect tab.texts(css(".today")) == ["Day 22, Tue 3 Aug. Burnt daub: digging."]
+  expect tab.texts(css("figcaption b"))[..2] == ["1.91 m", "159.9 m³"]
+  expect [23, 24, 29, 30].map(day => evening(tab, day)) == [
+    "Day 23, Wed 4 Aug. Burnt daub: recording after the halt. 2 recording, 4 washing, 3 idle",
+    "Day 24, Thu 5 Aug. Backfilling. 9 backfilling",
+    "Day 29, Thu 12 Aug. Backfilling. 9 backfilling",
+    "Day 30, Fri 13 Aug. Trench closed. 4 washing, 5 idle",
+  ]
+  expect tab.has_text(css(".account"), "0.0 m³ on the heap and 159.9 m³ returned")
+  tab.click("Play the season")
+  wait(20s)
+  expect tab.value("Day") == "30" and tab.count(css(".overrun")) == 0
+  expect tab.count(css(`line.halt[x1="21.5"]`)) == 4 and tab.count(css(`.deadline[x1="24"]`)) == 4
+
+  tab.type("If time runs out", "Work on")
+  expect tab.count(css(".charts .halt")) == 0 and tab.attribute("Day", "max") == "48"
+}
+
+test "with no sheet due, backfilling starts the morning after the halt, and waits out the rain" {
+  tab = open_halted(1100, 700)
+  tab.click("Rain in week 6")
+  expect [22, 26, 30].map(day => evening(tab, day)) == [
+    "Day 22, Tue 3 Aug. Backfilling. 9 backfilling",
+    "Day 26, Mon 9 Aug. Rained off. 4 washing, 5 idle",
+    "Day 30, Fri 13 Aug. Backfilling. 9 backfilling",
+  ]
+  expect height(tab, "spoil", 30) == "0"
+}
+
+test "a halt's mark is clear of a deadline on the next morning" {
+  tab = open_halted(1100, 700)
+  tab.click("Rain in week 6")
+  tab.resize(390, 800)
+  flags = tab.bounding_boxes(css(".flag"))
+  expect flags.size == 2 and not flags[0].overlaps(flags[1])
+  halt = tab.bounding_box(css(".chart-depth .halt"))
+  expect tab.bounding_box(css(".chart-depth .deadline")).x - halt.x > 4.0
+}
+
+// A phone's charts are about 285 px wide, and each mark is 2 px thick.
+test "however narrow the days are, that mark stays in its own, clear of the next morning" {
+  for span in 2..=84 + 30 {
+    gap = 1.0 - halt_mark(1, span)
+    expect gap < 1.0 and gap * 285.0 / F64(span) > 2.0
+  }
+}
+
+test "a halt just above the floor spends no day on recording it" {
+  tab = open_halted(900, 600)
+  expect tab.count(css(".column.stage-floor")) == 0 and height(tab, "depth", 24) == "251"
+  tab.type("If time runs out", "Work on")
+  expect tab.count(css(".column.stage-floor")) > 0 and height(tab, "depth", 25) == "260"
+}
+
+test "everyone is idle on every day, if the trench isn't opened" {
+  tab = open_halted(800, 600)
+  tab.type("Diggers", "8")
+  expect tab.count(css(`.chart-crew .job-idle[height="9"]`)) == 30
+  expect tab.count(css(".charts :is(.halt, .deadline, .flag)")) == 0
+  expect evening(tab, 11) == "Day 11, Mon 19 Jul. Trench not opened. 9 idle"
+  expect tab.texts(css("figcaption b")) == ["0.00 m", "0.0 m³", "0 trays"]
 }

@@ -189,6 +189,10 @@ pub fn Season.is_halted(self) -> Bool { halts_after(@plan, @remedy) is not none 
 
 pub fn Season.is_unopened(self) -> Bool { @is_halted() and @remedy == :leave_unopened }
 
+pub fn Season.called_halt(self) -> Halt? {
+  if @is_halted() and @remedy is :halt(halt) { halt } else { none }
+}
+
 // The day on which the trench is closed, if its halt is called.
 pub fn Season.closing_day(self, halt: Halt) -> Int {
   halted_days(@plan, @worked_on, halt.day).first_where(day => day.works.is_closed())?.number

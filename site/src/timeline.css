@@ -6,8 +6,9 @@
   line-height: 1.1rem;
 }
 .strip span { position: absolute; padding-inline: 0.25rem; white-space: nowrap; }
-.flag { color: var(--madder); border-left: 2px dashed; }
-.flag.flipped { translate: calc(1px - 100%); border-left: 0; border-right: 2px dashed; }
+.flag { --line: 2px dashed; color: var(--madder); border-left: var(--line); }
+.flag.flipped { translate: calc(1px - 100%); border-left: 0; border-right: var(--line); }
+.flag.halt { --line: 2px solid; color: var(--verdigris); }
 .week { color: var(--faded-ink); border-left: 1px solid; }
 
 .day-picker {

@@ -1,4 +1,4 @@
-// What runs along the charts' shared axis: the deadline above it, and the weeks and a slider below.
+// What runs along the charts' shared axis: flags above it, and the weeks and a slider below.
 import icons { Icon }
 import ./attention
 import ./calendar { Calendar }
@@ -20,6 +20,23 @@ pub view DeadlineFlag(season: Season, span: Int) {
     }
   </div>
 }
+
+// It has a line to itself, since the deadline may be the very next morning.
+pub view HaltFlag(day: Int, span: Int) {
+  <div class="strip">
+    <span
+      class="flag halt"
+      class.flipped={day * 2 > span}
+      style.left="{100.0 * halt_mark(day, span) / F64(span)}%"
+    >
+      "Halt: last day of digging"
+    </span>
+  </div>
+}
+
+// Where a halt is marked, in days along the axis. That's the middle of its day, or earlier in it if
+// the days are so narrow that the mark would touch the next morning's.
+pub fn halt_mark(day: Int, span: Int) -> F64 { F64(day) - max(0.5, F64(span) / 115.0) }
 
 pub view Weeks(calendar: Calendar, span: Int) {
   // At most six dates fit along the axis.
@@ -59,7 +76,7 @@ pub view DayPicker(season: Season, day: Day, span: Int) {
   <p class="today">
     <b>"Day {day.number}, {calendar.name_of(day.number)}"</b>
     if day.number > calendar.last_day() { " (past the end)" }
-    ". {wording.activity(season.plan, day.stage)}."
+    ". {wording.days_work(season, day)}."
   </p>
   <p class="account hint">{wording.soil_account(day.works)}</p>
 }

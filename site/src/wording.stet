@@ -3,7 +3,7 @@ import ./crew { Job, Roster, Stage }
 import ./figures
 import ./halt { Halt }
 import ./plan { Plan }
-import ./season { Season, Verdict, longest_overrun }
+import ./season { Day, Season, Verdict, longest_overrun }
 import ./works { Works }
 
 pub fn answer(verdict: Verdict) -> Text {
@@ -80,7 +80,16 @@ pub fn backfill_deadline(season: Season) -> Text {
   season.plan.calendar.name_of(season.last_backfill_start() else return "No day will do")
 }
 
-pub fn activity(plan: Plan, stage: Stage) -> Text {
+pub fn days_work(season: Season, day: Day) -> Text {
+  if season.is_unopened() { return "Trench not opened" }
+  if day.works.is_halted and day.stage is :recording(layer) {
+    return "{season.plan.layers[layer].name}: recording after the halt"
+  }
+
+  activity(season.plan, day.stage)
+}
+
+fn activity(plan: Plan, stage: Stage) -> Text {
   match stage {
     :digging(layer) if plan.crew.diggers == 0 => "{plan.layers[layer].name}: no diggers"
     :digging(layer) => "{plan.layers[layer].name}: digging"
