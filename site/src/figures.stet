@@ -34,7 +34,10 @@ pub fn rough_area(square_cm: Int) -> Text {
   if square_cm < 10_000 { "<1" } else { "{(square_cm + 5000) / 10_000}" }
 }
 
-pub fn volume(liters: Int) -> Text { "{to_tenths(liters, 1000)} m³" }
+// A volume with no unit.
+pub fn cubic_meters(liters: Int) -> Text { to_tenths(liters, 1000) }
+
+pub fn volume(liters: Int) -> Text { "{cubic_meters(liters)} m³" }
 
 pub fn loose_volume(centiliters: Int) -> Text { "{to_tenths(centiliters, 100_000)} m³" }
 

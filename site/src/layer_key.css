@@ -17,5 +17,6 @@ button::before {
 }
 button span { max-width: 9rem; overflow: hidden; text-overflow: ellipsis; }
 button[aria-pressed="true"] { text-decoration: underline; }
+.part-dug { display: block; }
 .shrinkage { display: block; color: var(--madder); text-wrap: balance; }
 p.hint { margin-top: 0.5rem; }

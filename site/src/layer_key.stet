@@ -12,6 +12,7 @@ pub data Entry {
   name: Text,
   soil: Soil,
   volume: Text,
+  part_dug: Text?,
   days: Text,
   thinner: Text,
   thicker: Text,
@@ -44,7 +45,16 @@ fn warn_of(shrinkage: Shrinkage, thickness: Int) -> Text {
 // A very late plan isn't followed to its end, so some of its layers' days are never counted.
 fn days_taken(season: Season, at: Size) -> Text {
   count = season.days_of(at).size
+  if season.is_halted() {
+    return if count == 0 { "not reached" } else { "{count}" }
+  }
+
   if season.finishes(at) { "{count}" } else if count == 0 { "not begun" } else { "over {count}" }
+}
+
+fn part_dug(season: Season, at: Size) -> Text? {
+  cut = season.last_day().works.cuts[at]
+  if season.is_halted() and 0 < cut.dug < cut.liters { figures.cubic_meters(cut.dug) } else { none }
 }
 
 fn entry_for(season: Season, at: Size) -> Entry {
@@ -55,6 +65,7 @@ fn entry_for(season: Season, at: Size) -> Entry {
     name: layer.name,
     soil: layer.soil,
     volume: figures.volume(season.plan.liters_in(at)),
+    part_dug: part_dug(season, at),
     days: days_taken(season, at),
     thinner: thinner_margin(season.plan, at).map(found => describe_thinner(found, layer.thickness))
       else "no margin",
@@ -111,7 +122,12 @@ view Cell(entry: Entry, field: Text) {
         <span>{entry.name}</span>
       </button>
     }
-    "volume" => "{entry.volume}"
+    "volume" => if entry.part_dug is some(dug) {
+      <span class="part-dug">"{dug} of "</span>
+      "{entry.volume} dug"
+    } else {
+      "{entry.volume}"
+    }
     "days" => <span class="days">{entry.days}</span>
     "thinner" => <span class="thinner">{entry.thinner}</span>
     else => {

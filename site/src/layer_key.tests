@@ -1,5 +1,5 @@
 import test_tabs { BrowserTab, css, open_tab, role }
-import ./visits { open_trench }
+import ./visits { open_halted, open_trench }
 
 with test_tabs
 
@@ -178,4 +178,33 @@ test "wherever the pointer was left, the keyboard lights just the layer that it 
 
   tab.press("enter")
   expect tab.count(css(".lit")) == 0
+}
+
+test "the key counts a halted season's days, and what it digs of its last layer" {
+  tab = open_halted(1100, 700)
+  expect tab.texts(css(".layer-key .days")) == ["2", "5", "4", "7", "2", "not reached"]
+  expect tab.texts(css(".layer-key td:nth-child(2)"))[3..]
+    == ["22.5 m³", "3.0 of 13.5 m³ dug", "15.5 m³"]
+  expect tab.texts(css(".layer-key td:nth-child(n + 4)")) == List.filled(12, "no margin")
+  tab.type("Diggers", "8")
+  expect tab.texts(css(".layer-key .days")) == List.filled(6, "not reached")
+}
+
+test "a halted season's key needs no scrolling sideways" {
+  set_time_limit(120s)
+  tab = open_halted(2000, 1200)
+  for width in [360, 390, 560, 900, 1200] {
+    tab.resize(width, 800)
+    expect not tab.overflows_horizontally(css("html, .layer-key, .layer-key :is(div, th, td)"))
+  }
+}
+
+// The halt is on day 19, Thu 29 Jul, and the lone recorder goes on to day 24, Thu 5 Aug.
+test "a layer's lit days take in its recording after a halt, and one that isn't reached has none" {
+  tab = open_halted(800, 600)
+  tab.type("Diggers", "7")
+  tab.click(role(:button, "Burnt daub"))
+  expect lit_days(tab, "depth") == [17, 18, 19, 20, 21, 22, 23, 24]
+  tab.click(role(:button, "Iron Age yard"))
+  expect tab.count(css(".charts .lit")) == 0
 }
