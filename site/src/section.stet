@@ -20,7 +20,7 @@ pub view Section(season: Season, pinned: Plan?, day: Day) {
       role="group"
       aria-label="Section across the trench"
     >
-      <FromAbove plan={plan}/>
+      <FromAbove plan={plan} is_halted={season.is_halted()}/>
       <Heap day={day}/>
       <Floor frame={frame} depth={plan.floor_depth()}/>
       for at, layer in plan.layers { <Stratum frame={frame} plan={plan} at={at}/> }
@@ -28,7 +28,7 @@ pub view Section(season: Season, pinned: Plan?, day: Day) {
       if pinned is some(other) {
         <polyline class="pinned" points={points(frame.outline(other.trench, 0, other.reach()))}/>
       }
-      <FloorNote frame={frame} plan={plan}/>
+      <FloorNote frame={frame} plan={plan} is_halted={season.is_halted()}/>
       <DepthScale frame={frame}/>
       <ScaleBar frame={frame}/>
     </svg>
@@ -93,13 +93,17 @@ view Cutting(frame: Frame, season: Season, day: Day) {
   </g>
 }
 
-view FloorNote(frame: Frame, plan: Plan) {
+view FloorNote(frame: Frame, plan: Plan, is_halted: Bool) {
   level = frame.y(plan.reach())
   (length, width) = plan.trench.sides_at(plan.reach())
   half = F64(min(length, width)) / 2.0
 
   <g class="floor-note">
-    if plan.has_room_at_floor() {
+    if plan.has_room_at_floor() and is_halted {
+      <text x={middle} y={level + 4.0} dy="1.15em">
+        "Earliest floor: not reached, at {figures.meters(plan.reach())}"
+      </text>
+    } else if plan.has_room_at_floor() {
       <line
         class="paving bare"
         x1={frame.x(-half)}

@@ -3,6 +3,7 @@ import test_tabs { BoundingBox, css, open_tab }
 import ./alder_knap { first_plan }
 import ./board { Board }
 import ./plan { Layer }
+import ./visits { open_halted }
 
 with test_tabs
 
@@ -90,4 +91,19 @@ test "a name in the widest letters doesn't make a phone scroll sideways" {
   tab.type("Name of Topsoil", "W".repeat(40))
   tab.press("enter")
   expect not tab.overflows_horizontally(css("html, .layer-key, .layer-key td"))
+}
+
+// The halt's 2.51 m is at 332.8 on the drawing, and the floor is at 340.
+test "a halted season's section never shows the floor bare" {
+  tab = open_halted(900, 600)
+  bare = css(".paving.bare, .from-above .floor")
+  expect (tab.attribute(css(".hole"), "points") else "").contains("185.3,332.8 274.7,332.8")
+  expect tab.texts(css(".floor-note text")) == ["Earliest floor: not reached, at 2.60 m"]
+  for day in 24..=30 {
+    tab.type("Day", "{day}")
+    expect tab.count(bare) == 0 and tab.count(css(`.hole[points*=",340.0"]`)) == 0
+  }
+
+  tab.type("If time runs out", "Work on")
+  expect tab.count(bare) == 2 and tab.count(css(`.hole[points*=",340.0"]`)) == 1
 }
