@@ -12,6 +12,7 @@ pub data Summary {
   crew: Text,
   weeks: Text,
   floor: Text,
+  halt: Text,
   deadline: Text,
   unwashed: Text,
   answer: Text,
@@ -26,6 +27,16 @@ fn describe_floor(season: Season) -> Text {
   "would finish {floor} with more time"
 }
 
+fn describe_halt(season: Season) -> Text {
+  match season.remedy {
+    :not_needed => "None needed"
+    _ if not season.is_halted() => "Works on"
+    :halt(halt) =>
+      "{season.plan.calendar.name_of(halt.day)}, {wording.halt_level(season.plan, halt)}"
+    :leave_unopened => "Not opened"
+  }
+}
+
 fn summarize(name: Str, season: Season) -> Summary {
   (trench, crew, calendar) = (season.plan.trench, season.plan.crew, season.plan.calendar)
   Summary {
@@ -34,6 +45,7 @@ fn summarize(name: Str, season: Season) -> Summary {
     crew: "{crew.diggers} + {crew.recorders} + {crew.washers}",
     weeks: "{calendar.weeks}, {calendar.rainy_weeks.count(week => week <= calendar.weeks)} rainy",
     floor: describe_floor(season),
+    halt: describe_halt(season),
     deadline: wording.backfill_deadline(season),
     unwashed: figures.trays(season.last_day().works.unwashed),
     answer: wording.answer(season.verdict),
@@ -42,12 +54,14 @@ fn summarize(name: Str, season: Season) -> Summary {
 
 pub view Comparison(season: Season, pinned: Season) {
   live summaries: List<Summary> = [summarize("This plan", season), summarize("Pinned", pinned)]
+  live has_halt = season.is_halted() or pinned.is_halted()
   live columns = [
     data_table.column("plan", "Plan", sortable: false),
     data_table.column("opening", "Opening", sortable: false),
     data_table.column("crew", "Dig + record + wash", sortable: false),
     data_table.column("weeks", "Weeks", sortable: false),
     data_table.column("floor", "Floor", sortable: false),
+    data_table.column("halt", "Halt", sortable: false, hidden: not @has_halt, cell_class: "halt"),
     data_table.column("deadline", "Start backfill by", sortable: false),
     data_table.column("unwashed", "Unwashed", sortable: false),
     data_table.column("answer", "Fits", sortable: false),

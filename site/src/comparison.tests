@@ -2,6 +2,7 @@ import json
 import test_tabs { BrowserTab, css, open_tab }
 import ./board { Board }
 import ./samples { small_pit }
+import ./visits { open_halted }
 
 with test_tabs
 
@@ -95,4 +96,54 @@ test "more time isn't promised to a crew with no diggers, or with sheets and no 
 
   expect tab.texts(css(".verdict :is(dt, dd)"))[..2] == [label, "4.0 m²"]
   expect tab.texts(css(".comparison td:nth-child(5) span")) == [cell, "4.0 m²"]
+}
+
+fn halts_and_after(tab: BrowserTab) -> List<Text> {
+  tab.texts(css(".comparison td:nth-child(n + 6) span")).chunks(4).map(cells => cells.join(" | "))
+}
+
+test "a pinned plan follows its own choice, which is saved, swapped and undone with it" {
+  tab = open_halted(1100, 700)
+  tab.click("Pin this plan")
+  tab.type("If time runs out", "Work on")
+  tab.reload()
+  expect halts_and_after(tab) == [
+    "Works on | Wed 4 Aug | 126 trays | Not in time: 18 days over.",
+    "Tue 3 Aug, at 1.91 m, in the Burnt daub | Fri 6 Aug | 104 trays | Not in time: 18 days over.",
+  ]
+  expect not tab.has_text(css(".comparison"), "assumptions differ")
+
+  // The axis ends at 200 m³, and the last 24.86 of 159.86 m³ goes back on day 29, Thu 12 Aug.
+  spoil = tab.attribute(css(".chart-spoil .pinned"), "points") else ""
+  expect spoil.ends_with(" 28,17514 28,20000 29,20000 29,20000 30,20000")
+  tab.click("Swap plans")
+  expect tab.value("If time runs out") == "call_halt"
+  tab.click("Undo")
+  expect tab.value("If time runs out") == "work_on"
+}
+
+test "the comparison only speaks of halts while one of its seasons is halted" {
+  tab = open_halted(800, 600)
+  tab.click("Pin this plan")
+  expect rows(tab) == ["This plan | {first}", "Pinned | {first}"]
+  tab.type("Diggers", "8")
+  expect halts_and_after(tab) == [
+    "Not opened | No date | 0 trays | Not in time: more than 30 days over.",
+    "None needed | Mon 9 Aug | 16 trays | Yes, with 2 days to spare.",
+  ]
+}
+
+test "a halt doesn't make anything scroll sideways" {
+  set_time_limit(120s)
+  tab = open_halted(1100, 700)
+  tab.click("Pin this plan")
+  tab.type("Name of Burnt daub", "W".repeat(40))
+  tab.press("enter")
+  for course in ["Call a halt", "Work on"] {
+    tab.type("If time runs out", course)
+    for width in [390, 900, 1200] {
+      tab.resize(width, 800)
+      expect not tab.overflows_horizontally(css("html, .choices, .verdict, .comparison div"))
+    }
+  }
 }
