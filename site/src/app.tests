@@ -3,6 +3,7 @@ import test_tabs { css, open_tab }
 import ./alder_knap { first_plan }
 import ./board { Board }
 import ./plan { Layer }
+import ./visits { open_trench }
 
 with test_tabs
 
@@ -47,6 +48,19 @@ test "the figures are exact for the largest trench through the deepest site" {
 test "the assumption on rain warns that the deadline could be earlier" {
   warning = "Rain later in the week can bring the backfill deadline forward."
   expect open_tab("/").has_text(css("main"), warning)
+}
+
+test "the assumptions explain the halt" {
+  expect open_tab("/").has_text(css("main"), "A halt never makes a plan fit")
+}
+
+test "a season that needs no halt is the same under both choices, and none is spoken of" {
+  tab = open_trench(800, each(600, 400))
+  parts = ":is(.verdict, .drawing, .layer-key, .charts)"
+  everything = css("{parts}, {parts} *")
+  before = tab.texts(everything)
+  tab.type("If time runs out", "Call a halt")
+  expect tab.texts(everything) == before and not before.join(" ").lower_ascii().contains("halt")
 }
 
 test "the page fits a phone" {

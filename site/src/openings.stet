@@ -1,11 +1,13 @@
 // Tries a plan with every opening in whole meters, to find how large a trench the crew can finish.
+import ./halt { Halt }
 import ./plan { Plan }
 import ./season { Season, fits }
 import ./trench { Length, Width }
 
 pub type Outcome = fits | late | too_narrow
 
-pub data Opening { length: Length, width: Width, floor_area: Int, outcome: Outcome }
+// Only a late opening has a `halt`, and only if the plan calls one.
+pub data Opening { length: Length, width: Width, floor_area: Int, outcome: Outcome, halt: Halt? }
 
 // An opening has the floor and the outcome that the headline would give, if the director chose it.
 spec fn agrees_with_headline(plan: Plan, opening: Opening) -> Bool {
@@ -48,7 +50,9 @@ fn try_opening(plan: Plan, length: Length, width: Width) -> Opening {
     :too_narrow
   }
 
-  Opening { length, width, floor_area: tried.floor_area(), outcome }
+  wants_halt = outcome == :late and plan.if_time_runs_out == :call_halt
+  halt = if wants_halt { Season(tried).called_halt() } else { none }
+  Opening { length, width, floor_area: tried.floor_area(), outcome, halt }
 }
 
 // The opening that fits and lays the most floor bare. Of equals it's the last, which in a survey is

@@ -19,6 +19,10 @@
 .outcome-fits { --fill: #a9c6a8; }
 .outcome-late { --fill: #edcdbb; }
 .outcome-too_narrow { --fill: repeating-linear-gradient(135deg, #c9bda3 0 1px, #f0e8d5 1px 5px); }
+.halted { --fill: var(--tint); }
+/* Among the layers' tints, a pale green would pass for silt. */
+.halting .outcome-fits { --fill: var(--verdigris); }
+.halting .square.outcome-fits { color: var(--plate); }
 .square {
   display: grid;
   place-content: center;
@@ -31,6 +35,8 @@
 
 ul { margin: 0; padding: 0; list-style: none; }
 li { margin: 0; }
+.halts p { margin: 0 0 0.2rem; line-height: 1.3; }
+.halts ul { display: flex; flex-wrap: wrap; gap: 0 1rem; overflow-wrap: anywhere; }
 li::before {
   content: "";
   display: inline-block;

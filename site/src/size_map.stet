@@ -4,6 +4,7 @@ import ./figures
 import ./openings { Opening, Outcome, best, survey }
 import ./plan { Plan }
 import ./season { Season }
+import ./wording
 
 table meaning(outcome: Outcome) -> Str {
   :fits       => "Fits, with this many m² of floor"
@@ -19,23 +20,25 @@ pub view SizeMap() {
   // The map doesn't depend on the plan's own opening, so changing that needn't survey it again.
   live sizeless = desk.plan.with_opening(200, 200)
   live rows = survey(@sizeless)
+  live openings = @rows.flat_map(row => row)
 
-  <div class="size-map">
+  <div class="size-map" class.halting={@sizeless.if_time_runs_out == :call_halt}>
     <div class="map" role="img" aria-label="Which openings fit, by length and width">
       <span class="upright">"Width, m"</span>
       for at, row in @rows key at {
         <span>"{row[0].width / 100}"</span>
-        for opening in row key opening.length { <Square opening={opening}/> }
+        for opening in row key opening.length { <Square plan={@sizeless} opening={opening}/> }
       }
       <span></span>
       for opening in @rows[0] key opening.length { <span>"{opening.length / 100}"</span> }
       <span class="across">"Length, m"</span>
     </div>
     <div class="stack">
-      <Advice plan={@sizeless} openings={@rows.flat_map(row => row)}/>
+      <Advice plan={@sizeless} openings={@openings}/>
       <ul>
         for outcome in Outcome.all { <li class="outcome-{outcome.name}">{meaning(outcome)}</li> }
       </ul>
+      <HaltLegend plan={@sizeless} openings={@openings}/>
       <p class="hint">
         "Each square is a whole season with this crew and weather. Touch one to try it."
       </p>
@@ -47,16 +50,40 @@ fn is_current(opening: Opening) -> Bool {
   desk.plan.trench.length == opening.length and desk.plan.trench.width == opening.width
 }
 
+fn tint_of(plan: Plan, layer: Size) -> HtmlName { "halted soil-{plan.layers[layer].soil.name}" }
+
+fn tip_of(plan: Plan, opening: Opening) -> Text {
+  sides = figures.sides(opening.length, opening.width)
+  "{sides}: halt {wording.halt_level(plan, opening.halt else return sides)}"
+}
+
 // From the keyboard, the sliders reach the same openings.
-view Square(opening: Opening) {
+view Square(plan: Plan, opening: Opening) {
+  tint: HtmlName = if opening.halt is some(halt) { tint_of(plan, halt.layer) } else { "" }
+
   <div
-    class="square outcome-{opening.outcome.name}"
+    class="square outcome-{opening.outcome.name} {tint}"
     class.current={is_current(opening)}
     role="presentation"
-    data-tip={figures.sides(opening.length, opening.width)}
+    data-tip={tip_of(plan, opening)}
     on.click={choose(opening)}
   >
     if opening.outcome == :fits { {figures.rough_area(opening.floor_area)} }
+  </div>
+}
+
+view HaltLegend(plan: Plan, openings: [Opening]) {
+  if openings.all(opening => opening.halt is none) { return }
+
+  <div class="halts">
+    <p>"Where time runs out but a halt would close the trench, the tint is the halt's layer:"</p>
+    <ul>
+      for at, layer in plan.layers {
+        if openings.any(opening => opening.halt?.layer == at) {
+          <li class={tint_of(plan, at)}>{layer.name}</li>
+        }
+      }
+    </ul>
   </div>
 }
 

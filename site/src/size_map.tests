@@ -2,6 +2,7 @@ import json
 import test_tabs { css, open_tab }
 import ./board { Board }
 import ./samples { small_pit }
+import ./visits { open_halted }
 
 with test_tabs
 
@@ -83,4 +84,32 @@ test "the advice blames whatever the map shows to be in the way" {
       expect tab.has_text(css(".advice"), "The sides close in") == (fitting + late == 0)
     }
   }
+}
+
+test "with a halt, a late square has its layer's tint and tip, and the rest stay as they were" {
+  tab = open_tab("/")
+  unchanged = css(".advice, .square")
+  before = tab.texts(unchanged)
+  expect tab.count(css(".halted, .halts, .halting")) == 0
+
+  tab.type("If time runs out", "Call a halt")
+  expect tab.texts(unchanged) == before and tab.count(css(".halting .square.outcome-fits")) == 17
+  expect tab.attribute(css(`.halted.soil-burnt[data-tip^="11 × 7 m"]`), "data-tip")
+    == "11 × 7 m: halt at 1.91 m, in the Burnt daub"
+  expect tab.attribute(css(`.halted.soil-rubble[data-tip^="20 × 12 m"]`), "data-tip")
+    == "20 × 12 m: halt at 0.72 m, in the Medieval rubble"
+  expect tab.count(css(`.outcome-too_narrow:not(.halted)[data-tip="20 × 4 m"]`)) == 1
+  expect tab.texts(css(".halts li"))
+    == ["Medieval rubble", "Flood silt", "Roman midden", "Burnt daub", "Iron Age yard"]
+  expect tab.texts(css(".halts .soil-silt")) == ["Flood silt"]
+
+  tab.click("Remove Iron Age yard")
+  expect tab.count(css(".halted.soil-clay")) == 0 and tab.count(css(".square")) == 11 * 19
+}
+
+test "a late square with no halt keeps its plain tint" {
+  tab = open_halted(800, 600)
+  tab.type("Diggers", "8")
+  expect tab.count(css(`.outcome-late[data-tip="11 × 7 m"]`)) == 1
+  expect tab.count(css(".halted, .halts")) == 0
 }
