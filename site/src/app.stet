@@ -35,7 +35,7 @@ view Page() {
       <Choices/>
       if desk.pinned is some(pinned) { <Comparison season={desk.season} pinned={pinned}/> }
       <Plate name="Plate I." caption="Section across the trench">
-        <Section season={desk.season} pinned={desk.pinned?.plan} day={@day}/>
+        <Section season={desk.season} pinned={desk.pinned} day={@day}/>
         <LayerKey season={desk.season}/>
       </Plate>
       <Plate name="Plate II." caption="The season, evening by evening">

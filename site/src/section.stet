@@ -9,9 +9,9 @@ import ./section_layout {
 }
 import ./section_scales { DepthScale, FromAbove, ScaleBar }
 
-pub view Section(season: Season, pinned: Plan?, day: Day) {
+pub view Section(season: Season, pinned: Season?, day: Day) {
   plan = season.plan
-  frame = Frame.around([plan, pinned else plan])
+  frame = Frame.around([plan, pinned?.plan else plan])
 
   <div class="drawing">
     <svg
@@ -26,7 +26,12 @@ pub view Section(season: Season, pinned: Plan?, day: Day) {
       for at, layer in plan.layers { <Stratum frame={frame} plan={plan} at={at}/> }
       <Cutting frame={frame} season={season} day={day}/>
       if pinned is some(other) {
-        <polyline class="pinned" points={points(frame.outline(other.trench, 0, other.reach()))}/>
+        depth = if other.is_halted() {
+          other.depth_dug(other.last_day())
+        } else {
+          other.plan.reach()
+        }
+        <polyline class="pinned" points={points(frame.outline(other.plan.trench, 0, depth))}/>
       }
       <FloorNote frame={frame} plan={plan} is_halted={season.is_halted()}/>
       <DepthScale frame={frame}/>

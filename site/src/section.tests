@@ -72,7 +72,8 @@ test "on a phone the lettering is large enough, stays on its plate and never col
   set_time_limit(120s)
   tab = open_tab("/")
   tab.resize(390, 800)
-  for site in [first_plan(), first_plan().with_opening(800, 400), crowded_site()] {
+  halted = Plan { ..first_plan().with_opening(1100, 700), if_time_runs_out: :call_halt }
+  for site in [first_plan(), first_plan().with_opening(800, 400), crowded_site(), halted] {
     tab.store(:local, "board", json.encode(Board { plan: site }))
     plate = tab.bounding_box(css(".plate:has(.section)"))
     boxes = tab.bounding_boxes(css(".section text"))
@@ -106,4 +107,14 @@ test "a halted season's section never shows the floor bare" {
 
   tab.type("If time runs out", "Work on")
   expect tab.count(bare) == 2 and tab.count(css(`.hole[points*=",340.0"]`)) == 1
+}
+
+test "a pinned plan's outline stops at its own halt" {
+  tab = open_halted(900, 600)
+  tab.click("Pin this plan")
+  tab.type("If time runs out", "Work on")
+  outline = css(".section .pinned")
+  expect (tab.attribute(outline, "points") else "").contains("185.3,332.8 274.7,332.8")
+  tab.click("Swap plans")
+  expect (tab.attribute(outline, "points") else "").contains("185.3,340.0 274.7,340.0")
 }
