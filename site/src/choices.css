@@ -36,13 +36,7 @@
   border-color: #4c6a80;
 }
 
-.course {
-  grid-template-columns: auto minmax(0, 1fr);
-  gap: 0.6rem;
-  align-items: center;
-  font-size: inherit;
-  font-weight: 400;
-}
+.course { gap: 0.2rem; font-size: inherit; font-weight: 400; }
 
 .echo {
   grid-column: 1 / -1;

@@ -32,6 +32,7 @@
 }
 .square:hover { outline: 1px solid var(--ink); }
 .square.current { z-index: 1; font-weight: 700; outline: 2px solid var(--ink); }
+.halting .square.current { box-shadow: inset 0 0 0 1.5px var(--plate); }
 
 ul { margin: 0; padding: 0; list-style: none; }
 li { margin: 0; }
