@@ -64,6 +64,8 @@ pub fn Calendar.toggle_rain(edit self, week: Week) {
 }
 
 pub spec fn dry_days_from(calendar: Calendar, day: Int) -> Int {
+  claim 0 <= result <= max(calendar.last_day() + 1 - day, 0)
+
   if day > calendar.last_day() or day < 1 { return 0 }
   dry_days_from(calendar, day + 1) + (if rains_on(calendar, day) { 0 } else { 1 })
 }

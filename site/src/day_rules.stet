@@ -30,8 +30,8 @@ spec fn is_untouched_below(works: Works, layer: Int) -> Bool {
   every at, cut in works.cuts { at <= layer or cut.dug == 0 }
 }
 
-// The order of work. The trench is only left alone when it's wet or closed. A halt lets off the soil
-// that's still in the ground, and the floor under it, but not a floor that's bare.
+// The order of work. The trench is only left alone when it's wet or closed. A halt lets off the
+// soil that's still in the ground, and the floor under it, but not a floor that's bare.
 spec fn keeps_order(stage: Stage, morning: Works, is_wet: Bool, is_after_halt: Bool) -> Bool {
   is_all_dug = is_dug_above(morning, morning.cuts.size)
   can_backfill = morning.unrecorded == 0
@@ -51,7 +51,8 @@ spec fn keeps_order(stage: Stage, morning: Works, is_wet: Bool, is_after_halt: B
       and (cut.dug == cut.liters or is_after_halt)
       and is_untouched_below(morning, layer)
       and morning.unrecorded > 0
-    :recording_floor => not is_wet and is_all_dug and morning.unrecorded == 0 and morning.floor_unrecorded > 0
+    :recording_floor =>
+      not is_wet and is_all_dug and morning.unrecorded == 0 and morning.floor_unrecorded > 0
     :backfilling => not is_wet and can_backfill and morning.heap > 0
     :rained_off => is_wet and not is_closed
     :closed => is_closed

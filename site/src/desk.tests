@@ -12,8 +12,7 @@ test "both plans are still there after a reload" {
 }
 
 test "a save from before there were halts works on, and the choice is saved and undone" {
-  older = json
-    .encode(Board { plan: first_plan().with_opening(1100, 700), pinned: first_plan() })
+  older = json.encode(Board { plan: first_plan().with_opening(1100, 700), pinned: first_plan() })
     .replace(`,"if_time_runs_out":"work_on"`, "")
   expect not older.contains("work_on")
   tab = open_tab("/")

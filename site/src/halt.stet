@@ -1,7 +1,11 @@
 // When a crew that can't finish has to stop digging, so as to close the trench in time.
+import ./calendar { dry_days_from, rains_on }
+import ./day_rules { is_days_work, is_dug_above }
 import ./plan { Plan }
-import ./season { Day }
-import ./works { Works, parts_in_tenth }
+import ./season { Day, is_diary, is_worked_on, morning_of }
+import ./works { Works, follows_plan, parts_in_tenth }
+
+part proofs/halt
 
 // The last day of digging, that evening's depth, and the position of the layer that was dug.
 pub data Halt { day: Size, depth: Size, layer: Size }
@@ -9,14 +13,56 @@ pub data Halt { day: Size, depth: Size, layer: Size }
 // What it takes to leave no open hole.
 pub type Remedy = not_needed | halt(Halt) | leave_unopened
 
-// `days` is the season of a crew that works on.
+// All that was dug or bared is recorded, and all the soil is back.
+pub spec fn is_filled_in(works: Works) -> Bool {
+  works.recorded == works.cuts.sum(cut => cut.dug * cut.sheets)
+    and (works.floor_unrecorded == 0 or not is_dug_above(works, works.cuts.size))
+    and works.returned == works.cuts.sum(cut => cut.dug * (100 + cut.loosening))
+}
+
+// Soil is dug on that day, and a halt after it has the trench filled in on the last evening.
+spec fn will_do(plan: Plan, days: [Day], number: Size) -> Bool {
+  require is_worked_on(plan, days) and 1 <= number <= plan.calendar.last_day()
+
+  days[number - 1].works.heap > morning_of(plan, days, number - 1).heap
+    and is_filled_in(halted_days(plan, days, number)[plan.calendar.last_day() - 1].works)
+}
+
+pub spec fn is_remedy(plan: Plan, days: [Day], remedy: Remedy) -> Bool {
+  require is_worked_on(plan, days)
+
+  last_day = plan.calendar.last_day()
+  works = days[last_day - 1].works
+  is_done = is_dug_above(works, plan.layers.size) and is_filled_in(works)
+  match remedy {
+    :not_needed => is_done
+    :leave_unopened => not is_done and every day in 1..=last_day { not will_do(plan, days, day) }
+    :halt(halt) => not is_done
+      and 1 <= halt.day <= last_day
+      and will_do(plan, days, halt.day)
+      and days[halt.day - 1].stage == :digging(halt.layer)
+      and not is_dug_above(days[halt.day - 1].works, plan.layers.size)
+      and every later in halt.day + 1..=last_day { not will_do(plan, days, later) }
+  }
+}
+
 pub fn find_remedy(plan: Plan, days: [Day]) -> Remedy {
-  require days.size >= plan.calendar.last_day()
+  proved require is_worked_on(plan, days)
+  claim is_remedy(plan, days, result)
+  claim never panics
+  claim terminates
 
   var number = plan.calendar.last_day(), dry_days_left = 0
   if days[number - 1].works.is_closed() { return :not_needed }
 
   while number >= 1 {
+    invariant number <= plan.calendar.last_day()
+    invariant dry_days_left == dry_days_from(plan.calendar, number + 1)
+    invariant every later in number + 1..=plan.calendar.last_day() {
+      not will_do(plan, days, later)
+    }
+
+    proof judges_a_day(plan, days, number)
     day = days[number - 1]
     if day.stage is :digging(layer)
         and day.roster.digging > 0
@@ -34,25 +80,45 @@ pub fn find_remedy(plan: Plan, days: [Day]) -> Remedy {
 
 // Whether that many dry days are enough for the sheets that are due, and then for the heap.
 fn can_close_in(plan: Plan, works: Works, dry_days: Int) -> Bool {
-  backfill_days = works.heap.ceil_div(plan.crew.size() * plan.rates.backfill_a_day * 100)
   sheets_a_day = plan.crew.recorders * plan.rates.sheets_a_day * parts_in_tenth
-  if sheets_a_day == 0 {
-    return works.unrecorded == 0 and works.floor_sheets_due() == 0 and backfill_days <= dry_days
-  }
+  soil_a_day = plan.crew.size() * plan.rates.backfill_a_day * 100
+  days_for(works.unrecorded, sheets_a_day) is some(on_layer)
+    and days_for(works.floor_sheets_due(), sheets_a_day) is some(on_floor)
+    and days_for(works.heap, soil_a_day) is some(on_heap)
+    and on_layer + on_floor + on_heap <= dry_days
+}
 
-  recording_days =
-    works.unrecorded.ceil_div(sheets_a_day) + works.floor_sheets_due().ceil_div(sheets_a_day)
-  recording_days + backfill_days <= dry_days
+// The whole days that a job takes, or none if there's work and nobody to do it.
+fn days_for(work: Size, done_a_day: Size) -> Size? {
+  if work == 0 { 0 } else if done_a_day == 0 { none } else { work.ceil_div(done_a_day) }
 }
 
 // The season in which the first `kept` of these days are worked, and then a halt is called.
 pub fn halted_days(plan: Plan, days: [Day], kept: Size) -> List<Day> {
-  require kept <= plan.calendar.last_day() <= days.size
+  proved require is_worked_on(plan, days) and kept <= plan.calendar.last_day()
+  claim result.size == plan.calendar.last_day() and is_diary(plan, result)
+
+  // Up to the halt's evening, every day is as it was. Nothing is dug afterward.
+  claim every at in 0..kept { identical(result[at], days[at]) }
+  claim every at in kept..result.size {
+    result[at].works.is_halted
+      and identical(result[at].works.cuts, morning_of(plan, days, kept).cuts)
+  }
+
+  claim never panics
+  claim terminates
 
   var halted: List<Day> = days[..kept]
-  var works = if kept == 0 { Works(plan) } else { days[kept - 1].works }
-  works.halt()
+  var works = if kept == 0 { Works(plan).halted() } else { days[kept - 1].works.halted() }
   while halted.size < plan.calendar.last_day() {
+    invariant kept <= halted.size <= plan.calendar.last_day() and is_diary(plan, halted)
+    invariant identical(works, morning_of(plan, halted, halted.size).halted())
+    invariant identical(works.cuts, morning_of(plan, days, kept).cuts)
+    invariant every at in 0..kept { identical(halted[at], days[at]) }
+    invariant every at in kept..halted.size {
+      halted[at].works.is_halted and identical(halted[at].works.cuts, works.cuts)
+    }
+
     number = halted.size + 1
     shift = works.work(plan, number)
     halted.push(Day { number, stage: shift.stage, roster: shift.roster, works })

@@ -41,8 +41,7 @@ fn try_every_halt(plan: Plan) -> (Int, Int)? {
     _ = works.work(plan, day)
     if works.dug() == before { continue }
 
-    var stopped = copy works
-    stopped.halt()
+    var stopped = works.halted()
     for later in day + 1..=plan.calendar.last_day() {
       _ = stopped.work(plan, later)
       if stopped.heap == 0 {

@@ -9,14 +9,17 @@ pub type Outcome = fits | late | too_narrow
 // Only a late opening has a `halt`, and only if the plan calls one.
 pub data Opening { length: Length, width: Width, floor_area: Int, outcome: Outcome, halt: Halt? }
 
-// An opening has the floor and the outcome that the headline would give, if the director chose it.
+// An opening has the floor, outcome and halt that the page would show, if the director chose it.
 spec fn agrees_with_headline(plan: Plan, opening: Opening) -> Bool {
   chosen = plan.with_opening(opening.length, opening.width)
-  opening.floor_area == chosen.floor_area() and match Season(chosen).verdict {
-    :fits(_) => opening.outcome is :fits
-    :late(_) | :far_too_late => opening.outcome is :late
-    :too_narrow => opening.outcome is :too_narrow
-  }
+  halt = if opening.outcome is :late { Season(chosen).called_halt() } else { none }
+  opening.floor_area == chosen.floor_area()
+    and opening.halt == halt
+    and match Season(chosen).verdict {
+      :fits(_) => opening.outcome is :fits
+      :late(_) | :far_too_late => opening.outcome is :late
+      :too_narrow => opening.outcome is :too_narrow
+    }
 }
 
 // A row for each width, from the widest down, with the lengths rising along it.

@@ -54,8 +54,8 @@ pub data Rates {
 pub type Layers = List<Layer> where 1 <= it.size <= most_layers
 
 pub table Course | label: Str {
-  work_on | "Work on"
-  call_halt | "Call a halt"
+  work_on        | "Work on"
+  call_halt      | "Call a halt"
 }
 
 pub data Plan {

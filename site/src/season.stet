@@ -2,8 +2,8 @@
 import ./calendar { dry_days_from, rains_on }
 import ./crew { Roster, Stage }
 import ./day_rules { is_days_work }
-import ./halt { Halt, Remedy, find_remedy, halted_days }
-import ./plan { Plan }
+import ./halt { Halt, Remedy, find_remedy, halted_days, is_filled_in, is_remedy }
+import ./plan { Course, Plan }
 import ./works { Shift, Works, follows_plan }
 
 part proofs/deadline
@@ -19,8 +19,8 @@ pub type Verdict = fits(spare_days: Int) | late(days_over: Int) | far_too_late |
 
 pub fn Verdict.is_late(self) -> Bool { self is :late(_) | :far_too_late }
 
-// `days` follows the plan's choice, and is what the page shows. The verdict and the remedy come from
-// `worked_on`, in which no halt is called.
+// `days` follows the plan's choice, and is what the page shows. The verdict and the remedy come
+// from `worked_on`, in which no halt is called.
 pub type Season {
   pub readonly plan: Plan,
   pub readonly days: List<Day>,
@@ -30,27 +30,45 @@ pub type Season {
 }
   // Every day is there once, in order, and is one day's work on what the day before it left.
   claim @days.size >= @plan.calendar.last_day() and is_diary(@plan, @days)
-  claim @worked_on.size >= @plan.calendar.last_day() and is_diary(@plan, @worked_on)
+  claim is_worked_on(@plan, @worked_on)
   // Nobody works two jobs at once, and no job gets more done in a day than its people can do.
   claim every day in @days { has_one_job_each(@plan, day.roster) }
   claim every at, day in @days { is_within_means(@plan, morning_of(@plan, @days, at), day) }
   // A plan fits just when the digging, the recording and the backfilling are all over in time.
-  claim (@verdict is :fits(_)) == is_finished(@plan, @worked_on[@plan.calendar.last_day() - 1].works)
+  claim (@verdict is :fits(_))
+    == is_finished(@plan, @worked_on[@plan.calendar.last_day() - 1].works)
   claim (@verdict is :too_narrow) == (@plan.floor_area() == 0)
   claim counts_days(@plan, @worked_on, @verdict)
+  // A halt is the latest that closes the trench in time, and the days only change if it's called.
+  claim is_remedy(@plan, @worked_on, @remedy)
+  claim match (@plan.if_time_runs_out, @remedy) {
+    (:call_halt, :halt(halt)) => identical(@days, halted_days(@plan, @worked_on, halt.day))
+    (:call_halt, :leave_unopened) => identical(@days, halted_days(@plan, @worked_on, 0))
+    else => identical(@days, @worked_on)
+  }
+  // A director who would call a halt never leaves a hole, or anything that she dug unrecorded.
+  claim if @plan.if_time_runs_out is :call_halt {
+    is_filled_in(@days[@plan.calendar.last_day() - 1].works)
+  }
 
-spec fn morning_of(plan: Plan, days: [Day], at: Int) -> Works {
+pub spec fn morning_of(plan: Plan, days: [Day], at: Int) -> Works {
   require 0 <= at <= days.size
 
   if at == 0 { Works(plan) } else { days[at - 1].works }
 }
 
-spec fn is_diary(plan: Plan, days: [Day]) -> Bool {
+pub spec fn is_diary(plan: Plan, days: [Day]) -> Bool {
   every at, day in days {
     day.number == at + 1
       and follows_plan(day.works, plan)
       and is_days_work(plan, at + 1, day.stage, day.roster, morning_of(plan, days, at), day.works)
   }
+}
+
+pub spec fn is_worked_on(plan: Plan, days: [Day]) -> Bool {
+  days.size >= plan.calendar.last_day()
+    and is_diary(plan, days)
+    and every day in days { not day.works.is_halted }
 }
 
 spec fn has_one_job_each(plan: Plan, roster: Roster) -> Bool {
@@ -113,7 +131,22 @@ pub fn Season.new(plan: Plan) -> Season {
     none => worked_on
   }
 
+  proof diary_is_within_means(plan, days)
   Season { plan, verdict: judge(plan, worked_on), remedy, days, worked_on }
+}
+
+// The verdict is the same under either choice, and so are the margins and advice that follow from
+// it.
+pub proof fn choice_keeps_verdict(plan: Plan, course: Course) {
+  spec other = Plan { ..plan, if_time_runs_out: course }
+  claim Season(other).verdict == Season(plan).verdict
+
+  same_start(plan, other)
+  same_until(
+    Season(plan),
+    Season(other),
+    min(Season(plan).worked_on.size, Season(other).worked_on.size),
+  )
 }
 
 // The day after which the season is halted, if it is. It's 0 for a trench that's left unopened.
@@ -129,7 +162,7 @@ fn halts_after(plan: Plan, remedy: Remedy) -> Size? {
 fn work_through(plan: Plan) -> List<Day> {
   claim result.size >= plan.calendar.last_day()
   claim every day in result { follows_plan(day.works, plan) }
-  claim is_diary(plan, result)
+  claim is_worked_on(plan, result)
   spec most_days = plan.calendar.last_day() + longest_overrun
   claim result.size == most_days
     or (result.size < most_days and result[result.size - 1].works.is_closed())
@@ -138,6 +171,7 @@ fn work_through(plan: Plan) -> List<Day> {
   var works = Works(plan), days = List<Day>()
   while days.size < last_day or (days.size < last_day + longest_overrun and not works.is_closed()) {
     invariant is_diary(plan, days) and identical(works, morning_of(plan, days, days.size))
+    invariant every day in days { not day.works.is_halted }
 
     number = days.size + 1
     shift = works.work(plan, number)
@@ -195,6 +229,14 @@ pub fn Season.called_halt(self) -> Halt? {
 
 // The day on which the trench is closed, if its halt is called.
 pub fn Season.closing_day(self, halt: Halt) -> Int {
+  require @remedy == :halt(halt)
+
+  spec days = halted_days(@plan, @worked_on, halt.day)
+  claim 1 <= result <= @plan.calendar.last_day() and days[result - 1].works.is_closed()
+  claim every earlier in 1..result { not days[earlier - 1].works.is_closed() }
+  claim never panics
+
+  prove days[@plan.calendar.last_day() - 1].works.is_closed()
   halted_days(@plan, @worked_on, halt.day).first_where(day => day.works.is_closed())?.number
     else panic("a halt leaves time to close the trench")
 }
@@ -227,6 +269,7 @@ pub fn Season.backfill_days(self) -> Int {
   claim never panics
 
   proof full_heap_is_spoil(@plan, @last_day().works)
+  proof halt_has_spoil(self)
   works = @last_day().works
   spoil = if @is_halted() { works.heap + works.returned } else { works.full_heap() }
   spoil.ceil_div(@plan.crew.size() * @plan.rates.backfill_a_day * 100)
@@ -267,7 +310,10 @@ pub fn Season.last_backfill_start(self) -> Int? {
     }
   }
 
-  proof fits_if_time_is_left(self)
+  if not @is_halted() {
+    proof fits_if_time_is_left(self)
+  }
+
   @plan.calendar.last_start(@backfill_days())
 }
 

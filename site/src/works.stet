@@ -112,7 +112,7 @@ pub fn Works.floor_sheets_due(self) -> Size {
 }
 
 // Nothing more will be dug.
-pub fn Works.halt(edit self) { @is_halted = true }
+pub fn Works.halted(take self) -> Works { Works { ..self, is_halted: true } }
 
 // A layer is begun on a fresh morning, once the one above it has been recorded.
 fn Works.next_stage(self, is_wet: Bool) -> Stage {
@@ -198,7 +198,7 @@ fn Works.washers_wanted(self, rates: Rates) -> Size {
 }
 
 fn Works.dig(edit self, layer: Size, most: Size) {
-  proved require layer < @cuts.size and is_dug_above(self, layer)
+  proved require not @is_halted and layer < @cuts.size and is_dug_above(self, layer)
   proved require @cuts[layer].dug > 0 or @unrecorded == 0
 
   edit cut = @cuts[layer]

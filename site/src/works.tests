@@ -69,7 +69,7 @@ fn stages_with_halt(pit: Plan, halt: Int) -> List<Stage> {
   var works = Works(pit), stages = List<Stage>()
   while not works.is_closed() {
     stages.push(works.work(pit, stages.size + 1).stage)
-    if stages.size == halt { works.halt() }
+    if stages.size == halt { works = works.halted() }
   }
 
   stages

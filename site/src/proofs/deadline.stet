@@ -25,6 +25,18 @@ proof fn all_dug_is_spoil(plan: Plan, works: Works) {
   )
 }
 
+// A halt follows some digging, so only an unopened trench has nothing to put back.
+proof fn halt_has_spoil(season: Season) {
+  spec works = season.last_day().works
+  claim if season.is_halted() { (works.heap + works.returned == 0) == season.is_unopened() }
+
+  if season.is_unopened() {
+    prove identical(works.cuts, Works(season.plan).cuts)
+  } else if season.called_halt() is some(halt) {
+    prove identical(works.cuts, season.worked_on[halt.day - 1].works.cuts)
+  }
+}
+
 // Nothing goes back until a day is given to backfilling.
 proof fn before_backfilling(season: Season, at: Int) {
   require 0 <= at < season.days.size
@@ -38,6 +50,7 @@ proof fn before_backfilling(season: Season, at: Int) {
 proof fn backfills_if_dry(plan: Plan, morning: Works, day: Day) {
   require follows_plan(morning, plan)
     and is_days_work(plan, day.number, day.stage, day.roster, morning, day.works)
+  require not morning.is_halted and not day.works.is_halted
   require morning.returned > 0 or day.stage is :backfilling
 
   spec most = if rains_on(plan.calendar, day.number) { 0 } else { backfill_in(plan, 1) }
@@ -48,6 +61,7 @@ proof fn backfills_if_dry(plan: Plan, morning: Works, day: Day) {
 }
 
 proof fn during_backfilling(season: Season, start: Int, day: Int) {
+  require not season.is_halted()
   require season.backfill_start() is some(first)
     and first == start
     and start <= day <= season.plan.calendar.last_day()
@@ -67,6 +81,8 @@ proof fn during_backfilling(season: Season, start: Int, day: Int) {
 }
 
 proof fn fits_if_time_is_left(season: Season) {
+  require not season.is_halted()
+
   spec plan = season.plan
   claim (season.verdict is :fits(_))
     == (plan.floor_area() > 0

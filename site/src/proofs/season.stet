@@ -3,6 +3,7 @@ part of season
 // The rules of a day leave no choice, so any work that keeps them ends as the season's own does.
 proof fn goes_one_way(season: Season, at: Int, shift: Shift, evening: Works) {
   require 0 <= at < season.worked_on.size and follows_plan(evening, season.plan)
+  require not evening.is_halted
   require is_days_work(
     season.plan,
     at + 1,
@@ -18,6 +19,8 @@ proof fn goes_one_way(season: Season, at: Int, shift: Shift, evening: Works) {
   prove shift.roster.digging == day.roster.digging
   prove every layer, cut in evening.cuts { identical(cut, day.works.cuts[layer]) }
   prove identical(evening.cuts, day.works.cuts)
+  prove evening.recorded + evening.unrecorded == day.works.recorded + day.works.unrecorded
+  prove shift.roster.recording == day.roster.recording
   prove shift.roster == day.roster
 }
 
@@ -25,6 +28,7 @@ proof fn goes_one_way(season: Season, at: Int, shift: Shift, evening: Works) {
 proof fn closed_all_day(plan: Plan, morning: Works, day: Day) {
   require follows_plan(morning, plan) and follows_plan(day.works, plan)
   require is_days_work(plan, day.number, day.stage, day.roster, morning, day.works)
+  require day.works.is_halted == morning.is_halted
   claim (day.stage == :closed) == morning.is_closed()
   claim if morning.is_closed() { day.works.is_closed() }
 
@@ -43,7 +47,7 @@ proof fn stays_closed(season: Season, at: Int, later: Int) {
 
 // So counting the days on which the trench is open finds the evening on which it's closed.
 proof fn open_days_come_first(plan: Plan, days: [Day], count: Int) {
-  require is_diary(plan, days) and 1 <= count <= days.size
+  require is_worked_on(plan, days) and 1 <= count <= days.size
 
   spec open_days = days[..count].count(day => day.stage != :closed)
   claim open_days >= 1
@@ -55,4 +59,39 @@ proof fn open_days_come_first(plan: Plan, days: [Day], count: Int) {
 
   if count > 1 { open_days_come_first(plan, days, count - 1) }
   closed_all_day(plan, morning_of(plan, days, count - 1), days[count - 1])
+}
+
+proof fn diary_is_within_means(plan: Plan, days: [Day]) {
+  require is_diary(plan, days)
+  claim every at, day in days { is_within_means(plan, morning_of(plan, days, at), day) }
+}
+
+proof fn same_until(season: Season, other: Season, count: Int) {
+  require identical(other.plan, Plan {
+    ..season.plan,
+    if_time_runs_out: other.plan.if_time_runs_out,
+  })
+
+  require 0 <= count <= min(season.worked_on.size, other.worked_on.size)
+  claim every at in 0..count {
+    identical(season.worked_on[at].works, other.worked_on[at].works)
+  }
+
+  if count > 0 {
+    same_until(season, other, count - 1)
+    same_start(season.plan, other.plan)
+    day = other.worked_on[count - 1]
+    goes_one_way(season, count - 1, Shift { stage: day.stage, roster: day.roster }, day.works)
+  }
+}
+
+proof fn same_start(plan: Plan, other: Plan) {
+  require identical(other, Plan { ..plan, if_time_runs_out: other.if_time_runs_out })
+  claim every at in 0..plan.layers.size { plan.liters_in(at) == other.liters_in(at) }
+  claim plan.floor_area() == other.floor_area()
+  claim identical(Works(plan), Works(other))
+
+  prove every at in 0..plan.layers.size { plan.liters_in(at) == other.liters_in(at) }
+  prove every at, cut in Works(plan).cuts { identical(cut, Works(other).cuts[at]) }
+  prove identical(Works(plan).cuts, Works(other).cuts)
 }
