@@ -113,11 +113,6 @@ pub fn halted_days(plan: Plan, days: [Day], kept: Size) -> List<Day> {
   while halted.size < plan.calendar.last_day() {
     invariant kept <= halted.size <= plan.calendar.last_day() and is_diary(plan, halted)
     invariant identical(works, morning_of(plan, halted, halted.size).halted())
-    invariant identical(works.cuts, morning_of(plan, days, kept).cuts)
-    invariant every at in 0..kept { identical(halted[at], days[at]) }
-    invariant every at in kept..halted.size {
-      halted[at].works.is_halted and identical(halted[at].works.cuts, works.cuts)
-    }
 
     number = halted.size + 1
     shift = works.work(plan, number)

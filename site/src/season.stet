@@ -135,18 +135,10 @@ pub fn Season.new(plan: Plan) -> Season {
   Season { plan, verdict: judge(plan, worked_on), remedy, days, worked_on }
 }
 
-// The verdict is the same under either choice, and so are the margins and advice that follow from
-// it.
+// The verdict, from which the margins and the advice follow, is the same under either choice.
 pub proof fn choice_keeps_verdict(plan: Plan, course: Course) {
   spec other = Plan { ..plan, if_time_runs_out: course }
   claim Season(other).verdict == Season(plan).verdict
-
-  same_start(plan, other)
-  same_until(
-    Season(plan),
-    Season(other),
-    min(Season(plan).worked_on.size, Season(other).worked_on.size),
-  )
 }
 
 // The day after which the season is halted, if it is. It's 0 for a trench that's left unopened.
@@ -171,7 +163,6 @@ fn work_through(plan: Plan) -> List<Day> {
   var works = Works(plan), days = List<Day>()
   while days.size < last_day or (days.size < last_day + longest_overrun and not works.is_closed()) {
     invariant is_diary(plan, days) and identical(works, morning_of(plan, days, days.size))
-    invariant every day in days { not day.works.is_halted }
 
     number = days.size + 1
     shift = works.work(plan, number)

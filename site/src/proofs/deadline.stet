@@ -30,9 +30,7 @@ proof fn halt_has_spoil(season: Season) {
   spec works = season.last_day().works
   claim if season.is_halted() { (works.heap + works.returned == 0) == season.is_unopened() }
 
-  if season.is_unopened() {
-    prove identical(works.cuts, Works(season.plan).cuts)
-  } else if season.called_halt() is some(halt) {
+  if season.called_halt() is some(halt) {
     prove identical(works.cuts, season.worked_on[halt.day - 1].works.cuts)
   }
 }

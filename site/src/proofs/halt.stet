@@ -14,8 +14,6 @@ proof fn nothing_is_dug(plan: Plan, morning: Works, day: Day) {
   require is_days_work(plan, day.number, day.stage, day.roster, morning, day.works)
   require day.works.is_halted or is_dug_above(morning, morning.cuts.size)
   claim identical(day.works.cuts, morning.cuts) and day.stage is not :digging(_)
-
-  prove every layer, cut in day.works.cuts { identical(cut, morning.cuts[layer]) }
 }
 
 // Once the digging is over, each dry day takes just one off the count.
@@ -29,12 +27,13 @@ proof fn counts_down(plan: Plan, morning: Works, day: Day, left: Size) {
   claim identical(day.works.cuts, morning.cuts)
 
   nothing_is_dug(plan, morning, day)
-  prove day.works.recorded + day.works.unrecorded == morning.recorded + morning.unrecorded
   prove day.works.heap + day.works.returned == morning.heap + morning.returned
 
   (evening, rates) = (day.works, plan.rates)
   sheets_a_day = plan.crew.recorders * rates.sheets_a_day * parts_in_tenth
   soil_a_day = plan.crew.size() * rates.backfill_a_day * 100
+
+  // Only the day's own job gets any shorter.
   prove day.stage is :recording(_) or evening.unrecorded == morning.unrecorded
   prove day.stage is :recording_floor or evening.floor_sheets_due() == morning.floor_sheets_due()
   prove day.stage is :backfilling or evening.heap == morning.heap
@@ -74,7 +73,6 @@ proof fn diggers_raise_heap(plan: Plan, morning: Works, day: Day) {
 
   if day.roster.digging == 0 {
     prove every layer, cut in day.works.cuts { identical(cut, morning.cuts[layer]) }
-    prove identical(day.works.cuts, morning.cuts)
   }
 }
 

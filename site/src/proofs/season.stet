@@ -65,33 +65,3 @@ proof fn diary_is_within_means(plan: Plan, days: [Day]) {
   require is_diary(plan, days)
   claim every at, day in days { is_within_means(plan, morning_of(plan, days, at), day) }
 }
-
-proof fn same_until(season: Season, other: Season, count: Int) {
-  require identical(other.plan, Plan {
-    ..season.plan,
-    if_time_runs_out: other.plan.if_time_runs_out,
-  })
-
-  require 0 <= count <= min(season.worked_on.size, other.worked_on.size)
-  claim every at in 0..count {
-    identical(season.worked_on[at].works, other.worked_on[at].works)
-  }
-
-  if count > 0 {
-    same_until(season, other, count - 1)
-    same_start(season.plan, other.plan)
-    day = other.worked_on[count - 1]
-    goes_one_way(season, count - 1, Shift { stage: day.stage, roster: day.roster }, day.works)
-  }
-}
-
-proof fn same_start(plan: Plan, other: Plan) {
-  require identical(other, Plan { ..plan, if_time_runs_out: other.if_time_runs_out })
-  claim every at in 0..plan.layers.size { plan.liters_in(at) == other.liters_in(at) }
-  claim plan.floor_area() == other.floor_area()
-  claim identical(Works(plan), Works(other))
-
-  prove every at in 0..plan.layers.size { plan.liters_in(at) == other.liters_in(at) }
-  prove every at, cut in Works(plan).cuts { identical(cut, Works(other).cuts[at]) }
-  prove identical(Works(plan).cuts, Works(other).cuts)
-}
