@@ -8,6 +8,13 @@ experimental, and it has only been tried in Chromium.
     stet prove && stet test
     stet release        # writes the site to site/dist
 
+## A question for the owner
+
+**With "Call a halt", should the sentence under the verdict say that it's about working on?** It's
+kept as part of the verdict, by rule 15. So 9 × 6 m still says that the floor is reached, above a
+section in which it isn't, and a crew with no recorders can be told that the trench can never be
+closed just before the halt that closes it.
+
 ## The owner's rules
 
 1. **The key says how much thinner each layer could be,** beside how much thicker. For that layer
@@ -58,6 +65,8 @@ experimental, and it has only been tried in Chromium.
 
 - Set the opening, the crew, its split and the rainy weeks. The headline says whether the plan fits,
   beside the last day on which backfilling can start.
+- If the trench would be left open, the headline says when to halt. Set **If time runs out** to
+  "Call a halt" to see that season.
 - **Plate I** is the section. Touch a layer to light up its days in the charts, or drag a ◇ to change
   its thickness. The key says how much thinner or thicker each layer could be.
 - **Plate II** charts depth, spoil, unwashed trays and jobs. Pick a day or press play, and the
@@ -69,24 +78,33 @@ experimental, and it has only been tried in Chromium.
 
 ## The rules that it keeps
 
-Proved, for every plan and for every day of the season that the page shows:
+Proved, for every plan and for every day of the season that the page shows, halted or not:
 
 - **Soil dug equals soil on the heap plus soil returned,** allowing for each layer's loosening, on
   every evening. Trays and record sheets balance in the same way. (works.stet)
 - **Nobody works two jobs at once.** The people on each job and the idle add up to the crew, and from
   one evening to the next, no job gets more done than its people can do. (season.stet)
-- **A plan fits just when** there's room at the floor, and all the digging, recording and
-  backfilling is over by the last evening. The days spare or over are counted to the first evening
-  on which that's so. (season.stet)
+- **A plan fits just when** there's room at the floor, and a crew that works on has all the digging,
+  recording and backfilling over by the last evening. The days spare or over are counted to the first
+  evening on which that's so. The verdict is the same under either choice. (season.stet)
+- **After a halt, all that was dug is recorded before any backfilling, and the whole heap is back by
+  the last evening. Halting after any later day of digging would miss that evening.** The halt is on
+  a day when its layer is dug, and leaves the floor buried. Its closing day is the first on which the
+  trench is closed. (halt.stet, works.stet, season.stet)
+- A halt is needed just when working on wouldn't finish and close the trench in time, and the trench
+  is left unopened just when no day of digging will do. The days up to a halt are unchanged, nothing
+  is dug after it, and a season that needs none or works on is unchanged. (halt.stet, season.stet)
 - **The last day to start backfilling** is the latest that leaves the whole crew enough dry days to
-  put all the spoil back, and there's none only if no day does. The dry days that it's said to take
-  are enough, and one fewer is too few. A plan with room at the floor fits just when its backfilling
+  put all the spoil back, and there's none only if no day does, or the trench is left unopened.
+  After a halt, the spoil is just what was dug. The dry days that it's said to take are enough, and
+  one fewer is too few. A plan with room at the floor fits just when, with no halt, its backfilling
   starts by that day. (season.stet)
 - Each day is worked once, in order, with that day's weather and the plan's split and rates. Each job
   gets as much done as its people can do, unless the work runs out, and nobody is kept on a job at
   which nothing gets done. (season.stet, day_rules.stet)
 - No layer is begun until those above it are dug and recorded, and the floor is recorded last.
-  Backfill never buries anything that's still to be dug or recorded. (works.stet, day_rules.stet)
+  Backfill never buries anything that was dug or bared and is still to be recorded, and only after a
+  halt does it bury soil that's still in the ground. (works.stet, day_rules.stet)
 - The sides move in by a step for each wall's height, and the trench never widens. Each layer's
   volume is within a liter of the sum of its one-centimeter slices, and the roundings don't pile up.
   The floor has the area of the lowest slice. (trench.stet, plan.stet)
@@ -98,9 +116,10 @@ Proved, for every plan and for every day of the season that the page shows:
   warning.** A warning is within the margin, and has the floor at that centimeter, which is smaller
   than the plan's. (margins.stet)
 - Plate III's survey has every opening in whole meters, each with the floor and the outcome that the
-  headline would give it. Of the openings that it's handed, the advice picks one that fits and has
-  the most floor, if any fits. (openings.stet)
-- Working out a season, its deadline, a margin or the survey always ends, and never panics.
+  headline would give it, and a late one with any halt that its season would call. Of the openings
+  that it's handed, the advice picks one that fits and has the most floor, if any fits.
+  (openings.stet)
+- Working out a season, its halt, its deadline, a margin or the survey always ends, and never panics.
 
 ### Where the proofs stop
 
@@ -115,6 +134,9 @@ Only tested:
 
 - Turning a working day into a date, and that includes the deadline's, and naming the weekdays.
 - The depth on each evening, the day on which the floor is bare, and picking out a layer's days.
+- A halt's depth, whether that's the foot of its layer, and that a halted season starts backfilling
+  by its deadline.
+- Handing a halt that's called to the charts and Plate III, and telling when a crew can't finish.
 - The floor's length and width, and the depth at which the headline says that the sides close in.
 - Who joins or leaves which job when the crew's size changes.
 - Handing the plan on the desk to the model, the whole survey to the advice, and the advised opening
@@ -137,6 +159,9 @@ The tints have only been judged by eye.
   size of crew brings its split back.
 - Everyone backfills, and the whole heap goes back.
 - A late plan is followed for up to 30 more working days.
+- A halted season's section still has the planned trench as a broken line, and calls the floor "not
+  reached". A pinned plan's outline stops at its own halt.
+- The comparison has a column for the halt while either of its seasons is halted.
 - A thicker layer pushes those under it into narrower steps, which can save time, and can shrink the
   floor. So a margin may end because the sides meet, and the key says which limit it met.
 - The model's limits are 20 × 12 m, ten layers of 5 cm to 3 m, 24 people and 12 weeks.
@@ -148,7 +173,7 @@ The tints have only been judged by eye.
 ## The code
 
 It's all in site/src. The rules have no vars or views, and read best in this order: trench, calendar,
-crew, plan, works, day_rules, season, margins and openings. The season's lemmas are in
+crew, plan, works, day_rules, season, halt, margins and openings. The lemmas are in
 site/src/proofs. The state is in desk, which has the plans, and in attention, which has the day and
 the layer being looked at. app.stet lays out the views.
 
