@@ -8,13 +8,6 @@ experimental, and it has only been tried in Chromium.
     stet prove && stet test
     stet release        # writes the site to site/dist
 
-## A question for the owner
-
-**With "Call a halt", should the sentence under the verdict say that it's about working on?** It's
-kept as part of the verdict, by rule 15. So 9 × 6 m still says that the floor is reached, above a
-section in which it isn't, and a crew with no recorders can be told that the trench can never be
-closed just before the halt that closes it.
-
 ## The owner's rules
 
 1. **The key says how much thinner each layer could be,** beside how much thicker. For that layer
@@ -60,6 +53,20 @@ closed just before the halt that closes it.
     everyone idle and no backfill date.
 15. **A halt never makes a plan fit.** The verdict, its days over, the margins and Plate III's advice
     are the same under either choice, and so is any season that needs no halt.
+16. **A hired machine comes for one day, the season's last dry one,** with its own driver. It puts
+    back up to its rate, on top of the crew's work, which counts first, and nothing on any other day.
+    The crew backfills without waiting for it. On a day when it puts soil back, Plate II's caption
+    says how much.
+17. **The machine's rate is an assumption,** in whole m³ of spoil from 0 to 500. The first plan and
+    old saves have 0, which means no machine.
+18. **The backfill deadline and its dry days allow for the machine,** and so do the verdict, the halt,
+    the margins and Plate III. The deadline is the latest start that gets the whole heap back by the
+    last evening. A heap always takes at least one day. With a machine, the note on those days ends
+    "with the machine".
+19. **A late plan's sentence on how the season ends begins "If the crew works on,"** under either
+    choice. A crew with no diggers is told "Nobody is digging." instead, and one with sheets due and
+    no recorders "Nobody is recording, so the trench can't be finished."
+20. **Each figure and each date stays on one line,** in the headline and in the comparison.
 
 ## Using it
 
