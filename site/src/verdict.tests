@@ -73,3 +73,30 @@ test "a trench that's left unopened has no backfill date and no finds" {
   tab.type("Diggers", each("0", "8"))
   expect backfill_and_trays(tab) == ["No date", "nothing is dug", "0 trays", "of 0 found"]
 }
+
+fn reason(tab: BrowserTab) -> Text { tab.texts(css(".verdict p"))[0] }
+
+test "under either choice, a late plan is told how its season ends if the crew works on" {
+  tab = open_trench(900, 600)
+  tab.type("If time runs out", each("Work on", "Call a halt"))
+  expect reason(tab)
+    == "If the crew works on, the floor is reached and recorded, but 75.1 m³ is still on the heap on the last evening."
+  tab.click("Rain in week 6")
+  expect reason(tab)
+    == "If the crew works on, the floor is reached, but the season ends before the recording does."
+  tab.type("Length", "800")
+  tab.type("Weeks", "1")
+  expect reason(tab)
+    == "If the crew works on, it is still 1.80 m above the floor on the last evening."
+}
+
+test "working on isn't spoken of with no recorders, no diggers or no room" {
+  tab = open_tab("/")
+  tab.type("If time runs out", each("Work on", "Call a halt"))
+  tab.type("Diggers", "8")
+  expect reason(tab) == "Nobody is recording, so the trench can't be finished."
+  tab.type("Diggers", "0")
+  expect reason(tab) == "Nobody is digging."
+  tab.type("Width", "400")
+  expect reason(tab).starts_with("The steps leave no room to dig below 2.40 m")
+}

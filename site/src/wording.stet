@@ -40,20 +40,20 @@ fn what_is_unfinished(season: Season) -> Text {
   last = season.worked_on[season.plan.calendar.last_day() - 1]
   is_recorded = last.works.unrecorded + last.works.floor_unrecorded == 0
   if season.plan.crew.recorders == 0 and not is_recorded {
-    return "Nobody is recording, so the trench can never be closed."
+    return "Nobody is recording, so the trench can't be finished."
   }
 
   short = season.plan.floor_depth() - season.depth_dug(last)
-  if short > 0 {
-    return "On the last evening, the crew is still {figures.meters(short)} above the floor."
+  ending = if short > 0 {
+    "it is still {figures.meters(short)} above the floor on the last evening"
+  } else if not is_recorded {
+    "the floor is reached, but the season ends before the recording does"
+  } else {
+    left = figures.loose_volume(last.works.heap)
+    "the floor is reached and recorded, but {left} is still on the heap on the last evening"
   }
 
-  if not is_recorded {
-    return "The floor is reached, but the season ends before the recording does."
-  }
-
-  left = figures.loose_volume(last.works.heap)
-  "The floor is reached and recorded, but {left} is still on the heap on the last evening."
+  "If the crew works on, {ending}."
 }
 
 // As in "at 1.91 m, in the Burnt daub".

@@ -14,5 +14,5 @@ test "a plan that's late by a bucketful doesn't have an empty heap" {
   var pit = small_pit()
   pit.rates.backfill_a_day = 199
   expect reason(Season(pit))
-    == "The floor is reached and recorded, but 0.1 m³ is still on the heap on the last evening."
+    == "If the crew works on, the floor is reached and recorded, but 0.1 m³ is still on the heap on the last evening."
 }
