@@ -70,6 +70,24 @@ pub spec fn dry_days_from(calendar: Calendar, day: Int) -> Int {
   dry_days_from(calendar, day + 1) + (if rains_on(calendar, day) { 0 } else { 1 })
 }
 
+pub spec fn is_last_dry(calendar: Calendar, day: Int) -> Bool {
+  1 <= day <= calendar.last_day()
+    and not rains_on(calendar, day)
+    and dry_days_from(calendar, day + 1) == 0
+}
+
+pub fn Calendar.is_last_dry_day(self, day: Int) -> Bool {
+  require day >= 1
+  claim result == is_last_dry(self, day)
+
+  if day > @last_day() or @is_wet(day) { return false }
+  for later in day + 1..@last_day() + 1 {
+    if not @is_wet(later) { return false }
+  }
+
+  true
+}
+
 // The last day on which a job that takes `dry_days` can start, or none if day 1 is too late.
 pub fn Calendar.last_start(self, dry_days: Int) -> Int? {
   require dry_days >= 1

@@ -36,6 +36,18 @@ test "the last start is counted back over dry days" {
   expect summer.last_start(13) is none
 }
 
+test "a season has one last dry day, unless it's all rained off" {
+  (rainy_weeks, days_lost_to_rain, found) = each<(List<Week>, DaysInWeek, List<Int>)>(
+    ([3], 4, [15]),
+    ([3, 4], 5, [10]),
+    ([2], 5, [15]),
+    ([3, 2, 3], 7, [5]),
+    ([1, 2, 3], 5, []),
+  )
+  calendar = Calendar { ..summer, rainy_weeks, days_lost_to_rain }
+  expect List.filled_by(25, i => i + 1).filter(day => calendar.is_last_dry_day(day)) == found
+}
+
 test "rain can be turned on and off" {
   var changed = copy summer
   changed.toggle_rain(1)

@@ -1,6 +1,6 @@
 // What one day's work has to be, from the morning's state to the evening's. These are only for
 // claims, and call none of the code that they judge.
-import ./calendar { rains_on }
+import ./calendar { is_last_dry, rains_on }
 import ./crew { Roster, Stage, follows_split }
 import ./plan { Plan }
 import ./works { Works }
@@ -18,7 +18,7 @@ pub spec fn is_days_work(
     and has_work_for_each_job(roster, morning, evening)
     and is_days_digging(stage, roster, morning, evening)
     and is_days_recording(plan, stage, roster, morning, evening)
-    and is_days_backfilling(plan, roster, morning, evening)
+    and is_days_backfilling(plan, day, stage, roster, morning, evening)
     and is_days_washing(plan, roster, morning, evening)
 }
 
@@ -96,8 +96,18 @@ spec fn is_days_recording(
     and evening.recorded == min(morning.recorded + on_layers, evening.recorded + evening.unrecorded)
 }
 
-spec fn is_days_backfilling(plan: Plan, roster: Roster, morning: Works, evening: Works) -> Bool {
-  most = roster.backfilling * plan.rates.backfill_a_day * 100
+// The machine only works if the trench is ready for it. A cubic meter is 100,000 centiliters.
+spec fn is_days_backfilling(
+  plan: Plan,
+  day: Int,
+  stage: Stage,
+  roster: Roster,
+  morning: Works,
+  evening: Works,
+) -> Bool {
+  has_machine = stage is :backfilling and is_last_dry(plan.calendar, day)
+  by_machine = if has_machine { plan.rates.machine_backfill * 100_000 } else { 0 }
+  most = roster.backfilling * plan.rates.backfill_a_day * 100 + by_machine
   evening.returned == morning.returned + min(most, morning.heap)
 }
 

@@ -3,7 +3,7 @@ import ./calendar { dry_days_from, rains_on }
 import ./day_rules { is_days_work, is_dug_above }
 import ./plan { Plan }
 import ./season { Day, is_diary, is_worked_on, morning_of }
-import ./works { Works, follows_plan, parts_in_tenth }
+import ./works { Works, days_to_backfill, follows_plan, parts_in_tenth }
 
 part proofs/halt
 
@@ -78,14 +78,12 @@ pub fn find_remedy(plan: Plan, days: [Day]) -> Remedy {
   :leave_unopened
 }
 
-// Whether that many dry days are enough for the sheets that are due, and then for the heap.
+// Whether the season's last `dry_days` are enough for the sheets that are due, and then the heap.
 fn can_close_in(plan: Plan, works: Works, dry_days: Int) -> Bool {
   sheets_a_day = plan.crew.recorders * plan.rates.sheets_a_day * parts_in_tenth
-  soil_a_day = plan.crew.size() * plan.rates.backfill_a_day * 100
   days_for(works.unrecorded, sheets_a_day) is some(on_layer)
     and days_for(works.floor_sheets_due(), sheets_a_day) is some(on_floor)
-    and days_for(works.heap, soil_a_day) is some(on_heap)
-    and on_layer + on_floor + on_heap <= dry_days
+    and on_layer + on_floor + days_to_backfill(plan, works.heap) <= dry_days
 }
 
 // The whole days that a job takes, or none if there's work and nobody to do it.

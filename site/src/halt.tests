@@ -18,6 +18,15 @@ test "the small pit's halts are as they were worked out by hand" {
   expect Season(pit).remedy == remedy
 }
 
+// Two days give 2.5 m³ of spoil, and the crew puts back 2.4 m³ a day.
+test "a machine puts the halt off, but the heap still needs a day of its own" {
+  var pit = small_pit()
+  (pit.calendar.weeks, pit.calendar.days_a_week, pit.rates.machine_backfill) = (1, 3, each(1, 500))
+  expect Season(pit).remedy == :halt(Halt { day: 2, depth: 50, layer: 0 })
+  pit.calendar.days_a_week = 1
+  expect Season(pit).remedy == :leave_unopened
+}
+
 test "a trench isn't opened with no diggers, no recorder for its first sheet, or no dry day" {
   (diggers, recorders, rain) = each((0, 1, false), (2, 0, false), (2, 1, true))
   var pit = small_pit()
@@ -68,7 +77,18 @@ fn check_halt(plan: Plan) {
       expect halted.backfill_start() is some(start)
         and halted.last_backfill_start() is some(latest)
         and halt.day < start <= latest
-      expect halted.days.count(day => day.stage == :backfilling) == halted.backfill_days()
+
+      // A crew that starts early doesn't wait for the machine, and so may spend more days on it.
+      backfilling = halted.days.filter(day => day.stage == :backfilling)
+      dry_days_left =
+        halted.days[backfilling[0].number - 1..].count(day => not plan.calendar.is_wet(day.number))
+      a_day = plan.crew.size() * plan.rates.backfill_a_day * 100
+      expect backfilling.size
+        == min(halted.last_day().works.returned.ceil_div(a_day), dry_days_left)
+      if plan.rates.machine_backfill == 0
+          or halted.backfill_start() == halted.last_backfill_start() {
+        expect backfilling.size == halted.backfill_days()
+      }
     }
     :leave_unopened => {
       expect try_every_halt(plan) is none and halted.last_backfill_start() is none

@@ -14,6 +14,7 @@ pub type LitersADay = Int where 50 <= it <= 50_000
 pub type Tenths = Int where 0 <= it <= 500
 pub type TenthsADay = Int where 1 <= it <= 500
 pub type Percent = Int where 0 <= it <= 100
+pub type CubicMeters = Int where 0 <= it <= 500
 
 // A layer's soil only decides how it's drawn.
 pub table Soil | label: Str {
@@ -42,12 +43,14 @@ pub data Layer {
 }
 
 // The daily rates are for one person. `floor_sheets` is for each square meter of the floor.
+// `machine_backfill` is the spoil that a hired machine can put back in its one day, or 0 for none.
 pub data Rates {
   sheets_a_day: TenthsADay,
   floor_sheets: Tenths,
   trays_a_day: TenthsADay,
   washing_places: Hands,
   backfill_a_day: LitersADay,
+  machine_backfill: CubicMeters = 0,
 }
 
 // From the top down. The earliest floor lies under the last one.

@@ -58,6 +58,7 @@ pub data Variation {
   recorders: Few,
   weeks: Few,
   rain: List<Week>,
+  machine: Few?,
 }
 
 pub fn Variation.plan(self) -> Plan {
@@ -67,5 +68,6 @@ pub fn Variation.plan(self) -> Plan {
   varied.crew = Crew { diggers: 3 + @diggers, recorders: 1 + @recorders, washers: 1 }
   varied.calendar.weeks = 4 + @weeks
   varied.calendar.rainy_weeks = @rain
+  if @machine is some(size) { varied.rates.machine_backfill = 10 + 20 * size }
   varied
 }

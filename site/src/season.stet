@@ -1,10 +1,10 @@
 // A whole season, day by day, and whether the plan fits in it.
-import ./calendar { dry_days_from, rains_on }
+import ./calendar { dry_days_from, is_last_dry, rains_on }
 import ./crew { Roster, Stage }
 import ./day_rules { is_days_work }
 import ./halt { Halt, Remedy, find_remedy, halted_days, is_filled_in, is_remedy }
 import ./plan { Course, Plan }
-import ./works { Shift, Works, follows_plan }
+import ./works { Shift, Works, days_to_backfill, follows_plan }
 
 part proofs/deadline
 part proofs/season
@@ -31,7 +31,8 @@ pub type Season {
   // Every day is there once, in order, and is one day's work on what the day before it left.
   claim @days.size >= @plan.calendar.last_day() and is_diary(@plan, @days)
   claim is_worked_on(@plan, @worked_on)
-  // Nobody works two jobs at once, and no job gets more done in a day than its people can do.
+  // Nobody works two jobs at once, and no job gets more done in a day than its people can do. The
+  // machine adds no more than its rate, and only on the last dry day.
   claim every day in @days { has_one_job_each(@plan, day.roster) }
   claim every at, day in @days { is_within_means(@plan, morning_of(@plan, @days, at), day) }
   // A plan fits just when the digging, the recording and the backfilling are all over in time.
@@ -79,9 +80,11 @@ spec fn has_one_job_each(plan: Plan, roster: Roster) -> Bool {
 spec fn is_within_means(plan: Plan, morning: Works, day: Day) -> Bool {
   (evening, roster, rates) = (day.works, day.roster, plan.rates)
   sheets = evening.recorded - morning.recorded + morning.floor_unrecorded - evening.floor_unrecorded
+  machine = if is_last_dry(plan.calendar, day.number) { rates.machine_backfill } else { 0 }
   sheets <= roster.recording * rates.sheets_a_day * 1000
     and evening.washed - morning.washed <= roster.washing * rates.trays_a_day * 1000
-    and evening.returned - morning.returned <= roster.backfilling * rates.backfill_a_day * 100
+    and evening.returned - morning.returned
+      <= roster.backfilling * rates.backfill_a_day * 100 + machine * 100_000
     and evening.cuts.size == morning.cuts.size == plan.layers.size
     and every at, layer in plan.layers {
       diggers = if day.stage == :digging(at) { roster.digging } else { 0 }
@@ -247,10 +250,11 @@ spec fn spoil_in(season: Season) -> Int {
   season.last_day().works.cuts.sum(cut => cut.dug * (100 + cut.loosening))
 }
 
-// What the whole crew can put back in that many dry days.
+// What the whole crew and the machine can put back in the season's last `dry_days`.
 spec fn backfill_in(plan: Plan, dry_days: Int) -> Int {
   everyone = plan.crew.diggers + plan.crew.recorders + plan.crew.washers
-  dry_days * (everyone * plan.rates.backfill_a_day * 100)
+  by_machine = if dry_days >= 1 { plan.rates.machine_backfill * 100_000 } else { 0 }
+  dry_days * (everyone * plan.rates.backfill_a_day * 100) + by_machine
 }
 
 pub fn Season.backfill_days(self) -> Int {
@@ -263,7 +267,7 @@ pub fn Season.backfill_days(self) -> Int {
   proof halt_has_spoil(self)
   works = @last_day().works
   spoil = if @is_halted() { works.heap + works.returned } else { works.full_heap() }
-  spoil.ceil_div(@plan.crew.size() * @plan.rates.backfill_a_day * 100)
+  days_to_backfill(@plan, spoil)
 }
 
 // The last day on which backfilling can start. There's none if it would take more than the season,

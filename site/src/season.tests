@@ -91,8 +91,35 @@ test "a liter a day decides whether backfilling needs another day" {
   expect season.verdict == verdict
 }
 
+fn liters_returned(season: Season) -> List<Int> { season.days.map(day => day.works.returned / 100) }
+
+// At 400 liters a day, the crew has half of the heap back by the last evening.
+test "the machine adds to the last dry day's backfill, and to no day before or after it" {
+  (machine, returned, days, latest, verdict) = each<(Int, List<Int>, Int, Int, Verdict)>(
+    (1, [0, 400, 800, 1200, 1600, 3000, 3400, 3800, 4000], 8, 3, :late(3)),
+    (2, [0, 400, 800, 1200, 1600, 4000], 5, 6, :fits(0)),
+    (4, [0, 400, 800, 1200, 1600, 4000], 1, 10, :fits(0)),
+    (500, [0, 400, 800, 1200, 1600, 4000], 1, 10, :fits(0)),
+  )
+  var pit = small_pit()
+  (pit.rates.backfill_a_day, pit.rates.machine_backfill) = (100, machine)
+  season = Season(pit)
+  expect liters_returned(season)[4..] == returned and season.verdict == verdict
+  expect season.backfill_days() == days and season.last_backfill_start() == latest
+}
+
+// The floor's last sheet is written on day 5.
+test "a machine that comes while there's digging or recording to do buries nothing" {
+  var pit = small_pit()
+  (pit.calendar.weeks, pit.calendar.days_a_week) = (1, each(1, 2, 3, 4, 5))
+  by_hand = Season(pit)
+  pit.rates.machine_backfill = 500
+  expect Season(pit).days == by_hand.days
+}
+
 test "a season that's rained off altogether has no day to start backfilling" {
   var pit = small_pit()
+  pit.rates.machine_backfill = each(0, 500)
   pit.calendar.rainy_weeks = [2, 12, 1, 2]
   pit.calendar.days_lost_to_rain = 7
   season = Season(pit)

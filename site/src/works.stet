@@ -2,12 +2,14 @@
 //
 // Soil in the ground is in liters, and loosened soil in centiliters. Trays and record sheets are
 // counted in parts. With those units a day's work is never rounded.
+import ./calendar { is_last_dry }
 import ./crew { Crew, Roster, Stage }
 import ./day_rules { is_days_work, is_dug_above }
 import ./plan { LitersADay, Percent, Plan, Rates, Tenths, most_layers }
 
 pub const parts_in_one = 10_000
 pub const parts_in_tenth = parts_in_one / 10
+const centiliters_in_cubic_meter = 100_000
 
 // What the largest trench holds, at 20 × 12 × 30 m.
 const most_liters = 7_200_000
@@ -149,11 +151,14 @@ pub fn Works.work(edit self, plan: Plan, day: Int) -> Shift {
     == plan.crew.size()
   claim if follows_plan(old self, plan) { follows_plan(self, plan) }
 
-  // No job gets more done than the people who are on it that day can do.
+  // No job gets more done than the people who are on it that day can do, with the machine on its
+  // day.
   claim @washed - old @washed <= result.roster.washing * plan.rates.trays_a_day * parts_in_tenth
   claim @recorded - old @recorded + old @floor_unrecorded - @floor_unrecorded
     <= result.roster.recording * plan.rates.sheets_a_day * parts_in_tenth
-  claim @returned - old @returned <= result.roster.backfilling * plan.rates.backfill_a_day * 100
+  spec machine = if is_last_dry(plan.calendar, day) { plan.rates.machine_backfill } else { 0 }
+  claim @returned - old @returned
+    <= result.roster.backfilling * plan.rates.backfill_a_day * 100 + machine * 100_000
   claim @cuts.size == old @cuts.size and every at, before in old @cuts {
     most = if result.stage == :digging(at) { result.roster.digging * before.pace } else { 0 }
     @cuts[at].liters == before.liters and 0 <= @cuts[at].dug - before.dug <= most
@@ -175,7 +180,9 @@ pub fn Works.work(edit self, plan: Plan, day: Int) -> Shift {
     :recording(_) => @record(sheets)
     :recording_floor => @floor_unrecorded -= min(sheets, @floor_unrecorded)
     :backfilling => {
-      soil = min(roster.backfilling * rates.backfill_a_day * 100, @heap)
+      machine = if plan.calendar.is_last_dry_day(day) { rates.machine_backfill } else { 0 }
+      by_hand = roster.backfilling * rates.backfill_a_day * 100
+      soil = min(by_hand + machine * centiliters_in_cubic_meter, @heap)
       @heap -= soil
       @returned += soil
     }
@@ -183,6 +190,18 @@ pub fn Works.work(edit self, plan: Plan, day: Int) -> Shift {
   }
 
   Shift { stage, roster }
+}
+
+// The dry days that a heap takes if they're the season's last, so that any machine comes on one.
+pub fn days_to_backfill(plan: Plan, heap: Size) -> Size {
+  if heap == 0 { return 0 }
+
+  by_hand = heap - plan.rates.machine_backfill * centiliters_in_cubic_meter
+  if by_hand <= 0 {
+    1
+  } else {
+    by_hand.ceil_div(plan.crew.size() * plan.rates.backfill_a_day * 100)
+  }
 }
 
 fn Works.will_have_sheets(self, stage: Stage, crew: Crew) -> Bool {
