@@ -54,6 +54,10 @@ test "the assumptions explain the halt" {
   expect open_tab("/").has_text(css("main"), "A halt never makes a plan fit")
 }
 
+test "the assumptions explain the machine" {
+  expect open_tab("/").has_text(css("main"), "A hired machine comes for one day")
+}
+
 test "a season that needs no halt is the same under both choices, and none is spoken of" {
   tab = open_trench(800, each(600, 400))
   parts = ":is(.verdict, .drawing, .layer-key, .charts)"

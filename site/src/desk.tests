@@ -28,6 +28,19 @@ test "a save from before there were halts works on, and the choice is saved and 
   expect tab.value("If time runs out") == "call_halt"
 }
 
+test "a save from before there were machines has none, in either plan" {
+  wider = first_plan().with_opening(900, 600)
+  older =
+    json.encode(Board { plan: wider, pinned: first_plan() }).replace(`,"machine_backfill":0`, "")
+  expect not older.contains("machine")
+  tab = open_tab("/")
+  tab.store(:local, "board", older)
+  tab.reload()
+  expect tab.value("Length") == "900" and tab.value("A hired machine backfills") == "0"
+  tab.click("Swap plans")
+  expect tab.value("Length") == "800" and tab.value("A hired machine backfills") == "0"
+}
+
 test "each change can be undone and redone, even starting over" {
   tab = open_tab("/")
   tab.type("Diggers", "5")

@@ -5,6 +5,7 @@ import ./figures
 pub table Measure | per_unit: Int | low: Int | high: Int | step: Int {
   thickness       | 1             | 5        | 300       | 1
   soil_a_day      | 1000          | 50       | 50_000    | 10
+  cubic_meters    | 1             | 0        | 500       | 1
   tenths          | 10            | 0        | 500       | 1
   tenths_a_day    | 10            | 1        | 500       | 1
   percent         | 1             | 0        | 100       | 1

@@ -27,6 +27,14 @@ pub view Method() {
       "as soon as the recording is over. The whole heap goes back, and is tamped down."
     </li>
     <li>
+      <b>"A hired machine "</b>
+      "comes for one day, the season's last dry one, with its own driver. It can put back up to its "
+      "rate, on top of the crew's work, which counts first. The crew backfills without waiting for "
+      "it, and it does nothing if there's still digging or recording to do that morning. The "
+      "backfill deadline and any halt count on it, but a heap always takes at least one day. A "
+      "rate of 0 means no machine."
+    </li>
+    <li>
       <b>"A halt "</b>
       "is needed if the trench wouldn't be finished and closed by the last evening. It's called "
       "after the latest whole day of digging that leaves time to record what was dug, and then to "

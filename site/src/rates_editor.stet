@@ -74,6 +74,13 @@ pub view RatesEditor() {
         amount={rates.backfill_a_day}
         on.enter={desk.revise(it => it.rates.backfill_a_day = value)}
       />
+      <Rate
+        label="A hired machine backfills"
+        unit="m³ of spoil, or 0 if none"
+        measure={:cubic_meters}
+        amount={rates.machine_backfill}
+        on.enter={desk.revise(it => it.rates.machine_backfill = value)}
+      />
     </fieldset>
     <fieldset>
       <legend>"The calendar"</legend>

@@ -1,4 +1,5 @@
 import test_tabs { BrowserTab, css, open_tab }
+import ./visits { hire_machine }
 
 with test_tabs
 
@@ -79,6 +80,34 @@ test "a comparison says when the two plans' assumptions differ" {
   expect tab.has_text(css(".comparison"), "assumptions differ")
 }
 
+const machine = "A hired machine backfills"
+
+test "a machine that the plan doesn't need still widens its margins and Plate III" {
+  tab = open_tab("/")
+  expect tab.value(machine) == "0" and tab.texts(css(".thicker"))[4].starts_with("+35 cm")
+  hire_machine(tab, "100")
+  expect tab.texts(css(".thicker"))[4].starts_with("+100 cm")
+  expect tab.count(css(".square.outcome-fits")) == 23
+  expect tab.texts(css(".advice b"))[0] == "10.0 m²"
+}
+
+test "the machine's rate is saved, compared, refused, rounded and undone like any other" {
+  tab = open_tab("/")
+  tab.click("Pin this plan")
+  hire_machine(tab, "100")
+  tab.reload()
+  expect tab.value(machine) == "100" and tab.has_text(css(".comparison"), "assumptions differ")
+  expect tab.texts(css(".comparison td:nth-child(6) > span")) == ["Fri 13 Aug", "Mon 9 Aug"]
+  hire_machine(tab, "501")
+  expect tab.has_text(css(".toast"), "{machine} needs a number from 0 to 500. It's still 100.")
+  expect tab.value(machine) == "100"
+  hire_machine(tab, "0.2")
+  expect tab.has_text(css(".toast"), "{machine}: your number was rounded to 1.")
+  expect tab.value(machine) == "1"
+  tab.click("Undo")
+  expect tab.value(machine) == "100"
+}
+
 // A field's range is written apart from its type's, and a number that only one allows would panic.
 test "every number field takes both ends of the range that it offers" {
   set_time_limit(120s)
@@ -88,7 +117,7 @@ test "every number field takes both ends of the range that it offers" {
     "Thickness of Topsoil", "Pace of Topsoil", "Finds of Topsoil", "Records of Topsoil",
     "Loosening of Topsoil", "Tallest wall", "Width of a step", "Least room to dig in",
     "One recorder finishes", "The floor needs", "One washer cleans", "Places at the wash tubs",
-    "One person backfills", "Working days", "Days lost",
+    "One person backfills", "A hired machine backfills", "Working days", "Days lost",
   ] {
     for end in ["min", "max"] {
       limit = tab.attribute(label, end) else panic("a number field has a range")

@@ -12,6 +12,8 @@ dt { font-size: 0.9rem; font-weight: 400; color: var(--faded-ink); }
 dd { margin: 0; font-size: 1.5rem; line-height: 1.25; }
 .deadline dd { color: var(--madder); }
 dl dd.note { font-size: 0.9rem; font-style: italic; color: var(--faded-ink); }
+/* On a line of its own, it doesn't squeeze the other figures. */
+.machine { display: block; }
 
 @media (width < 34rem) {
   h2 { font-size: 1.6rem; }

@@ -37,6 +37,9 @@ pub view Verdict(season: Season) {
             "nothing is dug"
           } else {
             "it takes {season.backfill_days().with_noun("dry day", "dry days")}"
+            if season.plan.rates.machine_backfill > 0 {
+              <span class="machine">" with the machine"</span>
+            }
           }
         </dd>
       </div>

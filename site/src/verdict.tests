@@ -1,5 +1,5 @@
 import test_tabs { BrowserTab, css, open_tab }
-import ./visits { open_halted, open_trench }
+import ./visits { hire_machine, open_halted, open_trench }
 
 with test_tabs
 
@@ -99,4 +99,40 @@ test "working on isn't spoken of with no recorders, no diggers or no room" {
   expect reason(tab) == "Nobody is digging."
   tab.type("Width", "400")
   expect reason(tab).starts_with("The steps leave no room to dig below 2.40 m")
+}
+
+test "a machine puts off the deadline of a crew that closes the trench without it" {
+  tab = open_tab("/")
+  hire_machine(tab, "100")
+  expect headline(tab) == ["Yes, with 2 days to spare."] and reason(tab).ends_with("by Wed 11 Aug.")
+  expect backfill_and_trays(tab)[..2] == ["Fri 13 Aug", "it takes 1 dry day with the machine"]
+  hire_machine(tab, "0")
+  expect backfill_and_trays(tab)[..2] == ["Mon 9 Aug", "it takes 5 dry days"]
+}
+
+test "a late plan fits just when the machine can put back all that the crew would leave" {
+  tab = open_trench(900, 600)
+  hire_machine(tab, "30")
+  expect headline(tab)[0] == "Not in time: 2 days over."
+  expect reason(tab).ends_with("but 45.1 m³ is still on the heap on the last evening.")
+  expect backfill_and_trays(tab)[..2] == ["Tue 10 Aug", "it takes 4 dry days with the machine"]
+  hire_machine(tab, "75")
+  expect headline(tab)[0] == "Not in time: 1 day over."
+  for rate in ["76", "100"] {
+    hire_machine(tab, rate)
+    expect headline(tab) == ["Yes, on the very last day."]
+    expect backfill_and_trays(tab)[..2] == ["Thu 12 Aug", "it takes 2 dry days with the machine"]
+  }
+}
+
+test "a machine lets the crew dig deeper before its halt" {
+  tab = open_halted(800, 600)
+  tab.type("One person backfills", "1")
+  tab.press("enter")
+  expect headline(tab)[1].starts_with("Call a halt on Tue 27 Jul, at 2.15 m,")
+  hire_machine(tab, "30")
+  expect headline(tab)[1]
+    == "Call a halt on Fri 30 Jul, at 2.37 m, in the Iron Age yard, and the trench is closed on Fri 13 Aug."
+  expect tab.attribute(css(".square.current"), "data-tip")
+    == "8 × 6 m: halt at 2.37 m, in the Iron Age yard"
 }

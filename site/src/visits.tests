@@ -12,3 +12,8 @@ pub fn open_halted(length: Int, width: Int) -> BrowserTab {
   tab.type("If time runs out", "Call a halt")
   tab
 }
+
+pub fn hire_machine(tab: BrowserTab, rate: Str) {
+  tab.type("A hired machine backfills", rate)
+  tab.press("enter")
+}
