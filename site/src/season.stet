@@ -326,6 +326,15 @@ pub fn Season.backfill_start(self) -> Int? {
   @days.first_where(day => day.stage == :backfilling)?.number
 }
 
+// The spoil that the machine puts back on a day, in centiliters. The crew's work counts first.
+pub fn Season.returned_by_machine(self, number: Int) -> Int {
+  require 1 <= number <= @days.size
+
+  day = @day(number)
+  before = if number == 1 { 0 } else { @day(number - 1).works.returned }
+  max(day.works.returned - before - day.roster.backfilling * @plan.rates.backfill_a_day * 100, 0)
+}
+
 // The days on which a layer is being dug or recorded.
 pub fn Season.days_of(self, layer: Size) -> List<Int> {
   @days.filter(day => day.stage.layer() == layer).map(day => day.number)

@@ -2,6 +2,7 @@
 import icons { Icon }
 import ./attention
 import ./calendar { Calendar }
+import ./figures
 import ./season { Day, Season }
 import ./wording
 
@@ -53,6 +54,7 @@ pub view Weeks(calendar: Calendar, span: Int) {
 
 pub view DayPicker(season: Season, day: Day, span: Int) {
   calendar = season.plan.calendar
+  by_machine = season.returned_by_machine(day.number)
 
   <div class="day-picker">
     <button
@@ -77,6 +79,7 @@ pub view DayPicker(season: Season, day: Day, span: Int) {
     <b>"Day {day.number}, {calendar.name_of(day.number)}"</b>
     if day.number > calendar.last_day() { " (past the end)" }
     ". {wording.days_work(season, day)}."
+    if by_machine > 0 { " The machine puts back {figures.loose_volume(by_machine)}." }
   </p>
   <p class="account hint">{wording.soil_account(day.works)}</p>
 }
