@@ -6,11 +6,11 @@ pub type FirstDay = Date where 1900 <= it.year <= 2200
 pub type Week = Int where 1 <= it <= 12
 pub type DaysInWeek = Int where 1 <= it <= 7
 
-const weekdays: List<Text> = [
+pub const weekdays: List<Text> = [
   "Monday", "Tuesday", "Wednesday", "Thursday", "Friday", "Saturday", "Sunday",
 ]
 
-const months: List<Text> = [
+pub const months: List<Text> = [
   "Jan", "Feb", "Mar", "Apr", "May", "Jun", "Jul", "Aug", "Sep", "Oct", "Nov", "Dec",
 ]
 

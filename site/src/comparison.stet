@@ -3,6 +3,7 @@ import fields
 import extra/data_table
 import ./desk
 import ./figures
+import ./phrases { Phrases }
 import ./season { Season }
 import ./wording
 
@@ -75,7 +76,7 @@ pub view Comparison(season: Season, pinned: Season) {
         if field != "plan" and @table.column_for(field) is some(column) {
           <i class="narrow-only">"{column.label}: "</i>
         }
-        <span>{@table.cell_text(summary, field)}</span>
+        <span><Phrases text={@table.cell_text(summary, field)}/></span>
       }
     </data_table.Table>
     <div class="row">

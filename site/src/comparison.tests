@@ -2,7 +2,7 @@ import json
 import test_tabs { BrowserTab, css, open_tab }
 import ./board { Board }
 import ./samples { small_pit }
-import ./visits { open_halted }
+import ./visits { hire_machine, open_halted }
 
 with test_tabs
 
@@ -10,7 +10,7 @@ const first =
   "8 × 6 m | 6 + 2 + 1 | 6, 1 rainy | 8.0 m² | Mon 9 Aug | 16 trays | Yes, with 2 days to spare."
 
 fn rows(tab: BrowserTab) -> List<Text> {
-  tab.texts(css(".comparison td span")).chunks(8).map(cells => cells.join(" | "))
+  tab.texts(css(".comparison td > span")).chunks(8).map(cells => cells.join(" | "))
 }
 
 test "a pinned plan stays as it was while the other changes" {
@@ -56,7 +56,7 @@ test "only the late plan's floor is said to need more time, whichever is pinned"
   tab.click("Pin this plan")
   tab.type("Length", "1100")
   tab.type("Width", "700")
-  floors = css(".comparison td:nth-child(5) span")
+  floors = css(".comparison td:nth-child(5) > span")
   expect tab.texts(floors) == ["would finish 21.0 m² with more time", "8.0 m²"]
   tab.click("Swap plans")
   expect tab.texts(floors) == ["8.0 m²", "would finish 21.0 m² with more time"]
@@ -95,11 +95,11 @@ test "more time isn't promised to a crew with no diggers, or with sheets and no 
   }
 
   expect tab.texts(css(".verdict :is(dt, dd)"))[..2] == [label, "4.0 m²"]
-  expect tab.texts(css(".comparison td:nth-child(5) span")) == [cell, "4.0 m²"]
+  expect tab.texts(css(".comparison td:nth-child(5) > span")) == [cell, "4.0 m²"]
 }
 
 fn halts_and_after(tab: BrowserTab) -> List<Text> {
-  tab.texts(css(".comparison td:nth-child(n + 6) span")).chunks(4).map(cells => cells.join(" | "))
+  tab.texts(css(".comparison td:nth-child(n + 6) > span")).chunks(4).map(cells => cells.join(" | "))
 }
 
 test "a pinned plan follows its own choice, which is saved, swapped and undone with it" {
@@ -146,4 +146,42 @@ test "a halt doesn't make anything scroll sideways" {
       expect not tab.overflows_horizontally(css("html, .choices, .verdict, .comparison div"))
     }
   }
+}
+
+// Each part's lettering has one size, so a figure on two lines would be the taller by far.
+fn check_nothing_is_split(tab: BrowserTab) {
+  for width in [390, 900, 1200, 1400] {
+    tab.resize(width, 800)
+    expect not tab.overflows_horizontally(css("html, .verdict, .verdict div, .comparison div"))
+    for (part, tallest) in [
+      (".verdict h2", 45.0),
+      (".verdict dd:not(.note)", 35.0),
+      (":is(.verdict p, .verdict .note, .comparison)", 25.0),
+    ] {
+      boxes = tab.bounding_boxes(css("{part} .unbroken"))
+      expect not boxes.is_empty() and boxes.all(box => box.height < tallest)
+    }
+  }
+}
+
+test "no figure or date is split in the headline or the comparison, with a machine or without" {
+  set_time_limit(120s)
+  tab = open_halted(1100, 700)
+  tab.click("Pin this plan")
+  tab.type("Length", "900")
+  tab.type("Width", "600")
+  expect tab.texts(css(".verdict p"))[0]
+    == "If the crew works on, the floor is reached and recorded, but 75.1 m³ is still on the heap on the last evening."
+  expect tab.texts(css(".verdict .unbroken")) == [
+    "3 days", "75.1 m³", "Thu 5 Aug,", "2.51 m,", "Fri 13 Aug.", "10.0 m²", "54.0 m²", "Mon 9 Aug",
+    "5 dry days", "54 trays",
+  ]
+  expect tab.texts(css(".comparison .unbroken")) == [
+    "9 × 6 m", "6 + 2 + 1", "10.0 m²", "Thu 5 Aug,", "2.51 m,", "Mon 9 Aug", "54 trays", "3 days",
+    "11 × 7 m", "6 + 2 + 1", "21.0 m²", "Tue 3 Aug,", "1.91 m,", "Fri 6 Aug", "104 trays",
+    "18 days",
+  ]
+  check_nothing_is_split(tab)
+  hire_machine(tab, "30")
+  check_nothing_is_split(tab)
 }

@@ -1,5 +1,6 @@
 // The answer to the page's question, and the three figures that go with it.
 import ./figures
+import ./phrases { Phrases }
 import ./season { Season }
 import ./wording
 
@@ -11,9 +12,9 @@ pub view Verdict(season: Season) {
 
   <section class="verdict" class.fits={season.verdict is :fits(_)} aria-label="Verdict">
     <div role="status">
-      <h2>{wording.answer(season.verdict)}</h2>
-      <p>{wording.reason(season)}</p>
-      if wording.remedy(season) is some(remedy) { <p class="remedy">{remedy}</p> }
+      <h2><Phrases text={wording.answer(season.verdict)}/></h2>
+      <p><Phrases text={wording.reason(season)}/></p>
+      if wording.remedy(season) is some(remedy) { <p class="remedy"><Phrases text={remedy}/></p> }
     </div>
     <dl>
       <div>
@@ -26,17 +27,17 @@ pub view Verdict(season: Season) {
             "Floor within reach"
           }
         </dt>
-        <dd>{figures.area(floor)}</dd>
-        <dd class="note">"of {figures.area(opening)} opened"</dd>
+        <dd><Phrases text={figures.area(floor)}/></dd>
+        <dd class="note"><Phrases text="of {figures.area(opening)} opened"/></dd>
       </div>
       <div class="deadline">
         <dt>"Start backfilling by"</dt>
-        <dd>{wording.backfill_deadline(season)}</dd>
+        <dd><Phrases text={wording.backfill_deadline(season)}/></dd>
         <dd class="note">
           if season.is_unopened() {
             "nothing is dug"
           } else {
-            "it takes {season.backfill_days().with_noun("dry day", "dry days")}"
+            <Phrases text="it takes {season.backfill_days().with_noun("dry day", "dry days")}"/>
             if season.plan.rates.machine_backfill > 0 {
               <span class="machine">" with the machine"</span>
             }
@@ -45,7 +46,7 @@ pub view Verdict(season: Season) {
       </div>
       <div>
         <dt>"Left unwashed"</dt>
-        <dd>{figures.trays(works.unwashed)}</dd>
+        <dd><Phrases text={figures.trays(works.unwashed)}/></dd>
         <dd class="note">"of {figures.whole_trays(works.unwashed + works.washed)} found"</dd>
       </div>
     </dl>
