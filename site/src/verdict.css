@@ -22,4 +22,5 @@ dl dd.note { font-size: 0.9rem; font-style: italic; color: var(--faded-ink); }
   dl > div:first-child { flex: 1; padding-inline-start: 0; border: 0; }
   dd { font-size: 1.15rem; }
   dt, dl dd.note { font-size: 0.8rem; }
+  dl:has(.machine) .note { min-height: 2.5em; }
 }

@@ -136,3 +136,11 @@ test "a machine lets the crew dig deeper before its halt" {
   expect tab.attribute(css(".square.current"), "data-tip")
     == "8 × 6 m: halt at 2.37 m, in the Iron Age yard"
 }
+
+test "on a phone, the machine's note leaves the three figures level" {
+  tab = open_trench(900, 600)
+  hire_machine(tab, "30")
+  tab.resize(390, 800)
+  tops = tab.bounding_boxes(css(".verdict dd:not(.note)")).map(box => box.y)
+  expect tops.size == 3 and tops.all(top => (top - tops[0]).abs() < 1.0)
+}
