@@ -70,6 +70,15 @@ pub spec fn dry_days_from(calendar: Calendar, day: Int) -> Int {
   dry_days_from(calendar, day + 1) + (if rains_on(calendar, day) { 0 } else { 1 })
 }
 
+pub proof fn only_rain_is_left(calendar: Calendar, day: Int) {
+  require day >= 1
+  claim (dry_days_from(calendar, day) == 0)
+    == every later in day..=calendar.last_day() { rains_on(calendar, later) }
+  decreases calendar.last_day() + 1 - day
+
+  if day <= calendar.last_day() { only_rain_is_left(calendar, day + 1) }
+}
+
 pub spec fn is_last_dry(calendar: Calendar, day: Int) -> Bool {
   1 <= day <= calendar.last_day()
     and not rains_on(calendar, day)

@@ -1,5 +1,5 @@
 // A whole season, day by day, and whether the plan fits in it.
-import ./calendar { dry_days_from, is_last_dry, rains_on }
+import ./calendar { dry_days_from, is_last_dry, only_rain_is_left, rains_on }
 import ./crew { Roster, Stage }
 import ./day_rules { is_days_work }
 import ./halt { Halt, Remedy, find_remedy, halted_days, is_filled_in, is_remedy }
@@ -330,6 +330,28 @@ pub fn Season.backfill_start(self) -> Int? {
 pub fn Season.returned_by_machine(self, number: Int) -> Int {
   require 1 <= number <= @days.size
 
+  // It's no more than the machine's rate, and nothing on any day but the season's last dry one.
+  spec calendar = @plan.calendar
+  spec rate = @plan.rates.machine_backfill * 100_000
+  claim 0 <= result <= rate
+  claim if result > 0 {
+    number <= calendar.last_day()
+      and not rains_on(calendar, number)
+      and every later in number + 1..=calendar.last_day() { rains_on(calendar, later) }
+  }
+
+  // The crew does all that it can, and the machine takes what it can of the rest.
+  spec morning = morning_of(@plan, @days, number - 1)
+  spec today = @days[number - 1]
+  spec by_hand = min(today.roster.backfilling * @plan.rates.backfill_a_day * 100, morning.heap)
+  claim today.works.returned == morning.returned + by_hand + result
+  claim if today.stage is :backfilling and is_last_dry(calendar, number) {
+    result == min(rate, morning.heap - by_hand)
+  } else {
+    result == 0
+  }
+
+  proof only_rain_is_left(calendar, number + 1)
   day = @day(number)
   before = if number == 1 { 0 } else { @day(number - 1).works.returned }
   max(day.works.returned - before - day.roster.backfilling * @plan.rates.backfill_a_day * 100, 0)

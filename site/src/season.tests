@@ -117,6 +117,28 @@ test "a machine that comes while there's digging or recording to do buries nothi
   expect Season(pit).days == by_hand.days
 }
 
+fn check_machine(plan: Plan) {
+  var tried = Plan { ..plan, if_time_runs_out: :work_on }
+  hired = Season(tried)
+  tried.rates.machine_backfill = 0
+  by_hand = Season(tried)
+
+  comes = plan.calendar.last_start(1) else hired.days.size + 1
+  expect hired.days[..comes - 1] == by_hand.days[..comes - 1]
+  for day in hired.days {
+    without = by_hand.day(day.number).works
+    expect day.works.cuts == without.cuts and day.works.heap <= without.heap
+  }
+
+  expect (hired.last_backfill_start() else 0) >= (by_hand.last_backfill_start() else 0)
+}
+
+test "a machine changes no day before its own, and never costs time" (variation: Variation) {
+  check_machine(variation.plan())
+}
+
+test "nor does it in any plan at all" (plan: Plan) { check_machine(plan) }
+
 test "a season that's rained off altogether has no day to start backfilling" {
   var pit = small_pit()
   pit.rates.machine_backfill = each(0, 500)

@@ -193,7 +193,7 @@ pub fn Works.work(edit self, plan: Plan, day: Int) -> Shift {
 }
 
 // The dry days that a heap takes if they're the season's last, so that any machine comes on one.
-pub fn days_to_backfill(plan: Plan, heap: Size) -> Size {
+pub fn days_to_backfill(plan: Plan, heap: Int) -> Int {
   if heap == 0 { return 0 }
 
   by_hand = heap - plan.rates.machine_backfill * centiliters_in_cubic_meter

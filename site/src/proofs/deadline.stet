@@ -44,14 +44,20 @@ proof fn before_backfilling(season: Season, at: Int) {
   if at > 0 { before_backfilling(season, at - 1) }
 }
 
-// From then on, every dry day puts back a full day's soil, until there's none left.
+// What can go back between that morning and the last evening.
+spec fn backfill_from(plan: Plan, day: Int) -> Int {
+  backfill_in(plan, dry_days_from(plan.calendar, day))
+}
+
+// Once backfilling has begun, every day puts back its whole share, until there's none left.
 proof fn backfills_if_dry(plan: Plan, morning: Works, day: Day) {
   require follows_plan(morning, plan)
     and is_days_work(plan, day.number, day.stage, day.roster, morning, day.works)
   require not morning.is_halted and not day.works.is_halted
   require morning.returned > 0 or day.stage is :backfilling
+  require 1 <= day.number <= plan.calendar.last_day()
 
-  spec most = if rains_on(plan.calendar, day.number) { 0 } else { backfill_in(plan, 1) }
+  spec most = backfill_from(plan, day.number) - backfill_from(plan, day.number + 1)
   claim day.works.returned == min(spoil_of(plan), morning.returned + most)
   claim day.works.returned > 0
 
@@ -65,8 +71,8 @@ proof fn during_backfilling(season: Season, start: Int, day: Int) {
     and start <= day <= season.plan.calendar.last_day()
 
   spec plan = season.plan
-  spec dry_days = dry_days_from(plan.calendar, start) - dry_days_from(plan.calendar, day + 1)
-  claim season.days[day - 1].works.returned == min(spoil_of(plan), backfill_in(plan, dry_days))
+  spec most = backfill_from(plan, start) - backfill_from(plan, day + 1)
+  claim season.days[day - 1].works.returned == min(spoil_of(plan), most)
   claim season.days[day - 1].works.returned > 0
 
   if day > start {

@@ -16,11 +16,33 @@ proof fn nothing_is_dug(plan: Plan, morning: Works, day: Day) {
   claim identical(day.works.cuts, morning.cuts) and day.stage is not :digging(_)
 }
 
-// Once the digging is over, each dry day takes just one off the count.
+proof fn enough_days(plan: Plan, heap: Size, days: Int) {
+  require days >= 0
+
+  spec by_hand = days * (plan.crew.size() * plan.rates.backfill_a_day * 100)
+  spec by_machine = if days > 0 { plan.rates.machine_backfill * 100_000 } else { 0 }
+  claim (days_to_backfill(plan, heap) <= days) == (heap <= by_hand + by_machine)
+}
+
+// The machine is counted on until the last dry day, when it does its share.
+proof fn heap_counts_down(plan: Plan, before: Size, after: Size, left: Size) {
+  spec by_machine = if left == 0 { plan.rates.machine_backfill * 100_000 } else { 0 }
+  spec most = plan.crew.size() * plan.rates.backfill_a_day * 100 + by_machine
+  claim if after == max(before - most, 0) {
+    (days_to_backfill(plan, before) <= left + 1) == (days_to_backfill(plan, after) <= left)
+  }
+
+  enough_days(plan, before, left + 1)
+  enough_days(plan, after, left)
+}
+
+// Once the digging is over, no day's work changes whether there's time to close the trench.
 proof fn counts_down(plan: Plan, morning: Works, day: Day, left: Size) {
   require follows_plan(morning, plan) and follows_plan(day.works, plan)
   require is_days_work(plan, day.number, day.stage, day.roster, morning, day.works)
   require day.works.is_halted or is_dug_above(morning, morning.cuts.size)
+  require 1 <= day.number <= plan.calendar.last_day()
+  require left == dry_days_from(plan.calendar, day.number + 1)
 
   spec today = if rains_on(plan.calendar, day.number) { 0 } else { 1 }
   claim can_close_in(plan, morning, left + today) == can_close_in(plan, day.works, left)
@@ -31,7 +53,6 @@ proof fn counts_down(plan: Plan, morning: Works, day: Day, left: Size) {
 
   (evening, rates) = (day.works, plan.rates)
   sheets_a_day = plan.crew.recorders * rates.sheets_a_day * parts_in_tenth
-  soil_a_day = plan.crew.size() * rates.backfill_a_day * 100
 
   // Only the day's own job gets any shorter.
   prove day.stage is :recording(_) or evening.unrecorded == morning.unrecorded
@@ -41,7 +62,7 @@ proof fn counts_down(plan: Plan, morning: Works, day: Day, left: Size) {
     :recording(_) => one_day_fewer(morning.unrecorded, evening.unrecorded, sheets_a_day)
     :recording_floor =>
       one_day_fewer(morning.floor_sheets_due(), evening.floor_sheets_due(), sheets_a_day)
-    :backfilling => one_day_fewer(morning.heap, evening.heap, soil_a_day)
+    :backfilling => heap_counts_down(plan, morning.heap, evening.heap, left)
     else => {}
   }
 }
