@@ -32,6 +32,7 @@ proof fn heap_counts_down(plan: Plan, before: Size, after: Size, left: Size) {
     (days_to_backfill(plan, before) <= left + 1) == (days_to_backfill(plan, after) <= left)
   }
 
+  // Each count of days becomes an amount of soil, and those differ by just this day's work.
   enough_days(plan, before, left + 1)
   enough_days(plan, after, left)
 }
