@@ -89,12 +89,11 @@ pub fn Calendar.is_last_dry_day(self, day: Int) -> Bool {
   require day >= 1
   claim result == is_last_dry(self, day)
 
-  if day > @last_day() or @is_wet(day) { return false }
   for later in day + 1..@last_day() + 1 {
     if not @is_wet(later) { return false }
   }
 
-  true
+  day <= @last_day() and not @is_wet(day)
 }
 
 // The last day on which a job that takes `dry_days` can start, or none if day 1 is too late.

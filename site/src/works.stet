@@ -180,9 +180,9 @@ pub fn Works.work(edit self, plan: Plan, day: Int) -> Shift {
     :recording(_) => @record(sheets)
     :recording_floor => @floor_unrecorded -= min(sheets, @floor_unrecorded)
     :backfilling => {
-      machine = if plan.calendar.is_last_dry_day(day) { rates.machine_backfill } else { 0 }
-      by_hand = roster.backfilling * rates.backfill_a_day * 100
-      soil = min(by_hand + machine * centiliters_in_cubic_meter, @heap)
+      has_machine = rates.machine_backfill > 0 and plan.calendar.is_last_dry_day(day)
+      by_machine = if has_machine { rates.machine_backfill * centiliters_in_cubic_meter } else { 0 }
+      soil = min(roster.backfilling * rates.backfill_a_day * 100 + by_machine, @heap)
       @heap -= soil
       @returned += soil
     }
