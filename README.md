@@ -74,6 +74,7 @@ experimental, and it has only been tried in Chromium.
   beside the last day on which backfilling can start.
 - If the trench would be left open, the headline says when to halt. Set **If time runs out** to
   "Call a halt" to see that season.
+- To see what a machine would buy, set **A hired machine backfills**, under "The work".
 - **Plate I** is the section. Touch a layer to light up its days in the charts, or drag a ◇ to change
   its thickness. The key says how much thinner or thicker each layer could be.
 - **Plate II** charts depth, spoil, unwashed trays and jobs. Pick a day or press play, and the
@@ -90,7 +91,11 @@ Proved, for every plan and for every day of the season that the page shows, halt
 - **Soil dug equals soil on the heap plus soil returned,** allowing for each layer's loosening, on
   every evening. Trays and record sheets balance in the same way. (works.stet)
 - **Nobody works two jobs at once.** The people on each job and the idle add up to the crew, and from
-  one evening to the next, no job gets more done than its people can do. (season.stet)
+  one evening to the next, no job gets more done than its people can do, apart from the machine's
+  share of the backfill. (season.stet)
+- **The machine puts back no more than its rate, and nothing on any day but the season's last dry
+  one.** If the crew is backfilling that day, it does all that it can, and the machine takes the rest
+  of the heap, up to its rate. Otherwise the machine does nothing. (season.stet)
 - **A plan fits just when** there's room at the floor, and a crew that works on has all the digging,
   recording and backfilling over by the last evening. The days spare or over are counted to the first
   evening on which that's so. The verdict is the same under either choice. (season.stet)
@@ -101,11 +106,11 @@ Proved, for every plan and for every day of the season that the page shows, halt
 - A halt is needed just when working on wouldn't finish and close the trench in time, and the trench
   is left unopened just when no day of digging will do. The days up to a halt are unchanged, nothing
   is dug after it, and a season that needs none or works on is unchanged. (halt.stet, season.stet)
-- **The last day to start backfilling** is the latest that leaves the whole crew enough dry days to
-  put all the spoil back, and there's none only if no day does, or the trench is left unopened.
-  After a halt, the spoil is just what was dug. The dry days that it's said to take are enough, and
-  one fewer is too few. A plan with room at the floor fits just when, with no halt, its backfilling
-  starts by that day. (season.stet)
+- **The last day to start backfilling** is the latest that leaves the whole crew, with any machine,
+  enough dry days to put all the spoil back, and there's none only if no day does, or the trench is
+  left unopened. After a halt, the spoil is just what was dug. The dry days that it's said to take
+  are enough, with the machine on one of them, and one fewer is too few. A plan with room at the
+  floor fits just when, with no halt, its backfilling starts by that day. (season.stet)
 - Each day is worked once, in order, with that day's weather and the plan's split and rates. Each job
   gets as much done as its people can do, unless the work runs out, and nobody is kept on a job at
   which nothing gets done. (season.stet, day_rules.stet)
@@ -143,6 +148,9 @@ Only tested:
 - The depth on each evening, the day on which the floor is bare, and picking out a layer's days.
 - A halt's depth, whether that's the foot of its layer, and that a halted season starts backfilling
   by its deadline.
+- That hiring a machine changes no day before its own for a crew that works on, and never leaves a
+  larger heap or an earlier deadline. That with none, the dates and figures are as they were before.
+- Finding the figures and dates in a sentence, to keep each on one line.
 - Handing a halt that's called to the charts and Plate III, and telling when a crew can't finish.
 - The floor's length and width, and the depth at which the headline says that the sides close in.
 - Who joins or leaves which job when the crew's size changes.
@@ -165,6 +173,11 @@ The tints have only been judged by eye.
 - Newcomers dig, and people leave from the largest group. Until the page is reloaded, going back to a
   size of crew brings its split back.
 - Everyone backfills, and the whole heap goes back.
+- The machine does nothing if there's digging or recording to do on its morning, since nothing
+  unrecorded may be buried. It doesn't come back in an overrun, or at all in a season with no dry day.
+- The deadline's dry days are for a start on the deadline, so a crew that starts earlier may spend
+  more, and may not need the machine. Their note names the machine even if no day will do, but an
+  unopened trench's still says "nothing is dug".
 - A late plan is followed for up to 30 more working days.
 - A halted season's section still has the planned trench as a broken line, and calls the floor "not
   reached". A pinned plan's outline stops at its own halt.
@@ -172,7 +185,8 @@ The tints have only been judged by eye.
 - A thicker layer pushes those under it into narrower steps, which can save time, and can shrink the
   floor. So a margin may end because the sides meet, and the key says which limit it met.
 - The model's limits are 20 × 12 m, ten layers of 5 cm to 3 m, 24 people and 12 weeks.
-- A tray that's partly full is shown as one, and a heap or a layer with any soil as at least 0.1 m³.
+- A tray that's partly full is shown as one, and a heap, a layer or the machine's share with any soil
+  as at least 0.1 m³.
 - Tabs share the plans, and each change is made to the newest save. If two change the same thing,
   such as the crew, the later one wins.
 - The page is always light, like paper.
