@@ -89,11 +89,12 @@ pub fn Calendar.is_last_dry_day(self, day: Int) -> Bool {
   require day >= 1
   claim result == is_last_dry(self, day)
 
+  if day > @last_day() { return false }
   for later in day + 1..@last_day() + 1 {
     if not @is_wet(later) { return false }
   }
 
-  day <= @last_day() and not @is_wet(day)
+  not @is_wet(day)
 }
 
 // The last day on which a job that takes `dry_days` can start, or none if day 1 is too late.

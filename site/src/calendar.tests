@@ -46,6 +46,7 @@ test "a season has one last dry day, unless it's all rained off" {
   )
   calendar = Calendar { ..summer, rainy_weeks, days_lost_to_rain }
   expect List.filled_by(25, i => i + 1).filter(day => calendar.is_last_dry_day(day)) == found
+  expect not calendar.is_last_dry_day(Int.max_value())
 }
 
 test "rain can be turned on and off" {
