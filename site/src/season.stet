@@ -134,6 +134,8 @@ pub fn Season.new(plan: Plan) -> Season {
     none => worked_on
   }
 
+  // Without this, the claim that no hole is left takes a long search.
+  proof unopened_is_filled_in(plan, worked_on)
   proof diary_is_within_means(plan, days)
   Season { plan, verdict: judge(plan, worked_on), remedy, days, worked_on }
 }

@@ -65,3 +65,14 @@ proof fn diary_is_within_means(plan: Plan, days: [Day]) {
   require is_diary(plan, days)
   claim every at, day in days { is_within_means(plan, morning_of(plan, days, at), day) }
 }
+
+// With nothing dug, there's nothing to record or put back, and the top layer still hides the floor.
+proof fn unopened_is_filled_in(plan: Plan, days: [Day]) {
+  require is_worked_on(plan, days)
+
+  spec works = halted_days(plan, days, 0)[plan.calendar.last_day() - 1].works
+  claim is_filled_in(works)
+
+  // The prover is slow to find this unaided.
+  prove identical(works.cuts, Works(plan).cuts) and works.cuts[0].dug < works.cuts[0].liters
+}
