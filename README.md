@@ -86,59 +86,79 @@ experimental, and it has only been tried in Chromium.
 
 ## The rules that it keeps
 
-Proved, for every plan and for every day of the season that the page shows, halted or not:
+These are proved for every plan, and for every day of the season that the page shows, halted or not.
 
-- **Soil dug equals soil on the heap plus soil returned,** allowing for each layer's loosening, on
-  every evening. Trays and record sheets balance in the same way. (works.stet)
-- **Nobody works two jobs at once.** The people on each job and the idle add up to the crew, and from
-  one evening to the next, no job gets more done than its people can do, apart from the machine's
-  share of the backfill. (season.stet)
-- **The machine puts back no more than its rate, and nothing on any day but the season's last dry
-  one.** If the crew is backfilling that day, it does all that it can, and the machine takes the rest
-  of the heap, up to its rate. Otherwise the machine does nothing. (season.stet)
-- **A plan fits just when** there's room at the floor, and a crew that works on has all the digging,
-  recording and backfilling over by the last evening. The days spare or over are counted to the first
-  evening on which that's so. The verdict is the same under either choice. (season.stet)
-- **After a halt, all that was dug is recorded before any backfilling, and the whole heap is back by
-  the last evening. Halting after any later day of digging would miss that evening.** The halt is on
-  a day when its layer is dug, and leaves the floor buried. Its closing day is the first on which the
-  trench is closed. (halt.stet, works.stet, season.stet)
-- A halt is needed just when working on wouldn't finish and close the trench in time, and the trench
-  is left unopened just when no day of digging will do. The days up to a halt are unchanged, nothing
-  is dug after it, and a season that needs none or works on is unchanged. (halt.stet, season.stet)
-- **The last day to start backfilling** is the latest that leaves the whole crew, with any machine,
-  enough dry days to put all the spoil back, and there's none only if no day does, or the trench is
-  left unopened. After a halt, the spoil is just what was dug. The dry days that it's said to take
-  are enough, with the machine on one of them, and one fewer is too few. A plan with room at the
-  floor fits just when, with no halt, its backfilling starts by that day. (season.stet)
+The work:
+
+- **Soil dug equals soil on the heap plus soil returned,** on every evening, allowing for each
+  layer's loosening. Trays and record sheets balance in the same way. (works.stet)
+- **Nobody works two jobs at once.** The people on each job and the idle add up to the crew. No job
+  gets more done in a day than its people can do, apart from the machine's share of the backfill.
+  (season.stet)
 - Each day is worked once, in order, with that day's weather and the plan's split and rates. Each job
-  gets as much done as its people can do, unless the work runs out, and nobody is kept on a job at
-  which nothing gets done. (season.stet, day_rules.stet)
+  gets as much done as its people can do, unless the work runs out. Nobody is kept on a job at which
+  nothing gets done. (season.stet, day_rules.stet)
 - No layer is begun until those above it are dug and recorded, and the floor is recorded last.
-  Backfill never buries anything that was dug or bared and is still to be recorded, and only after a
-  halt does it bury soil that's still in the ground. (works.stet, day_rules.stet)
+  Backfilling waits until all that was dug or bared is recorded. Unless there's a halt, it waits for
+  all the digging too. (works.stet, day_rules.stet)
+- **The machine puts back no more than its rate, and nothing on any day but the season's last dry
+  one.** If the crew is backfilling that day, the crew does all that it can, and the machine takes
+  the rest of the heap, up to its rate. Otherwise the machine does nothing. (season.stet)
 - The sides move in by a step for each wall's height, and the trench never widens. Each layer's
-  volume is within a liter of the sum of its one-centimeter slices, and the roundings don't pile up.
-  The floor has the area of the lowest slice. (trench.stet, plan.stet)
-- **A plan fits at every thickness of a layer from its thinner margin to its thicker one,** and
-  doesn't fit a centimeter beyond either, unless that's past the model's limit. Beyond the thicker,
-  the reason is the sides if they leave no room at the floor, and otherwise time. Beyond the thinner,
-  it's always time. Just the plans that fit have margins. (margins.stet)
-- **Up to a thicker margin, the floor is never smaller than the plan's until the centimeter of its
-  warning.** A warning is within the margin, and has the floor at that centimeter, which is smaller
-  than the plan's. (margins.stet)
-- Plate III's survey has every opening in whole meters, each with the floor and the outcome that the
-  headline would give it, and a late one with any halt that its season would call. Of the openings
-  that it's handed, the advice picks one that fits and has the most floor, if any fits.
-  (openings.stet)
-- Working out a season, its halt, its deadline, a margin or the survey always ends, and never panics.
+  volume is right to within a liter, and those roundings don't pile up. The floor has the area of the
+  trench's lowest centimeter. (trench.stet, plan.stet)
+
+The verdict and the deadline, both in season.stet:
+
+- **A plan fits if there's room at the floor, and a crew that works on finishes the digging,
+  recording and backfilling by the last evening.** No other plan fits. The verdict is the same under
+  "Work on" and "Call a halt".
+- The days to spare, or up to 30 days over, are counted from the evening on which that work is
+  finished. Days to spare include any that are rained off. Days over are dry, and have no machine.
+- **The last day to start backfilling is the latest that leaves enough dry days** for the whole crew
+  and any machine to put all the spoil back. That's the spoil of the whole planned trench, even in a
+  late plan, or just what was dug if a halt is called. The date is missing only if no day will do, or
+  the trench is left unopened.
+- The dry days that backfilling is said to take are enough, with any machine on one of them, and one
+  fewer is too few.
+- With room at the floor and no halt called, a plan fits if its backfilling starts by the deadline,
+  and not otherwise.
+
+The halt, in halt.stet, works.stet and season.stet:
+
+- A halt is needed if working on wouldn't finish and close the trench in time, and not otherwise.
+  The advice is then to leave the trench unopened only if no day of digging will do for a halt.
+- **After a halt, all that was dug is recorded before any backfilling, and the whole heap is back by
+  the last evening. Halting after any later day of digging would miss that evening.**
+- The layer that a halt names is the one being dug that day, and the floor is still buried. Its
+  closing day is the first evening on which the trench is closed.
+- The days up to a halt are unchanged, and nothing is dug after it. If no halt is needed, or none is
+  called, the whole season is unchanged.
+
+The margins and Plate III, in margins.stet and openings.stet:
+
+- **A plan fits at every thickness of a layer from its thinner margin to its thicker one,** with the
+  other layers as planned. A centimeter beyond either, it doesn't fit, or is past the model's limit.
+  Every plan that fits has margins, and no other does.
+- The reason given for a margin's end is right. Short of the model's limit, a thicker margin ends
+  because the sides meet, if they do, and otherwise because time runs out. A thinner one ends because
+  time runs out.
+- **If a thicker layer would shrink the floor within its margin, there's a warning.** It gives the
+  first centimeter at which that happens, and the floor that's left there. The floor may shrink again
+  further on, with no second warning.
+- Plate III tries every opening in whole meters. Each gets the floor and the outcome that the
+  headline would give it, and a late one gets any halt that its season would call.
+- Given those openings, the advice picks one that fits and has the most floor, if any fits.
+
+Working out a season, its halt, its deadline, a margin or Plate III's openings always ends, and never
+panics.
 
 ### Where the proofs stop
 
 They're about the model's own numbers, in which a day is the number of a working day, and people are
-counted but not named. They don't say that its assumptions are true of any real site. Apart from
-the calls in the last point above, they don't rule out a panic: indexes and ranges that the compiler
-can't settle are checked at run time.
+counted but not named. They don't say that its assumptions are true of any real site. They don't rule
+out a panic in the rest of the page, where indexes and ranges that the compiler can't settle are
+checked at run time.
 
 Checked at run time: that a saved plan is within the model's limits, and that its layers' ids differ.
 
@@ -154,12 +174,13 @@ Only tested:
 - Handing a halt that's called to the charts and Plate III, and telling when a crew can't finish.
 - The floor's length and width, and the depth at which the headline says that the sides close in.
 - Who joins or leaves which job when the crew's size changes.
-- Handing the plan on the desk to the model, the whole survey to the advice, and the advised opening
-  back to the model for its days to spare.
-- How a typed number is rounded, and whether there's a message. That it's in range is proved.
+- That the model is given the plan on the screen, that Plate III's advice is given all the openings,
+  and that the days to spare in the advice are its opening's.
+- How a typed number is rounded, and whether there's a message. It's proved that the number taken is
+  in its field's range. Nothing is proved about typing the first day (see REVIEWS.md).
 - All that the page rounds, says, draws, edits, saves and undoes. The page tests read the figures and
   drawings back, on the JavaScript that ships, and one of them uses the largest trench. One step is
-  proved: rounding to tenths gives zero just for nothing, and the nearest from a tenth up.
+  proved: rounding to tenths gives the nearest, except that an amount above zero never becomes 0.0.
   (figures.stet)
 
 The tints have only been judged by eye.
