@@ -88,6 +88,20 @@ test "another spelling of a number isn't a rounding" {
   expect Measure.tenths.parse(text) == amount and not Measure.tenths.was_rounded(text, amount)
 }
 
+test "a comma is read as a point is" (measure: Measure, whole: u8, zeros: Bool, fraction: u16) {
+  decimals = if zeros { "00{fraction}" } else { "{fraction}" }
+  for units in [whole, whole % 4] {
+    (comma, point) = ("{units},{decimals}", "{units}.{decimals}")
+    expect measure.parse(comma) == measure.parse(point)
+    if measure.parse(point) is some(amount) {
+      expect measure.was_rounded(comma, amount) == measure.was_rounded(point, amount)
+    }
+  }
+}
+
+// That's why a comma never marks thousands.
+expect Measure.all.all(measure => measure.high < 1000 * measure.per_unit)
+
 test "digits that a float can't hold still count" {
   (text, amount) = each(("1e-999", 1), ("0.30000000000000000001", 3))
   expect Measure.tenths.parse(text) == amount and Measure.tenths.was_rounded(text, amount)

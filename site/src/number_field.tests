@@ -1,4 +1,5 @@
 import test_tabs { BrowserTab, css, open_tab }
+import ./visits { number_fields }
 
 with test_tabs
 
@@ -32,4 +33,61 @@ test "what isn't a number is refused, even if its digits would make one" {
   enter(tab, each("1/2", "1 5", "1m20", "0,4,5"))
   expect tab.value(pace) == "0.6" and tab.is_disabled("Undo")
   expect tab.has_text(css(".toast"), "{pace} needs a number from 0.05 to 50. It's still 0.6.")
+}
+
+test "every key reaches every number field, and an entry that's refused changes nothing" {
+  set_time_limit(120s)
+  tab = open_tab("/")
+  for label in number_fields {
+    held = tab.value(label)
+    for text in ["{held}m", "{held} 0", "~{held}", "{held},0,0", "{held}.0,0"] {
+      tab.type(label, text)
+      expect tab.value(label) == text
+      tab.press("enter")
+      expect tab.value(label) == held and tab.has_text(css(".toast"), "{label} needs a number")
+    }
+  }
+
+  expect tab.is_disabled("Undo") and tab.stored(:local, "board") is none
+}
+
+test "only a decimal mark or an exponent can stand between two digits" {
+  set_time_limit(120s)
+  tab = open_tab("/")
+  for key in " !\"#$%&'()*+-/:;<=>?@[\\]^_`\{|}~dmx·½’٫".chars {
+    enter(tab, "1{key}0")
+    expect tab.value(pace) == "0.6" and tab.is_disabled("Undo")
+  }
+
+  for (key, taken) in [(",", "2.1"), ("e", "20"), (".", "2.1")] {
+    enter(tab, "2{key}1")
+    expect tab.value(pace) == taken
+  }
+}
+
+test "an arrow key goes to the next step in range from what's in the field, as one step to undo" {
+  set_time_limit(120s)
+  tab = open_tab("/")
+  for (typed, key, taken) in [
+    ("0.6", "up", "0.61"),
+    ("0.6", "down", "0.59"),
+    ("0.7", "shift+up", "0.71"),
+    ("0.456", "up", "0.46"),
+    ("0.456", "down", "0.45"),
+    ("", "up", "0.05"),
+    ("99", "down", "50"),
+    ("0.01", "up", "0.05"),
+  ] {
+    tab.type(pace, typed)
+    tab.press(key)
+    expect tab.value(pace) == taken and tab.count(css(".toast")) == 0
+    tab.click("Undo")
+    expect tab.value(pace) == "0.6" and tab.is_disabled("Undo")
+  }
+
+  for (end, key) in [("50", "up"), ("0.05", "down")] {
+    enter(tab, end)
+    tab.press(key)
+    expect tab.value(pace) == end and tab.count(css(".toast")) == 0
+  }
 }

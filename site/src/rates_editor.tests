@@ -1,5 +1,5 @@
 import test_tabs { BrowserTab, css, open_tab }
-import ./visits { hire_machine }
+import ./visits { hire_machine, number_fields }
 
 with test_tabs
 
@@ -113,12 +113,7 @@ test "every number field takes both ends of the range that it offers" {
   set_time_limit(120s)
   tab = open_tab("/")
   tab.type("Weeks", "1")
-  for label in [
-    "Thickness of Topsoil", "Pace of Topsoil", "Finds of Topsoil", "Records of Topsoil",
-    "Loosening of Topsoil", "Tallest wall", "Width of a step", "Least room to dig in",
-    "One recorder finishes", "The floor needs", "One washer cleans", "Places at the wash tubs",
-    "One person backfills", "A hired machine backfills", "Working days", "Days lost",
-  ] {
+  for label in number_fields {
     for end in ["min", "max"] {
       limit = tab.attribute(label, end) else panic("a number field has a range")
       tab.type(label, limit)

@@ -1,5 +1,12 @@
 import test_tabs { BrowserTab, open_tab }
 
+pub const number_fields: List<Text> = [
+  "Thickness of Topsoil", "Pace of Topsoil", "Finds of Topsoil", "Records of Topsoil",
+  "Loosening of Topsoil", "Tallest wall", "Width of a step", "Least room to dig in",
+  "One recorder finishes", "The floor needs", "One washer cleans", "Places at the wash tubs",
+  "One person backfills", "A hired machine backfills", "Working days", "Days lost",
+]
+
 pub fn open_trench(length: Int, width: Int) -> BrowserTab {
   tab = open_tab("/")
   tab.type("Length", "{length}")
