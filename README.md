@@ -67,6 +67,9 @@ experimental, and it has only been tried in Chromium.
     choice. A crew with no diggers is told "Nobody is digging." instead, and one with sheets due and
     no recorders "Nobody is recording, so the trench can't be finished."
 20. **Each figure and each date stays on one line,** in the headline and in the comparison.
+21. **A single comma in a number is a decimal point,** typed or pasted. No field reaches a thousand,
+    so it never marks thousands. No typed character is dropped: anything else that isn't a number is
+    refused with a message, and changes nothing. The up and down arrow keys go to the next step.
 
 ## Using it
 

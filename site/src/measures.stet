@@ -31,25 +31,54 @@ fn significant_digits(number: Str) -> Text {
   digits
 }
 
+// A comma is a decimal point, so a text that has both, or two of either, isn't a number.
+fn read_number(text: Str) -> F64? { text.trim().replace(",", ".").to_float() }
+
+fn Measure.as_typed(self, amount: Int) -> F64 { F64(amount) / F64(@per_unit) }
+
+fn Measure.nearest_step(self, typed: F64) -> Int {
+  ((typed * F64(@per_unit) / F64(@step)).round() * F64(@step)).to_int_clamped(@low, @high)
+}
+
 // Rounds to the nearest step. Returns none for anything but a number in the measure's range.
 pub fn Measure.parse(self, text: Str) -> Int? {
   claim if result is some(found) { @low <= found <= @high }
 
-  typed = try text.trim().to_float()
-  if not (F64(@low) / F64(@per_unit) <= typed <= F64(@high) / F64(@per_unit)) { return none }
+  typed = try read_number(text)
+  if not (@as_typed(@low) <= typed <= @as_typed(@high)) { return none }
 
   // Only zero is taken as zero, since that does away with a job altogether.
   is_zero = significant_digits(text).is_empty()
   if not is_zero and text.trim().starts_with("-") { return none }
-  rounded = (typed * F64(@per_unit) / F64(@step)).round() * F64(@step)
-  rounded.to_int_clamped(if is_zero { @low } else { max(@low, @step) }, @high)
+  if is_zero { @nearest_step(typed) } else { max(@nearest_step(typed), @step) }
 }
 
 // Whether `amount`, which `text` was parsed to, is a different number from the one that was typed.
 pub fn Measure.was_rounded(self, text: Str, amount: Int) -> Bool {
   taken = @write(amount)
-  text.trim().to_float() != taken.to_float()
-    or significant_digits(text) != significant_digits(taken)
+  read_number(text) != read_number(taken) or significant_digits(text) != significant_digits(taken)
+}
+
+pub type Arrow = up | down
+
+// Where an arrow key goes from `text`, which is the next step that way that's in range. A blank
+// counts as zero. Returns none if `text` isn't a number, or is already beyond that end.
+pub fn Measure.next_step(self, text: Str, arrow: Arrow) -> Int? {
+  claim if result is some(found) { @low <= found <= @high }
+
+  if text.is_blank() {
+    return if arrow is :up { max(@low, @step) } else { @low }
+  }
+
+  typed = try read_number(text)
+  nearest = @nearest_step(typed)
+  match arrow {
+    :up if typed < @as_typed(nearest) => nearest
+    :up if typed <= @as_typed(@high) => min(nearest + @step, @high)
+    :down if typed > @as_typed(nearest) => nearest
+    :down if typed >= @as_typed(@low) => max(nearest - @step, @low)
+    else => none
+  }
 }
 
 test "every amount reads back as it's written, and isn't said to be rounded" {
@@ -72,6 +101,24 @@ test "every number between two steps goes to the nearer that isn't zero, and is 
         expect measure.was_rounded(exact.to_fixed(4), taken)
       }
     }
+  }
+}
+
+test "the arrow keys go through every step in turn, and stop at the ends" {
+  for measure in Measure.all {
+    for amount in measure.low..measure.high by measure.step {
+      above = amount + measure.step
+      between = (F64(2 * amount + measure.step) / F64(2 * measure.per_unit)).to_fixed(4)
+      for text in [measure.write(amount), between] { expect measure.next_step(text, :up) == above }
+      for text in [measure.write(above), between] {
+        expect measure.next_step(text, :down) == amount
+      }
+    }
+
+    expect measure.next_step(measure.write(measure.high), :up) == measure.high
+    expect measure.next_step(measure.write(measure.low), :down) == measure.low
+    expect measure.next_step("1e308", :up) is none and measure.next_step("-1", :down) is none
+    expect measure.next_step("1e308", :down) == measure.high
   }
 }
 

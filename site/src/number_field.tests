@@ -91,3 +91,27 @@ test "an arrow key goes to the next step in range from what's in the field, as o
     expect tab.value(pace) == end and tab.count(css(".toast")) == 0
   }
 }
+
+test "an arrow key reads the field as Enter does, and leaves it showing the plan's number" {
+  tab = open_tab("/")
+  for (typed, taken, is_refused) in [
+    ("0,4", "0.41", false), ("0.4", "0.41", false), ("1/2", "0.41", true),
+  ] {
+    tab.type(pace, typed)
+    tab.press("up")
+    expect tab.value(pace) == taken
+    tab.focus("Length")
+    expect tab.value(pace) == taken and tab.count(css(".toast")) == (if is_refused { 1 } else { 0 })
+  }
+}
+
+// Chromium sends no change here, and `point_at` makes the test run there.
+test "typing the old number again after an arrow key brings it back" {
+  tab = open_tab("/")
+  tab.point_at(pace, 10.0, 10.0)
+  tab.type(pace, "0.7")
+  tab.press("up")
+  tab.type(pace, "0.6")
+  tab.press(each("enter", "tab"))
+  expect tab.attribute(pace, "aria-valuenow") == "0.6"
+}

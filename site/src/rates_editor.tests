@@ -114,7 +114,7 @@ test "every number field takes both ends of the range that it offers" {
   tab = open_tab("/")
   tab.type("Weeks", "1")
   for label in number_fields {
-    for end in ["min", "max"] {
+    for end in ["aria-valuemin", "aria-valuemax"] {
       limit = tab.attribute(label, end) else panic("a number field has a range")
       tab.type(label, limit)
       tab.press("enter")
