@@ -1,4 +1,4 @@
-import test_tabs { BrowserTab, open_tab }
+import test_tabs { BrowserTab, open_blank_tab, open_tab }
 
 pub const number_fields: List<Text> = [
   "Thickness of Topsoil", "Pace of Topsoil", "Finds of Topsoil", "Records of Topsoil",
@@ -23,4 +23,12 @@ pub fn open_halted(length: Int, width: Int) -> BrowserTab {
 pub fn hire_machine(tab: BrowserTab, rate: Str) {
   tab.type("A hired machine backfills", rate)
   tab.press("enter")
+}
+
+pub fn open_phone() -> BrowserTab {
+  tab = open_blank_tab()
+  tab.add_touch_screen()
+  tab.resize(390, 800)
+  tab.visit("/")
+  tab
 }
