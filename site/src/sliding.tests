@@ -3,13 +3,19 @@ import ./visits { open_phone }
 
 with test_tabs
 
-fn readings(tab: BrowserTab) -> List<Text> {
-  ["Length", "Width", "Weeks", "People", "Diggers", "Diggers and recorders"].map(
-    slider => tab.value(slider)
-  )
-}
+const sliders: List<Text> = [
+  "Length",
+  "Width",
+  "Weeks",
+  "People",
+  "Diggers",
+  "Diggers and recorders",
+  "Day",
+]
 
-const first_readings: List<Text> = ["800", "600", "6", "9", "6", "8"]
+fn readings(tab: BrowserTab) -> List<Text> { sliders.map(slider => tab.value(slider)) }
+
+const first_readings: List<Text> = ["800", "600", "6", "9", "6", "8", "21"]
 
 test "a swipe that scrolls from a slider leaves the plan, its save and Undo alone" {
   set_time_limit(120s)
@@ -36,4 +42,61 @@ test "a sideways drag sets a slider as it goes, and is one step to undo" {
   expect tab.value("Length") == "900"
   tab.click("Undo")
   expect readings(tab) == first_readings and tab.is_disabled("Undo")
+}
+
+// Each is the points that a finger passes, from where it lands. They go straight up, straight down,
+// aslant, along the very diagonal, up after a sideways wobble, and sideways once the page has
+// moved.
+const swipes: List<List<(F64, F64)>> = [
+  [(0.0, -120.0)],
+  [(0.0, 120.0)],
+  [(70.0, -120.0)],
+  [(160.0, -160.0)],
+  [(12.0, 0.0), (12.0, -120.0)],
+  [(0.0, -60.0), (150.0, -60.0)],
+]
+
+test "no swipe that scrolls changes anything, even for a moment, on any slider of the page" {
+  set_time_limit(120s)
+  tab = open_phone()
+  expect tab.count(css(`input[type="range"]`)) == sliders.size
+  slider = each(sliders)
+  shown = tab.texts(css(".verdict, .choices, .today"))
+  for swipe in swipes {
+    tab.finger_down(slider, 10.0, 10.0)
+    landed = tab.bounding_box(slider)
+    for (right, down) in swipe {
+      expect tab.texts(css(".verdict, .choices, .today")) == shown
+      box = tab.bounding_box(slider)
+      tab.finger_move(slider, landed.x - box.x + 10.0 + right, landed.y - box.y + 10.0 + down)
+    }
+
+    tab.finger_up()
+    expect readings(tab) == first_readings and tab.texts(css(".verdict, .choices, .today")) == shown
+    expect tab.stored(:local, "board") is none and tab.is_disabled("Undo")
+  }
+
+  // The slider isn't left deaf to its keys.
+  tab.press_in(slider, "right")
+  expect tab.texts(css(".verdict, .choices, .today")) != shown
+}
+
+test "each tap sets any of the plan's sliders, as a step of its own to undo" {
+  set_time_limit(120s)
+  tab = open_phone()
+  slider = each(sliders.filter(name => name != "Day"))
+  var before = List<List<Text>>()
+  for share in [0.15, 0.98] {
+    before.push(readings(tab))
+    tab.finger_down(slider, share * tab.bounding_box(slider).width, 10.0)
+    tab.finger_up()
+    expect readings(tab) != before.last() and tab.stored(:local, "board") is not none
+  }
+
+  for earlier in reverse before {
+    tab.click("Undo")
+    expect readings(tab) == earlier
+  }
+
+  expect tab.is_disabled("Undo")
 }
