@@ -70,6 +70,8 @@ experimental, and it has only been tried in Chromium.
 21. **A single comma in a number is a decimal point,** typed or pasted. No field reaches a thousand,
     so it never marks thousands. No typed character is dropped: anything else that isn't a number is
     refused with a message, and changes nothing. The up and down arrow keys go to the next step.
+22. **A swipe that scrolls the page changes nothing,** even if it starts on a slider. A finger sets a
+    slider when it lifts after a tap, or once it has gone sideways. The mouse and keys do so at once.
 
 ## Using it
 

@@ -6,7 +6,7 @@
 }
 
 .slider { display: grid; grid-template-columns: 1fr auto; gap: 0.1rem; }
-.slider input { grid-column: 1 / -1; width: 100%; margin: 0; }
+.slider :global(input) { grid-column: 1 / -1; width: 100%; margin: 0; }
 
 .crew-split { display: grid; grid-template-columns: minmax(0, 1fr); gap: 0.15rem; }
 .line-up { display: flex; margin-inline: 16px; }

@@ -6,6 +6,7 @@ import ./crew { Crew, CrewSize, largest_crew }
 import ./desk
 import ./figures
 import ./plan { Course }
+import ./sliding { RangeInput, Sliding }
 import ./wording
 
 pub view Choices() {
@@ -79,15 +80,14 @@ view Slider(
   <div class="slider">
     <span aria-hidden="true">{label}</span>
     <b aria-hidden="true">{reading}</b>
-    <input
-      type="range"
+    <RangeInput
       aria-label={label}
       aria-valuetext={reading}
       min={low}
       max={high}
       step={step}
-      value={amount}
-      on.input={on.slide(value)}
+      amount={amount}
+      on.slide={on.slide(value)}
     />
   </div>
 }
@@ -121,17 +121,11 @@ fn recorders_in_line(crew: Crew) -> Range {
 view Split(crew: Crew) {
   var thumbs = recorders_in_line(crew)
 
-  task follow_plan {
-    restart on crew
-
-    @thumbs = recorders_in_line(crew)
-  }
-
-  fn share_out() {
+  fn share_out(line: Range) {
     split = Crew {
-      diggers: @thumbs.low,
-      recorders: @thumbs.high - @thumbs.low,
-      washers: desk.plan.crew.size() - @thumbs.high,
+      diggers: line.low,
+      recorders: line.high - line.low,
+      washers: desk.plan.crew.size() - line.high,
     }
 
     desk.revise(it => it.crew = split, gesture: "split")
@@ -152,14 +146,15 @@ view Split(crew: Crew) {
         </svg>
       }
     </div>
-    <range_slider.Slider
-      aria-label="Split of the crew"
-      low_label="Diggers"
-      high_label="Diggers and recorders"
-      max={crew.size()}
-      value={edit @thumbs}
-      on.input={share_out()}
-    />
+    <Sliding thumb={edit @thumbs} setting={recorders_in_line(crew)} on.slide={share_out(value)}>
+      <range_slider.Slider
+        aria-label="Split of the crew"
+        low_label="Diggers"
+        high_label="Diggers and recorders"
+        max={crew.size()}
+        value={edit @thumbs}
+      />
+    </Sliding>
     <ul class="jobs">
       <li class="job-digging">"{crew.diggers} digging"</li>
       <li class="job-recording">"{crew.recorders} recording"</li>

@@ -1,4 +1,4 @@
-import test_tabs { BrowserTab, css }
+import test_tabs { BoundingBox, BrowserTab, css }
 import ./visits { open_phone }
 
 with test_tabs
@@ -17,15 +17,22 @@ fn readings(tab: BrowserTab) -> List<Text> { sliders.map(slider => tab.value(sli
 
 const first_readings: List<Text> = ["800", "600", "6", "9", "6", "8", "21"]
 
+// Leaves room to swipe either way from the slider, and for the page to scroll either way.
+fn make_room(tab: BrowserTab, slider: Str) -> BoundingBox {
+  tab.hover(slider)
+  tab.scroll_by(slider, 0.0, tab.bounding_box(slider).y - 280.0)
+  tab.bounding_box(slider)
+}
+
 test "a swipe that scrolls from a slider leaves the plan, its save and Undo alone" {
   set_time_limit(120s)
   tab = open_phone()
   for slider in ["Length", "Width", "Weeks", "People", "Diggers"] {
+    before = make_room(tab, slider)
     tab.finger_down(slider, 50.0, 10.0)
-    top = tab.bounding_box(css("h1")).y
     tab.finger_move(slider, 50.0, -190.0)
     tab.finger_up()
-    expect tab.bounding_box(css("h1")).y < top - 100.0
+    expect tab.bounding_box(slider).y < before.y - 100.0
     expect readings(tab) == first_readings and tab.is_disabled("Undo")
   }
 
@@ -44,9 +51,8 @@ test "a sideways drag sets a slider as it goes, and is one step to undo" {
   expect readings(tab) == first_readings and tab.is_disabled("Undo")
 }
 
-// Each is the points that a finger passes, from where it lands. They go straight up, straight down,
-// aslant, along the very diagonal, up after a sideways wobble, and sideways once the page has
-// moved.
+// Each is the points that a finger passes, from where it lands. They go up, down, aslant, along the
+// very diagonal, up after a sideways wobble, and sideways once the page has moved.
 const swipes: List<List<(F64, F64)>> = [
   [(0.0, -120.0)],
   [(0.0, 120.0)],
@@ -61,24 +67,27 @@ test "no swipe that scrolls changes anything, even for a moment, on any slider o
   tab = open_phone()
   expect tab.count(css(`input[type="range"]`)) == sliders.size
   slider = each(sliders)
-  shown = tab.texts(css(".verdict, .choices, .today"))
+  reports = css(".verdict, .choices, .today")
+  shown = tab.texts(reports)
   for swipe in swipes {
+    landed = make_room(tab, slider)
     tab.finger_down(slider, 10.0, 10.0)
-    landed = tab.bounding_box(slider)
-    for (right, down) in swipe {
-      expect tab.texts(css(".verdict, .choices, .today")) == shown
+    for (inward, down) in swipe {
+      right = if landed.x < 195.0 { inward } else { -inward }
+      expect tab.texts(reports) == shown
       box = tab.bounding_box(slider)
       tab.finger_move(slider, landed.x - box.x + 10.0 + right, landed.y - box.y + 10.0 + down)
     }
 
     tab.finger_up()
-    expect readings(tab) == first_readings and tab.texts(css(".verdict, .choices, .today")) == shown
+    expect (tab.bounding_box(slider).y - landed.y).abs() > 30.0
+    expect readings(tab) == first_readings and tab.texts(reports) == shown
     expect tab.stored(:local, "board") is none and tab.is_disabled("Undo")
   }
 
   // The slider isn't left deaf to its keys.
   tab.press_in(slider, "right")
-  expect tab.texts(css(".verdict, .choices, .today")) != shown
+  expect tab.texts(reports) != shown
 }
 
 test "each tap sets any of the plan's sliders, as a step of its own to undo" {

@@ -17,6 +17,6 @@
   align-items: center;
   margin-top: 0.3rem;
 }
-.day-picker input { min-width: 0; margin: 0; }
+.day-picker :global(input) { min-width: 0; margin: 0; }
 .today { margin: 0.3rem 0 0; overflow-wrap: anywhere; }
 .account { min-height: 2.6em; }

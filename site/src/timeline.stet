@@ -4,6 +4,7 @@ import ./attention
 import ./calendar { Calendar }
 import ./figures
 import ./season { Day, Season }
+import ./sliding { RangeInput }
 import ./wording
 
 fn percent(days: Int, span: Int) -> F64 { 100.0 * F64(days) / F64(span) }
@@ -64,15 +65,14 @@ pub view DayPicker(season: Season, day: Day, span: Int) {
     >
       <Icon name={if attention.is_playing { icons.pause } else { icons.play }}/>
     </button>
-    <input
-      type="range"
+    <RangeInput
       aria-label="Day"
       aria-valuetext={calendar.name_of(day.number)}
       min="1"
       max={season.days.size}
       style.width="{percent(season.days.size, span)}%"
-      value={day.number}
-      on.input={attention.choose_day(value)}
+      amount={day.number}
+      on.slide={attention.choose_day(value)}
     />
   </div>
   <p class="today">
