@@ -122,3 +122,36 @@ test "every number field takes both ends of the range that it offers" {
     }
   }
 }
+
+// Presses the keys one at a time, from the month on, as in "06282027".
+fn press_date(tab: BrowserTab, keys: Str) {
+  tab.focus("Days lost")
+  tab.focus("First day")
+  for key in keys.chars { tab.press("{key}") }
+}
+
+test "a first day that doesn't exist changes nothing, and the message says what stands" {
+  tab = open_tab("/")
+  press_date(tab, each("06312027", "02292027"))
+  tab.focus("Length")
+  expect figure(tab, 2) == "Mon 9 Aug" and tab.is_disabled("Undo")
+  expect tab.count(css(".toast")) == 1 and tab.value("First day") == "2027-07-05"
+  expect tab.has_text(css(".toast"), "from 1900 to 2200. It's still Mon 5 Jul 2027.")
+}
+
+test "a first day that's half typed isn't saved" {
+  tab = open_tab("/")
+  press_date(tab, "1")
+  tab.reload()
+  expect tab.value("First day") == "2027-07-05"
+}
+
+test "a typed first day is taken on Enter or when it's left, as one step to undo" {
+  tab = open_tab("/")
+  press_date(tab, "06282027")
+  expect figure(tab, 2) == "Mon 9 Aug"
+  if each(true, false) { tab.press("enter") } else { tab.focus("Length") }
+  expect figure(tab, 2) == "Mon 2 Aug"
+  tab.click("Undo")
+  expect figure(tab, 2) == "Mon 9 Aug" and tab.is_disabled("Undo")
+}
