@@ -155,3 +155,42 @@ test "a typed first day is taken on Enter or when it's left, as one step to undo
   tab.click("Undo")
   expect figure(tab, 2) == "Mon 9 Aug" and tab.is_disabled("Undo")
 }
+
+test "no key in any field reaches the plan before Enter" {
+  set_time_limit(120s)
+  tab = open_tab("/")
+  for label in number_fields + ["Name of Topsoil", "First day"] {
+    tab.focus(label)
+    for key in ["backspace", "1", "2"] {
+      tab.press(key)
+      expect tab.stored(:local, "board") is none and tab.is_disabled("Undo")
+    }
+
+    tab.reload()
+  }
+}
+
+test "the keys of a date give that very date if it's real and in range, and otherwise nothing" {
+  set_time_limit(120s)
+  tab = open_tab("/")
+  year = each(1899, 1900, 2028, 2200, 2201, 20_275)
+  for (month, day) in [(2, 29), (4, 30), (4, 31), (12, 31)] {
+    (before, saved) = (tab.value("First day"), tab.stored(:local, "board"))
+    always(
+      () => tab.stored(:local, "board") == saved,
+      () => press_date(tab, "{month.zero_pad(2)}{day}{year}"),
+    )
+    tab.press("enter")
+    meant = "{year}-{month.zero_pad(2)}-{day}"
+    if 1900 <= year <= 2200 and Date.parse(meant) is not none {
+      expect tab.stored(:local, "board") != saved and tab.count(css(".toast")) == 0
+      tab.reload()
+      expect tab.value("First day") == meant
+    } else {
+      tab.focus("Length")
+      expect tab.stored(:local, "board") == saved and tab.value("First day") == before
+      expect tab.count(css(".toast")) == 1 and tab.has_text(css(".toast"), "It's still")
+      tab.reload()
+    }
+  }
+}
