@@ -72,6 +72,9 @@ experimental, and it has only been tried in Chromium.
     refused with a message, and changes nothing. The up and down arrow keys go to the next step.
 22. **A swipe that scrolls the page changes nothing,** even if it starts on a slider. A finger sets a
     slider when it lifts after a tap, or once it has gone sideways. The mouse and keys do so at once.
+23. **A typed first day is taken on Enter or when its field is left,** as one step to undo. One that's
+    picked from the calendar may be taken at once. A refused date changes nothing, and its message
+    says which day still stands.
 
 ## Using it
 

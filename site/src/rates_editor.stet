@@ -113,9 +113,11 @@ view Rate(label: Str, unit: Str, measure: Measure, amount: Int, on.enter: Int) {
   </label>
 }
 
-// A date that's half typed, such as one in the year 20, is left alone until the field is.
+// A date passes through others as it's typed, so it's only taken on Enter or when the field is
+// left. One that's picked from the calendar comes with no key, and is taken at once.
 view FirstDayField(first_day: FirstDay) {
   var typed: Date? = first_day
+  var is_typing = false
   live valid = FirstDay.of(try @typed)
 
   task follow_plan {
@@ -124,20 +126,32 @@ view FirstDayField(first_day: FirstDay) {
     @typed = first_day
   }
 
-  fn take_date() {
+  fn pick() {
     day = @valid else return
     desk.revise(it => it.calendar.first_day = day, gesture: "first day")
   }
 
-  fn leave() {
+  fn submit() {
+    @is_typing = false
     desk.end_gesture()
-    if @valid is not none { return }
-    toasts.show("The first day needs a date from 1900 to 2200.", kind: :error)
-    @typed = first_day
+    if @valid is some(day) {
+      if day != first_day { desk.revise(it => it.calendar.first_day = day) }
+    } else {
+      still = "{desk.plan.calendar.name_of(1)} {first_day.year}"
+      toasts.show("The first day needs a date from 1900 to 2200. It's still {still}.", kind: :error)
+      @typed = first_day
+    }
   }
 
   <label>
     <span>"First day"</span>
-    <input type="date" value={edit @typed} on.input={take_date()} on.blur={leave()}/>
+    <input
+      type="date"
+      value={edit @typed}
+      on.keydown={if event.key == "Enter" { submit() } else { @is_typing = true }}
+      on.pointerdown={@is_typing = false}
+      on.input={if not @is_typing { pick() }}
+      on.blur={submit()}
+    />
   </label>
 }

@@ -194,3 +194,15 @@ test "the keys of a date give that very date if it's real and in range, and othe
     }
   }
 }
+
+// No step picks from the calendar, so this sends what a pick does: a click, and then an input.
+test "a first day that's picked is taken at once, even after some typing" {
+  tab = open_tab("/")
+  press_date(tab, "06282027")
+  tab.click("First day")
+  expect figure(tab, 2) == "Mon 9 Aug"
+  tab.fire_event("First day", "input")
+  expect figure(tab, 2) == "Mon 2 Aug"
+  tab.click("Undo")
+  expect figure(tab, 2) == "Mon 9 Aug" and tab.is_disabled("Undo")
+}
