@@ -1,4 +1,5 @@
-import test_tabs { css, open_tab }
+import test_tabs { BrowserTab, css, open_tab }
+import ./visits { open_phone }
 
 with test_tabs
 
@@ -22,4 +23,24 @@ test "the arrow keys move a grip, but can't make a layer vanish" {
   expect tab.value("Thickness of Topsoil") == "35"
   for _ in 0..8 { tab.press("up") }
   expect tab.value("Thickness of Topsoil") == "5"
+}
+
+fn thicknesses(tab: BrowserTab) -> List<Text> {
+  tab.texts(css(".stratum .name")).map(name => tab.value("Thickness of {name}"))
+}
+
+test "the grip above two thin layers changes its own, and its label names it" {
+  tab = open_phone()
+  for name in ["Burnt daub", "Iron Age yard"] {
+    tab.type("Thickness of {name}", "15")
+    tab.press("enter")
+  }
+
+  tab.finger_down("Foot of Roman midden", 12.0, 12.0)
+  tab.finger_move("Foot of Roman midden", 12.0, 22.0)
+  expect tab.texts(css(".grip span")) == ["Roman midden, 76 cm thick"]
+  tab.finger_up()
+  expect thicknesses(tab) == ["30", "50", "55", "76", "15", "15"]
+  expect tab.texts(css(".verdict h2")) == ["Yes, with 3 days to spare."]
+  expect tab.texts(css(".verdict dd"))[4] == "34 trays"
 }
