@@ -1,7 +1,7 @@
 /* The grips are staggered, so that those of a thin layer don't cover each other. */
 .grip {
   position: absolute;
-  left: 9%;
+  left: calc(9% + var(--column) * 4.5%);
   display: grid;
   place-items: center;
   width: 24px;
@@ -11,7 +11,6 @@
   touch-action: none;
   user-select: none;
 }
-.grip:nth-of-type(even) { left: 13.5%; }
 .grip::before {
   content: "";
   width: 10px;

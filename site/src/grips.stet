@@ -10,10 +10,13 @@ const centimeters_a_key = 5
 data Grab { pointer_y: F64, thickness: Int, pixels_a_centimeter: F64 }
 
 pub view Grips(frame: Frame, plan: Plan) {
+  columns = frame.grip_columns(plan)
+
   for at, layer in plan.layers {
     <Grip
       frame={frame}
       layer={layer}
+      style.--column={columns[at]}
       style.top="{100.0 * frame.y(plan.top_of(at + 1)) / plate_height}%"
     />
   }

@@ -1,4 +1,8 @@
-import test_tabs { BrowserTab, css, open_tab }
+import json
+import test_tabs { BoundingBox, BrowserTab, css, open_tab }
+import ./alder_knap { first_plan }
+import ./board { Board }
+import ./plan { Thickness }
 import ./visits { open_phone }
 
 with test_tabs
@@ -43,4 +47,67 @@ test "the grip above two thin layers changes its own, and its label names it" {
   expect thicknesses(tab) == ["30", "50", "55", "76", "15", "15"]
   expect tab.texts(css(".verdict h2")) == ["Yes, with 3 days to spare."]
   expect tab.texts(css(".verdict dd"))[4] == "34 trays"
+}
+
+// Ten layers, of which all but the top one are 5 cm thick. A week's season is quick to draw.
+fn thin_site(top: Thickness) -> Plan {
+  var site = first_plan()
+  layer = Layer { ..site.layers[0], thickness: 5 }
+  site.layers = List.filled_by(10, id => Layer { ..layer, id, name: "Spit {id}" })
+  (site.layers[0].thickness, site.calendar.weeks) = (top, 1)
+  site
+}
+
+test "however thin the layers, a drag from the middle of a grip changes that layer alone" {
+  set_time_limit(120s)
+  (site, is_phone) = (thin_site(each(5, 300)), each(true, false))
+  tab = if is_phone { open_phone() } else { open_tab("/") }
+  if not is_phone { tab.resize(1400, 900) }
+  for at, layer in site.layers {
+    tab.store(:local, "board", json.encode(Board { plan: site }))
+
+    // A layer that's as thick as it can be is dragged up instead.
+    (grip, down) = ("Foot of {layer.name}", if layer.thickness == thickest { -10.0 } else { 10.0 })
+    if is_phone {
+      tab.finger_down(grip, 12.0, 12.0)
+      tab.finger_move(grip, 12.0, 12.0 + down)
+      tab.finger_up()
+    } else {
+      tab.point_at(grip, 12.0, 12.0)
+      tab.pointer_down()
+      tab.point_at(grip, 12.0, 12.0 + down)
+      tab.pointer_up()
+    }
+
+    saved = json.decode<Board>(tab.stored(:local, "board") else "").plan
+    thickness = saved.layers[at].thickness
+    expect F64(thickness - layer.thickness) * down > 0.0
+    expect saved == site.with_thickness(at, thickness)
+  }
+}
+
+test "at any width, no grip covers another, and each grip and its label stay on the plate" {
+  set_time_limit(120s)
+  var site = thin_site(each(5, 300))
+  for edit layer in site.layers { layer.name = "{"W".repeat(39)}{layer.id}" }
+  tab = open_tab("/")
+  tab.store(:local, "board", json.encode(Board { plan: site }))
+  for width in [320, 390, 900, 1400] {
+    tab.resize(width, 900)
+    grips = tab.bounding_boxes(css(".grip"))
+    expect grips.size == 10
+    for at, box in grips {
+      // Grips may touch, and their edges are rounded to a part of a pixel.
+      inside = BoundingBox { ..box, x: box.x + 0.1, width: box.width - 0.2 }
+      expect grips[..at].all(other => not other.overlaps(inside))
+    }
+
+    plate = tab.bounding_box(css(".plate:has(.section)"))
+    for at in [0, 4, 9] {
+      tab.hover("Foot of {site.layers[at].name}")
+      for box in tab.bounding_boxes(css(".grip, .grip span")) {
+        expect plate.x < box.x and box.x + box.width < plate.x + plate.width
+      }
+    }
+  }
 }

@@ -18,6 +18,9 @@ const deepest_floor = 372.0
 // This leaves room for a phone's larger lettering.
 const label_height = 26.0
 
+// A grip is no wider or taller than this, so that ten fit side by side across the layers.
+pub const grip_room = 50.0
+
 pub data Point { x: F64, y: F64 }
 
 pub fn points(corners: [Point]) -> Text {
@@ -95,6 +98,24 @@ pub fn Frame.label_levels(self, plan: Plan) -> List<F64> {
   }
 
   levels
+}
+
+// The column of each layer's grip, counted from the left.
+pub fn Frame.grip_columns(self, plan: Plan) -> List<Int> {
+  feet = List.filled_by(plan.layers.size, layer => plan.top_of(layer + 1))
+  stagger(feet, (grip_room / @y_scale()).ceil().to_int() else panic("a frame has some depth"))
+}
+
+// Gives each depth a column, so that any two in one column are at least `clearance` apart.
+fn stagger(depths: [Size], clearance: Int) -> List<Int> {
+  claim result.size == depths.size and every at, column in result { 0 <= column <= at }
+  claim every lower in 0..depths.size {
+    every upper in 0..lower {
+      result[upper] != result[lower] or (depths[lower] - depths[upper]).abs() >= clearance
+    }
+  }
+
+  List.filled_by(depths.size, at => at % 2)
 }
 
 // A mound that stands beside the trench. Its area is in proportion to `share`, from 0 to 1.

@@ -31,3 +31,14 @@ test "the heap stands on the ground and clear of the opening, at every width" {
     }
   }
 }
+
+test "grips in one column are drawn a grip apart, whatever is pinned" (plan: Plan, pinned: Plan) {
+  frame = Frame.around([plan, pinned])
+  columns = frame.grip_columns(plan)
+  for lower in 0..plan.layers.size {
+    for upper in 0..lower {
+      apart = frame.y(plan.top_of(lower + 1)) - frame.y(plan.top_of(upper + 1))
+      expect columns[upper] != columns[lower] or apart > grip_room - 0.01
+    }
+  }
+}
