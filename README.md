@@ -75,6 +75,8 @@ experimental, and it has only been tried in Chromium.
 23. **A typed first day is taken on Enter or when its field is left,** as one step to undo. One that's
     picked from the calendar may be taken at once. A refused date changes nothing, and its message
     says which day still stands.
+24. **A ◇ changes only its own layer.** However thin the layers, none hides another, since one that
+    would moves to the right. A drag's label names the layer and its thickness.
 
 ## Using it
 

@@ -1,11 +1,12 @@
-/* The grips are staggered, so that those of a thin layer don't cover each other. */
+/* A column is as wide as a grip, which never outgrows the room that the layout gives it. */
 .grip {
+  --size: min(24px, var(--room));
   position: absolute;
-  left: calc(9% + var(--column) * 4.5%);
+  left: calc(9% + var(--column) * var(--size));
   display: grid;
   place-items: center;
-  width: 24px;
-  height: 24px;
+  width: var(--size);
+  aspect-ratio: 1;
   translate: -50% -50%;
   cursor: ns-resize;
   touch-action: none;
@@ -19,18 +20,29 @@
   background: var(--plate);
   border: 1.5px solid var(--ink);
 }
-.grip:is(:hover, .held)::before { background: var(--ink); }
+.grip.held::before { background: var(--ink); }
 
+/* The label is above the finger. It slides back as its grip moves right, to stay on the drawing. */
 span {
   display: none;
   position: absolute;
-  left: 100%;
-  z-index: 1;
+  bottom: 130%;
+  left: 50%;
+  translate: calc(-9% - var(--column) * var(--room));
+  width: max-content;
+  max-width: 14rem;
   padding-inline: 0.35rem;
   font-size: 0.85rem;
   color: var(--plate);
   background: var(--ink);
-  white-space: nowrap;
+  overflow-wrap: anywhere;
   pointer-events: none;
 }
-.grip:is(:hover, :focus-visible, .held) span { display: block; }
+.grip:is(:hover, :focus-visible, .held) { z-index: 1; }
+.grip:is(:focus-visible, .held) span { display: block; }
+
+/* A finger's hover lingers, and would leave a label over the other grips. */
+@media (hover: hover) {
+  .grip:hover::before { background: var(--ink); }
+  .grip:hover span { display: block; }
+}

@@ -2,7 +2,7 @@
 import page
 import ./desk
 import ./plan { Layer, Plan, thickest, thinnest }
-import ./section_layout { Frame, plate_height }
+import ./section_layout { Frame, grip_room, plate_height, plate_width }
 
 const centimeters_a_key = 5
 
@@ -16,6 +16,7 @@ pub view Grips(frame: Frame, plan: Plan) {
     <Grip
       frame={frame}
       layer={layer}
+      style.--room="{100.0 * grip_room / plate_width}%"
       style.--column={columns[at]}
       style.top="{100.0 * frame.y(plan.top_of(at + 1)) / plate_height}%"
     />
@@ -68,6 +69,6 @@ view Grip(frame: Frame, layer: Layer, ...div) {
     on.keydown.up.prevent={resize(layer.thickness - centimeters_a_key)}
     ...
   >
-    <span>"{layer.thickness} cm thick"</span>
+    <span>"{layer.name}, {layer.thickness} cm thick"</span>
   </div>
 }

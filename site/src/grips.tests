@@ -44,6 +44,7 @@ test "the grip above two thin layers changes its own, and its label names it" {
   tab.finger_move("Foot of Roman midden", 12.0, 22.0)
   expect tab.texts(css(".grip span")) == ["Roman midden, 76 cm thick"]
   tab.finger_up()
+  expect tab.texts(css(".grip span")).is_empty()
   expect thicknesses(tab) == ["30", "50", "55", "76", "15", "15"]
   expect tab.texts(css(".verdict h2")) == ["Yes, with 3 days to spare."]
   expect tab.texts(css(".verdict dd"))[4] == "34 trays"
@@ -105,6 +106,7 @@ test "at any width, no grip covers another, and each grip and its label stay on 
     plate = tab.bounding_box(css(".plate:has(.section)"))
     for at in [0, 4, 9] {
       tab.hover("Foot of {site.layers[at].name}")
+      expect tab.texts(css(".grip span")).size == 1
       for box in tab.bounding_boxes(css(".grip, .grip span")) {
         expect plate.x < box.x and box.x + box.width < plate.x + plate.width
       }

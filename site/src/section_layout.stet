@@ -115,7 +115,20 @@ fn stagger(depths: [Size], clearance: Int) -> List<Int> {
     }
   }
 
-  List.filled_by(depths.size, at => at % 2)
+  // They take turns in the first two columns while there's room, so that few move during a drag.
+  var columns = List<Int>()
+  for at, depth in depths {
+    var column = at % 2
+    while any above in 0..at {
+      columns[above] == column and (depth - depths[above]).abs() < clearance
+    } {
+      column += 1
+    }
+
+    columns.push(column)
+  }
+
+  columns
 }
 
 // A mound that stands beside the trench. Its area is in proportion to `share`, from 0 to 1.
