@@ -144,3 +144,26 @@ test "on a phone, the machine's note leaves the three figures level" {
   tops = tab.bounding_boxes(css(".verdict dd:not(.note)")).map(box => box.y)
   expect tops.size == 3 and tops.all(top => (top - tops[0]).abs() < 1.0)
 }
+
+fn backfill_at(tab: BrowserTab, rate: Str) {
+  tab.type("One person backfills", rate)
+  tab.press("enter")
+}
+
+fn deadline(tab: BrowserTab) -> List<Text> { tab.texts(css(".verdict .deadline :is(dt, dd)"))[..2] }
+
+const for_whole_trench = "For the whole trench, start backfilling by"
+
+test "beside a halt that isn't called, the deadline is said to be the whole trench's" {
+  tab = open_tab("/")
+  expect deadline(tab) == ["Start backfilling by", "Mon 9 Aug"]
+  backfill_at(tab, "0.8")
+  expect headline(tab)[1].starts_with("Call a halt on Fri 23 Jul,")
+  expect deadline(tab) == [for_whole_trench, "Fri 23 Jul"]
+  backfill_at(tab, "0.4")
+  expect deadline(tab) == [for_whole_trench, "No day will do"]
+  tab.type("If time runs out", "Call a halt")
+  expect deadline(tab) == ["Start backfilling by", "Thu 15 Jul"]
+  backfill_at(tab, "0.8")
+  expect deadline(tab) == ["Start backfilling by", "Tue 27 Jul"]
+}
