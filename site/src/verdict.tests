@@ -167,3 +167,34 @@ test "beside a halt that isn't called, the deadline is said to be the whole tren
   backfill_at(tab, "0.8")
   expect deadline(tab) == ["Start backfilling by", "Tue 27 Jul"]
 }
+
+// The openings fit, are late, close in with time to spare, and close in too late.
+test "the deadline is headed as the whole trench's just when other advice stands beside it" {
+  set_time_limit(120s)
+  (length, width) = each((800, 600), (1100, 700), (800, 400), (2000, 400))
+  tab = open_trench(length, width)
+  for diggers in ["6", "8", "0"] {
+    tab.type("Diggers", diggers)
+    tab.type("If time runs out", "Work on")
+    has_advice = headline(tab).size == 2
+    expect deadline(tab)[0] == (if has_advice { for_whole_trench } else { "Start backfilling by" })
+    tab.type("If time runs out", "Call a halt")
+    expect deadline(tab)[0] == "Start backfilling by"
+  }
+}
+
+test "the longer heading needs no scrolling sideways, and leaves a phone's figures level" {
+  set_time_limit(120s)
+  tab = open_tab("/")
+  backfill_at(tab, "0.4")
+  for machine in ["0", "1"] {
+    hire_machine(tab, machine)
+    expect deadline(tab) == [for_whole_trench, "No day will do"]
+    for width in [360, 390, 560, 900] {
+      tab.resize(width, 800)
+      expect not tab.overflows_horizontally(css("html, .verdict, .verdict dl > div"))
+      tops = tab.bounding_boxes(css(".verdict dd:not(.note)")).map(box => box.y)
+      expect tops.all(top => (top - tops[0]).abs() < 1.0)
+    }
+  }
+}
