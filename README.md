@@ -77,6 +77,8 @@ experimental, and it has only been tried in Chromium.
     says which day still stands.
 24. **A ◇ changes only its own layer.** However thin the layers, none hides another, since one that
     would moves to the right. A drag's label names the layer and its thickness.
+25. **The deadline is headed "For the whole trench, start backfilling by"** under "Work on", whenever
+    the headline advises a halt, or not opening the trench. Otherwise it's "Start backfilling by".
 
 ## Using it
 

@@ -31,7 +31,7 @@ pub view Verdict(season: Season) {
         <dd class="note"><Phrases text="of {figures.area(opening)} opened"/></dd>
       </div>
       <div class="deadline">
-        <dt>"Start backfilling by"</dt>
+        <dt>{wording.deadline_heading(season)}</dt>
         <dd><Phrases text={wording.backfill_deadline(season)}/></dd>
         <dd class="note">
           if season.is_unopened() {

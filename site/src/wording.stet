@@ -75,6 +75,12 @@ pub fn remedy(season: Season) -> Text? {
   }
 }
 
+// Unless the remedy is taken, the deadline beside it is for a different hole.
+pub fn deadline_heading(season: Season) -> Str {
+  if season.remedy is :not_needed or season.is_halted() { return "Start backfilling by" }
+  "For the whole trench, start backfilling by"
+}
+
 pub fn backfill_deadline(season: Season) -> Text {
   if season.is_unopened() { return "No date" }
   season.plan.calendar.name_of(season.last_backfill_start() else return "No day will do")
