@@ -188,8 +188,13 @@ Only tested:
 - Who joins or leaves which job when the crew's size changes.
 - That the model is given the plan on the screen, that Plate III's advice is given all the openings,
   and that the days to spare in the advice are its opening's.
-- How a typed number is rounded, and whether there's a message. It's proved that the number taken is
-  in its field's range. Nothing is proved about typing the first day (see REVIEWS.md).
+- How a typed number is read, rounded and stepped, and whether there's a message. It's proved that
+  the number taken is in its field's range.
+- When a typed first day is taken, and telling a scroll from a tap or a drag. The phone in those
+  tests is Chromium's emulation, and a pick from the calendar is only imitated.
+- That no ◇ hides another on the screen. It's proved that any two that are given one column are at
+  least a given depth apart, and that ten need no more than ten columns. Choosing that depth, and
+  drawing them, are only tested. (section_layout.stet)
 - All that the page rounds, says, draws, edits, saves and undoes. The page tests read the figures and
   drawings back, on the JavaScript that ships, and one of them uses the largest trench. One step is
   proved: rounding to tenths gives the nearest, except that an amount above zero never becomes 0.0.
@@ -203,8 +208,8 @@ The tints have only been judged by eye.
   the floor is recorded last. Anyone who has no work in the trench washes, if there's a place at the
   tubs. All the recorders stay in the trench on a day with any sheet to write. Finds can be washed
   from the day after they're dug.
-- Newcomers dig, and people leave from the largest group. Until the page is reloaded, going back to a
-  size of crew brings its split back.
+- Newcomers dig, and people leave from the largest group. Only the last split that she chose comes
+  back, when she returns to its size of crew before a reload. Every other size is worked out from it.
 - Everyone backfills, and the whole heap goes back.
 - The machine does nothing if there's digging or recording to do on its morning, since nothing
   unrecorded may be buried. It doesn't come back in an overrun, or at all in a season with no dry day.
@@ -229,7 +234,8 @@ The tints have only been judged by eye.
 It's all in site/src. The rules have no vars or views, and read best in this order: trench, calendar,
 crew, plan, works, day_rules, season, halt, margins and openings. The lemmas are in
 site/src/proofs. The state is in desk, which has the plans, and in attention, which has the day and
-the layer being looked at. app.stet lays out the views.
+the layer being looked at. app.stet lays out the views. Every slider goes through sliding, which keeps
+a scroll from setting it.
 
 It uses Stet's look, icons, data_table, sortable, undo, range_slider, dialog, toasts and tooltips.
 These parts were left:
@@ -239,3 +245,5 @@ These parts were left:
 - tabs and panes, since the section and the charts have to be seen together, at any width.
 - zoomable, since the section scales itself to fit, and a drag on it sketches a layer.
 - shortcuts, since the few commands all have buttons.
+- The browser's own number field, since it drops a comma or a slash without a word. So the fields
+  have no spin buttons for the mouse.

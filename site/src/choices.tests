@@ -66,6 +66,17 @@ test "trying one person fewer and going back keeps the split" {
   expect tab.texts(css(".jobs li")) == ["4 digging", "4 recording", "1 washing"]
 }
 
+test "only the last split that she chose comes back" {
+  tab = open_tab("/")
+  for (slider, amount) in [("People", "12"), ("Diggers", "6"), ("People", "9")] {
+    tab.type(slider, amount)
+  }
+
+  expect tab.texts(css(".jobs li")) == ["4 digging", "4 recording", "1 washing"]
+  tab.type("People", "12")
+  expect tab.texts(css(".jobs li")) == ["6 digging", "5 recording", "1 washing"]
+}
+
 test "once she has split the crew, each size has one split, however she comes to it" {
   set_time_limit(120s)
   tab = open_tab("/")

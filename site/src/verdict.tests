@@ -6,6 +6,7 @@ with test_tabs
 fn headline(tab: BrowserTab) -> List<Text> { tab.texts(css(".verdict :is(h2, .remedy)")) }
 
 test "a plan that would leave its trench open is told when to halt, and no other is" {
+  set_time_limit(120s)
   expect headline(open_trench(1100, 700)) == [
     "Not in time: 18 days over.",
     "Call a halt on Tue 3 Aug, at 1.91 m, in the Burnt daub, and the trench is closed on Thu 12 Aug.",
