@@ -1,9 +1,6 @@
-import json
 import test_tabs { css, open_tab }
-import ./alder_knap { first_plan }
-import ./board { Board }
-import ./plan { Layer }
-import ./visits { open_trench }
+import ./samples { largest_site }
+import ./visits { open_trench, save_plan }
 
 with test_tabs
 
@@ -28,14 +25,8 @@ test "the first screen answers the question" {
 // The page runs as JavaScript, and this plan's products pass 2^53. Each of its ten layers takes a
 // day, and rain takes three. Then 24 people put back 1200 m³ a day, so half is back on day 19.
 test "the figures are exact for the largest trench through the deepest site" {
-  var site = first_plan().with_opening(2000, 1200)
-  layer = Layer { ..site.layers[0], thickness: 300, pace: 50_000, loosening: 100, sheets: 0 }
-  site.layers = List.filled_by(10, id => Layer { ..layer, id })
-  (site.trench.step_width, site.rates.backfill_a_day, site.rates.floor_sheets) = (0, 50_000, 0)
-  site.crew = site.crew.resized(24)
-
   tab = open_tab("/")
-  tab.store(:local, "board", json.encode(Board { plan: site }))
+  save_plan(tab, largest_site())
   tab.reload()
   expect tab.texts(css(".verdict h2")) == ["Yes, with 5 days to spare."]
   expect tab.texts(css(".verdict .deadline dd")) == ["Thu 29 Jul", "it takes 12 dry days"]

@@ -1,5 +1,5 @@
 import test_tabs { BrowserTab, css, open_tab, role, wait }
-import ./visits { hire_machine, open_halted, open_trench }
+import ./visits { enter, machine_rate, open_halted, open_trench }
 
 with test_tabs
 
@@ -214,13 +214,13 @@ fn machine_captions(tab: BrowserTab, from: Int, to: Int) -> List<Text> {
 
 test "no caption speaks of a machine that comes to a closed trench" {
   tab = open_tab("/")
-  hire_machine(tab, "100")
+  enter(tab, machine_rate, "100")
   expect machine_captions(tab, 1, 30).is_empty()
 }
 
 test "the caption gives the machine what the crew leaves, up to its rate" {
   tab = open_trench(900, 600)
-  hire_machine(tab, "100")
+  enter(tab, machine_rate, "100")
   tab.type("Day", "28")
   expect tab.texts(css(".today")) == ["Day 28, Wed 11 Aug. Recording the floor."]
   tab.type("Day", "29")
@@ -229,10 +229,10 @@ test "the caption gives the machine what the crew leaves, up to its rate" {
     == ["Day 30, Fri 13 Aug. Backfilling. The machine puts back 75.1 m³."]
   expect tab.texts(css(".chart-crew .swatch")) == ["9 backfilling"]
   expect tab.texts(css(".chart-spoil figcaption b")) == ["0.0 m³"]
-  hire_machine(tab, "30")
+  enter(tab, machine_rate, "30")
   expect machine_captions(tab, 29, 32)
     == ["Day 30, Fri 13 Aug. Backfilling. The machine puts back 30.0 m³."]
-  hire_machine(tab, "76")
+  enter(tab, machine_rate, "76")
   tab.type("Day", "30")
   expect tab.has_text(css(".today"), "The machine puts back 75.1 m³.")
 }
@@ -242,7 +242,7 @@ test "the machine comes before a last week that's all rain" {
   for week in [3, 6] { tab.click("Rain in week {week}") }
   tab.type("Days lost", "5")
   tab.type("One person backfills", "2")
-  hire_machine(tab, "50")
+  enter(tab, machine_rate, "50")
   expect machine_captions(tab, 21, 30)
     == ["Day 25, Fri 6 Aug. Backfilling. The machine puts back 23.2 m³."]
   expect tab.texts(css(".verdict :is(h2, .deadline dd)"))
@@ -253,7 +253,7 @@ test "the machine comes before a last week that's all rain" {
 test "a halted season's caption has the machine's share of what was dug" {
   tab = open_halted(800, 600)
   tab.type("One person backfills", "1")
-  hire_machine(tab, "30")
+  enter(tab, machine_rate, "30")
   expect machine_captions(tab, 29, 30)
     == ["Day 30, Fri 13 Aug. Backfilling. The machine puts back 29.3 m³."]
 }

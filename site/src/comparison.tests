@@ -1,8 +1,6 @@
-import json
 import test_tabs { BrowserTab, css, open_tab }
-import ./board { Board }
 import ./samples { small_pit }
-import ./visits { hire_machine, open_halted }
+import ./visits { enter, machine_rate, open_halted, save_plan }
 
 with test_tabs
 
@@ -87,7 +85,7 @@ test "more time isn't promised to a crew with no diggers, or with sheets and no 
   pit.rates.floor_sheets = floor_sheets
 
   tab = open_tab("/")
-  tab.store(:local, "board", json.encode(Board { plan: pit, pinned: small_pit() }))
+  save_plan(tab, pit, pinned: small_pit())
   (label, cell) = if can_finish {
     ("Floor it would finish with more time", "would finish 4.0 m² with more time")
   } else {
@@ -137,8 +135,7 @@ test "a halt doesn't make anything scroll sideways" {
   set_time_limit(120s)
   tab = open_halted(1100, 700)
   tab.click("Pin this plan")
-  tab.type("Name of Burnt daub", "W".repeat(40))
-  tab.press("enter")
+  enter(tab, "Name of Burnt daub", "W".repeat(40))
   for course in ["Call a halt", "Work on"] {
     tab.type("If time runs out", course)
     for width in [390, 900, 1200] {
@@ -182,6 +179,6 @@ test "no figure or date is split in the headline or the comparison, with a machi
     "18 days",
   ]
   check_nothing_is_split(tab)
-  hire_machine(tab, "30")
+  enter(tab, machine_rate, "30")
   check_nothing_is_split(tab)
 }

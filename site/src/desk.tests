@@ -1,5 +1,6 @@
 import json
 import test_tabs { BrowserTab, css, open_blank_tab, open_tab, role }
+import ./visits { machine_rate, reload_from, save_plan, saved_text }
 
 with test_tabs
 
@@ -17,8 +18,7 @@ test "a save from before there were halts works on, and the choice is saved and 
   expect not older.contains("work_on")
   tab = open_tab("/")
   expect tab.value("If time runs out") == "work_on"
-  tab.store(:local, "board", older)
-  tab.reload()
+  reload_from(tab, older)
   expect tab.value("Length") == "1100" and tab.value("If time runs out") == "work_on"
   tab.type("If time runs out", "Call a halt")
   tab.click("Undo")
@@ -34,11 +34,10 @@ test "a save from before there were machines has none, in either plan" {
     json.encode(Board { plan: wider, pinned: first_plan() }).replace(`,"machine_backfill":0`, "")
   expect not older.contains("machine")
   tab = open_tab("/")
-  tab.store(:local, "board", older)
-  tab.reload()
-  expect tab.value("Length") == "900" and tab.value("A hired machine backfills") == "0"
+  reload_from(tab, older)
+  expect tab.value("Length") == "900" and tab.value(machine_rate) == "0"
   tab.click("Swap plans")
-  expect tab.value("Length") == "800" and tab.value("A hired machine backfills") == "0"
+  expect tab.value("Length") == "800" and tab.value(machine_rate) == "0"
 }
 
 test "each change can be undone and redone, even starting over" {
@@ -81,8 +80,7 @@ test "a damaged save is reported, and the page still works" {
   damaged =
     each("nonsense", sound.replace(`"pace":2000`, `"pace":0`), sound.replace(`"id":2`, `"id":1`))
   tab = open_tab("/")
-  tab.store(:local, "board", damaged)
-  tab.reload()
+  reload_from(tab, damaged)
   expect tab.has_text(css(".alert"), "couldn't be read")
     and tab.is_visible("Yes, with 2 days to spare.")
 }
@@ -90,8 +88,7 @@ test "a damaged save is reported, and the page still works" {
 // A tab that's frozen, or that's been left and come back to, isn't told what was saved meanwhile.
 test "a tab that missed another's save doesn't write over it" {
   tab = open_tab("/")
-  elsewhere = Board { plan: first_plan().with_thickness(0, 77), pinned: first_plan() }
-  tab.store(:local, "board", json.encode(elsewhere), is_heard: false)
+  save_plan(tab, first_plan().with_thickness(0, 77), pinned: first_plan(), is_heard: false)
   tab.type("Width", "700")
   tab.reload()
   expect tab.value("Thickness of Topsoil") == "77"
@@ -104,14 +101,13 @@ fn overtaken_tab(is_heard: Bool) -> BrowserTab {
   var brief = first_plan()
   brief.calendar.weeks = 1
   tab = open_blank_tab(browser: if is_heard { "awake" } else { "frozen" })
-  tab.store(:local, "board", json.encode(Board { plan: brief }))
+  save_plan(tab, brief)
   tab.visit("/")
   for button in ["Pin this plan", "Rain in week 1", "Undo"] { tab.click(button) }
 
   var theirs = brief.with_thickness(5, 77)
   theirs.remove_layer(1)
-  elsewhere = Board { plan: theirs, pinned: theirs.with_opening(900, 900) }
-  tab.store(:local, "board", json.encode(elsewhere), is_heard: is_heard)
+  save_plan(tab, theirs, pinned: theirs.with_opening(900, 900), is_heard: is_heard)
   tab
 }
 
@@ -119,9 +115,9 @@ fn overtaken_tab(is_heard: Bool) -> BrowserTab {
 fn check_catches_up(act: fn(BrowserTab)) {
   (awake, frozen) = (overtaken_tab(true), overtaken_tab(false))
   for tab in [awake, frozen] { act(tab) }
-  expect frozen.stored(:local, "board") == awake.stored(:local, "board")
+  expect saved_text(frozen) == saved_text(awake)
   for tab in [awake, frozen] { press_if_enabled(tab, "Undo") }
-  expect frozen.stored(:local, "board") == awake.stored(:local, "board")
+  expect saved_text(frozen) == saved_text(awake)
 }
 
 fn press_if_enabled(tab: BrowserTab, button: Str) {

@@ -3,7 +3,7 @@ import test_tabs { BoundingBox, BrowserTab, css, open_tab }
 import ./alder_knap { first_plan }
 import ./board { Board }
 import ./plan { Thickness }
-import ./visits { open_phone }
+import ./visits { enter, open_phone, save_plan, saved_text }
 
 with test_tabs
 
@@ -35,10 +35,7 @@ fn thicknesses(tab: BrowserTab) -> List<Text> {
 
 test "the grip above two thin layers changes its own, and its label names it" {
   tab = open_phone()
-  for name in ["Burnt daub", "Iron Age yard"] {
-    tab.type("Thickness of {name}", "15")
-    tab.press("enter")
-  }
+  for name in ["Burnt daub", "Iron Age yard"] { enter(tab, "Thickness of {name}", "15") }
 
   tab.finger_down("Foot of Roman midden", 12.0, 12.0)
   tab.finger_move("Foot of Roman midden", 12.0, 22.0)
@@ -65,7 +62,7 @@ test "however thin the layers, a drag from the middle of a grip changes that lay
   tab = if is_phone { open_phone() } else { open_tab("/") }
   if not is_phone { tab.resize(1400, 900) }
   for at, layer in site.layers {
-    tab.store(:local, "board", json.encode(Board { plan: site }))
+    save_plan(tab, site)
 
     // A layer that's as thick as it can be is dragged up instead.
     (grip, down) = ("Foot of {layer.name}", if layer.thickness == thickest { -10.0 } else { 10.0 })
@@ -80,7 +77,7 @@ test "however thin the layers, a drag from the middle of a grip changes that lay
       tab.pointer_up()
     }
 
-    saved = json.decode<Board>(tab.stored(:local, "board") else "").plan
+    saved = json.decode<Board>(saved_text(tab) else "").plan
     thickness = saved.layers[at].thickness
     expect F64(thickness - layer.thickness) * down > 0.0
     expect saved == site.with_thickness(at, thickness)
@@ -92,7 +89,7 @@ test "at any width, no grip covers another, and each grip and its label stay on 
   var site = thin_site(each(5, 300))
   for edit layer in site.layers { layer.name = "{"W".repeat(39)}{layer.id}" }
   tab = open_tab("/")
-  tab.store(:local, "board", json.encode(Board { plan: site }))
+  save_plan(tab, site)
   for width in [320, 390, 900, 1400] {
     tab.resize(width, 900)
     grips = tab.bounding_boxes(css(".grip"))

@@ -1,5 +1,5 @@
 import test_tabs { BrowserTab, css, open_tab, role }
-import ./visits { open_halted, open_trench }
+import ./visits { enter, open_halted, open_trench }
 
 with test_tabs
 
@@ -7,11 +7,6 @@ fn lit_days(tab: BrowserTab, chart: Str) -> List<Int> {
   List
     .filled_by(30, at => at + 1)
     .filter(day => tab.count(css(".chart-{chart} .lit[x=\"{day - 1}\"]")) == 1)
-}
-
-fn enter(tab: BrowserTab, label: Str, text: Str) {
-  tab.type(label, text)
-  tab.press("enter")
 }
 
 fn seven_weeks_with_yard(thickness: Int) -> BrowserTab {
@@ -40,8 +35,7 @@ test "the key says when a margin ends only at the model's limit" {
   tab = open_tab("/")
   tab.type("Weeks", "12")
   tab.type("Width", "200")
-  tab.type("Width of a step", "0")
-  tab.press("enter")
+  enter(tab, "Width of a step", "0")
   expect tab.texts(css(".thicker"))[0] == "+270 cm, to the model's limit"
 }
 

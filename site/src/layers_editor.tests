@@ -1,11 +1,7 @@
 import test_tabs { BrowserTab, css, open_tab, role, wait }
+import ./visits { enter }
 
 with test_tabs
-
-fn enter(tab: BrowserTab, label: Str, text: Str) {
-  tab.type(label, text)
-  tab.press("enter")
-}
 
 fn names(tab: BrowserTab) -> List<Text> { tab.texts(css(".stratum .name")) }
 

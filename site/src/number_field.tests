@@ -1,14 +1,9 @@
-import test_tabs { BrowserTab, css, open_tab }
-import ./visits { number_fields }
+import test_tabs { css, open_tab }
+import ./visits { enter, number_fields, saved_text }
 
 with test_tabs
 
 const pace = "Pace of Roman midden"
-
-fn enter(tab: BrowserTab, text: Str) {
-  tab.type(pace, text)
-  tab.press("enter")
-}
 
 test "a comma is a decimal point, typed or pasted" {
   tab = open_tab("/")
@@ -23,14 +18,14 @@ test "a comma is a decimal point, typed or pasted" {
   expect tab.value(pace) == "0.4" and tab.count(css(".toast")) == 0
   expect tab.texts(css(".verdict h2")) == ["Yes, with 1 day to spare."]
   expect tab.texts(css(".verdict dd"))[4] == "24 trays"
-  enter(tab, "0,456")
+  enter(tab, pace, "0,456")
   expect tab.value(pace) == "0.46"
   expect tab.has_text(css(".toast"), "{pace}: your number was rounded to 0.46.")
 }
 
 test "what isn't a number is refused, even if its digits would make one" {
   tab = open_tab("/")
-  enter(tab, each("1/2", "1 5", "1m20", "0,4,5"))
+  enter(tab, pace, each("1/2", "1 5", "1m20", "0,4,5"))
   expect tab.value(pace) == "0.6" and tab.is_disabled("Undo")
   expect tab.has_text(css(".toast"), "{pace} needs a number from 0.05 to 50. It's still 0.6.")
 }
@@ -48,19 +43,19 @@ test "every key reaches every number field, and an entry that's refused changes 
     }
   }
 
-  expect tab.is_disabled("Undo") and tab.stored(:local, "board") is none
+  expect tab.is_disabled("Undo") and saved_text(tab) is none
 }
 
 test "only a decimal mark or an exponent can stand between two digits" {
   set_time_limit(120s)
   tab = open_tab("/")
   for key in " !\"#$%&'()*+-/:;<=>?@[\\]^_`\{|}~dmx·½’٫".chars {
-    enter(tab, "1{key}0")
+    enter(tab, pace, "1{key}0")
     expect tab.value(pace) == "0.6" and tab.is_disabled("Undo")
   }
 
   for (key, taken) in [(",", "2.1"), ("e", "20"), (".", "2.1")] {
-    enter(tab, "2{key}1")
+    enter(tab, pace, "2{key}1")
     expect tab.value(pace) == taken
   }
 }
@@ -86,7 +81,7 @@ test "an arrow key goes to the next step in range from what's in the field, as o
   }
 
   for (end, key) in [("50", "up"), ("0.05", "down")] {
-    enter(tab, end)
+    enter(tab, pace, end)
     tab.press(key)
     expect tab.value(pace) == end and tab.count(css(".toast")) == 0
   }

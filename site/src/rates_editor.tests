@@ -1,5 +1,5 @@
 import test_tabs { BrowserTab, css, open_tab }
-import ./visits { hire_machine, number_fields }
+import ./visits { enter, machine_rate, number_fields, saved_text }
 
 with test_tabs
 
@@ -46,8 +46,7 @@ test "the calendar names the days that are worked" {
   expect tab.has_text(css(".working-week"), "The crew works Wednesday to Sunday.")
   expect tab.attribute("Weeks", "aria-valuetext") == "6, to Sun 15 Aug"
   expect figure(tab, 2) == "Wed 11 Aug"
-  tab.type("Working days", "1")
-  tab.press("enter")
+  enter(tab, "Working days", "1")
   expect tab.has_text(css(".working-week"), "The crew works only on Wednesday.")
 }
 
@@ -75,17 +74,14 @@ test "a comparison says when the two plans' assumptions differ" {
   tab.click("Pin this plan")
   tab.type("Width", "700")
   expect not tab.has_text(css(".comparison"), "assumptions differ")
-  tab.type("Days lost", "1")
-  tab.press("enter")
+  enter(tab, "Days lost", "1")
   expect tab.has_text(css(".comparison"), "assumptions differ")
 }
 
-const machine = "A hired machine backfills"
-
 test "a machine that the plan doesn't need still widens its margins and Plate III" {
   tab = open_tab("/")
-  expect tab.value(machine) == "0" and tab.texts(css(".thicker"))[4].starts_with("+35 cm")
-  hire_machine(tab, "100")
+  expect tab.value(machine_rate) == "0" and tab.texts(css(".thicker"))[4].starts_with("+35 cm")
+  enter(tab, machine_rate, "100")
   expect tab.texts(css(".thicker"))[4].starts_with("+100 cm")
   expect tab.count(css(".square.outcome-fits")) == 23
   expect tab.texts(css(".advice b"))[0] == "10.0 m²"
@@ -94,18 +90,18 @@ test "a machine that the plan doesn't need still widens its margins and Plate II
 test "the machine's rate is saved, compared, refused, rounded and undone like any other" {
   tab = open_tab("/")
   tab.click("Pin this plan")
-  hire_machine(tab, "100")
+  enter(tab, machine_rate, "100")
   tab.reload()
-  expect tab.value(machine) == "100" and tab.has_text(css(".comparison"), "assumptions differ")
+  expect tab.value(machine_rate) == "100" and tab.has_text(css(".comparison"), "assumptions differ")
   expect tab.texts(css(".comparison td:nth-child(6) > span")) == ["Fri 13 Aug", "Mon 9 Aug"]
-  hire_machine(tab, "501")
-  expect tab.has_text(css(".toast"), "{machine} needs a number from 0 to 500. It's still 100.")
-  expect tab.value(machine) == "100"
-  hire_machine(tab, "0.2")
-  expect tab.has_text(css(".toast"), "{machine}: your number was rounded to 1.")
-  expect tab.value(machine) == "1"
+  enter(tab, machine_rate, "501")
+  expect tab.has_text(css(".toast"), "{machine_rate} needs a number from 0 to 500. It's still 100.")
+  expect tab.value(machine_rate) == "100"
+  enter(tab, machine_rate, "0.2")
+  expect tab.has_text(css(".toast"), "{machine_rate}: your number was rounded to 1.")
+  expect tab.value(machine_rate) == "1"
   tab.click("Undo")
-  expect tab.value(machine) == "100"
+  expect tab.value(machine_rate) == "100"
 }
 
 // A field's range is written apart from its type's, and a number that only one allows would panic.
@@ -116,8 +112,7 @@ test "every number field takes both ends of the range that it offers" {
   for label in number_fields {
     for end in ["aria-valuemin", "aria-valuemax"] {
       limit = tab.attribute(label, end) else panic("a number field has a range")
-      tab.type(label, limit)
-      tab.press("enter")
+      enter(tab, label, limit)
       expect tab.value(label) == limit
     }
   }
@@ -163,7 +158,7 @@ test "no key in any field reaches the plan before Enter" {
     tab.focus(label)
     for key in ["backspace", "1", "2"] {
       tab.press(key)
-      expect tab.stored(:local, "board") is none and tab.is_disabled("Undo")
+      expect saved_text(tab) is none and tab.is_disabled("Undo")
     }
 
     tab.reload()
@@ -175,20 +170,17 @@ test "the keys of a date give that very date if it's real and in range, and othe
   tab = open_tab("/")
   year = each(1899, 1900, 2028, 2200, 2201, 20_275)
   for (month, day) in [(2, 29), (4, 30), (4, 31), (12, 31)] {
-    (before, saved) = (tab.value("First day"), tab.stored(:local, "board"))
-    always(
-      () => tab.stored(:local, "board") == saved,
-      () => press_date(tab, "{month.zero_pad(2)}{day}{year}"),
-    )
+    (before, saved) = (tab.value("First day"), saved_text(tab))
+    always(() => saved_text(tab) == saved, () => press_date(tab, "{month.zero_pad(2)}{day}{year}"))
     tab.press("enter")
     meant = "{year}-{month.zero_pad(2)}-{day}"
     if 1900 <= year <= 2200 and Date.parse(meant) is not none {
-      expect tab.stored(:local, "board") != saved and tab.count(css(".toast")) == 0
+      expect saved_text(tab) != saved and tab.count(css(".toast")) == 0
       tab.reload()
       expect tab.value("First day") == meant
     } else {
       tab.focus("Length")
-      expect tab.stored(:local, "board") == saved and tab.value("First day") == before
+      expect saved_text(tab) == saved and tab.value("First day") == before
       expect tab.count(css(".toast")) == 1 and tab.has_text(css(".toast"), "It's still")
       tab.reload()
     }

@@ -48,6 +48,17 @@ pub fn small_pit() -> Plan {
   pit
 }
 
+// The largest trench, with no steps, through ten layers of 3 m. Each takes 24 people a day to dig,
+// and nothing needs recording.
+pub fn largest_site() -> Plan {
+  var site = first_plan().with_opening(2000, 1200)
+  layer = Layer { ..site.layers[0], thickness: 300, pace: 50_000, loosening: 100, sheets: 0 }
+  site.layers = List.filled_by(10, id => Layer { ..layer, id })
+  (site.trench.step_width, site.rates.backfill_a_day, site.rates.floor_sheets) = (0, 50_000, 0)
+  site.crew = site.crew.resized(24)
+  site
+}
+
 pub type Few = Int where 0 <= it <= 7
 
 // Wholly random plans are mostly hopeless. These are near enough to the first one that many fit.

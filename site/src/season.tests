@@ -1,5 +1,5 @@
 import ./alder_knap { first_plan }
-import ./samples { Variation, small_pit }
+import ./samples { Variation, largest_site, small_pit }
 
 test "the small pit is closed on day 7 of 10" {
   season = Season(small_pit())
@@ -57,14 +57,7 @@ test "a likely plan fits just when backfilling starts by its last day" (variatio
 test "so does any plan at all" (plan: Plan) { check_season(plan) }
 
 test "the largest trench through the deepest site can be dug and filled" {
-  var site = first_plan()
-  var layer = copy site.layers[0]
-  (layer.thickness, layer.pace, layer.loosening, layer.sheets) = (300, 50_000, 100, 0)
-  site.layers = List.filled(10, layer)
-  (site.trench.length, site.trench.width, site.trench.step_width) = (2000, 1200, 0)
-  (site.rates.backfill_a_day, site.rates.floor_sheets) = (50_000, 0)
-  site.crew = site.crew.resized(24)
-  season = Season(site)
+  season = Season(largest_site())
   expect season.verdict == :fits(5)
   expect season.days.map(day => season.depth_open(day)).max() == 3000
 }

@@ -1,9 +1,7 @@
-import json
 import test_tabs { BoundingBox, css, open_tab }
 import ./alder_knap { first_plan }
-import ./board { Board }
 import ./plan { Layer }
-import ./visits { open_halted }
+import ./visits { enter, open_halted, save_plan }
 
 with test_tabs
 
@@ -43,8 +41,7 @@ test "the note that there's no room has a plain label, clear of the floor's line
   tab = open_tab("/")
   tab.type("Width", "400")
   for yard in ["45", "85"] {
-    tab.type("Thickness of Iron Age yard", yard)
-    tab.press("enter")
+    enter(tab, "Thickness of Iron Age yard", yard)
     for width in [390, 1280] {
       tab.resize(width, 800)
       label = tab.bounding_box(css(".floor-note rect"))
@@ -74,7 +71,7 @@ test "on a phone the lettering is large enough, stays on its plate and never col
   tab.resize(390, 800)
   halted = Plan { ..first_plan().with_opening(1100, 700), if_time_runs_out: :call_halt }
   for site in [first_plan(), first_plan().with_opening(800, 400), crowded_site(), halted] {
-    tab.store(:local, "board", json.encode(Board { plan: site }))
+    save_plan(tab, site)
     plate = tab.bounding_box(css(".plate:has(.section)"))
     boxes = tab.bounding_boxes(css(".section text"))
     for at, box in boxes {
@@ -89,8 +86,7 @@ test "on a phone the lettering is large enough, stays on its plate and never col
 test "a name in the widest letters doesn't make a phone scroll sideways" {
   tab = open_tab("/")
   tab.resize(390, 800)
-  tab.type("Name of Topsoil", "W".repeat(40))
-  tab.press("enter")
+  enter(tab, "Name of Topsoil", "W".repeat(40))
   expect not tab.overflows_horizontally(css("html, .layer-key, .layer-key td"))
 }
 

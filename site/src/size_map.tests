@@ -1,8 +1,6 @@
-import json
 import test_tabs { css, open_tab }
-import ./board { Board }
 import ./samples { small_pit }
-import ./visits { open_halted }
+import ./visits { enter, open_halted, save_plan }
 
 with test_tabs
 
@@ -44,7 +42,7 @@ test "the advice counts its days to spare as the headline does" {
   (pit.calendar.weeks, pit.calendar.days_a_week) = (1, days_a_week)
 
   tab = open_tab("/")
-  tab.store(:local, "board", json.encode(Board { plan: pit }))
+  save_plan(tab, pit)
   expect tab.has_text(css(".advice"), "It has {spare} to spare.")
   tab.click("Try 20 × 12 m")
   expect tab.texts(css(".verdict h2")) == ["Yes, with {spare} to spare."]
@@ -62,8 +60,7 @@ test "the legend gives each color its own meaning, and the axes run as the squar
 // Two steps of 3 m on each side use up all 12 m of the broadest opening.
 test "more weeks aren't advised when the sides close in on every opening" {
   tab = open_tab("/")
-  tab.type("Width of a step", "3")
-  tab.press("enter")
+  enter(tab, "Width of a step", "3")
   expect tab.count(css(".square.outcome-too_narrow")) == 11 * 19
   expect not tab.has_text(css(".advice"), "Try more weeks")
 }
@@ -76,7 +73,7 @@ test "the advice blames whatever the map shows to be in the way" {
   for step_width in [0, 280, 281] {
     for weeks in [1, 12] {
       (pit.trench.step_width, pit.calendar.weeks) = (step_width, weeks)
-      tab.store(:local, "board", json.encode(Board { plan: pit }))
+      save_plan(tab, pit)
       (fitting, late) =
         (tab.count(css(".square.outcome-fits")), tab.count(css(".square.outcome-late")))
       expect tab.has_text(css(".advice"), "the most floor") == (fitting > 0)

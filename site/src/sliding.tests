@@ -1,5 +1,5 @@
 import test_tabs { BoundingBox, BrowserTab, css }
-import ./visits { open_phone }
+import ./visits { open_phone, saved_text }
 
 with test_tabs
 
@@ -82,7 +82,7 @@ test "no swipe that scrolls changes anything, even for a moment, on any slider o
     tab.finger_up()
     expect (tab.bounding_box(slider).y - landed.y).abs() > 30.0
     expect readings(tab) == first_readings and tab.texts(reports) == shown
-    expect tab.stored(:local, "board") is none and tab.is_disabled("Undo")
+    expect saved_text(tab) is none and tab.is_disabled("Undo")
   }
 
   // The slider isn't left deaf to its keys.
@@ -99,7 +99,7 @@ test "each tap sets any of the plan's sliders, as a step of its own to undo" {
     before.push(readings(tab))
     tab.finger_down(slider, share * tab.bounding_box(slider).width, 10.0)
     tab.finger_up()
-    expect readings(tab) != before.last() and tab.stored(:local, "board") is not none
+    expect readings(tab) != before.last() and saved_text(tab) is not none
   }
 
   for earlier in reverse before {

@@ -1,5 +1,5 @@
 import test_tabs { BrowserTab, css, open_tab }
-import ./visits { hire_machine, open_halted, open_trench }
+import ./visits { enter, machine_rate, open_halted, open_trench }
 
 with test_tabs
 
@@ -42,8 +42,7 @@ test "a crew with no recorders can only dig what needs no sheets" {
   tab.type("Diggers", "8")
   expect headline(tab)[1] == "Don't open this trench: no day will do for a halt."
   expect tab.texts(css(".verdict :is(dt, dd)"))[..2] == ["Floor this crew can't finish", "8.0 m²"]
-  tab.type("Records of Topsoil", "0")
-  tab.press("enter")
+  enter(tab, "Records of Topsoil", "0")
   expect headline(tab)[1]
     == "Call a halt on Mon 5 Jul, at 0.30 m, at the foot of the Topsoil, and the trench is closed on Tue 6 Jul."
   expect tab.texts(css(".verdict :is(dt, dd)"))[..2] == ["Floor this crew can't finish", "8.0 m²"]
@@ -104,23 +103,23 @@ test "working on isn't spoken of with no recorders, no diggers or no room" {
 
 test "a machine puts off the deadline of a crew that closes the trench without it" {
   tab = open_tab("/")
-  hire_machine(tab, "100")
+  enter(tab, machine_rate, "100")
   expect headline(tab) == ["Yes, with 2 days to spare."] and reason(tab).ends_with("by Wed 11 Aug.")
   expect backfill_and_trays(tab)[..2] == ["Fri 13 Aug", "it takes 1 dry day with the machine"]
-  hire_machine(tab, "0")
+  enter(tab, machine_rate, "0")
   expect backfill_and_trays(tab)[..2] == ["Mon 9 Aug", "it takes 5 dry days"]
 }
 
 test "a late plan fits just when the machine can put back all that the crew would leave" {
   tab = open_trench(900, 600)
-  hire_machine(tab, "30")
+  enter(tab, machine_rate, "30")
   expect headline(tab)[0] == "Not in time: 2 days over."
   expect reason(tab).ends_with("but 45.1 m³ is still on the heap on the last evening.")
   expect backfill_and_trays(tab)[..2] == ["Tue 10 Aug", "it takes 4 dry days with the machine"]
-  hire_machine(tab, "75")
+  enter(tab, machine_rate, "75")
   expect headline(tab)[0] == "Not in time: 1 day over."
   for rate in ["76", "100"] {
-    hire_machine(tab, rate)
+    enter(tab, machine_rate, rate)
     expect headline(tab) == ["Yes, on the very last day."]
     expect backfill_and_trays(tab)[..2] == ["Thu 12 Aug", "it takes 2 dry days with the machine"]
   }
@@ -128,10 +127,9 @@ test "a late plan fits just when the machine can put back all that the crew woul
 
 test "a machine lets the crew dig deeper before its halt" {
   tab = open_halted(800, 600)
-  tab.type("One person backfills", "1")
-  tab.press("enter")
+  enter(tab, "One person backfills", "1")
   expect headline(tab)[1].starts_with("Call a halt on Tue 27 Jul, at 2.15 m,")
-  hire_machine(tab, "30")
+  enter(tab, machine_rate, "30")
   expect headline(tab)[1]
     == "Call a halt on Fri 30 Jul, at 2.37 m, in the Iron Age yard, and the trench is closed on Fri 13 Aug."
   expect tab.attribute(css(".square.current"), "data-tip")
@@ -140,15 +138,10 @@ test "a machine lets the crew dig deeper before its halt" {
 
 test "on a phone, the machine's note leaves the three figures level" {
   tab = open_trench(900, 600)
-  hire_machine(tab, "30")
+  enter(tab, machine_rate, "30")
   tab.resize(390, 800)
   tops = tab.bounding_boxes(css(".verdict dd:not(.note)")).map(box => box.y)
   expect tops.size == 3 and tops.all(top => (top - tops[0]).abs() < 1.0)
-}
-
-fn backfill_at(tab: BrowserTab, rate: Str) {
-  tab.type("One person backfills", rate)
-  tab.press("enter")
 }
 
 fn deadline(tab: BrowserTab) -> List<Text> { tab.texts(css(".verdict .deadline :is(dt, dd)"))[..2] }
@@ -158,14 +151,14 @@ const for_whole_trench = "For the whole trench, start backfilling by"
 test "beside a halt that isn't called, the deadline is said to be the whole trench's" {
   tab = open_tab("/")
   expect deadline(tab) == ["Start backfilling by", "Mon 9 Aug"]
-  backfill_at(tab, "0.8")
+  enter(tab, "One person backfills", "0.8")
   expect headline(tab)[1].starts_with("Call a halt on Fri 23 Jul,")
   expect deadline(tab) == [for_whole_trench, "Fri 23 Jul"]
-  backfill_at(tab, "0.4")
+  enter(tab, "One person backfills", "0.4")
   expect deadline(tab) == [for_whole_trench, "No day will do"]
   tab.type("If time runs out", "Call a halt")
   expect deadline(tab) == ["Start backfilling by", "Thu 15 Jul"]
-  backfill_at(tab, "0.8")
+  enter(tab, "One person backfills", "0.8")
   expect deadline(tab) == ["Start backfilling by", "Tue 27 Jul"]
 }
 
@@ -187,9 +180,9 @@ test "the deadline is headed as the whole trench's just when other advice stands
 test "the longer heading needs no scrolling sideways, and leaves a phone's figures level" {
   set_time_limit(120s)
   tab = open_tab("/")
-  backfill_at(tab, "0.4")
+  enter(tab, "One person backfills", "0.4")
   for machine in ["0", "1"] {
-    hire_machine(tab, machine)
+    enter(tab, machine_rate, machine)
     expect deadline(tab) == [for_whole_trench, "No day will do"]
     for width in [360, 390, 560, 900] {
       tab.resize(width, 800)

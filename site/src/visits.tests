@@ -1,10 +1,18 @@
+// The steps that the page tests share.
+import json
 import test_tabs { BrowserTab, open_blank_tab, open_tab }
+import ./board { Board }
+import ./plan { Plan }
+
+const storage_key = "board"
+
+pub const machine_rate = "A hired machine backfills"
 
 pub const number_fields: List<Text> = [
   "Thickness of Topsoil", "Pace of Topsoil", "Finds of Topsoil", "Records of Topsoil",
   "Loosening of Topsoil", "Tallest wall", "Width of a step", "Least room to dig in",
   "One recorder finishes", "The floor needs", "One washer cleans", "Places at the wash tubs",
-  "One person backfills", "A hired machine backfills", "Working days", "Days lost",
+  "One person backfills", machine_rate, "Working days", "Days lost",
 ]
 
 pub fn open_trench(length: Int, width: Int) -> BrowserTab {
@@ -20,11 +28,6 @@ pub fn open_halted(length: Int, width: Int) -> BrowserTab {
   tab
 }
 
-pub fn hire_machine(tab: BrowserTab, rate: Str) {
-  tab.type("A hired machine backfills", rate)
-  tab.press("enter")
-}
-
 pub fn open_phone() -> BrowserTab {
   tab = open_blank_tab()
   tab.add_touch_screen()
@@ -32,3 +35,21 @@ pub fn open_phone() -> BrowserTab {
   tab.visit("/")
   tab
 }
+
+pub fn enter(tab: BrowserTab, label: Str, text: Str) {
+  tab.type(label, text)
+  tab.press("enter")
+}
+
+// Saves as another tab would. An open page takes up the plans, if it hears of them.
+pub fn save_plan(tab: BrowserTab, plan: Plan, pinned: Plan? = none, is_heard: Bool = true) {
+  tab.store(:local, storage_key, json.encode(Board { plan, pinned }), is_heard: is_heard)
+}
+
+// Opens the page afresh on a save that today's page may not have written.
+pub fn reload_from(tab: BrowserTab, saved: Str) {
+  tab.store(:local, storage_key, saved)
+  tab.reload()
+}
+
+pub fn saved_text(tab: BrowserTab) -> Text? { tab.stored(:local, storage_key) }
