@@ -1,5 +1,6 @@
 import test_tabs { css, open_tab }
 import ./samples { largest_site }
+import ./shown { Figure }
 import ./visits { open_trench, save_plan }
 
 with test_tabs
@@ -9,17 +10,16 @@ with test_tabs
 // waiting for a washer who could do 2.5, so 15.68 are left.
 test "the first screen answers the question" {
   tab = open_tab("/")
-  expect tab.texts(css(".verdict h2")) == ["Yes, with 2 days to spare."]
+  expect shown.answer(tab) == "Yes, with 2 days to spare."
   expect tab.texts(css(".verdict p"))
     == ["The floor is bare on Mon 2 Aug, and the trench is recorded and filled in by Wed 11 Aug."]
-  expect tab.texts(css(".verdict dd")) == [
-    "8.0 m²",
-    "of 48.0 m² opened",
-    "Mon 9 Aug",
-    "it takes 5 dry days",
-    "16 trays",
-    "of 135 found",
-  ]
+  expect shown.floor(tab)
+    == Figure { heading: "Floor within reach", value: "8.0 m²", note: "of 48.0 m² opened" }
+  expect shown.deadline(tab)
+    == Figure { heading: "Start backfilling by", value: "Mon 9 Aug", note: "it takes 5 dry days" }
+  expect shown.unwashed(tab)
+    == Figure { heading: "Left unwashed", value: "16 trays", note: "of 135 found" }
+  expect tab.count(css(".verdict dl > div")) == 3
 }
 
 // The page runs as JavaScript, and this plan's products pass 2^53. Each of its ten layers takes a
@@ -28,8 +28,9 @@ test "the figures are exact for the largest trench through the deepest site" {
   tab = open_tab("/")
   save_plan(tab, largest_site())
   tab.reload()
-  expect tab.texts(css(".verdict h2")) == ["Yes, with 5 days to spare."]
-  expect tab.texts(css(".verdict .deadline dd")) == ["Thu 29 Jul", "it takes 12 dry days"]
+  expect shown.answer(tab) == "Yes, with 5 days to spare."
+  expect shown.deadline(tab).value == "Thu 29 Jul"
+  expect shown.deadline(tab).note == "it takes 12 dry days"
   tab.type("Day", "19")
   expect tab.texts(css("figcaption b"))[..2] == ["15.00 m", "7200.0 m³"]
   expect tab.texts(css(".account"))

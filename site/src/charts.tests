@@ -1,4 +1,5 @@
 import test_tabs { BrowserTab, css, open_tab, role, wait }
+import ./shown
 import ./visits { enter, machine_rate, open_halted, open_trench }
 
 with test_tabs
@@ -245,8 +246,9 @@ test "the machine comes before a last week that's all rain" {
   enter(tab, machine_rate, "50")
   expect machine_captions(tab, 21, 30)
     == ["Day 25, Fri 6 Aug. Backfilling. The machine puts back 23.2 m³."]
-  expect tab.texts(css(".verdict :is(h2, .deadline dd)"))
-    == ["Yes, with 5 days to spare.", "Tue 3 Aug", "it takes 4 dry days with the machine"]
+  expect shown.answer(tab) == "Yes, with 5 days to spare."
+  expect shown.deadline(tab).value == "Tue 3 Aug"
+  expect shown.deadline(tab).note == "it takes 4 dry days with the machine"
 }
 
 // The halt leaves 110.3 m³ of spoil, and the crew has nine days to put back 81 m³ of it.

@@ -1,5 +1,6 @@
 import test_tabs { BrowserTab, css, open_tab }
 import ./samples { small_pit }
+import ./shown
 import ./visits { enter, machine_rate, open_halted, save_plan }
 
 with test_tabs
@@ -54,10 +55,9 @@ test "only the late plan's floor is said to need more time, whichever is pinned"
   tab.click("Pin this plan")
   tab.type("Length", "1100")
   tab.type("Width", "700")
-  floors = css(".comparison td:nth-child(5) > span")
-  expect tab.texts(floors) == ["would finish 21.0 m² with more time", "8.0 m²"]
+  expect shown.compared(tab, "Floor") == ["would finish 21.0 m² with more time", "8.0 m²"]
   tab.click("Swap plans")
-  expect tab.texts(floors) == ["8.0 m²", "would finish 21.0 m² with more time"]
+  expect shown.compared(tab, "Floor") == ["8.0 m²", "would finish 21.0 m² with more time"]
 }
 
 test "a late plan's longer label doesn't make the comparison scroll sideways" {
@@ -92,8 +92,9 @@ test "more time isn't promised to a crew with no diggers, or with sheets and no 
     ("Floor this crew can't finish", "this crew can't finish 4.0 m²")
   }
 
-  expect tab.texts(css(".verdict :is(dt, dd)"))[..2] == [label, "4.0 m²"]
-  expect tab.texts(css(".comparison td:nth-child(5) > span")) == [cell, "4.0 m²"]
+  expect shown.floor(tab).heading == label
+  expect shown.floor(tab).value == "4.0 m²"
+  expect shown.compared(tab, "Floor") == [cell, "4.0 m²"]
 }
 
 fn halts_and_after(tab: BrowserTab) -> List<Text> {
@@ -167,7 +168,7 @@ test "no figure or date is split in the headline or the comparison, with a machi
   tab.click("Pin this plan")
   tab.type("Length", "900")
   tab.type("Width", "600")
-  expect tab.texts(css(".verdict p"))[0]
+  expect shown.reason(tab)
     == "If the crew works on, the floor is reached and recorded, but 75.1 m³ is still on the heap on the last evening."
   expect tab.texts(css(".verdict .unbroken")) == [
     "3 days", "75.1 m³", "Thu 5 Aug,", "2.51 m,", "Fri 13 Aug.", "10.0 m²", "54.0 m²", "Mon 9 Aug",

@@ -1,5 +1,6 @@
 import json
 import test_tabs { BrowserTab, css, open_blank_tab, open_tab, role }
+import ./shown
 import ./visits { machine_rate, reload_from, save_plan, saved_text }
 
 with test_tabs
@@ -9,7 +10,7 @@ test "both plans are still there after a reload" {
   tab.click("Pin this plan")
   tab.type("Length", "950")
   tab.reload()
-  expect tab.texts(css(".comparison td:nth-child(2) > span")) == ["9.5 × 6 m", "8 × 6 m"]
+  expect shown.compared(tab, "Opening") == ["9.5 × 6 m", "8 × 6 m"]
 }
 
 test "a save from before there were halts works on, and the choice is saved and undone" {
@@ -92,7 +93,7 @@ test "a tab that missed another's save doesn't write over it" {
   tab.type("Width", "700")
   tab.reload()
   expect tab.value("Thickness of Topsoil") == "77"
-  expect tab.texts(css(".comparison td:nth-child(2) > span")) == ["8 × 7 m", "8 × 6 m"]
+  expect shown.compared(tab, "Opening") == ["8 × 7 m", "8 × 6 m"]
 }
 
 // Opens a tab that has a step to undo and one to redo, and then saves other plans behind it. The

@@ -3,6 +3,7 @@ import test_tabs { BoundingBox, BrowserTab, css, open_tab }
 import ./alder_knap { first_plan }
 import ./board { Board }
 import ./plan { Thickness }
+import ./shown
 import ./visits { enter, open_phone, save_plan, saved_text }
 
 with test_tabs
@@ -43,8 +44,8 @@ test "the grip above two thin layers changes its own, and its label names it" {
   tab.finger_up()
   expect tab.texts(css(".grip span")).is_empty()
   expect thicknesses(tab) == ["30", "50", "55", "76", "15", "15"]
-  expect tab.texts(css(".verdict h2")) == ["Yes, with 3 days to spare."]
-  expect tab.texts(css(".verdict dd"))[4] == "34 trays"
+  expect shown.answer(tab) == "Yes, with 3 days to spare."
+  expect shown.unwashed(tab).value == "34 trays"
 }
 
 // Ten layers, of which all but the top one are 5 cm thick. A week's season is quick to draw.

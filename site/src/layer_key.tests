@@ -1,4 +1,5 @@
 import test_tabs { BrowserTab, css, open_tab, role }
+import ./shown
 import ./visits { enter, open_halted, open_trench }
 
 with test_tabs
@@ -21,9 +22,9 @@ fn seven_weeks_with_yard(thickness: Int) -> BrowserTab {
 // 39.8.
 test "the key gives each layer's volume, days and margin" {
   tab = open_tab("/")
-  expect tab.texts(css(".layer-key td:nth-child(2)"))
+  expect shown.key_column(tab, "To dig")
     == ["14.4 m³", "24.0 m³", "22.8 m³", "12.0 m³", "7.2 m³", "7.6 m³"]
-  expect tab.texts(css(".layer-key td:nth-child(3)")) == ["2", "3", "2", "4", "4", "3"]
+  expect shown.key_column(tab, "Days") == ["2", "3", "2", "4", "4", "3"]
   expect tab.texts(css(".thicker"))[5] == "+71 cm, then time runs out"
   tab.type("Weeks", "12")
   expect tab.texts(css(".thicker"))[5] == "+100 cm, then the sides meet"
@@ -54,10 +55,10 @@ test "the advised trench is late with 3 cm less topsoil, and the key says so" {
   expect tab.texts(css(".thinner"))
     == [2, 2, 16, 19, 19, 19].map(less => "{less} cm, then time runs out")
   enter(tab, "Thickness of Topsoil", "28")
-  expect tab.has_text(css(".verdict h2"), "Yes")
+  expect shown.answer(tab).contains("Yes")
   expect tab.texts(css(".thinner"))[0] == "0 cm, then time runs out"
   enter(tab, "Thickness of Topsoil", "27")
-  expect tab.texts(css(".verdict h2")) == ["Not in time: 1 day over."]
+  expect shown.answer(tab) == "Not in time: 1 day over."
 }
 
 test "with time in hand, a layer can be as thin as the model allows" {
@@ -78,7 +79,7 @@ test "the advised trench's widest margins warn that the floor shrinks" {
 
 test "a floor at the foot of a wall shrinks with the first centimeter" {
   tab = seven_weeks_with_yard(25)
-  expect tab.texts(css(".verdict dd"))[0] == "24.0 m²"
+  expect shown.floor(tab).value == "24.0 m²"
   expect tab.texts(css(".thicker")) == List.filled(6, "+120 cm, then the sides meet")
   expect tab.texts(css(".shrinkage")) == List.filled(6, "Floor shrinks to 8.0 m² at +1 cm")
   enter(tab, "Thickness of Iron Age yard", "5")
@@ -112,7 +113,7 @@ test "a plan that's late or too narrow has neither margin, and no warning" {
   (length, width, answer) =
     each((1100, 700, "Not in time: 18 days over."), (800, 400, "No. The sides close in."))
   tab = open_trench(length, width)
-  expect tab.texts(css(".verdict h2")) == [answer]
+  expect shown.answer(tab) == answer
   expect tab.texts(css(".layer-key td:nth-child(n + 4)")) == List.filled(12, "no margin")
 }
 
@@ -140,7 +141,7 @@ test "pointing at the section lights a layer for the moment, and a click keeps i
 test "the key doesn't pass off an unfinished layer's days as all that it needs" {
   tab = open_tab("/")
   tab.type("Diggers", each("0", "8"))
-  expect tab.texts(css(".layer-key td:nth-child(3)"))[..2] == ["over 57", "not begun"]
+  expect shown.key_column(tab, "Days")[..2] == ["over 57", "not begun"]
 }
 
 test "a layer that's removed from under the pointer doesn't keep others from being lit" {
@@ -177,8 +178,7 @@ test "wherever the pointer was left, the keyboard lights just the layer that it 
 test "the key counts a halted season's days, and what it digs of its last layer" {
   tab = open_halted(1100, 700)
   expect tab.texts(css(".layer-key .days")) == ["2", "5", "4", "7", "2", "not reached"]
-  expect tab.texts(css(".layer-key td:nth-child(2)"))[3..]
-    == ["22.5 m³", "3.0 of 13.5 m³ dug", "15.5 m³"]
+  expect shown.key_column(tab, "To dig")[3..] == ["22.5 m³", "3.0 of 13.5 m³ dug", "15.5 m³"]
   expect tab.texts(css(".layer-key td:nth-child(n + 4)")) == List.filled(12, "no margin")
   tab.type("Diggers", "8")
   expect tab.texts(css(".layer-key .days")) == List.filled(6, "not reached")

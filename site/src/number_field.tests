@@ -1,4 +1,5 @@
 import test_tabs { css, open_tab }
+import ./shown
 import ./visits { enter, number_fields, saved_text }
 
 with test_tabs
@@ -16,8 +17,8 @@ test "a comma is a decimal point, typed or pasted" {
 
   tab.press("enter")
   expect tab.value(pace) == "0.4" and tab.count(css(".toast")) == 0
-  expect tab.texts(css(".verdict h2")) == ["Yes, with 1 day to spare."]
-  expect tab.texts(css(".verdict dd"))[4] == "24 trays"
+  expect shown.answer(tab) == "Yes, with 1 day to spare."
+  expect shown.unwashed(tab).value == "24 trays"
   enter(tab, pace, "0,456")
   expect tab.value(pace) == "0.46"
   expect tab.has_text(css(".toast"), "{pace}: your number was rounded to 0.46.")

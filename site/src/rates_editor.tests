@@ -1,4 +1,5 @@
 import test_tabs { BrowserTab, css, open_tab }
+import ./shown
 import ./visits { enter, machine_rate, number_fields, saved_text }
 
 with test_tabs
@@ -10,33 +11,31 @@ fn after_entering(label: Str, text: Str) -> BrowserTab {
   tab
 }
 
-fn figure(tab: BrowserTab, at: Size) -> Text { tab.texts(css(".verdict dd"))[at] }
-
 test "the assumptions about the sides decide how much floor there is" {
-  expect figure(after_entering("Tallest wall", "1.3"), 0) == "24.0 m²"
-  expect figure(after_entering("Width of a step", "0"), 0) == "48.0 m²"
+  expect shown.floor(after_entering("Tallest wall", "1.3")).value == "24.0 m²"
+  expect shown.floor(after_entering("Width of a step", "0")).value == "48.0 m²"
   tab = after_entering("Least room to dig in", "1.6")
   tab.type("Width", "550")
-  expect figure(tab, 0) == "0.0 m²"
+  expect shown.floor(tab).value == "0.0 m²"
 }
 
 test "each rate of work changes the season" {
   // The daub's day of waiting goes, and the floor takes one day and not two.
   expect after_entering("One recorder finishes", "8").is_visible("Yes, with 4 days to spare.")
   expect after_entering("The floor needs", "4").is_visible("Yes, on the very last day.")
-  expect figure(after_entering("One washer cleans", "50"), 4) == "0 trays"
-  expect figure(after_entering("Places at the wash tubs", "0"), 4) == "135 trays"
-  expect figure(after_entering("One person backfills", "13"), 2) == "Fri 13 Aug"
+  expect shown.unwashed(after_entering("One washer cleans", "50")).value == "0 trays"
+  expect shown.unwashed(after_entering("Places at the wash tubs", "0")).value == "135 trays"
+  expect shown.deadline(after_entering("One person backfills", "13")).value == "Fri 13 Aug"
 }
 
 test "a season can end with the floor bare but unrecorded, or too soon for any backfill" {
-  expect after_entering("The floor needs", "10").has_text(css(".verdict p"), "before the recording")
-  expect figure(after_entering("One person backfills", "0.4"), 2) == "No day will do"
+  expect shown.reason(after_entering("The floor needs", "10")).contains("before the recording")
+  expect shown.deadline(after_entering("One person backfills", "0.4")).value == "No day will do"
 }
 
 test "the calendar moves the deadline" {
-  expect figure(after_entering("First day", "2028-06-06"), 2) == "Tue 11 Jul"
-  expect figure(after_entering("Working days", "6"), 2) == "Tue 10 Aug"
+  expect shown.deadline(after_entering("First day", "2028-06-06")).value == "Tue 11 Jul"
+  expect shown.deadline(after_entering("Working days", "6")).value == "Tue 10 Aug"
   expect after_entering("Days lost", "4").is_visible("Yes, with 1 day to spare.")
 }
 
@@ -45,7 +44,7 @@ test "the calendar names the days that are worked" {
   tab = after_entering("First day", "2027-07-07")
   expect tab.has_text(css(".working-week"), "The crew works Wednesday to Sunday.")
   expect tab.attribute("Weeks", "aria-valuetext") == "6, to Sun 15 Aug"
-  expect figure(tab, 2) == "Wed 11 Aug"
+  expect shown.deadline(tab).value == "Wed 11 Aug"
   enter(tab, "Working days", "1")
   expect tab.has_text(css(".working-week"), "The crew works only on Wednesday.")
 }
@@ -53,7 +52,7 @@ test "the calendar names the days that are worked" {
 test "a number that's blank or out of range is turned down" {
   tab = after_entering("Tallest wall", each("", "0", "-1", "3.5"))
   expect tab.has_text(css(".toast"), "Tallest wall needs a number from 0.5 to 3. It's still 1.2.")
-  expect tab.value("Tallest wall") == "1.2" and figure(tab, 0) == "8.0 m²"
+  expect tab.value("Tallest wall") == "1.2" and shown.floor(tab).value == "8.0 m²"
 }
 
 test "so is a date" {
@@ -93,7 +92,7 @@ test "the machine's rate is saved, compared, refused, rounded and undone like an
   enter(tab, machine_rate, "100")
   tab.reload()
   expect tab.value(machine_rate) == "100" and tab.has_text(css(".comparison"), "assumptions differ")
-  expect tab.texts(css(".comparison td:nth-child(6) > span")) == ["Fri 13 Aug", "Mon 9 Aug"]
+  expect shown.compared(tab, "Start backfill by") == ["Fri 13 Aug", "Mon 9 Aug"]
   enter(tab, machine_rate, "501")
   expect tab.has_text(css(".toast"), "{machine_rate} needs a number from 0 to 500. It's still 100.")
   expect tab.value(machine_rate) == "100"
@@ -129,7 +128,7 @@ test "a first day that doesn't exist changes nothing, and the message says what 
   tab = open_tab("/")
   press_date(tab, each("06312027", "02292027"))
   tab.focus("Length")
-  expect figure(tab, 2) == "Mon 9 Aug" and tab.is_disabled("Undo")
+  expect shown.deadline(tab).value == "Mon 9 Aug" and tab.is_disabled("Undo")
   expect tab.count(css(".toast")) == 1 and tab.value("First day") == "2027-07-05"
   expect tab.has_text(css(".toast"), "from 1900 to 2200. It's still Mon 5 Jul 2027.")
 }
@@ -144,11 +143,11 @@ test "a first day that's half typed isn't saved" {
 test "a typed first day is taken on Enter or when it's left, as one step to undo" {
   tab = open_tab("/")
   press_date(tab, "06282027")
-  expect figure(tab, 2) == "Mon 9 Aug"
+  expect shown.deadline(tab).value == "Mon 9 Aug"
   if each(true, false) { tab.press("enter") } else { tab.focus("Length") }
-  expect figure(tab, 2) == "Mon 2 Aug"
+  expect shown.deadline(tab).value == "Mon 2 Aug"
   tab.click("Undo")
-  expect figure(tab, 2) == "Mon 9 Aug" and tab.is_disabled("Undo")
+  expect shown.deadline(tab).value == "Mon 9 Aug" and tab.is_disabled("Undo")
 }
 
 test "no key in any field reaches the plan before Enter" {
@@ -192,9 +191,9 @@ test "a first day that's picked is taken at once, even after some typing" {
   tab = open_tab("/")
   press_date(tab, "06282027")
   tab.click("First day")
-  expect figure(tab, 2) == "Mon 9 Aug"
+  expect shown.deadline(tab).value == "Mon 9 Aug"
   tab.fire_event("First day", "input")
-  expect figure(tab, 2) == "Mon 2 Aug"
+  expect shown.deadline(tab).value == "Mon 2 Aug"
   tab.click("Undo")
-  expect figure(tab, 2) == "Mon 9 Aug" and tab.is_disabled("Undo")
+  expect shown.deadline(tab).value == "Mon 9 Aug" and tab.is_disabled("Undo")
 }

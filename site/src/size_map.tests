@@ -1,5 +1,6 @@
 import test_tabs { css, open_tab }
 import ./samples { small_pit }
+import ./shown
 import ./visits { enter, open_halted, save_plan }
 
 with test_tabs
@@ -13,7 +14,7 @@ test "each square agrees with the verdict that a click on it gives" {
   tab = open_tab("/")
   tab.click(css(".outcome-{outcome}[data-tip=\"{sides}\"]"))
   expect tab.texts(css(".square.current")) == [label]
-  expect tab.has_text(css(".verdict h2"), answer)
+  expect shown.answer(tab).contains(answer)
   expect tab.texts(css(".from-above text")) == ["From above, {sides}"]
 }
 
@@ -45,7 +46,7 @@ test "the advice counts its days to spare as the headline does" {
   save_plan(tab, pit)
   expect tab.has_text(css(".advice"), "It has {spare} to spare.")
   tab.click("Try 20 × 12 m")
-  expect tab.texts(css(".verdict h2")) == ["Yes, with {spare} to spare."]
+  expect shown.answer(tab) == "Yes, with {spare} to spare."
 }
 
 test "the legend gives each color its own meaning, and the axes run as the squares do" {
