@@ -180,7 +180,7 @@ test "a halt's mark is clear of a deadline on the next morning" {
 }
 
 // A phone's charts are about 285 px wide, and each mark is 2 px thick.
-test "however narrow the days are, that mark stays in its own, clear of the next morning" {
+test "however narrow the days are, a halt's mark stays in its own, clear of the next morning" {
   for span in 2..=84 + 30 {
     gap = 1.0 - halt_mark(1, span)
     expect gap < 1.0 and gap * 285.0 / F64(span) > 2.0

@@ -183,3 +183,12 @@ test "no figure or date is split in the headline or the comparison, with a machi
   enter(tab, machine_rate, "30")
   check_nothing_is_split(tab)
 }
+
+test "a comparison says when the two plans' assumptions differ" {
+  tab = open_tab("/")
+  tab.click("Pin this plan")
+  tab.type("Width", "700")
+  expect not tab.has_text(css(".comparison"), "assumptions differ")
+  enter(tab, "Days lost", "1")
+  expect tab.has_text(css(".comparison"), "assumptions differ")
+}

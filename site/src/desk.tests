@@ -140,7 +140,7 @@ test "no button loses a save that its tab missed" {
   check_catches_up(tab => press_if_enabled(tab, button))
 }
 
-test "no field does" {
+test "no field loses a save that its tab missed" {
   set_time_limit(120s)
   (field, text) = each(
     ("Length", "950"),
@@ -158,7 +158,7 @@ test "no field does" {
   })
 }
 
-test "nor does sketching a layer, or moving one" {
+test "sketching or moving a layer doesn't lose a save that its tab missed" {
   set_time_limit(120s)
   (handle, keys) = each(("Foot of Flood silt", "down"), ("Move Flood silt", "space down space"))
   check_catches_up(tab => {

@@ -103,4 +103,4 @@ test "a likely plan's halt is the latest that works" (variation: Variation, week
   check_halt(plan)
 }
 
-test "so is any plan's at all" (plan: Plan) { check_halt(plan) }
+test "any plan's halt is the latest that works" (plan: Plan) { check_halt(plan) }

@@ -1,4 +1,4 @@
-import test_tabs { BrowserTab, css, open_tab, role, wait }
+import test_tabs { BrowserTab, css, open_tab, role }
 import ./visits { enter }
 
 with test_tabs
@@ -19,26 +19,6 @@ test "a layer's numbers all reach the model" {
   expect tab.texts(css(".layer-key td"))[..3] == ["Topsoil", "24.0 m³", "3"]
   tab.type("Day", "2")
   expect tab.texts(css(".today")) == ["Day 2, Tue 6 Jul. Topsoil: held up by recording."]
-}
-
-test "there's a message just when a number is rounded, even to what its field already held" {
-  tab = open_tab("/")
-  for (typed, held, is_rounded) in [
-    ("0.04", "0.1", true),
-    ("0.25", "0.3", true),
-    ("0.31", "0.3", true),
-    ("0.50", "0.5", false),
-    ("0", "0", false),
-  ] {
-    enter(tab, "Records of Topsoil", typed)
-    expect tab.value("Records of Topsoil") == held
-    if is_rounded {
-      expect tab.has_text(css(".toast"), "Records of Topsoil: your number was rounded to {held}.")
-      wait(10s)
-    }
-
-    expect tab.count(css(".toast")) == 0
-  }
 }
 
 test "a layer can be renamed and redrawn, but not left nameless" {

@@ -1,6 +1,6 @@
-import test_tabs { css, open_tab }
+import test_tabs { css, open_tab, wait }
 import ./shown
-import ./visits { enter, number_fields, saved_text }
+import ./visits { after_entering, enter, machine_rate, number_fields, saved_text }
 
 with test_tabs
 
@@ -110,4 +110,83 @@ test "typing the old number again after an arrow key brings it back" {
   tab.type(pace, "0.6")
   tab.press(each("enter", "tab"))
   expect tab.attribute(pace, "aria-valuenow") == "0.6"
+}
+
+test "a number that's blank or out of range is turned down" {
+  tab = after_entering("Tallest wall", each("", "0", "-1", "3.5"))
+  expect tab.has_text(css(".toast"), "Tallest wall needs a number from 0.5 to 3. It's still 1.2.")
+  expect tab.value("Tallest wall") == "1.2" and shown.floor(tab).value == "8.0 m²"
+}
+
+// A field's range is written apart from its type's, and a number that only one allows would panic.
+test "every number field takes both ends of the range that it offers" {
+  set_time_limit(120s)
+  tab = open_tab("/")
+  tab.type("Weeks", "1")
+  for label in number_fields {
+    for end in ["aria-valuemin", "aria-valuemax"] {
+      limit = tab.attribute(label, end) else panic("a number field has a range")
+      enter(tab, label, limit)
+      expect tab.value(label) == limit
+    }
+  }
+}
+
+test "there's a message just when a number is rounded, even to what its field already held" {
+  tab = open_tab("/")
+  for (typed, held, is_rounded) in [
+    ("0.04", "0.1", true),
+    ("0.25", "0.3", true),
+    ("0.31", "0.3", true),
+    ("0.50", "0.5", false),
+    ("0", "0", false),
+  ] {
+    enter(tab, "Records of Topsoil", typed)
+    expect tab.value("Records of Topsoil") == held
+    if is_rounded {
+      expect tab.has_text(css(".toast"), "Records of Topsoil: your number was rounded to {held}.")
+      wait(10s)
+    }
+
+    expect tab.count(css(".toast")) == 0
+  }
+}
+
+test "a small number doesn't do away with the steps, the floor's recording or the washing" {
+  (label, step) =
+    each(("Width of a step", "0.01"), ("The floor needs", "0.1"), ("Places at the wash tubs", "1"))
+  tab = after_entering(label, "0.001")
+  expect tab.value(label) == step
+  expect tab.has_text(css(".toast"), "{label}: your number was rounded to {step}.")
+}
+
+test "no key in any field reaches the plan before Enter" {
+  set_time_limit(120s)
+  tab = open_tab("/")
+  for label in number_fields + ["Name of Topsoil", "First day"] {
+    tab.focus(label)
+    for key in ["backspace", "1", "2"] {
+      tab.press(key)
+      expect saved_text(tab) is none and tab.is_disabled("Undo")
+    }
+
+    tab.reload()
+  }
+}
+
+test "the machine's rate is saved, compared, refused, rounded and undone like any other" {
+  tab = open_tab("/")
+  tab.click("Pin this plan")
+  enter(tab, machine_rate, "100")
+  tab.reload()
+  expect tab.value(machine_rate) == "100" and tab.has_text(css(".comparison"), "assumptions differ")
+  expect shown.compared(tab, "Start backfill by") == ["Fri 13 Aug", "Mon 9 Aug"]
+  enter(tab, machine_rate, "501")
+  expect tab.has_text(css(".toast"), "{machine_rate} needs a number from 0 to 500. It's still 100.")
+  expect tab.value(machine_rate) == "100"
+  enter(tab, machine_rate, "0.2")
+  expect tab.has_text(css(".toast"), "{machine_rate}: your number was rounded to 1.")
+  expect tab.value(machine_rate) == "1"
+  tab.click("Undo")
+  expect tab.value(machine_rate) == "100"
 }

@@ -1,15 +1,8 @@
 import test_tabs { BrowserTab, css, open_tab }
 import ./shown
-import ./visits { enter, machine_rate, number_fields, saved_text }
+import ./visits { after_entering, enter, machine_rate, saved_text }
 
 with test_tabs
-
-fn after_entering(label: Str, text: Str) -> BrowserTab {
-  tab = open_tab("/", browser: label)
-  tab.type(label, text)
-  tab.focus("Length")
-  tab
-}
 
 test "the assumptions about the sides decide how much floor there is" {
   expect shown.floor(after_entering("Tallest wall", "1.3")).value == "24.0 m²"
@@ -49,34 +42,6 @@ test "the calendar names the days that are worked" {
   expect tab.has_text(css(".working-week"), "The crew works only on Wednesday.")
 }
 
-test "a number that's blank or out of range is turned down" {
-  tab = after_entering("Tallest wall", each("", "0", "-1", "3.5"))
-  expect tab.has_text(css(".toast"), "Tallest wall needs a number from 0.5 to 3. It's still 1.2.")
-  expect tab.value("Tallest wall") == "1.2" and shown.floor(tab).value == "8.0 m²"
-}
-
-test "so is a date" {
-  tab = after_entering("First day", each("", "0020-07-05"))
-  expect tab.has_text(css(".toast"), "from 1900 to 2200") and tab.value("First day") == "2027-07-05"
-}
-
-test "a small number doesn't do away with the steps, the floor's recording or the washing" {
-  (label, step) =
-    each(("Width of a step", "0.01"), ("The floor needs", "0.1"), ("Places at the wash tubs", "1"))
-  tab = after_entering(label, "0.001")
-  expect tab.value(label) == step
-  expect tab.has_text(css(".toast"), "{label}: your number was rounded to {step}.")
-}
-
-test "a comparison says when the two plans' assumptions differ" {
-  tab = open_tab("/")
-  tab.click("Pin this plan")
-  tab.type("Width", "700")
-  expect not tab.has_text(css(".comparison"), "assumptions differ")
-  enter(tab, "Days lost", "1")
-  expect tab.has_text(css(".comparison"), "assumptions differ")
-}
-
 test "a machine that the plan doesn't need still widens its margins and Plate III" {
   tab = open_tab("/")
   expect tab.value(machine_rate) == "0" and tab.texts(css(".thicker"))[4].starts_with("+35 cm")
@@ -86,35 +51,9 @@ test "a machine that the plan doesn't need still widens its margins and Plate II
   expect tab.texts(css(".advice b"))[0] == "10.0 m²"
 }
 
-test "the machine's rate is saved, compared, refused, rounded and undone like any other" {
-  tab = open_tab("/")
-  tab.click("Pin this plan")
-  enter(tab, machine_rate, "100")
-  tab.reload()
-  expect tab.value(machine_rate) == "100" and tab.has_text(css(".comparison"), "assumptions differ")
-  expect shown.compared(tab, "Start backfill by") == ["Fri 13 Aug", "Mon 9 Aug"]
-  enter(tab, machine_rate, "501")
-  expect tab.has_text(css(".toast"), "{machine_rate} needs a number from 0 to 500. It's still 100.")
-  expect tab.value(machine_rate) == "100"
-  enter(tab, machine_rate, "0.2")
-  expect tab.has_text(css(".toast"), "{machine_rate}: your number was rounded to 1.")
-  expect tab.value(machine_rate) == "1"
-  tab.click("Undo")
-  expect tab.value(machine_rate) == "100"
-}
-
-// A field's range is written apart from its type's, and a number that only one allows would panic.
-test "every number field takes both ends of the range that it offers" {
-  set_time_limit(120s)
-  tab = open_tab("/")
-  tab.type("Weeks", "1")
-  for label in number_fields {
-    for end in ["aria-valuemin", "aria-valuemax"] {
-      limit = tab.attribute(label, end) else panic("a number field has a range")
-      enter(tab, label, limit)
-      expect tab.value(label) == limit
-    }
-  }
+test "a first day that's blank or out of range is turned down" {
+  tab = after_entering("First day", each("", "0020-07-05"))
+  expect tab.has_text(css(".toast"), "from 1900 to 2200") and tab.value("First day") == "2027-07-05"
 }
 
 // Presses the keys one at a time, from the month on, as in "06282027".
@@ -148,20 +87,6 @@ test "a typed first day is taken on Enter or when it's left, as one step to undo
   expect shown.deadline(tab).value == "Mon 2 Aug"
   tab.click("Undo")
   expect shown.deadline(tab).value == "Mon 9 Aug" and tab.is_disabled("Undo")
-}
-
-test "no key in any field reaches the plan before Enter" {
-  set_time_limit(120s)
-  tab = open_tab("/")
-  for label in number_fields + ["Name of Topsoil", "First day"] {
-    tab.focus(label)
-    for key in ["backspace", "1", "2"] {
-      tab.press(key)
-      expect saved_text(tab) is none and tab.is_disabled("Undo")
-    }
-
-    tab.reload()
-  }
 }
 
 test "the keys of a date give that very date if it's real and in range, and otherwise nothing" {

@@ -54,7 +54,11 @@ test "a likely plan fits just when backfilling starts by its last day" (variatio
   check_season(variation.plan())
 }
 
-test "so does any plan at all" (plan: Plan) { check_season(plan) }
+test "any plan with room at the floor fits just when backfilling starts by its last day" (
+  plan: Plan,
+) {
+  check_season(plan)
+}
 
 test "the largest trench through the deepest site can be dug and filled" {
   season = Season(largest_site())
@@ -126,11 +130,13 @@ fn check_machine(plan: Plan) {
   expect (hired.last_backfill_start() else 0) >= (by_hand.last_backfill_start() else 0)
 }
 
-test "a machine changes no day before its own, and never costs time" (variation: Variation) {
+test "in a likely plan, a machine changes no earlier day and costs no time" (variation: Variation) {
   check_machine(variation.plan())
 }
 
-test "nor does it in any plan at all" (plan: Plan) { check_machine(plan) }
+test "in any plan, a machine changes no earlier day and costs no time" (plan: Plan) {
+  check_machine(plan)
+}
 
 test "a season that's rained off altogether has no day to start backfilling" {
   var pit = small_pit()
@@ -152,8 +158,8 @@ fn check_depths(plan: Plan) {
   }
 }
 
-test "the section shows the bottom just when all the soil is out" (variation: Variation) {
+test "a likely plan's section shows the bottom just when all is dug" (variation: Variation) {
   check_depths(variation.plan())
 }
 
-test "it does so for any plan at all" (plan: Plan) { check_depths(plan) }
+test "any plan's section shows the bottom just when all is dug" (plan: Plan) { check_depths(plan) }

@@ -4,6 +4,50 @@ import ./visits { enter, machine_rate, open_halted, open_trench }
 
 with test_tabs
 
+test "a narrow trench closes in above the floor" {
+  tab = open_tab("/")
+  tab.type("Width", "450")
+  expect shown.answer(tab) == "No. The sides close in."
+  expect shown.reason(tab).contains("below 2.40 m, which is 0.20 m above the floor")
+  expect shown.floor(tab).value == "0.0 m²"
+  expect shown.floor(tab).note == "of 36.0 m² opened"
+  expect tab.texts(css(".floor-note text")) == ["No room to dig below 2.40 m"]
+}
+
+test "rain in the last week moves the deadline, and leaves soil on the heap" {
+  tab = open_tab("/")
+  tab.click("Rain in week 6")
+  expect shown.answer(tab) == "Not in time: 1 day over."
+  expect shown.deadline(tab).value == "Wed 4 Aug"
+
+  // Four days put back 108 of the 113.2 m³.
+  expect shown.reason(tab).contains("but 5.2 m³ is still on the heap")
+  tab.click("Rain in week 6")
+  expect shown.answer(tab) == "Yes, with 2 days to spare."
+}
+
+test "a late plan's floor isn't called within reach, however late it is" {
+  (weeks, answer) = each(("6", "18 days over."), ("1", "more than 30 days over."))
+  tab = open_tab("/")
+  expect shown.floor(tab).heading == "Floor within reach"
+  for (slider, amount) in [("Length", "1100"), ("Width", "700"), ("Weeks", weeks)] {
+    tab.type(slider, amount)
+  }
+
+  expect shown.answer(tab) == "Not in time: {answer}"
+  expect shown.floor(tab).heading == "Floor it would finish with more time"
+  expect shown.floor(tab).value == "21.0 m²"
+}
+
+test "a short season ends above the floor" {
+  tab = open_tab("/")
+  tab.type("Weeks", "1")
+
+  // The topsoil and the rubble take the five days, and week 3's rain is outside the season.
+  expect shown.answer(tab) == "Not in time: 20 days over."
+  expect shown.reason(tab).contains("still 1.80 m above the floor")
+}
+
 fn answer_and_remedy(tab: BrowserTab) -> (Text, Text?) { (shown.answer(tab), shown.remedy(tab)) }
 
 test "a plan that would leave its trench open is told when to halt, and no other is" {
@@ -34,7 +78,7 @@ test "rain in the last week brings the halt forward, to the foot of a layer" {
     == "Call a halt on Mon 2 Aug, at 1.85 m, at the foot of the Roman midden, and the trench is closed on Fri 13 Aug."
 }
 
-test "so does a lone recorder" {
+test "a lone recorder brings the halt forward, to the foot of a layer" {
   tab = open_tab("/")
   tab.type("Diggers", "7")
   expect shown.remedy(tab)

@@ -41,6 +41,14 @@ pub fn enter(tab: BrowserTab, label: Str, text: Str) {
   tab.press("enter")
 }
 
+// Opens the first plan in a browser of the field's own, types in that field, and leaves it.
+pub fn after_entering(label: Str, text: Str) -> BrowserTab {
+  tab = open_tab("/", browser: label)
+  tab.type(label, text)
+  tab.focus("Length")
+  tab
+}
+
 // Saves as another tab would. An open page takes up the plans, if it hears of them.
 pub fn save_plan(tab: BrowserTab, plan: Plan, pinned: Plan? = none, is_heard: Bool = true) {
   tab.store(:local, storage_key, json.encode(Board { plan, pinned }), is_heard: is_heard)
