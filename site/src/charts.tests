@@ -46,6 +46,16 @@ test "choosing a day shows it in the readings and in the section" {
   expect (tab.attribute(css(".backfill .tint"), "points") else "").starts_with("95.9,208.0 ")
 }
 
+test "a late plan's days can be chosen until its trench is closed, and say if they're past the end" {
+  tab = open_trench(900, 600)
+  tab.type("Day", "30")
+  expect tab.texts(css(".today")) == ["Day 30, Fri 13 Aug. Backfilling."]
+  tab.type("Day", "31")
+  expect tab.texts(css(".today")) == ["Day 31, Mon 16 Aug (past the end). Backfilling."]
+  expect tab.has_text(css(".account"), ": 48.1 m³ on the heap and 81.0 m³ returned.")
+  expect tab.attribute("Day", "max") == "33"
+}
+
 // The days are of digging, rain, waiting for records, recording the floor, backfilling and closure.
 test "the crew's chart gives each of the nine people one job, on every kind of day" {
   tab = open_tab("/")

@@ -1,5 +1,6 @@
 import test_tabs { css, open_tab }
 import ./shown
+import ./visits { enter }
 
 with test_tabs
 
@@ -50,4 +51,22 @@ test "once she has split the crew, each size has one split, however she comes to
       expect splits.get_or_insert(size, jobs) == jobs
     }
   }
+}
+
+test "a rainy week loses no more days than are worked, and the echo repeats the headline" {
+  tab = open_tab("/")
+  enter(tab, "Days lost", "7")
+  expect tab.texts(css(".weather + .hint"))
+    == ["Press a week to make it rainy. That's assumed to close the trench for 5 days."]
+  expect shown.answer(tab) == "Yes, on the very last day."
+  expect tab.texts(css(".echo")) == ["Yes, on the very last day."]
+}
+
+test "with no steps, the sides are said to be shored, and there's more to dig" {
+  tab = open_tab("/")
+  enter(tab, "Width of a step", "0")
+  expect tab.is_visible("The sides are assumed to be shored, with no steps.")
+  expect shown.answer(tab) == "Not in time: 23 days over."
+  expect shown.remedy(tab)
+    == "Call a halt on Tue 3 Aug, at 2.10 m, in the Burnt daub, and the trench is closed on Thu 12 Aug."
 }

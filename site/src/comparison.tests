@@ -132,6 +132,19 @@ test "the comparison only speaks of halts while one of its seasons is halted" {
   ]
 }
 
+test "a trench whose sides close in can be halted, and the whole page shows that season" {
+  tab = open_halted(2000, 400)
+  tab.click("Pin this plan")
+  expect tab.texts(css(".floor-note text")) == ["No room to dig below 2.40 m"]
+  expect shown.in_key(tab, "Burnt daub", "To dig") == "6.0 of 10.8 m³ dug"
+  expect shown.in_key(tab, "Iron Age yard", "Days") == "not reached"
+  expect shown.deadline(tab).heading == "Start backfilling by"
+  expect shown.deadline(tab).value == "Fri 6 Aug"
+  expect shown.unwashed(tab).value == "75 trays" and shown.unwashed(tab).note == "of 163 found"
+  expect shown.compared(tab, "Floor") == List.filled(2, "0.0 m²")
+  expect shown.compared(tab, "Halt") == List.filled(2, "Mon 2 Aug, at 2.01 m, in the Burnt daub")
+}
+
 test "a halt doesn't make anything scroll sideways" {
   set_time_limit(120s)
   tab = open_halted(1100, 700)

@@ -58,6 +58,19 @@ test "each change can be undone and redone, even starting over" {
   expect tab.texts(css(".jobs li")) == ["5 digging", "3 recording", "1 washing"]
 }
 
+test "starting over can be canceled, and one Undo brings back both plans" {
+  tab = open_tab("/")
+  tab.click("Pin this plan")
+  tab.type("Length", "900")
+  for button in ["Start over", "Cancel"] { tab.click(button) }
+  expect shown.compared(tab, "Opening") == ["9 × 6 m", "8 × 6 m"]
+  for button in ["Start over", "Go back to Alder Knap"] { tab.click(button) }
+  expect tab.value("Length") == "800" and tab.value("Width") == "600"
+  expect tab.count(css(".comparison, .pinned")) == 0
+  tab.click("Undo")
+  expect shown.compared(tab, "Opening") == ["9 × 6 m", "8 × 6 m"]
+}
+
 test "one drag of a slider is one step" {
   tab = open_tab("/")
   tab.point_at("Length", 100.0, 8.0)

@@ -1,4 +1,5 @@
 import test_tabs { BrowserTab, css, open_tab, role }
+import ./shown
 import ./visits { enter }
 
 with test_tabs
@@ -28,6 +29,17 @@ test "a layer can be renamed and redrawn, but not left nameless" {
   enter(tab, "Name of Topsoil", " Dune ")
   tab.type("Dune is drawn as", "Sand")
   expect tab.texts(css(".stratum.soil-sand .name")) == ["Dune"]
+}
+
+test "a new layer has a name, a soil and numbers of its own, and lies just above the floor" {
+  tab = open_tab("/")
+  tab.click("Add a layer")
+  expect names(tab).last() == "New layer 7" and tab.value("New layer 7 is drawn as") == "sand"
+  titles = ["Thickness", "Pace", "Finds", "Records", "Loosening"]
+  expect titles.map(title => tab.value("{title} of New layer 7")) == ["20", "0.8", "1", "1", "25"]
+  expect shown.answer(tab) == "Yes, with 1 day to spare."
+  expect shown.unwashed(tab).value == "25 trays" and shown.unwashed(tab).note == "of 137 found"
+  expect tab.texts(css(".floor-note text")) == ["Earliest floor: 4 × 2 m, at 2.80 m"]
 }
 
 test "there are from one to ten layers" {

@@ -44,6 +44,12 @@ pub fn key_column(tab: BrowserTab, heading: Str) -> List<Text> {
   tab.texts(css(cells_under(tab, ".layer-key", heading)))
 }
 
+pub fn in_key(tab: BrowserTab, layer: Str, heading: Str) -> Text {
+  row = key_column(tab, "Layer").find_where(name => name == layer)
+    else panic("the key has no {layer}")
+  key_column(tab, heading)[row]
+}
+
 // A column of the comparison, which has this plan and then the pinned one.
 pub fn compared(tab: BrowserTab, heading: Str) -> List<Text> {
   tab.texts(css("{cells_under(tab, ".comparison", heading)} > span"))

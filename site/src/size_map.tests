@@ -1,7 +1,7 @@
 import test_tabs { css, open_tab }
 import ./samples { small_pit }
 import ./shown
-import ./visits { enter, open_halted, save_plan }
+import ./visits { enter, machine_rate, open_halted, save_plan }
 
 with test_tabs
 
@@ -110,4 +110,23 @@ test "a late square with no halt keeps its plain tint" {
   tab.type("Diggers", "8")
   expect tab.count(css(`.outcome-late[data-tip="11 × 7 m"]`)) == 1
   expect tab.count(css(".halted, .halts")) == 0
+}
+
+fn square(sides: Str) -> Text { css(".square[data-tip=\"{sides}\"]") }
+
+test "a square with less than a square meter of floor says so" {
+  tab = open_tab("/")
+  enter(tab, "Width of a step", "1.05")
+  expect tab.texts(square("5 × 5 m")) == ["<1"]
+  expect tab.texts(css(".square")).count(label => label == "<1") == 1
+  tab.click(square("5 × 5 m"))
+  expect shown.answer(tab) == "Yes, with 15 days to spare."
+  expect shown.floor(tab).value == "0.6 m²" and shown.floor(tab).note == "of 25.0 m² opened"
+}
+
+test "of two openings with the same floor, the advice names the narrower" {
+  tab = open_tab("/")
+  enter(tab, machine_rate, "100")
+  for sides in ["9 × 6 m", "6 × 9 m"] { expect tab.texts(square(sides)) == ["10"] }
+  expect tab.has_text(css(".advice"), "from an opening of 9 × 6 m. It has no day to spare.")
 }
