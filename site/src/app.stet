@@ -7,6 +7,7 @@ import ./choices { Choices }
 import ./comparison { Comparison }
 import ./desk
 import ./hatching { Hatching }
+import ./headline { Headline }
 import ./layer_key { LayerKey }
 import ./layers_editor { LayersEditor }
 import ./method { Method }
@@ -14,7 +15,6 @@ import ./rates_editor { RatesEditor }
 import ./section { Section }
 import ./size_map { SizeMap }
 import ./toolbar { Toolbar }
-import ./verdict { Verdict }
 
 view Page() {
   live day = desk.season.day(attention.day)
@@ -31,7 +31,7 @@ view Page() {
       </p>
     }
     <main class="desk">
-      <Verdict season={desk.season}/>
+      <Headline season={desk.season}/>
       <Choices/>
       if desk.pinned is some(pinned) { <Comparison season={desk.season} pinned={pinned}/> }
       <Plate name="Plate I." caption="Section across the trench">

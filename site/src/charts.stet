@@ -155,7 +155,7 @@ view Plot(
     }
     if not pinned.is_empty() { <polyline class="pinned" points={stairs(pinned)}/> }
     <line class="season-end" x1={last_day} x2={last_day} y2={height}/>
-    if season.last_backfill_start() is some(latest) {
+    if season.deadline() is some(latest) {
       <line class="deadline" x1={latest - 1} x2={latest - 1} y2={height}/>
     }
     if season.called_halt() is some(halt) {

@@ -47,8 +47,8 @@ fn summarize(name: Str, season: Season) -> Summary {
     weeks: "{calendar.weeks}, {calendar.rainy_weeks.count(week => week <= calendar.weeks)} rainy",
     floor: describe_floor(season),
     halt: describe_halt(season),
-    deadline: wording.backfill_deadline(season),
-    unwashed: figures.trays(season.last_day().works.unwashed),
+    deadline: wording.deadline_date(season),
+    unwashed: figures.trays(season.last_evening().unwashed),
     answer: wording.answer(season.verdict),
   }
 }

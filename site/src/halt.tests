@@ -67,15 +67,15 @@ fn check_halt(plan: Plan) {
   season = Season(Plan { ..plan, if_time_runs_out: :work_on })
   halted = Season(Plan { ..plan, if_time_runs_out: :call_halt })
   expect halted.verdict == season.verdict and halted.remedy == season.remedy
-  expect halted.days.size == plan.calendar.last_day() and halted.last_day().works.heap == 0
+  expect halted.days.size == plan.calendar.last_day() and halted.last_evening().heap == 0
   match season.remedy {
     :not_needed => expect not season.verdict.is_late() and halted.days == season.days
     :halt(halt) => {
       expect try_every_halt(plan) == some((Int(halt.day), season.closing_day(halt)))
-      expect halt.depth == halted.depth_dug(halted.last_day()) and halt.depth < plan.reach()
+      expect halt.depth == halted.depth_dug(halted.last_evening()) and halt.depth < plan.reach()
       expect halted.days[..halt.day] == season.days[..halt.day] and halted.deepest_day() == halt.day
-      expect halted.backfill_start() is some(start)
-        and halted.last_backfill_start() is some(latest)
+      expect halted.first_backfill_day() is some(start)
+        and halted.deadline() is some(latest)
         and halt.day < start <= latest
 
       // A crew that starts early doesn't wait for the machine, and so may spend more days on it.
@@ -83,15 +83,13 @@ fn check_halt(plan: Plan) {
       dry_days_left =
         halted.days[backfilling[0].number - 1..].count(day => not plan.calendar.is_wet(day.number))
       a_day = plan.crew.size() * plan.rates.backfill_a_day * 100
-      expect backfilling.size
-        == min(halted.last_day().works.returned.ceil_div(a_day), dry_days_left)
-      if plan.rates.machine_backfill == 0
-          or halted.backfill_start() == halted.last_backfill_start() {
+      expect backfilling.size == min(halted.last_evening().returned.ceil_div(a_day), dry_days_left)
+      if plan.rates.machine_backfill == 0 or halted.first_backfill_day() == halted.deadline() {
         expect backfilling.size == halted.backfill_days()
       }
     }
     :leave_unopened => {
-      expect try_every_halt(plan) is none and halted.last_backfill_start() is none
+      expect try_every_halt(plan) is none and halted.deadline() is none
       expect halted.days.all(day => day.roster.idle == plan.crew.size())
     }
   }

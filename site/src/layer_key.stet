@@ -49,11 +49,17 @@ fn days_taken(season: Season, at: Size) -> Text {
     return if count == 0 { "not reached" } else { "{count}" }
   }
 
-  if season.finishes(at) { "{count}" } else if count == 0 { "not begun" } else { "over {count}" }
+  if season.is_done_when_diary_ends(at) {
+    "{count}"
+  } else if count == 0 {
+    "not begun"
+  } else {
+    "over {count}"
+  }
 }
 
 fn part_dug(season: Season, at: Size) -> Text? {
-  cut = season.last_day().works.cuts[at]
+  cut = season.last_evening().cuts[at]
   if season.is_halted() and 0 < cut.dug < cut.liters { figures.cubic_meters(cut.dug) } else { none }
 }
 

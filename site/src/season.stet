@@ -213,7 +213,8 @@ pub fn fits(plan: Plan) -> Bool {
 
 pub fn Season.day(self, number: Int) -> read Day { @days[number - 1] }
 
-pub fn Season.last_day(self) -> read Day { @day(@plan.calendar.last_day()) }
+// How things stand when the season ends, whatever is done in an overrun.
+pub fn Season.last_evening(self) -> read Works { @day(@plan.calendar.last_day()).works }
 
 pub fn Season.is_halted(self) -> Bool { halts_after(@plan, @remedy) is not none }
 
@@ -249,7 +250,7 @@ spec fn spoil_of(plan: Plan) -> Int {
 // The soil that has to go back. After a halt, that's only what was dug.
 spec fn spoil_in(season: Season) -> Int {
   if not season.is_halted() { return spoil_of(season.plan) }
-  season.last_day().works.cuts.sum(cut => cut.dug * (100 + cut.loosening))
+  season.last_evening().cuts.sum(cut => cut.dug * (100 + cut.loosening))
 }
 
 // What the whole crew and the machine can put back in the season's last `dry_days`.
@@ -265,16 +266,16 @@ pub fn Season.backfill_days(self) -> Int {
   claim if @is_unopened() { result == 0 } else { result >= 1 }
   claim never panics
 
-  proof full_heap_is_spoil(@plan, @last_day().works)
+  proof full_heap_is_spoil(@plan, @last_evening())
   proof halt_has_spoil(self)
-  works = @last_day().works
+  works = @last_evening()
   spoil = if @is_halted() { works.heap + works.returned } else { works.full_heap() }
   days_to_backfill(@plan, spoil)
 }
 
 // The last day on which backfilling can start. There's none if it would take more than the season,
 // or if nothing is dug.
-pub fn Season.last_backfill_start(self) -> Int? {
+pub fn Season.deadline(self) -> Int? {
   spec calendar = @plan.calendar
 
   // A crew that starts on that day, or earlier, has time to put all the spoil back. One that starts
@@ -293,7 +294,7 @@ pub fn Season.last_backfill_start(self) -> Int? {
     == (@plan.floor_area() > 0
       and not @is_halted()
       and result is some(latest)
-      and @backfill_start() is some(start)
+      and @first_backfill_day() is some(start)
       and start <= latest)
   claim never panics
   claim terminates
@@ -314,7 +315,8 @@ pub fn Season.last_backfill_start(self) -> Int? {
   @plan.calendar.last_start(@backfill_days())
 }
 
-pub fn Season.backfill_start(self) -> Int? {
+// The day on which the crew does start backfilling, if it ever does.
+pub fn Season.first_backfill_day(self) -> Int? {
   claim if result is some(start) {
     1 <= start <= @days.size and @days[start - 1].stage is :backfilling
   }
@@ -364,8 +366,8 @@ pub fn Season.days_of(self, layer: Size) -> List<Int> {
   @days.filter(day => day.stage.layer() == layer).map(day => day.number)
 }
 
-// Whether a layer is dug and recorded by the last day that's followed.
-pub fn Season.finishes(self, layer: Size) -> Bool {
+// Whether a layer is dug and recorded by the last day that's followed, which may be in an overrun.
+pub fn Season.is_done_when_diary_ends(self, layer: Size) -> Bool {
   works = @day(@days.size).works
   is_being_recorded =
     works.unrecorded > 0 and works.cuts.find_last_where(cut => cut.dug > 0) == layer
@@ -374,18 +376,17 @@ pub fn Season.finishes(self, layer: Size) -> Bool {
 
 // The first day of the season on which the most soil has been dug.
 pub fn Season.deepest_day(self) -> Int {
-  most = @last_day().works.dug()
+  most = @last_evening().dug()
   1 + @days.count(day => day.works.dug() < most)
 }
 
 // How far down the crew has dug, in centimeters.
-pub fn Season.depth_dug(self, day: Day) -> Size {
-  @plan.trench.depth_after(day.works.dug(), @plan.floor_depth())
+pub fn Season.depth_dug(self, works: Works) -> Size {
+  @plan.trench.depth_after(works.dug(), @plan.floor_depth())
 }
 
 // How deep the hole still is. Backfill is tamped down, so half the heap fills half the hole.
-pub fn Season.depth_open(self, day: Day) -> Size {
-  works = day.works
+pub fn Season.depth_open(self, works: Works) -> Size {
   if works.heap == 0 { return 0 }
   liters_open = works.dug() * works.heap / (works.heap + works.returned)
   @plan.trench.depth_after(liters_open, @plan.floor_depth())

@@ -4,10 +4,11 @@ import ./samples { Variation, largest_site, small_pit }
 test "the small pit is closed on day 7 of 10" {
   season = Season(small_pit())
   expect season.verdict == :fits(3)
-  expect season.backfill_start() == 6 and season.last_backfill_start() == 9
+  expect season.first_backfill_day() == 6 and season.deadline() == 9
   expect season.days_of(0) == [1, 2] and season.days_of(1) == [3, 4]
   expect season.deepest_day() == 3
-  expect season.days.map(day => season.depth_open(day)) == [37, 50, 75, 75, 75, 30, 0, 0, 0, 0]
+  expect season.days.map(day => season.depth_open(day.works))
+    == [37, 50, 75, 75, 75, 30, 0, 0, 0, 0]
 }
 
 fn verdict_in(days: u8) -> Verdict {
@@ -28,7 +29,7 @@ test "a trench that closes in never fits, however quickly it's dug" {
   var site = first_plan()
   site.trench.width = 450
   season = Season(site)
-  expect season.verdict == :too_narrow and season.last_day().works.is_closed()
+  expect season.verdict == :too_narrow and season.last_evening().is_closed()
 }
 
 test "a crew with no diggers gets nowhere" {
@@ -36,7 +37,7 @@ test "a crew with no diggers gets nowhere" {
   pit.crew.diggers = 0
   season = Season(pit)
   expect season.verdict == :far_too_late and season.days.size == 40
-  expect season.deepest_day() == 1 and season.backfill_start() is none
+  expect season.deepest_day() == 1 and season.first_backfill_day() is none
 }
 
 fn check_season(plan: Plan) {
@@ -44,17 +45,17 @@ fn check_season(plan: Plan) {
   expect fits(plan) == (season.verdict is :fits(_))
 
   // The deadline is counted back from the end, and the season is run forward. They have to meet.
-  starts_in_time = season.backfill_start() is some(start)
-    and season.last_backfill_start() is some(latest)
+  starts_in_time = season.first_backfill_day() is some(start)
+    and season.deadline() is some(latest)
     and start <= latest
   expect fits(plan) == (plan.has_room_at_floor() and starts_in_time)
 }
 
-test "a likely plan fits just when backfilling starts by its last day" (variation: Variation) {
+test "a likely plan fits just when backfilling starts by its deadline" (variation: Variation) {
   check_season(variation.plan())
 }
 
-test "any plan with room at the floor fits just when backfilling starts by its last day" (
+test "any plan with room at the floor fits just when backfilling starts by its deadline" (
   plan: Plan,
 ) {
   check_season(plan)
@@ -63,7 +64,7 @@ test "any plan with room at the floor fits just when backfilling starts by its l
 test "the largest trench through the deepest site can be dug and filled" {
   season = Season(largest_site())
   expect season.verdict == :fits(5)
-  expect season.days.map(day => season.depth_open(day)).max() == 3000
+  expect season.days.map(day => season.depth_open(day.works)).max() == 3000
 }
 
 test "in the longest season and its overrun, each day digs one day's soil" {
@@ -84,7 +85,7 @@ test "a liter a day decides whether backfilling needs another day" {
   var pit = small_pit()
   pit.rates.backfill_a_day = rate
   season = Season(pit)
-  expect season.backfill_days() == days and season.last_backfill_start() == latest
+  expect season.backfill_days() == days and season.deadline() == latest
   expect season.verdict == verdict
 }
 
@@ -102,7 +103,7 @@ test "the machine adds to the last dry day's backfill, and to no day before or a
   (pit.rates.backfill_a_day, pit.rates.machine_backfill) = (100, machine)
   season = Season(pit)
   expect liters_returned(season)[4..] == returned and season.verdict == verdict
-  expect season.backfill_days() == days and season.last_backfill_start() == latest
+  expect season.backfill_days() == days and season.deadline() == latest
 }
 
 // The floor's last sheet is written on day 5.
@@ -127,7 +128,7 @@ fn check_machine(plan: Plan) {
     expect day.works.cuts == without.cuts and day.works.heap <= without.heap
   }
 
-  expect (hired.last_backfill_start() else 0) >= (by_hand.last_backfill_start() else 0)
+  expect (hired.deadline() else 0) >= (by_hand.deadline() else 0)
 }
 
 test "in a likely plan, a machine changes no earlier day and costs no time" (variation: Variation) {
@@ -144,17 +145,17 @@ test "a season that's rained off altogether has no day to start backfilling" {
   pit.calendar.rainy_weeks = [2, 12, 1, 2]
   pit.calendar.days_lost_to_rain = 7
   season = Season(pit)
-  expect season.last_backfill_start() is none and season.verdict == :late(7)
+  expect season.deadline() is none and season.verdict == :late(7)
 }
 
 fn check_depths(plan: Plan) {
   season = Season(plan)
-  most = season.last_day().works.dug()
+  most = season.last_evening().dug()
   expect season.days.first_where(day => day.works.dug() == most)?.number == season.deepest_day()
   for day in season.days {
-    expect season.depth_open(day) <= season.depth_dug(day) <= plan.reach()
+    expect season.depth_open(day.works) <= season.depth_dug(day.works) <= plan.reach()
     is_all_dug = day.works.cuts.all(cut => cut.dug == cut.liters)
-    expect (season.depth_dug(day) == plan.reach()) == is_all_dug
+    expect (season.depth_dug(day.works) == plan.reach()) == is_all_dug
   }
 }
 

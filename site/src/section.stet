@@ -27,7 +27,7 @@ pub view Section(season: Season, pinned: Season?, day: Day) {
       <Cutting frame={frame} season={season} day={day}/>
       if pinned is some(other) {
         depth = if other.is_halted() {
-          other.depth_dug(other.last_day())
+          other.depth_dug(other.last_evening())
         } else {
           other.plan.reach()
         }
@@ -83,7 +83,7 @@ view Floor(frame: Frame, depth: Int) {
 
 view Cutting(frame: Frame, season: Season, day: Day) {
   trench = season.plan.trench
-  (dug, open) = (season.depth_dug(day), season.depth_open(day))
+  (dug, open) = (season.depth_dug(day.works), season.depth_open(day.works))
   hole = points(frame.outline(trench, 0, dug))
   backfill = points(frame.outline(trench, open, dug))
 

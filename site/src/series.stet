@@ -11,7 +11,7 @@ pub table Series | title: Str            | unit: Str {
 
 pub fn Series.amount(self, season: Season, day: Day) -> Int {
   match self {
-    :depth => season.depth_open(day)
+    :depth => season.depth_open(day.works)
     :spoil => day.works.heap / 1000
     :trays => day.works.unwashed * 100 / parts_in_one
   }
@@ -23,7 +23,7 @@ pub fn Series.amounts(self, season: Season) -> List<Int> {
 
 pub fn Series.reading(self, season: Season, day: Day) -> Text {
   match self {
-    :depth => figures.meters(season.depth_open(day))
+    :depth => figures.meters(season.depth_open(day.works))
     :spoil => figures.loose_volume(day.works.heap)
     :trays => figures.trays(day.works.unwashed)
   }

@@ -11,7 +11,7 @@ fn percent(days: Int, span: Int) -> F64 { 100.0 * F64(days) / F64(span) }
 
 pub view DeadlineFlag(season: Season, span: Int) {
   <div class="strip">
-    if season.last_backfill_start() is some(latest) {
+    if season.deadline() is some(latest) {
       <span
         class="flag"
         class.flipped={latest * 2 > span}

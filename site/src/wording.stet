@@ -43,7 +43,7 @@ fn what_is_unfinished(season: Season) -> Text {
     return "Nobody is recording, so the trench can't be finished."
   }
 
-  short = season.plan.floor_depth() - season.depth_dug(last)
+  short = season.plan.floor_depth() - season.depth_dug(last.works)
   ending = if short > 0 {
     "it is still {figures.meters(short)} above the floor on the last evening"
   } else if not is_recorded {
@@ -81,9 +81,9 @@ pub fn deadline_heading(season: Season) -> Str {
   "For the whole trench, start backfilling by"
 }
 
-pub fn backfill_deadline(season: Season) -> Text {
+pub fn deadline_date(season: Season) -> Text {
   if season.is_unopened() { return "No date" }
-  season.plan.calendar.name_of(season.last_backfill_start() else return "No day will do")
+  season.plan.calendar.name_of(season.deadline() else return "No day will do")
 }
 
 pub fn days_work(season: Season, day: Day) -> Text {

@@ -27,7 +27,7 @@ proof fn all_dug_is_spoil(plan: Plan, works: Works) {
 
 // A halt follows some digging, so only an unopened trench has nothing to put back.
 proof fn halt_has_spoil(season: Season) {
-  spec works = season.last_day().works
+  spec works = season.last_evening()
   claim if season.is_halted() { (works.heap + works.returned == 0) == season.is_unopened() }
 
   if season.called_halt() is some(halt) {
@@ -66,7 +66,7 @@ proof fn backfills_if_dry(plan: Plan, morning: Works, day: Day) {
 
 proof fn during_backfilling(season: Season, start: Int, day: Int) {
   require not season.is_halted()
-  require season.backfill_start() is some(first)
+  require season.first_backfill_day() is some(first)
     and first == start
     and start <= day <= season.plan.calendar.last_day()
 
@@ -90,7 +90,7 @@ proof fn fits_if_time_is_left(season: Season) {
   spec plan = season.plan
   claim (season.verdict is :fits(_))
     == (plan.floor_area() > 0
-      and season.backfill_start() is some(start)
+      and season.first_backfill_day() is some(start)
       and spoil_of(plan) <= backfill_in(plan, dry_days_from(plan.calendar, start)))
 
   last_day = plan.calendar.last_day()
@@ -100,7 +100,7 @@ proof fn fits_if_time_is_left(season: Season) {
 
   // Backfilling comes last, so it's enough to ask how much is back on the last evening.
   prove (season.verdict is :fits(_)) == (plan.floor_area() > 0 and works.returned == spoil_of(plan))
-  if season.backfill_start() is some(start) and start <= last_day {
+  if season.first_backfill_day() is some(start) and start <= last_day {
     during_backfilling(season, start, last_day)
   } else {
     before_backfilling(season, last_day - 1)

@@ -4,11 +4,11 @@ import ./phrases { Phrases }
 import ./season { Season }
 import ./wording
 
-pub view Verdict(season: Season) {
+pub view Headline(season: Season) {
   trench = season.plan.trench
   opening = trench.length * trench.width
   floor = season.plan.floor_area()
-  works = season.last_day().works
+  works = season.last_evening()
 
   <section class="verdict" class.fits={season.verdict is :fits(_)} aria-label="Verdict">
     <div role="status">
@@ -32,7 +32,7 @@ pub view Verdict(season: Season) {
       </div>
       <div class="deadline">
         <dt>{wording.deadline_heading(season)}</dt>
-        <dd><Phrases text={wording.backfill_deadline(season)}/></dd>
+        <dd><Phrases text={wording.deadline_date(season)}/></dd>
         <dd class="note">
           if season.is_unopened() {
             "nothing is dug"
