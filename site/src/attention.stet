@@ -1,5 +1,6 @@
 // The day and the layer that the director is looking at, which link the section to the charts.
 import ./desk
+import ./readings { deepest_day }
 
 var chosen_day: Int? = none
 var hovered_day: Int? = none
@@ -15,7 +16,7 @@ pub live lit_layer =
 
 // Until a day is chosen, the page shows the trench at its deepest.
 pub live day =
-  min(@hovered_day else @chosen_day else desk.season.deepest_day(), desk.season.days.size)
+  min(@hovered_day else @chosen_day else deepest_day(desk.season), desk.season.days.size)
 
 pub fn hover_layer(id: Int?) { @hovered_layer = id }
 

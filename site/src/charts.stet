@@ -2,6 +2,7 @@
 // day as 1 across, and is stretched to fill its box.
 import ./attention
 import ./crew { Job, Stage }
+import ./deadline { deadline_of }
 import ./figures
 import ./plan { Plan }
 import ./season { Day, Season }
@@ -155,7 +156,7 @@ view Plot(
     }
     if not pinned.is_empty() { <polyline class="pinned" points={stairs(pinned)}/> }
     <line class="season-end" x1={last_day} x2={last_day} y2={height}/>
-    if season.deadline() is some(latest) {
+    if deadline_of(season) is some(latest) {
       <line class="deadline" x1={latest - 1} x2={latest - 1} y2={height}/>
     }
     if season.called_halt() is some(halt) {

@@ -1,4 +1,6 @@
 import ./alder_knap { first_plan }
+import ./deadline { backfill_days, deadline_of, first_backfill_day }
+import ./readings { deepest_day, depth_dug }
 import ./samples { Few, Variation, small_pit }
 import ./season { Season }
 
@@ -72,10 +74,11 @@ fn check_halt(plan: Plan) {
     :not_needed => expect not season.verdict.is_late() and halted.days == season.days
     :halt(halt) => {
       expect try_every_halt(plan) == some((Int(halt.day), season.closing_day(halt)))
-      expect halt.depth == halted.depth_dug(halted.last_evening()) and halt.depth < plan.reach()
-      expect halted.days[..halt.day] == season.days[..halt.day] and halted.deepest_day() == halt.day
-      expect halted.first_backfill_day() is some(start)
-        and halted.deadline() is some(latest)
+      expect halt.depth == depth_dug(halted.plan, halted.last_evening())
+        and halt.depth < plan.reach()
+      expect halted.days[..halt.day] == season.days[..halt.day] and deepest_day(halted) == halt.day
+      expect first_backfill_day(halted) is some(start)
+        and deadline_of(halted) is some(latest)
         and halt.day < start <= latest
 
       // A crew that starts early doesn't wait for the machine, and so may spend more days on it.
@@ -84,12 +87,12 @@ fn check_halt(plan: Plan) {
         halted.days[backfilling[0].number - 1..].count(day => not plan.calendar.is_wet(day.number))
       a_day = plan.crew.size() * plan.rates.backfill_a_day * 100
       expect backfilling.size == min(halted.last_evening().returned.ceil_div(a_day), dry_days_left)
-      if plan.rates.machine_backfill == 0 or halted.first_backfill_day() == halted.deadline() {
-        expect backfilling.size == halted.backfill_days()
+      if plan.rates.machine_backfill == 0 or first_backfill_day(halted) == deadline_of(halted) {
+        expect backfilling.size == backfill_days(halted)
       }
     }
     :leave_unopened => {
-      expect try_every_halt(plan) is none and halted.deadline() is none
+      expect try_every_halt(plan) is none and deadline_of(halted) is none
       expect halted.days.all(day => day.roster.idle == plan.crew.size())
     }
   }

@@ -1,4 +1,5 @@
 // The answer to the page's question, and the three figures that go with it.
+import ./deadline { backfill_days }
 import ./figures
 import ./phrases { Phrases }
 import ./season { Season }
@@ -37,7 +38,7 @@ pub view Headline(season: Season) {
           if season.is_unopened() {
             "nothing is dug"
           } else {
-            <Phrases text="it takes {season.backfill_days().with_noun("dry day", "dry days")}"/>
+            <Phrases text="it takes {backfill_days(season).with_noun("dry day", "dry days")}"/>
             if season.plan.rates.machine_backfill > 0 {
               <span class="machine">" with the machine"</span>
             }

@@ -5,6 +5,7 @@ import ./attention
 import ./figures
 import ./margins { Margin, Shrinkage, ThinnerMargin, margin, thinner_margin }
 import ./plan { Soil, thinnest }
+import ./readings { days_of, is_done_when_diary_ends }
 import ./season { Season }
 
 pub data Entry {
@@ -44,12 +45,12 @@ fn warn_of(shrinkage: Shrinkage, thickness: Int) -> Text {
 
 // A very late plan isn't followed to its end, so some of its layers' days are never counted.
 fn days_taken(season: Season, at: Size) -> Text {
-  count = season.days_of(at).size
+  count = days_of(season, at).size
   if season.is_halted() {
     return if count == 0 { "not reached" } else { "{count}" }
   }
 
-  if season.is_done_when_diary_ends(at) {
+  if is_done_when_diary_ends(season, at) {
     "{count}"
   } else if count == 0 {
     "not begun"

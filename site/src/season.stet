@@ -1,12 +1,11 @@
 // A whole season, day by day, and whether the plan fits in it.
-import ./calendar { dry_days_from, is_last_dry, only_rain_is_left, rains_on }
+import ./calendar { is_last_dry, only_rain_is_left, rains_on }
 import ./crew { Roster, Stage }
 import ./day_rules { is_days_work }
 import ./halt { Halt, Remedy, find_remedy, halted_days, is_filled_in, is_remedy }
 import ./plan { Course, Plan }
-import ./works { Shift, Works, days_to_backfill, follows_plan }
+import ./works { Shift, Works, follows_plan }
 
-part proofs/deadline
 part proofs/season
 
 // A plan that's late is followed for this many working days past the end, to see how late it is.
@@ -238,98 +237,6 @@ pub fn Season.closing_day(self, halt: Halt) -> Int {
     else panic("a halt leaves time to close the trench")
 }
 
-// All the soil that the trench gives, once each layer has loosened, in centiliters.
-spec fn spoil_of(plan: Plan) -> Int {
-  range_list(0, plan.layers.size).sum(at => if 0 <= at < plan.layers.size {
-    plan.liters_in(at) * (100 + plan.layers[at].loosening)
-  } else {
-    0
-  })
-}
-
-// The soil that has to go back. After a halt, that's only what was dug.
-spec fn spoil_in(season: Season) -> Int {
-  if not season.is_halted() { return spoil_of(season.plan) }
-  season.last_evening().cuts.sum(cut => cut.dug * (100 + cut.loosening))
-}
-
-// What the whole crew and the machine can put back in the season's last `dry_days`.
-spec fn backfill_in(plan: Plan, dry_days: Int) -> Int {
-  everyone = plan.crew.diggers + plan.crew.recorders + plan.crew.washers
-  by_machine = if dry_days >= 1 { plan.rates.machine_backfill * 100_000 } else { 0 }
-  dry_days * (everyone * plan.rates.backfill_a_day * 100) + by_machine
-}
-
-pub fn Season.backfill_days(self) -> Int {
-  // That many dry days are enough to put all the spoil back, and one fewer is too few.
-  claim backfill_in(@plan, result - 1) < spoil_in(self) <= backfill_in(@plan, result)
-  claim if @is_unopened() { result == 0 } else { result >= 1 }
-  claim never panics
-
-  proof full_heap_is_spoil(@plan, @last_evening())
-  proof halt_has_spoil(self)
-  works = @last_evening()
-  spoil = if @is_halted() { works.heap + works.returned } else { works.full_heap() }
-  days_to_backfill(@plan, spoil)
-}
-
-// The last day on which backfilling can start. There's none if it would take more than the season,
-// or if nothing is dug.
-pub fn Season.deadline(self) -> Int? {
-  spec calendar = @plan.calendar
-
-  // A crew that starts on that day, or earlier, has time to put all the spoil back. One that starts
-  // later hasn't.
-  claim every day in 1..=calendar.last_day() {
-    has_time = 0 < spoil_in(self) <= backfill_in(@plan, dry_days_from(calendar, day))
-    has_time == (result is some(latest) and day <= latest)
-  }
-
-  claim if result is some(latest) {
-    1 <= latest <= calendar.last_day() and not rains_on(calendar, latest)
-  }
-
-  // A plan with room at the floor fits just when, with no halt, its backfilling starts by that day.
-  claim (@verdict is :fits(_))
-    == (@plan.floor_area() > 0
-      and not @is_halted()
-      and result is some(latest)
-      and @first_backfill_day() is some(start)
-      and start <= latest)
-  claim never panics
-  claim terminates
-
-  if @is_unopened() { return none }
-
-  // A later start never has more dry days.
-  prove every day in 1..=calendar.last_day() {
-    every later in day..=calendar.last_day() + 1 {
-      dry_days_from(calendar, later) <= dry_days_from(calendar, day)
-    }
-  }
-
-  if not @is_halted() {
-    proof fits_if_time_is_left(self)
-  }
-
-  @plan.calendar.last_start(@backfill_days())
-}
-
-// The day on which the crew does start backfilling, if it ever does.
-pub fn Season.first_backfill_day(self) -> Int? {
-  claim if result is some(start) {
-    1 <= start <= @days.size and @days[start - 1].stage is :backfilling
-  }
-
-  claim every at, day in @days {
-    if day.stage is :backfilling { result is some(start) and start <= at + 1 }
-  }
-
-  claim never panics
-
-  @days.first_where(day => day.stage == :backfilling)?.number
-}
-
 // The spoil that the machine puts back on a day, in centiliters. The crew's work counts first.
 pub fn Season.returned_by_machine(self, number: Int) -> Int {
   require 1 <= number <= @days.size
@@ -359,35 +266,4 @@ pub fn Season.returned_by_machine(self, number: Int) -> Int {
   day = @day(number)
   before = if number == 1 { 0 } else { @day(number - 1).works.returned }
   max(day.works.returned - before - day.roster.backfilling * @plan.rates.backfill_a_day * 100, 0)
-}
-
-// The days on which a layer is being dug or recorded.
-pub fn Season.days_of(self, layer: Size) -> List<Int> {
-  @days.filter(day => day.stage.layer() == layer).map(day => day.number)
-}
-
-// Whether a layer is dug and recorded by the last day that's followed, which may be in an overrun.
-pub fn Season.is_done_when_diary_ends(self, layer: Size) -> Bool {
-  works = @day(@days.size).works
-  is_being_recorded =
-    works.unrecorded > 0 and works.cuts.find_last_where(cut => cut.dug > 0) == layer
-  works.cuts[layer].dug == works.cuts[layer].liters and not is_being_recorded
-}
-
-// The first day of the season on which the most soil has been dug.
-pub fn Season.deepest_day(self) -> Int {
-  most = @last_evening().dug()
-  1 + @days.count(day => day.works.dug() < most)
-}
-
-// How far down the crew has dug, in centimeters.
-pub fn Season.depth_dug(self, works: Works) -> Size {
-  @plan.trench.depth_after(works.dug(), @plan.floor_depth())
-}
-
-// How deep the hole still is. Backfill is tamped down, so half the heap fills half the hole.
-pub fn Season.depth_open(self, works: Works) -> Size {
-  if works.heap == 0 { return 0 }
-  liters_open = works.dug() * works.heap / (works.heap + works.returned)
-  @plan.trench.depth_after(liters_open, @plan.floor_depth())
 }

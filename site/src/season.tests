@@ -1,15 +1,9 @@
 import ./alder_knap { first_plan }
+import ./deadline { backfill_days, deadline_of, first_backfill_day }
+import ./readings { deepest_day, depth_open }
 import ./samples { Variation, largest_site, small_pit }
 
-test "the small pit is closed on day 7 of 10" {
-  season = Season(small_pit())
-  expect season.verdict == :fits(3)
-  expect season.first_backfill_day() == 6 and season.deadline() == 9
-  expect season.days_of(0) == [1, 2] and season.days_of(1) == [3, 4]
-  expect season.deepest_day() == 3
-  expect season.days.map(day => season.depth_open(day.works))
-    == [37, 50, 75, 75, 75, 30, 0, 0, 0, 0]
-}
+test "the small pit is closed on day 7 of 10" { expect Season(small_pit()).verdict == :fits(3) }
 
 fn verdict_in(days: u8) -> Verdict {
   var pit = small_pit()
@@ -37,34 +31,13 @@ test "a crew with no diggers gets nowhere" {
   pit.crew.diggers = 0
   season = Season(pit)
   expect season.verdict == :far_too_late and season.days.size == 40
-  expect season.deepest_day() == 1 and season.first_backfill_day() is none
-}
-
-fn check_season(plan: Plan) {
-  season = Season(Plan { ..plan, if_time_runs_out: :work_on })
-  expect fits(plan) == (season.verdict is :fits(_))
-
-  // The deadline is counted back from the end, and the season is run forward. They have to meet.
-  starts_in_time = season.first_backfill_day() is some(start)
-    and season.deadline() is some(latest)
-    and start <= latest
-  expect fits(plan) == (plan.has_room_at_floor() and starts_in_time)
-}
-
-test "a likely plan fits just when backfilling starts by its deadline" (variation: Variation) {
-  check_season(variation.plan())
-}
-
-test "any plan with room at the floor fits just when backfilling starts by its deadline" (
-  plan: Plan,
-) {
-  check_season(plan)
+  expect deepest_day(season) == 1 and first_backfill_day(season) is none
 }
 
 test "the largest trench through the deepest site can be dug and filled" {
   season = Season(largest_site())
   expect season.verdict == :fits(5)
-  expect season.days.map(day => season.depth_open(day.works)).max() == 3000
+  expect season.days.map(day => depth_open(season.plan, day.works)).max() == 3000
 }
 
 test "in the longest season and its overrun, each day digs one day's soil" {
@@ -72,21 +45,6 @@ test "in the longest season and its overrun, each day digs one day's soil" {
   (pit.calendar.weeks, pit.calendar.days_a_week, pit.layers[0].pace) = (12, 7, 50)
   expect Season(pit).days.map(day => (day.number, day.works.dug()))
     == List.filled_by(84 + 30, at => (at + 1, 100 * (at + 1)))
-}
-
-// The small pit's heap is 4000 liters, and its four people can begin on it on day 6 of 10.
-test "a liter a day decides whether backfilling needs another day" {
-  (rate, days, latest, verdict) = each<(Int, Int, Int?, Verdict)>(
-    (200, 5, 6, :fits(0)),
-    (199, 6, 5, :late(1)),
-    (100, 10, 1, :late(5)),
-    (99, 11, none, :late(6)),
-  )
-  var pit = small_pit()
-  pit.rates.backfill_a_day = rate
-  season = Season(pit)
-  expect season.backfill_days() == days and season.deadline() == latest
-  expect season.verdict == verdict
 }
 
 fn liters_returned(season: Season) -> List<Int> { season.days.map(day => day.works.returned / 100) }
@@ -103,7 +61,7 @@ test "the machine adds to the last dry day's backfill, and to no day before or a
   (pit.rates.backfill_a_day, pit.rates.machine_backfill) = (100, machine)
   season = Season(pit)
   expect liters_returned(season)[4..] == returned and season.verdict == verdict
-  expect season.backfill_days() == days and season.deadline() == latest
+  expect backfill_days(season) == days and deadline_of(season) == latest
 }
 
 // The floor's last sheet is written on day 5.
@@ -128,7 +86,7 @@ fn check_machine(plan: Plan) {
     expect day.works.cuts == without.cuts and day.works.heap <= without.heap
   }
 
-  expect (hired.deadline() else 0) >= (by_hand.deadline() else 0)
+  expect (deadline_of(hired) else 0) >= (deadline_of(by_hand) else 0)
 }
 
 test "in a likely plan, a machine changes no earlier day and costs no time" (variation: Variation) {
@@ -138,29 +96,3 @@ test "in a likely plan, a machine changes no earlier day and costs no time" (var
 test "in any plan, a machine changes no earlier day and costs no time" (plan: Plan) {
   check_machine(plan)
 }
-
-test "a season that's rained off altogether has no day to start backfilling" {
-  var pit = small_pit()
-  pit.rates.machine_backfill = each(0, 500)
-  pit.calendar.rainy_weeks = [2, 12, 1, 2]
-  pit.calendar.days_lost_to_rain = 7
-  season = Season(pit)
-  expect season.deadline() is none and season.verdict == :late(7)
-}
-
-fn check_depths(plan: Plan) {
-  season = Season(plan)
-  most = season.last_evening().dug()
-  expect season.days.first_where(day => day.works.dug() == most)?.number == season.deepest_day()
-  for day in season.days {
-    expect season.depth_open(day.works) <= season.depth_dug(day.works) <= plan.reach()
-    is_all_dug = day.works.cuts.all(cut => cut.dug == cut.liters)
-    expect (season.depth_dug(day.works) == plan.reach()) == is_all_dug
-  }
-}
-
-test "a likely plan's section shows the bottom just when all is dug" (variation: Variation) {
-  check_depths(variation.plan())
-}
-
-test "any plan's section shows the bottom just when all is dug" (plan: Plan) { check_depths(plan) }

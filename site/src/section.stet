@@ -3,6 +3,7 @@ import ./attention
 import ./figures
 import ./grips { Grips }
 import ./plan { Plan }
+import ./readings { depth_dug, depth_open }
 import ./season { Day, Season }
 import ./section_layout {
   Frame, bottom, ground, left, middle, mound, plate_height, plate_width, points, right,
@@ -27,7 +28,7 @@ pub view Section(season: Season, pinned: Season?, day: Day) {
       <Cutting frame={frame} season={season} day={day}/>
       if pinned is some(other) {
         depth = if other.is_halted() {
-          other.depth_dug(other.last_evening())
+          depth_dug(other.plan, other.last_evening())
         } else {
           other.plan.reach()
         }
@@ -83,7 +84,7 @@ view Floor(frame: Frame, depth: Int) {
 
 view Cutting(frame: Frame, season: Season, day: Day) {
   trench = season.plan.trench
-  (dug, open) = (season.depth_dug(day.works), season.depth_open(day.works))
+  (dug, open) = (depth_dug(season.plan, day.works), depth_open(season.plan, day.works))
   hole = points(frame.outline(trench, 0, dug))
   backfill = points(frame.outline(trench, open, dug))
 

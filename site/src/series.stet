@@ -1,5 +1,6 @@
 // What the charts plot. Every amount is in hundredths of its chart's unit.
 import ./figures
+import ./readings { depth_open }
 import ./season { Day, Season }
 import ./works { parts_in_one }
 
@@ -11,7 +12,7 @@ pub table Series | title: Str            | unit: Str {
 
 pub fn Series.amount(self, season: Season, day: Day) -> Int {
   match self {
-    :depth => season.depth_open(day.works)
+    :depth => depth_open(season.plan, day.works)
     :spoil => day.works.heap / 1000
     :trays => day.works.unwashed * 100 / parts_in_one
   }
@@ -23,7 +24,7 @@ pub fn Series.amounts(self, season: Season) -> List<Int> {
 
 pub fn Series.reading(self, season: Season, day: Day) -> Text {
   match self {
-    :depth => figures.meters(season.depth_open(day.works))
+    :depth => figures.meters(depth_open(season.plan, day.works))
     :spoil => figures.loose_volume(day.works.heap)
     :trays => figures.trays(day.works.unwashed)
   }

@@ -2,6 +2,7 @@
 import icons { Icon }
 import ./attention
 import ./calendar { Calendar }
+import ./deadline { deadline_of }
 import ./figures
 import ./season { Day, Season }
 import ./sliding { RangeInput }
@@ -11,7 +12,7 @@ fn percent(days: Int, span: Int) -> F64 { 100.0 * F64(days) / F64(span) }
 
 pub view DeadlineFlag(season: Season, span: Int) {
   <div class="strip">
-    if season.deadline() is some(latest) {
+    if deadline_of(season) is some(latest) {
       <span
         class="flag"
         class.flipped={latest * 2 > span}

@@ -1,8 +1,10 @@
 // What the page says about a season.
 import ./crew { Job, Roster, Stage }
+import ./deadline { deadline_of }
 import ./figures
 import ./halt { Halt }
 import ./plan { Plan }
+import ./readings { deepest_day, depth_dug }
 import ./season { Day, Season, Verdict, longest_overrun }
 import ./works { Works }
 
@@ -21,7 +23,7 @@ pub fn reason(season: Season) -> Text {
   plan = season.plan
   match season.verdict {
     :fits(spare) => {
-      reached = plan.calendar.name_of(season.deepest_day())
+      reached = plan.calendar.name_of(deepest_day(season))
       closed = plan.calendar.name_of(plan.calendar.last_day() - spare)
       "The floor is bare on {reached}, and the trench is recorded and filled in by {closed}."
     }
@@ -43,7 +45,7 @@ fn what_is_unfinished(season: Season) -> Text {
     return "Nobody is recording, so the trench can't be finished."
   }
 
-  short = season.plan.floor_depth() - season.depth_dug(last.works)
+  short = season.plan.floor_depth() - depth_dug(season.plan, last.works)
   ending = if short > 0 {
     "it is still {figures.meters(short)} above the floor on the last evening"
   } else if not is_recorded {
@@ -83,7 +85,7 @@ pub fn deadline_heading(season: Season) -> Str {
 
 pub fn deadline_date(season: Season) -> Text {
   if season.is_unopened() { return "No date" }
-  season.plan.calendar.name_of(season.deadline() else return "No day will do")
+  season.plan.calendar.name_of(deadline_of(season) else return "No day will do")
 }
 
 pub fn days_work(season: Season, day: Day) -> Text {

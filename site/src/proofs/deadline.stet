@@ -1,5 +1,5 @@
 // Why the deadline, which is counted back from the end, meets the season, which is run forward.
-part of season
+part of deadline
 
 proof fn full_heap_is_spoil(plan: Plan, works: Works) {
   require follows_plan(works, plan)
@@ -66,7 +66,7 @@ proof fn backfills_if_dry(plan: Plan, morning: Works, day: Day) {
 
 proof fn during_backfilling(season: Season, start: Int, day: Int) {
   require not season.is_halted()
-  require season.first_backfill_day() is some(first)
+  require first_backfill_day(season) is some(first)
     and first == start
     and start <= day <= season.plan.calendar.last_day()
 
@@ -90,7 +90,7 @@ proof fn fits_if_time_is_left(season: Season) {
   spec plan = season.plan
   claim (season.verdict is :fits(_))
     == (plan.floor_area() > 0
-      and season.first_backfill_day() is some(start)
+      and first_backfill_day(season) is some(start)
       and spoil_of(plan) <= backfill_in(plan, dry_days_from(plan.calendar, start)))
 
   last_day = plan.calendar.last_day()
@@ -100,7 +100,7 @@ proof fn fits_if_time_is_left(season: Season) {
 
   // Backfilling comes last, so it's enough to ask how much is back on the last evening.
   prove (season.verdict is :fits(_)) == (plan.floor_area() > 0 and works.returned == spoil_of(plan))
-  if season.first_backfill_day() is some(start) and start <= last_day {
+  if first_backfill_day(season) is some(start) and start <= last_day {
     during_backfilling(season, start, last_day)
   } else {
     before_backfilling(season, last_day - 1)
