@@ -3,9 +3,10 @@
 import ./attention
 import ./crew { Job, Stage }
 import ./deadline { deadline_of }
+import ./diary { Day }
 import ./figures
 import ./plan { Plan }
-import ./season { Day, Season }
+import ./season { Season }
 import ./series { Series, axis_end }
 import ./timeline { DeadlineFlag, DayPicker, HaltFlag, Weeks, halt_mark }
 

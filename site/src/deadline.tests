@@ -1,5 +1,5 @@
 import ./samples { Variation, small_pit }
-import ./season { Verdict, fits }
+import ./verdict { Verdict, fits }
 
 test "the small pit's backfilling starts on day 6, and could wait until day 9" {
   season = Season(small_pit())

@@ -1,8 +1,8 @@
 // When a crew that can't finish has to stop digging, so as to close the trench in time.
 import ./calendar { dry_days_from, rains_on }
 import ./day_rules { is_days_work, is_dug_above }
+import ./diary { Day, is_diary, is_worked_on, morning_of }
 import ./plan { Plan }
-import ./season { Day, is_diary, is_worked_on, morning_of }
 import ./works { Works, days_to_backfill, follows_plan, parts_in_tenth }
 
 part proofs/halt

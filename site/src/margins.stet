@@ -1,6 +1,7 @@
 // How much thicker or thinner a layer could turn out to be before the plan stops fitting.
 import ./plan { Plan, Thickness, thickest, thinner_keeps_floor, thinnest }
-import ./season { Season, Verdict, fits }
+import ./season { Season }
+import ./verdict { Verdict, fits }
 
 // What the next centimeter would run into.
 pub type Limit = time | sides | thickest_layer

@@ -1,8 +1,9 @@
 // Tries a plan with every opening in whole meters, to find how large a trench the crew can finish.
 import ./halt { Halt }
 import ./plan { Plan }
-import ./season { Season, fits }
+import ./season { Season }
 import ./trench { Length, Width }
+import ./verdict { fits }
 
 pub type Outcome = fits | late | too_narrow
 

@@ -1,10 +1,11 @@
 // The section drawing: the expected layers, and the trench as it stands on one evening.
 import ./attention
+import ./diary { Day }
 import ./figures
 import ./grips { Grips }
 import ./plan { Plan }
 import ./readings { depth_dug, depth_open }
-import ./season { Day, Season }
+import ./season { Season }
 import ./section_layout {
   Frame, bottom, ground, left, middle, mound, plate_height, plate_width, points, right,
 }

@@ -1,7 +1,8 @@
 // What the charts plot. Every amount is in hundredths of its chart's unit.
+import ./diary { Day }
 import ./figures
 import ./readings { depth_open }
-import ./season { Day, Season }
+import ./season { Season }
 import ./works { parts_in_one }
 
 pub table Series | title: Str            | unit: Str {

@@ -3,8 +3,9 @@ import icons { Icon }
 import ./attention
 import ./calendar { Calendar }
 import ./deadline { deadline_of }
+import ./diary { Day }
 import ./figures
-import ./season { Day, Season }
+import ./season { Season }
 import ./sliding { RangeInput }
 import ./wording
 

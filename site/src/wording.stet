@@ -1,11 +1,13 @@
 // What the page says about a season.
 import ./crew { Job, Roster, Stage }
 import ./deadline { deadline_of }
+import ./diary { Day, longest_overrun }
 import ./figures
 import ./halt { Halt }
 import ./plan { Plan }
 import ./readings { deepest_day, depth_dug }
-import ./season { Day, Season, Verdict, longest_overrun }
+import ./season { Season }
+import ./verdict { Verdict }
 import ./works { Works }
 
 pub fn answer(verdict: Verdict) -> Text {

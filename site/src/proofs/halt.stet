@@ -116,3 +116,14 @@ proof fn judges_a_day(plan: Plan, days: [Day], number: Size) {
   closes_as_counted(plan, halted_days(plan, days, number), number)
   if is_dug_above(day.works, plan.layers.size) { closes_as_counted(plan, days, number) }
 }
+
+// With nothing dug, there's nothing to record or put back, and the top layer still hides the floor.
+pub proof fn unopened_is_filled_in(plan: Plan, days: [Day]) {
+  require is_worked_on(plan, days)
+
+  spec works = halted_days(plan, days, 0)[plan.calendar.last_day() - 1].works
+  claim is_filled_in(works)
+
+  // The prover is slow to find this unaided.
+  prove identical(works.cuts, Works(plan).cuts) and works.cuts[0].dug < works.cuts[0].liters
+}

@@ -1,4 +1,5 @@
-part of season
+// Why the verdict can be found by counting days, or by working through them with no diary.
+part of verdict
 
 // The rules of a day leave no choice, so any work that keeps them ends as the season's own does.
 proof fn goes_one_way(season: Season, at: Int, shift: Shift, evening: Works) {
@@ -46,7 +47,7 @@ proof fn stays_closed(season: Season, at: Int, later: Int) {
 }
 
 // So counting the days on which the trench is open finds the evening on which it's closed.
-proof fn open_days_come_first(plan: Plan, days: [Day], count: Int) {
+pub proof fn open_days_come_first(plan: Plan, days: [Day], count: Int) {
   require is_worked_on(plan, days) and 1 <= count <= days.size
 
   spec open_days = days[..count].count(day => day.stage != :closed)
@@ -59,20 +60,4 @@ proof fn open_days_come_first(plan: Plan, days: [Day], count: Int) {
 
   if count > 1 { open_days_come_first(plan, days, count - 1) }
   closed_all_day(plan, morning_of(plan, days, count - 1), days[count - 1])
-}
-
-proof fn diary_is_within_means(plan: Plan, days: [Day]) {
-  require is_diary(plan, days)
-  claim every at, day in days { is_within_means(plan, morning_of(plan, days, at), day) }
-}
-
-// With nothing dug, there's nothing to record or put back, and the top layer still hides the floor.
-proof fn unopened_is_filled_in(plan: Plan, days: [Day]) {
-  require is_worked_on(plan, days)
-
-  spec works = halted_days(plan, days, 0)[plan.calendar.last_day() - 1].works
-  claim is_filled_in(works)
-
-  // The prover is slow to find this unaided.
-  prove identical(works.cuts, Works(plan).cuts) and works.cuts[0].dug < works.cuts[0].liters
 }
