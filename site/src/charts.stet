@@ -14,7 +14,7 @@ pub view Charts(season: Season, pinned: Season?, day: Day) {
   span = max(season.days.size, pinned?.days.size else 0)
 
   <div class="charts">
-    if season.called_halt() is some(halt) { <HaltFlag day={halt.day} span={span}/> }
+    if season.ending is :halted(halt) { <HaltFlag day={halt.day} span={span}/> }
     <DeadlineFlag season={season} span={span}/>
     for series in Series.all {
       <SeriesChart series={series} season={season} pinned={pinned} day={day} span={span}/>
@@ -160,7 +160,7 @@ view Plot(
     if deadline_of(season) is some(latest) {
       <line class="deadline" x1={latest - 1} x2={latest - 1} y2={height}/>
     }
-    if season.called_halt() is some(halt) {
+    if season.ending is :halted(halt) {
       <line class="halt" x1={halt_mark(halt.day, span)} x2={halt_mark(halt.day, span)} y2={height}/>
     }
     <rect class="cursor" x={attention.day - 1} width="1" height={height}/>

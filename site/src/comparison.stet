@@ -23,18 +23,20 @@ pub Summary is fields.Fields
 
 fn describe_floor(season: Season) -> Text {
   floor = figures.area(season.plan.floor_area())
-  if not season.verdict.is_late() { return floor }
-  if season.plan.lacks_hands() { return "this crew can't finish {floor}" }
-  "would finish {floor} with more time"
+  match season.floor_prospect() {
+    :within_reach => floor
+    :needs_more_time => "would finish {floor} with more time"
+    :beyond_this_crew => "this crew can't finish {floor}"
+  }
 }
 
 fn describe_halt(season: Season) -> Text {
-  match season.remedy {
-    :not_needed => "None needed"
-    _ if not season.is_halted() => "Works on"
-    :halt(halt) =>
+  match season.ending {
+    :no_halt_needed => "None needed"
+    :works_on => "Works on"
+    :halted(halt) =>
       "{season.plan.calendar.name_of(halt.day)}, {wording.halt_level(season.plan, halt)}"
-    :leave_unopened => "Not opened"
+    :unopened => "Not opened"
   }
 }
 
@@ -55,7 +57,7 @@ fn summarize(name: Str, season: Season) -> Summary {
 
 pub view Comparison(season: Season, pinned: Season) {
   live summaries: List<Summary> = [summarize("This plan", season), summarize("Pinned", pinned)]
-  live has_halt = season.is_halted() or pinned.is_halted()
+  live has_halt = season.ending.is_cut_short() or pinned.ending.is_cut_short()
   live columns = [
     data_table.column("plan", "Plan", sortable: false),
     data_table.column("opening", "Opening", sortable: false),

@@ -19,7 +19,7 @@ spec fn spoil_of(plan: Plan) -> Int {
 
 // The soil that has to go back. After a halt, that's only what was dug.
 spec fn spoil_in(season: Season) -> Int {
-  if not season.is_halted() { return spoil_of(season.plan) }
+  if not season.ending.is_cut_short() { return spoil_of(season.plan) }
   season.last_evening().cuts.sum(cut => cut.dug * (100 + cut.loosening))
 }
 
@@ -33,13 +33,13 @@ spec fn backfill_in(plan: Plan, dry_days: Int) -> Int {
 pub fn backfill_days(season: Season) -> Int {
   // That many dry days are enough to put all the spoil back, and one fewer is too few.
   claim backfill_in(season.plan, result - 1) < spoil_in(season) <= backfill_in(season.plan, result)
-  claim if season.is_unopened() { result == 0 } else { result >= 1 }
+  claim if season.ending is :unopened { result == 0 } else { result >= 1 }
   claim never panics
 
   proof full_heap_is_spoil(season.plan, season.last_evening())
   proof halt_has_spoil(season)
   works = season.last_evening()
-  spoil = if season.is_halted() { works.heap + works.returned } else { works.full_heap() }
+  spoil = if season.ending.is_cut_short() { works.heap + works.returned } else { works.full_heap() }
   days_to_backfill(season.plan, spoil)
 }
 
@@ -62,14 +62,14 @@ pub fn deadline_of(season: Season) -> Int? {
   // A plan with room at the floor fits just when, with no halt, its backfilling starts by that day.
   claim (season.verdict is :fits(_))
     == (season.plan.floor_area() > 0
-      and not season.is_halted()
+      and not season.ending.is_cut_short()
       and result is some(latest)
       and first_backfill_day(season) is some(start)
       and start <= latest)
   claim never panics
   claim terminates
 
-  if season.is_unopened() { return none }
+  if season.ending is :unopened { return none }
 
   // A later start never has more dry days.
   prove every day in 1..=calendar.last_day() {
@@ -78,7 +78,7 @@ pub fn deadline_of(season: Season) -> Int? {
     }
   }
 
-  if not season.is_halted() {
+  if not season.ending.is_cut_short() {
     proof fits_if_time_is_left(season)
   }
 

@@ -2,7 +2,7 @@
 import ./calendar { dry_days_from, rains_on }
 import ./day_rules { is_days_work, is_dug_above }
 import ./diary { Day, is_diary, is_worked_on, morning_of }
-import ./plan { Plan }
+import ./plan { Course, Plan }
 import ./works { Works, days_to_backfill, follows_plan, parts_in_tenth }
 
 part proofs/halt
@@ -12,6 +12,31 @@ pub data Halt { day: Size, depth: Size, layer: Size }
 
 // What it takes to leave no open hole.
 pub type Remedy = not_needed | halt(Halt) | leave_unopened
+
+// How the season on the page ends, once the director has chosen whether to take the remedy.
+pub type Ending = no_halt_needed | works_on | halted(Halt) | unopened
+
+pub fn ending_of(course: Course, remedy: Remedy) -> Ending {
+  // A remedy is taken just when she would call a halt, and then it's the one that was advised.
+  claim (result is :no_halt_needed) == (remedy is :not_needed)
+  claim (result is :works_on) == (course is :work_on and remedy is not :not_needed)
+  claim if result is :halted(halt) { remedy == :halt(halt) }
+  claim if result is :unopened { remedy is :leave_unopened }
+
+  match remedy {
+    :not_needed => :no_halt_needed
+    _ if course is :work_on => :works_on
+    :halt(halt) => :halted(halt)
+    :leave_unopened => :unopened
+  }
+}
+
+// Whether the director leaves soil in the ground that the plan would dig.
+pub fn Ending.is_cut_short(self) -> Bool { self is :halted(_) | :unopened }
+
+pub fn Ending.halt(self) -> Halt? {
+  if self is :halted(halt) { halt } else { none }
+}
 
 // All that was dug or bared is recorded, and all the soil is back.
 pub spec fn is_filled_in(works: Works) -> Bool {
@@ -91,7 +116,8 @@ fn days_for(work: Size, done_a_day: Size) -> Size? {
   if work == 0 { 0 } else if done_a_day == 0 { none } else { work.ceil_div(done_a_day) }
 }
 
-// The season in which the first `kept` of these days are worked, and then a halt is called.
+// The season in which the first `kept` of these days are worked, and nothing more is dug. An
+// unopened trench keeps none of them.
 pub fn halted_days(plan: Plan, days: [Day], kept: Size) -> List<Day> {
   proved require is_worked_on(plan, days) and kept <= plan.calendar.last_day()
   claim result.size == plan.calendar.last_day() and is_diary(plan, result)

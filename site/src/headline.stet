@@ -19,15 +19,7 @@ pub view Headline(season: Season) {
     </div>
     <dl>
       <div>
-        <dt>
-          if season.verdict.is_late() and season.plan.lacks_hands() {
-            "Floor this crew can't finish"
-          } else if season.verdict.is_late() {
-            "Floor it would finish with more time"
-          } else {
-            "Floor within reach"
-          }
-        </dt>
+        <dt>{wording.floor_heading(season.floor_prospect())}</dt>
         <dd><Phrases text={figures.area(floor)}/></dd>
         <dd class="note"><Phrases text="of {figures.area(opening)} opened"/></dd>
       </div>
@@ -35,7 +27,7 @@ pub view Headline(season: Season) {
         <dt>{wording.deadline_heading(season)}</dt>
         <dd><Phrases text={wording.deadline_date(season)}/></dd>
         <dd class="note">
-          if season.is_unopened() {
+          if season.ending is :unopened {
             "nothing is dug"
           } else {
             <Phrases text="it takes {backfill_days(season).with_noun("dry day", "dry days")}"/>

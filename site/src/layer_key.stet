@@ -46,7 +46,7 @@ fn warn_of(shrinkage: Shrinkage, thickness: Int) -> Text {
 // A very late plan isn't followed to its end, so some of its layers' days are never counted.
 fn days_taken(season: Season, at: Size) -> Text {
   count = days_of(season, at).size
-  if season.is_halted() {
+  if season.ending.is_cut_short() {
     return if count == 0 { "not reached" } else { "{count}" }
   }
 
@@ -61,7 +61,11 @@ fn days_taken(season: Season, at: Size) -> Text {
 
 fn part_dug(season: Season, at: Size) -> Text? {
   cut = season.last_evening().cuts[at]
-  if season.is_halted() and 0 < cut.dug < cut.liters { figures.cubic_meters(cut.dug) } else { none }
+  if season.ending.is_cut_short() and 0 < cut.dug < cut.liters {
+    figures.cubic_meters(cut.dug)
+  } else {
+    none
+  }
 }
 
 fn entry_for(season: Season, at: Size) -> Entry {

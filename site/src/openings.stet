@@ -13,7 +13,7 @@ pub data Opening { length: Length, width: Width, floor_area: Int, outcome: Outco
 // An opening has the floor, outcome and halt that the page would show, if the director chose it.
 spec fn agrees_with_headline(plan: Plan, opening: Opening) -> Bool {
   chosen = plan.with_opening(opening.length, opening.width)
-  halt = if opening.outcome is :late { Season(chosen).called_halt() } else { none }
+  halt = if opening.outcome is :late { Season(chosen).ending.halt() } else { none }
   opening.floor_area == chosen.floor_area()
     and opening.halt == halt
     and match Season(chosen).verdict {
@@ -55,7 +55,7 @@ fn try_opening(plan: Plan, length: Length, width: Width) -> Opening {
   }
 
   wants_halt = outcome == :late and plan.if_time_runs_out == :call_halt
-  halt = if wants_halt { Season(tried).called_halt() } else { none }
+  halt = if wants_halt { Season(tried).ending.halt() } else { none }
   Opening { length, width, floor_area: tried.floor_area(), outcome, halt }
 }
 

@@ -5,20 +5,22 @@ import ./diary {
   work_through,
 }
 import ./halt {
-  Halt, Remedy, find_remedy, halted_days, is_filled_in, is_remedy, unopened_is_filled_in,
+  Ending, Halt, Remedy, ending_of, find_remedy, halted_days, is_filled_in, is_remedy,
+  unopened_is_filled_in,
 }
 import ./plan { Plan }
 import ./verdict { Verdict, counts_days, is_finished, judge, open_days_come_first }
 import ./works { Works }
 
-// `days` follows the plan's choice, and is what the page shows. The verdict and the remedy come
-// from `worked_on`, in which no halt is called.
+// The verdict and the remedy come from `worked_on`, in which no halt is called. `ending` and `days`
+// follow the plan's choice, and are what the page shows.
 pub type Season {
   pub readonly plan: Plan,
   pub readonly days: List<Day>,
   pub readonly worked_on: List<Day>,
   pub readonly verdict: Verdict,
   pub readonly remedy: Remedy,
+  pub readonly ending: Ending,
 }
   // Every day is there once, in order, and is one day's work on what the day before it left.
   claim @days.size >= @plan.calendar.last_day() and is_diary(@plan, @days)
@@ -34,10 +36,11 @@ pub type Season {
   claim counts_days(@plan, @worked_on, @verdict)
   // A halt is the latest that closes the trench in time, and the days only change if it's called.
   claim is_remedy(@plan, @worked_on, @remedy)
-  claim match (@plan.if_time_runs_out, @remedy) {
-    (:call_halt, :halt(halt)) => identical(@days, halted_days(@plan, @worked_on, halt.day))
-    (:call_halt, :leave_unopened) => identical(@days, halted_days(@plan, @worked_on, 0))
-    else => identical(@days, @worked_on)
+  claim @ending == ending_of(@plan.if_time_runs_out, @remedy)
+  claim match @ending {
+    :no_halt_needed | :works_on => identical(@days, @worked_on)
+    :halted(halt) => identical(@days, halted_days(@plan, @worked_on, halt.day))
+    :unopened => identical(@days, halted_days(@plan, @worked_on, 0))
   }
   // A director who would call a halt never leaves a hole, or anything that she dug unrecorded.
   claim if @plan.if_time_runs_out is :call_halt {
@@ -56,25 +59,17 @@ pub fn Season.new(plan: Plan) -> Season {
   }
 
   remedy = find_remedy(plan, worked_on)
-  days = match halts_after(plan, remedy) {
-    some(kept) => halted_days(plan, worked_on, kept)
-    none => worked_on
+  ending = ending_of(plan.if_time_runs_out, remedy)
+  days = match ending {
+    :no_halt_needed | :works_on => worked_on
+    :halted(halt) => halted_days(plan, worked_on, halt.day)
+    :unopened => halted_days(plan, worked_on, 0)
   }
 
   // Without this, the claim that no hole is left takes a long search.
   proof unopened_is_filled_in(plan, worked_on)
   proof diary_is_within_means(plan, days)
-  Season { plan, verdict: judge(plan, worked_on), remedy, days, worked_on }
-}
-
-// The day after which the season is halted, if it is. It's 0 for a trench that's left unopened.
-fn halts_after(plan: Plan, remedy: Remedy) -> Size? {
-  if plan.if_time_runs_out == :work_on { return none }
-  match remedy {
-    :not_needed => none
-    :halt(halt) => halt.day
-    :leave_unopened => 0
-  }
+  Season { plan, verdict: judge(plan, worked_on), remedy, ending, days, worked_on }
 }
 
 pub fn Season.day(self, number: Int) -> read Day { @days[number - 1] }
@@ -82,12 +77,12 @@ pub fn Season.day(self, number: Int) -> read Day { @days[number - 1] }
 // How things stand when the season ends, whatever is done in an overrun.
 pub fn Season.last_evening(self) -> read Works { @day(@plan.calendar.last_day()).works }
 
-pub fn Season.is_halted(self) -> Bool { halts_after(@plan, @remedy) is not none }
+// What becomes of the floor that the plan would bare. Where the sides close in, that has no area.
+pub type Prospect = within_reach | needs_more_time | beyond_this_crew
 
-pub fn Season.is_unopened(self) -> Bool { @is_halted() and @remedy == :leave_unopened }
-
-pub fn Season.called_halt(self) -> Halt? {
-  if @is_halted() and @remedy is :halt(halt) { halt } else { none }
+pub fn Season.floor_prospect(self) -> Prospect {
+  if not @verdict.is_late() { return :within_reach }
+  if @plan.lacks_hands() { :beyond_this_crew } else { :needs_more_time }
 }
 
 // The day on which the trench is closed, if its halt is called.

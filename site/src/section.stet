@@ -22,20 +22,20 @@ pub view Section(season: Season, pinned: Season?, day: Day) {
       role="group"
       aria-label="Section across the trench"
     >
-      <FromAbove plan={plan} is_halted={season.is_halted()}/>
+      <FromAbove plan={plan} is_cut_short={season.ending.is_cut_short()}/>
       <Heap day={day}/>
       <Floor frame={frame} depth={plan.floor_depth()}/>
       for at, layer in plan.layers { <Stratum frame={frame} plan={plan} at={at}/> }
       <Cutting frame={frame} season={season} day={day}/>
       if pinned is some(other) {
-        depth = if other.is_halted() {
+        depth = if other.ending.is_cut_short() {
           depth_dug(other.plan, other.last_evening())
         } else {
           other.plan.reach()
         }
         <polyline class="pinned" points={points(frame.outline(other.plan.trench, 0, depth))}/>
       }
-      <FloorNote frame={frame} plan={plan} is_halted={season.is_halted()}/>
+      <FloorNote frame={frame} plan={plan} is_cut_short={season.ending.is_cut_short()}/>
       <DepthScale frame={frame}/>
       <ScaleBar frame={frame}/>
     </svg>
@@ -100,13 +100,13 @@ view Cutting(frame: Frame, season: Season, day: Day) {
   </g>
 }
 
-view FloorNote(frame: Frame, plan: Plan, is_halted: Bool) {
+view FloorNote(frame: Frame, plan: Plan, is_cut_short: Bool) {
   level = frame.y(plan.reach())
   (length, width) = plan.trench.sides_at(plan.reach())
   half = F64(min(length, width)) / 2.0
 
   <g class="floor-note">
-    if plan.has_room_at_floor() and is_halted {
+    if plan.has_room_at_floor() and is_cut_short {
       <text x={middle} y={level + 4.0} dy="1.15em">
         "Earliest floor: not reached, at {figures.meters(plan.reach())}"
       </text>

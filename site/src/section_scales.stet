@@ -50,7 +50,7 @@ pub view ScaleBar(frame: Frame) {
 }
 
 // The opening, each step inside it, and the floor that's left, unless a halt keeps it buried.
-pub view FromAbove(plan: Plan, is_halted: Bool) {
+pub view FromAbove(plan: Plan, is_cut_short: Bool) {
   trench = plan.trench
   scale = min(0.13, min(150.0 / F64(trench.length), 88.0 / F64(trench.width)))
   center = left + max(60.0, F64(trench.length) * scale / 2.0)
@@ -59,7 +59,7 @@ pub view FromAbove(plan: Plan, is_halted: Bool) {
     for step in 0..plan.reach().ceil_div(trench.wall_height) {
       <Level class="step" sides={trench.sides_at(step * trench.wall_height + 1)} scale={scale}/>
     }
-    if plan.has_room_at_floor() and not is_halted {
+    if plan.has_room_at_floor() and not is_cut_short {
       <Level class="floor" sides={trench.sides_at(plan.reach())} scale={scale}/>
     }
     <text class="centered aside" y={F64(trench.width) * scale / 2.0 + 3.0} dy="1em">

@@ -6,7 +6,7 @@ import ./figures
 import ./halt { Halt }
 import ./plan { Plan }
 import ./readings { deepest_day, depth_dug }
-import ./season { Season }
+import ./season { Prospect, Season }
 import ./verdict { Verdict }
 import ./works { Works }
 
@@ -79,19 +79,25 @@ pub fn remedy(season: Season) -> Text? {
   }
 }
 
+pub table floor_heading(prospect: Prospect) -> Str {
+  :within_reach     => "Floor within reach"
+  :needs_more_time  => "Floor it would finish with more time"
+  :beyond_this_crew => "Floor this crew can't finish"
+}
+
 // Unless the remedy is taken, the deadline beside it is for a different hole.
 pub fn deadline_heading(season: Season) -> Str {
-  if season.remedy is :not_needed or season.is_halted() { return "Start backfilling by" }
-  "For the whole trench, start backfilling by"
+  if season.ending is :works_on { return "For the whole trench, start backfilling by" }
+  "Start backfilling by"
 }
 
 pub fn deadline_date(season: Season) -> Text {
-  if season.is_unopened() { return "No date" }
+  if season.ending is :unopened { return "No date" }
   season.plan.calendar.name_of(deadline_of(season) else return "No day will do")
 }
 
 pub fn days_work(season: Season, day: Day) -> Text {
-  if season.is_unopened() { return "Trench not opened" }
+  if season.ending is :unopened { return "Trench not opened" }
   if day.works.is_halted and day.stage is :recording(layer) {
     return "{season.plan.layers[layer].name}: recording after the halt"
   }

@@ -28,9 +28,11 @@ proof fn all_dug_is_spoil(plan: Plan, works: Works) {
 // A halt follows some digging, so only an unopened trench has nothing to put back.
 proof fn halt_has_spoil(season: Season) {
   spec works = season.last_evening()
-  claim if season.is_halted() { (works.heap + works.returned == 0) == season.is_unopened() }
+  claim if season.ending.is_cut_short() {
+    (works.heap + works.returned == 0) == (season.ending is :unopened)
+  }
 
-  if season.called_halt() is some(halt) {
+  if season.ending is :halted(halt) {
     prove identical(works.cuts, season.worked_on[halt.day - 1].works.cuts)
   }
 }
@@ -65,7 +67,7 @@ proof fn backfills_if_dry(plan: Plan, morning: Works, day: Day) {
 }
 
 proof fn during_backfilling(season: Season, start: Int, day: Int) {
-  require not season.is_halted()
+  require not season.ending.is_cut_short()
   require first_backfill_day(season) is some(first)
     and first == start
     and start <= day <= season.plan.calendar.last_day()
@@ -85,7 +87,7 @@ proof fn during_backfilling(season: Season, start: Int, day: Int) {
 }
 
 proof fn fits_if_time_is_left(season: Season) {
-  require not season.is_halted()
+  require not season.ending.is_cut_short()
 
   spec plan = season.plan
   claim (season.verdict is :fits(_))
