@@ -111,6 +111,13 @@ spec fn is_days_backfilling(
   evening.returned == morning.returned + min(most, morning.heap)
 }
 
+// The part of that backfill which is the machine's. It only gets what the crew can't do.
+pub spec fn machines_share(plan: Plan, day: Int, stage: Stage, roster: Roster, morning: Works) -> Int {
+  if stage is not :backfilling or not is_last_dry(plan.calendar, day) { return 0 }
+  left_by_crew = max(morning.heap - roster.backfilling * plan.rates.backfill_a_day * 100, 0)
+  min(plan.rates.machine_backfill * 100_000, left_by_crew)
+}
+
 // Only the morning's trays are washed. Nobody is idle while there's a place and a tray for them.
 spec fn is_days_washing(plan: Plan, roster: Roster, morning: Works, evening: Works) -> Bool {
   each_washes = plan.rates.trays_a_day * 1000

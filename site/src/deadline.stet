@@ -1,10 +1,11 @@
 // The last day on which backfilling can start, which is counted back from the season's end.
+import ./backfill { days_to_backfill }
 import ./calendar { dry_days_from, rains_on }
 import ./day_rules { is_days_work }
 import ./diary { Day, morning_of }
 import ./plan { Plan }
 import ./season { Season }
-import ./works { Works, days_to_backfill, follows_plan }
+import ./works { Works, follows_plan }
 
 part proofs/deadline
 

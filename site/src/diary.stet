@@ -1,15 +1,19 @@
 // A season's days, one after another, and the rules that any such diary keeps.
 import ./calendar { is_last_dry }
 import ./crew { Roster, Stage }
-import ./day_rules { is_days_work }
+import ./day_rules { is_days_work, machines_share }
 import ./plan { Plan }
-import ./works { Works, follows_plan }
+import ./works { Shift, Works, follows_plan }
 
 // A plan that's late is followed for this many working days past the end, to see how late it is.
 pub const longest_overrun = 30
 
-// `works` is how things stand in the evening.
-pub data Day { key number: Int, stage: Stage, roster: Roster, works: Works }
+// A day's shift, and in `works`, how things stand in the evening.
+pub data Day { key number: Int, stage: Stage, roster: Roster, by_machine: Size, works: Works }
+
+pub fn Day.new(number: Int, shift: Shift, take works: Works) -> Day {
+  Day { number, stage: shift.stage, roster: shift.roster, by_machine: shift.by_machine, works }
+}
 
 pub spec fn morning_of(plan: Plan, days: [Day], at: Int) -> Works {
   require 0 <= at <= days.size
@@ -19,9 +23,11 @@ pub spec fn morning_of(plan: Plan, days: [Day], at: Int) -> Works {
 
 pub spec fn is_diary(plan: Plan, days: [Day]) -> Bool {
   every at, day in days {
+    morning = morning_of(plan, days, at)
     day.number == at + 1
       and follows_plan(day.works, plan)
-      and is_days_work(plan, at + 1, day.stage, day.roster, morning_of(plan, days, at), day.works)
+      and is_days_work(plan, at + 1, day.stage, day.roster, morning, day.works)
+      and day.by_machine == machines_share(plan, at + 1, day.stage, day.roster, morning)
   }
 }
 
@@ -72,7 +78,7 @@ pub fn work_through(plan: Plan) -> List<Day> {
 
     number = days.size + 1
     shift = works.work(plan, number)
-    days.push(Day { number, stage: shift.stage, roster: shift.roster, works })
+    days.push(Day(number, shift, works))
   }
 
   days

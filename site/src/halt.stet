@@ -1,9 +1,10 @@
 // When a crew that can't finish has to stop digging, so as to close the trench in time.
+import ./backfill { days_to_backfill }
 import ./calendar { dry_days_from, rains_on }
 import ./day_rules { is_days_work, is_dug_above }
 import ./diary { Day, is_diary, is_worked_on, morning_of }
 import ./plan { Course, Plan }
-import ./works { Works, days_to_backfill, follows_plan, parts_in_tenth }
+import ./works { Works, follows_plan, parts_in_tenth }
 
 part proofs/halt
 
@@ -140,7 +141,7 @@ pub fn halted_days(plan: Plan, days: [Day], kept: Size) -> List<Day> {
 
     number = halted.size + 1
     shift = works.work(plan, number)
-    halted.push(Day { number, stage: shift.stage, roster: shift.roster, works })
+    halted.push(Day(number, shift, works))
   }
 
   halted

@@ -1,5 +1,4 @@
 // A plan, with its diary, its verdict and any halt. The claims here tie those together.
-import ./calendar { is_last_dry, only_rain_is_left, rains_on }
 import ./diary {
   Day, diary_is_within_means, has_one_job_each, is_diary, is_within_means, is_worked_on, morning_of,
   work_through,
@@ -97,35 +96,4 @@ pub fn Season.closing_day(self, halt: Halt) -> Int {
   prove days[@plan.calendar.last_day() - 1].works.is_closed()
   halted_days(@plan, @worked_on, halt.day).first_where(day => day.works.is_closed())?.number
     else panic("a halt leaves time to close the trench")
-}
-
-// The spoil that the machine puts back on a day, in centiliters. The crew's work counts first.
-pub fn Season.returned_by_machine(self, number: Int) -> Int {
-  require 1 <= number <= @days.size
-
-  // It's no more than the machine's rate, and nothing on any day but the season's last dry one.
-  spec calendar = @plan.calendar
-  spec rate = @plan.rates.machine_backfill * 100_000
-  claim 0 <= result <= rate
-  claim if result > 0 {
-    number <= calendar.last_day()
-      and not rains_on(calendar, number)
-      and every later in number + 1..=calendar.last_day() { rains_on(calendar, later) }
-  }
-
-  // The crew does all that it can, and the machine takes what it can of the rest.
-  spec morning = morning_of(@plan, @days, number - 1)
-  spec today = @days[number - 1]
-  spec by_hand = min(today.roster.backfilling * @plan.rates.backfill_a_day * 100, morning.heap)
-  claim today.works.returned == morning.returned + by_hand + result
-  claim if today.stage is :backfilling and is_last_dry(calendar, number) {
-    result == min(rate, morning.heap - by_hand)
-  } else {
-    result == 0
-  }
-
-  proof only_rain_is_left(calendar, number + 1)
-  day = @day(number)
-  before = if number == 1 { 0 } else { @day(number - 1).works.returned }
-  max(day.works.returned - before - day.roster.backfilling * @plan.rates.backfill_a_day * 100, 0)
 }

@@ -57,7 +57,6 @@ pub view Weeks(calendar: Calendar, span: Int) {
 
 pub view DayPicker(season: Season, day: Day, span: Int) {
   calendar = season.plan.calendar
-  by_machine = season.returned_by_machine(day.number)
 
   <div class="day-picker">
     <button
@@ -81,7 +80,7 @@ pub view DayPicker(season: Season, day: Day, span: Int) {
     <b>"Day {day.number}, {calendar.name_of(day.number)}"</b>
     if day.number > calendar.last_day() { " (past the end)" }
     ". {wording.days_work(season, day)}."
-    if by_machine > 0 { " The machine puts back {figures.loose_volume(by_machine)}." }
+    if day.by_machine > 0 { " The machine puts back {figures.loose_volume(day.by_machine)}." }
   </p>
   <p class="account hint">{wording.soil_account(day.works)}</p>
 }

@@ -2,14 +2,14 @@
 //
 // Soil in the ground is in liters, and loosened soil in centiliters. Trays and record sheets are
 // counted in parts. With those units a day's work is never rounded.
+import ./backfill { share_backfill }
 import ./calendar { is_last_dry }
 import ./crew { Crew, Roster, Stage }
-import ./day_rules { is_days_work, is_dug_above }
+import ./day_rules { is_days_work, is_dug_above, machines_share }
 import ./plan { LitersADay, Percent, Plan, Rates, Tenths, most_layers }
 
 pub const parts_in_one = 10_000
 pub const parts_in_tenth = parts_in_one / 10
-const centiliters_in_cubic_meter = 100_000
 
 // What the largest trench holds, at 20 × 12 × 30 m.
 const most_liters = 7_200_000
@@ -132,7 +132,8 @@ fn Works.next_stage(self, is_wet: Bool) -> Stage {
   if @floor_sheets_due() > 0 { :recording_floor } else { :backfilling }
 }
 
-pub data Shift { stage: Stage, roster: Roster }
+// `by_machine` is the spoil that a hired machine puts back that day.
+pub data Shift { stage: Stage, roster: Roster, by_machine: Size }
 
 pub fn Works.work(edit self, plan: Plan, day: Int) -> Shift {
   require day >= 1
@@ -140,6 +141,7 @@ pub fn Works.work(edit self, plan: Plan, day: Int) -> Shift {
 
   // The day follows the plan's weather, its split and its rates, and keeps the order of work.
   claim is_days_work(plan, day, result.stage, result.roster, old self, self)
+  claim result.by_machine == machines_share(plan, day, result.stage, result.roster, old self)
   claim @is_halted == old @is_halted
 
   // The people on each job add up to the crew.
@@ -172,6 +174,7 @@ pub fn Works.work(edit self, plan: Plan, day: Int) -> Shift {
   // Washing comes first, since the day's own finds are only brought in at dusk.
   @wash(roster.washing * rates.trays_a_day * parts_in_tenth)
   sheets = roster.recording * rates.sheets_a_day * parts_in_tenth
+  var by_machine: Size = 0
   match stage {
     :digging(layer) => {
       @dig(layer, roster.digging * @cuts[layer].pace)
@@ -180,28 +183,15 @@ pub fn Works.work(edit self, plan: Plan, day: Int) -> Shift {
     :recording(_) => @record(sheets)
     :recording_floor => @floor_unrecorded -= min(sheets, @floor_unrecorded)
     :backfilling => {
-      has_machine = rates.machine_backfill > 0 and plan.calendar.is_last_dry_day(day)
-      by_machine = if has_machine { rates.machine_backfill * centiliters_in_cubic_meter } else { 0 }
-      soil = min(roster.backfilling * rates.backfill_a_day * 100 + by_machine, @heap)
-      @heap -= soil
-      @returned += soil
+      shares = share_backfill(plan, day, @heap)
+      @heap -= shares.by_hand + shares.by_machine
+      @returned += shares.by_hand + shares.by_machine
+      by_machine = shares.by_machine
     }
     :rained_off | :closed => {}
   }
 
-  Shift { stage, roster }
-}
-
-// The dry days that a heap takes if they're the season's last, so that any machine comes on one.
-pub fn days_to_backfill(plan: Plan, heap: Int) -> Int {
-  if heap == 0 { return 0 }
-
-  by_hand = heap - plan.rates.machine_backfill * centiliters_in_cubic_meter
-  if by_hand <= 0 {
-    1
-  } else {
-    by_hand.ceil_div(plan.crew.size() * plan.rates.backfill_a_day * 100)
-  }
+  Shift { stage, roster, by_machine }
 }
 
 fn Works.will_have_sheets(self, stage: Stage, crew: Crew) -> Bool {

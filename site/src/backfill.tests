@@ -1,5 +1,6 @@
 import ./deadline { backfill_days, deadline_of }
 import ./samples { Variation, small_pit }
+import ./verdict { Verdict }
 
 fn liters_returned(season: Season) -> List<Int> { season.days.map(day => day.works.returned / 100) }
 
