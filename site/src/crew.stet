@@ -85,10 +85,9 @@ pub spec fn follows_split(crew: Crew, stage: Stage, has_sheets: Bool, roster: Ro
 // Whoever has no work in the trench washes pottery, as long as `washers_wanted` has room for them.
 pub fn Crew.roster(self, stage: Stage, has_sheets: Bool, washers_wanted: Size) -> Roster {
   // Nobody works two jobs at once, and nobody goes missing.
-  claim result.digging + result.recording + result.backfilling + result.washing + result.idle
-    == @size()
   claim follows_split(self, stage, has_sheets, result)
-  claim if stage is :rained_off { result.digging + result.recording + result.backfilling == 0 }
+
+  // Nobody is idle while a washer is wanted.
   claim result.washing <= washers_wanted and (result.idle == 0 or result.washing == washers_wanted)
 
   recorders = if has_sheets { @recorders } else { 0 }

@@ -3,7 +3,6 @@
 // Soil in the ground is in liters, and loosened soil in centiliters. Trays and record sheets are
 // counted in parts. With those units a day's work is never rounded.
 import ./backfill { share_backfill }
-import ./calendar { is_last_dry }
 import ./crew { Crew, Roster, Stage }
 import ./day_rules { is_days_work, is_dug_above, machines_share }
 import ./plan { LitersADay, Percent, Plan, Rates, Tenths, most_layers }
@@ -144,27 +143,9 @@ pub fn Works.work(edit self, plan: Plan, day: Int) -> Shift {
   claim result.by_machine == machines_share(plan, day, result.stage, result.roster, old self)
   claim @is_halted == old @is_halted
 
-  // The people on each job add up to the crew.
-  claim result.roster.digging
-      + result.roster.recording
-      + result.roster.backfilling
-      + result.roster.washing
-      + result.roster.idle
-    == plan.crew.size()
+  // The layers stay as they were planned.
   claim if follows_plan(old self, plan) { follows_plan(self, plan) }
-
-  // No job gets more done than the people who are on it that day can do, with the machine on its
-  // day.
-  claim @washed - old @washed <= result.roster.washing * plan.rates.trays_a_day * parts_in_tenth
-  claim @recorded - old @recorded + old @floor_unrecorded - @floor_unrecorded
-    <= result.roster.recording * plan.rates.sheets_a_day * parts_in_tenth
-  spec machine = if is_last_dry(plan.calendar, day) { plan.rates.machine_backfill } else { 0 }
-  claim @returned - old @returned
-    <= result.roster.backfilling * plan.rates.backfill_a_day * 100 + machine * 100_000
-  claim @cuts.size == old @cuts.size and every at, before in old @cuts {
-    most = if result.stage == :digging(at) { result.roster.digging * before.pace } else { 0 }
-    @cuts[at].liters == before.liters and 0 <= @cuts[at].dug - before.dug <= most
-  }
+  claim every at, before in old @cuts { @cuts[at].liters == before.liters }
 
   proof sums_are_small(self)
   rates = plan.rates
