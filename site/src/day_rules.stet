@@ -112,7 +112,13 @@ spec fn is_days_backfilling(
 }
 
 // The part of that backfill which is the machine's. It only gets what the crew can't do.
-pub spec fn machines_share(plan: Plan, day: Int, stage: Stage, roster: Roster, morning: Works) -> Int {
+pub spec fn machines_share(
+  plan: Plan,
+  day: Int,
+  stage: Stage,
+  roster: Roster,
+  morning: Works,
+) -> Int {
   if stage is not :backfilling or not is_last_dry(plan.calendar, day) { return 0 }
   left_by_crew = max(morning.heap - roster.backfilling * plan.rates.backfill_a_day * 100, 0)
   min(plan.rates.machine_backfill * 100_000, left_by_crew)

@@ -80,7 +80,9 @@ pub view DayPicker(season: Season, day: Day, span: Int) {
     <b>"Day {day.number}, {calendar.name_of(day.number)}"</b>
     if day.number > calendar.last_day() { " (past the end)" }
     ". {wording.days_work(season, day)}."
-    if day.by_machine > 0 { " The machine puts back {figures.loose_volume(day.by_machine)}." }
+    if day.by_machine > 0 {
+      " The machine puts back {figures.loose_volume(day.by_machine)}."
+    }
   </p>
   <p class="account hint">{wording.soil_account(day.works)}</p>
 }
