@@ -2,12 +2,17 @@
 import icons { Icon }
 import widgets/range_slider { Range }
 import ./calendar { Calendar, Week }
-import ./crew { Crew, CrewSize, largest_crew }
+import ./crew { Crew, CrewSize }
 import ./desk
 import ./figures
+import ./limits { Limits, limits_of }
 import ./plan { Course }
 import ./sliding { RangeInput, Sliding }
+import ./trench { length_limits, width_limits }
 import ./wording
+
+const week_limits = limits_of<Week>()
+const crew_limits = limits_of<CrewSize>()
 
 pub view Choices() {
   plan = desk.plan
@@ -20,8 +25,7 @@ pub view Choices() {
         label="Length"
         reading="{figures.plain(plan.trench.length, 100)} m"
         amount={plan.trench.length}
-        low={200}
-        high={2000}
+        limits={length_limits}
         step={50}
         on.slide={desk.revise(it => it.trench.length = value, gesture: "length")}
       />
@@ -29,8 +33,7 @@ pub view Choices() {
         label="Width"
         reading="{figures.plain(plan.trench.width, 100)} m"
         amount={plan.trench.width}
-        low={200}
-        high={1200}
+        limits={width_limits}
         step={50}
         on.slide={desk.revise(it => it.trench.width = value, gesture: "width")}
       />
@@ -54,8 +57,7 @@ pub view Choices() {
         label="Weeks"
         reading="{plan.calendar.weeks}, to {plan.calendar.name_of(plan.calendar.last_day())}"
         amount={plan.calendar.weeks}
-        low={1}
-        high={12}
+        limits={week_limits}
         on.slide={desk.revise(it => it.calendar.weeks = value, gesture: "weeks")}
       />
       <Weather calendar={plan.calendar}/>
@@ -68,23 +70,15 @@ pub view Choices() {
   </section>
 }
 
-view Slider(
-  label: Str,
-  reading: Str,
-  amount: Int,
-  low: Int,
-  high: Int,
-  step: Int = 1,
-  on.slide: Int,
-) {
+view Slider(label: Str, reading: Str, amount: Int, limits: Limits, step: Int = 1, on.slide: Int) {
   <div class="slider">
     <span aria-hidden="true">{label}</span>
     <b aria-hidden="true">{reading}</b>
     <RangeInput
       aria-label={label}
       aria-valuetext={reading}
-      min={low}
-      max={high}
+      min={limits.low}
+      max={limits.high}
       step={step}
       amount={amount}
       on.slide={on.slide(value)}
@@ -107,8 +101,7 @@ view People(crew: Crew) {
     label="People"
     reading="{crew.size()}"
     amount={crew.size()}
-    low={1}
-    high={largest_crew}
+    limits={crew_limits}
     on.slide={resize(value)}
   />
 }

@@ -4,6 +4,16 @@ import ./visits { enter }
 
 with test_tabs
 
+test "each slider runs from the least that the model allows to the most" {
+  tab = open_tab("/")
+  for (slider, low, high) in [
+    ("Length", "200", "2000"), ("Width", "200", "1200"), ("People", "1", "24"),
+    ("Weeks", "1", "12"),
+  ] {
+    expect tab.attribute(slider, "min") == low and tab.attribute(slider, "max") == high
+  }
+}
+
 test "the thumbs share the crew out, and follow it when its size changes" {
   tab = open_tab("/")
   tab.type("Diggers", "8")

@@ -1,20 +1,29 @@
 // How the numbers that people type become the model's whole units.
+import ./calendar { DaysInWeek }
+import ./crew { Hands }
 import ./figures
+import ./limits { Limits, limits_of }
+import ./plan { CubicMeters, LitersADay, Percent, Tenths, TenthsADay, Thickness }
+import ./trench { StepWidth, WallHeight, WorkingRoom }
 
-// `low`, `high` and `step` are in the model's units, of which there are `per_unit` in a typed one.
-pub table Measure | per_unit: Int | low: Int | high: Int | step: Int {
-  thickness       | 1             | 5        | 300       | 1
-  soil_a_day      | 1000          | 50       | 50_000    | 10
-  cubic_meters    | 1             | 0        | 500       | 1
-  tenths          | 10            | 0        | 500       | 1
-  tenths_a_day    | 10            | 1        | 500       | 1
-  percent         | 1             | 0        | 100       | 1
-  hands           | 1             | 0        | 24        | 1
-  days_in_week    | 1             | 1        | 7         | 1
-  wall_height     | 100           | 50       | 300       | 1
-  step_width      | 100           | 0        | 300       | 1
-  working_room    | 100           | 30       | 200       | 1
+// `limits` and `step` are in the model's units, of which there are `per_unit` in a typed one.
+pub table Measure | limits: Limits           | per_unit: Int | step: Int {
+  thickness       | limits_of<Thickness>()   | 1             | 1
+  soil_a_day      | limits_of<LitersADay>()  | 1000          | 10
+  cubic_meters    | limits_of<CubicMeters>() | 1             | 1
+  tenths          | limits_of<Tenths>()      | 10            | 1
+  tenths_a_day    | limits_of<TenthsADay>()  | 10            | 1
+  percent         | limits_of<Percent>()     | 1             | 1
+  hands           | limits_of<Hands>()       | 1             | 1
+  days_in_week    | limits_of<DaysInWeek>()  | 1             | 1
+  wall_height     | limits_of<WallHeight>()  | 100           | 1
+  step_width      | limits_of<StepWidth>()   | 100           | 1
+  working_room    | limits_of<WorkingRoom>() | 100           | 1
 }
+
+pub fn Measure.low(self) -> Int { @limits.low }
+
+pub fn Measure.high(self) -> Int { @limits.high }
 
 pub fn Measure.write(self, amount: Int) -> Text { figures.plain(amount, @per_unit) }
 
@@ -37,15 +46,15 @@ fn read_number(text: Str) -> F64? { text.trim().replace(",", ".").to_float() }
 fn Measure.as_typed(self, amount: Int) -> F64 { F64(amount) / F64(@per_unit) }
 
 fn Measure.nearest_step(self, typed: F64) -> Int {
-  ((typed * F64(@per_unit) / F64(@step)).round() * F64(@step)).to_int_clamped(@low, @high)
+  ((typed * F64(@per_unit) / F64(@step)).round() * F64(@step)).to_int_clamped(@low(), @high())
 }
 
 // Rounds to the nearest step. Returns none for anything but a number in the measure's range.
 pub fn Measure.parse(self, text: Str) -> Int? {
-  claim if result is some(found) { @low <= found <= @high }
+  claim if result is some(found) { @low() <= found <= @high() }
 
   typed = try read_number(text)
-  if not (@as_typed(@low) <= typed <= @as_typed(@high)) { return none }
+  if not (@as_typed(@low()) <= typed <= @as_typed(@high())) { return none }
 
   // Only zero is taken as zero, since that does away with a job altogether.
   is_zero = significant_digits(text).is_empty()
@@ -64,26 +73,26 @@ pub type Arrow = up | down
 // Where an arrow key goes from `text`, which is the next step that way that's in range. A blank
 // counts as zero. Returns none if `text` isn't a number, or is already beyond that end.
 pub fn Measure.next_step(self, text: Str, arrow: Arrow) -> Int? {
-  claim if result is some(found) { @low <= found <= @high }
+  claim if result is some(found) { @low() <= found <= @high() }
 
   if text.is_blank() {
-    return if arrow is :up { max(@low, @step) } else { @low }
+    return if arrow is :up { max(@low(), @step) } else { @low() }
   }
 
   typed = try read_number(text)
   nearest = @nearest_step(typed)
   match arrow {
     :up if typed < @as_typed(nearest) => nearest
-    :up if typed <= @as_typed(@high) => min(nearest + @step, @high)
+    :up if typed <= @as_typed(@high()) => min(nearest + @step, @high())
     :down if typed > @as_typed(nearest) => nearest
-    :down if typed >= @as_typed(@low) => max(nearest - @step, @low)
+    :down if typed >= @as_typed(@low()) => max(nearest - @step, @low())
     else => none
   }
 }
 
 test "every amount reads back as it's written, and isn't said to be rounded" {
   for measure in Measure.all {
-    for steps in measure.low / measure.step..=measure.high / measure.step {
+    for steps in measure.low() / measure.step..=measure.high() / measure.step {
       amount = steps * measure.step
       expect measure.parse(measure.write(amount)) == amount
       expect not measure.was_rounded(measure.write(amount), amount)
@@ -93,7 +102,7 @@ test "every amount reads back as it's written, and isn't said to be rounded" {
 
 test "every number between two steps goes to the nearer that isn't zero, and is said to be rounded" {
   for measure in Measure.all {
-    for steps in measure.low / measure.step..measure.high / measure.step {
+    for steps in measure.low() / measure.step..measure.high() / measure.step {
       for hundredths in [1, 49, 51, 99] {
         exact = F64((100 * steps + hundredths) * measure.step) / F64(100 * measure.per_unit)
         taken = measure.step * (if hundredths > 50 or steps == 0 { steps + 1 } else { steps })
@@ -106,7 +115,7 @@ test "every number between two steps goes to the nearer that isn't zero, and is 
 
 test "the arrow keys go through every step in turn, and stop at the ends" {
   for measure in Measure.all {
-    for amount in measure.low..measure.high by measure.step {
+    for amount in measure.low()..measure.high() by measure.step {
       above = amount + measure.step
       between = (F64(2 * amount + measure.step) / F64(2 * measure.per_unit)).to_fixed(4)
       for text in [measure.write(amount), between] { expect measure.next_step(text, :up) == above }
@@ -115,10 +124,10 @@ test "the arrow keys go through every step in turn, and stop at the ends" {
       }
     }
 
-    expect measure.next_step(measure.write(measure.high), :up) == measure.high
-    expect measure.next_step(measure.write(measure.low), :down) == measure.low
+    expect measure.next_step(measure.write(measure.high()), :up) == measure.high()
+    expect measure.next_step(measure.write(measure.low()), :down) == measure.low()
     expect measure.next_step("1e308", :up) is none and measure.next_step("-1", :down) is none
-    expect measure.next_step("1e308", :down) == measure.high
+    expect measure.next_step("1e308", :down) == measure.high()
   }
 }
 
@@ -147,7 +156,7 @@ test "a comma is read as a point is" (measure: Measure, whole: u8, zeros: Bool, 
 }
 
 // That's why a comma never marks thousands.
-expect Measure.all.all(measure => measure.high < 1000 * measure.per_unit)
+expect Measure.all.all(measure => measure.high() < 1000 * measure.per_unit)
 
 test "digits that a float can't hold still count" {
   (text, amount) = each(("1e-999", 1), ("0.30000000000000000001", 3))

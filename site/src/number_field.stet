@@ -19,7 +19,7 @@ pub view NumberField(label: Str, measure: Measure, amount: Int, on.enter: Int) {
 
   fn refuse() {
     @typed = measure.write(amount)
-    range = "from {measure.write(measure.low)} to {measure.write(measure.high)}"
+    range = "from {measure.write(measure.low())} to {measure.write(measure.high())}"
     toasts.show("{label} needs a number {range}. It's still {@typed}.", kind: :error)
   }
 
@@ -45,8 +45,8 @@ pub view NumberField(label: Str, measure: Measure, amount: Int, on.enter: Int) {
     autocomplete="off"
     role="spinbutton"
     aria-label={label}
-    aria-valuemin={measure.write(measure.low)}
-    aria-valuemax={measure.write(measure.high)}
+    aria-valuemin={measure.write(measure.low())}
+    aria-valuemax={measure.write(measure.high())}
     aria-valuenow={measure.write(amount)}
     value={edit @typed}
     on.change={submit()}

@@ -118,7 +118,7 @@ test "a number that's blank or out of range is turned down" {
   expect tab.value("Tallest wall") == "1.2" and shown.floor(tab).value == "8.0 m²"
 }
 
-// A field's range is written apart from its type's, and a number that only one allows would panic.
+// This is what shows that each field was given the measure of its own type.
 test "every number field takes both ends of the range that it offers" {
   set_time_limit(120s)
   tab = open_tab("/")

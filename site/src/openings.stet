@@ -2,8 +2,12 @@
 import ./halt { Halt }
 import ./plan { Plan }
 import ./season { Season }
-import ./trench { Length, Width }
+import ./trench { Length, Width, length_limits, width_limits }
 import ./verdict { fits }
+
+const meter = 100
+const lengths_tried = (length_limits.high - length_limits.low) / meter + 1
+const widths_tried = (width_limits.high - width_limits.low) / meter + 1
 
 pub type Outcome = fits | late | too_narrow
 
@@ -25,10 +29,10 @@ spec fn agrees_with_headline(plan: Plan, opening: Opening) -> Bool {
 
 // A row for each width, from the widest down, with the lengths rising along it.
 pub fn survey(plan: Plan) -> List<List<Opening>> {
-  claim result.size == 11 and every down, row in result {
-    row.size == 19 and every along, opening in row {
-      opening.length == 100 * (2 + along)
-        and opening.width == 100 * (12 - down)
+  claim result.size == widths_tried and every down, row in result {
+    row.size == lengths_tried and every along, opening in row {
+      opening.length == length_limits.low + 100 * along
+        and opening.width == width_limits.high - 100 * down
         and agrees_with_headline(plan, opening)
     }
   }
@@ -36,10 +40,24 @@ pub fn survey(plan: Plan) -> List<List<Opening>> {
   claim never panics
   claim terminates
 
-  List.filled_by(
-    11,
-    row => List.filled_by(19, column => try_opening(plan, 200 + 100 * column, 1200 - 100 * row)),
-  )
+  List.filled_by(widths_tried, down => {
+    width = width_limits.high - meter * down
+    List.filled_by(
+      lengths_tried,
+      along => try_opening(plan, length_limits.low + meter * along, width),
+    )
+  })
+}
+
+// That claim shares its limits with the code, so this one holds them to the types themselves.
+pub proof fn surveys_every_whole_meter(plan: Plan, length: Length, width: Width) {
+  require length % 100 == 0 and width % 100 == 0
+  claim any row in survey(plan) {
+    any opening in row { opening.length == length and opening.width == width }
+  }
+
+  spec found = survey(plan)[(width_limits.high - width) / 100][(length - length_limits.low) / 100]
+  prove found.length == length and found.width == width
 }
 
 fn try_opening(plan: Plan, length: Length, width: Width) -> Opening {

@@ -4,6 +4,7 @@ import ./figures
 import ./openings { Opening, Outcome, best, survey }
 import ./plan { Plan }
 import ./season { Season }
+import ./trench { length_limits, width_limits }
 import ./wording
 
 table meaning(outcome: Outcome) -> Str {
@@ -18,7 +19,7 @@ fn choose(opening: Opening) {
 
 pub view SizeMap() {
   // The map doesn't depend on the plan's own opening, so changing that needn't survey it again.
-  live sizeless = desk.plan.with_opening(200, 200)
+  live sizeless = desk.plan.with_opening(length_limits.low, width_limits.low)
   live rows = survey(@sizeless)
   live openings = @rows.flat_map(row => row)
 

@@ -1,5 +1,6 @@
 // The shape of a trench whose sides are stepped in. Lengths are in centimeters.
 import json { Json }
+import ./limits { limits_of }
 
 // No plan's layers go deeper than this.
 const deepest = 3000
@@ -9,6 +10,9 @@ pub type Width = Int where 200 <= it <= 1200
 pub type WallHeight = Int where 50 <= it <= 300
 pub type StepWidth = Int where 0 <= it <= 300
 pub type WorkingRoom = Int where 30 <= it <= 200
+
+pub const length_limits = limits_of<Length>()
+pub const width_limits = limits_of<Width>()
 
 // After each `wall_height` of depth, all four sides move in by `step_width`. Digging stops where
 // that would leave less than `working_room` between two opposite sides.
