@@ -5,8 +5,14 @@
   gap: 0.4rem;
   align-items: end;
 }
-label { gap: 0.2rem; min-width: 0; font-size: 0.9rem; font-weight: 400; line-height: 1.1; }
-i { display: block; font-size: 0.8rem; color: var(--faded-ink); }
+.layer :global(label) {
+  gap: 0.2rem;
+  min-width: 0;
+  font-size: 0.9rem;
+  font-weight: 400;
+  line-height: 1.1;
+}
+.layer :global(i) { display: block; font-size: 0.8rem; color: var(--faded-ink); }
 .name { grid-column: span 2; }
 .name input { border-left: 1.1rem solid var(--tint); }
 .layer button { justify-self: end; }
@@ -17,5 +23,5 @@ i { display: block; font-size: 0.8rem; color: var(--faded-ink); }
   .layer { grid-template-columns: minmax(0, 2fr) repeat(6, minmax(0, 1fr)) auto; }
   .name { grid-column: auto; }
   .layers :global(li) { align-items: end; padding: 0; border: 0; box-shadow: none; }
-  :global(li + li) label span { display: none; }
+  .layers :global(li + li label span) { display: none; }
 }

@@ -3,7 +3,6 @@ import icons { Icon }
 import unicode
 import extra/sortable { Move, Sortable }
 import ./desk
-import ./measures { Measure }
 import ./number_field { NumberField }
 import ./plan { Layer, Soil, most_layers }
 
@@ -70,7 +69,7 @@ view LayerFields(layer: Layer) {
         for soil in Soil.all { <option value={soil.name}>{soil.label}</option> }
       </select>
     </label>
-    <Quantity
+    <NumberField
       title="Thickness"
       unit="cm"
       of={layer.name}
@@ -78,7 +77,7 @@ view LayerFields(layer: Layer) {
       amount={layer.thickness}
       on.enter={desk.revise_layer(id, it => it.thickness = value)}
     />
-    <Quantity
+    <NumberField
       title="Pace"
       unit="m³ a digger-day"
       of={layer.name}
@@ -86,7 +85,7 @@ view LayerFields(layer: Layer) {
       amount={layer.pace}
       on.enter={desk.revise_layer(id, it => it.pace = value)}
     />
-    <Quantity
+    <NumberField
       title="Finds"
       unit="trays per m³"
       of={layer.name}
@@ -94,7 +93,7 @@ view LayerFields(layer: Layer) {
       amount={layer.trays}
       on.enter={desk.revise_layer(id, it => it.trays = value)}
     />
-    <Quantity
+    <NumberField
       title="Records"
       unit="sheets per m³"
       of={layer.name}
@@ -102,7 +101,7 @@ view LayerFields(layer: Layer) {
       amount={layer.sheets}
       on.enter={desk.revise_layer(id, it => it.sheets = value)}
     />
-    <Quantity
+    <NumberField
       title="Loosening"
       unit="% when dug"
       of={layer.name}
@@ -119,16 +118,4 @@ view LayerFields(layer: Layer) {
       <Icon name={icons.x}/>
     </button>
   </div>
-}
-
-view Quantity(title: Str, unit: Str, of: Str, measure: Measure, amount: Int, on.enter: Int) {
-  <label>
-    <span>"{title} " <i>{unit}</i></span>
-    <NumberField
-      label="{title} of {of}"
-      measure={measure}
-      amount={amount}
-      on.enter={on.enter(value)}
-    />
-  </label>
 }

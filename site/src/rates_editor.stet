@@ -3,7 +3,6 @@ import time { Date }
 import widgets/toasts
 import ./calendar { FirstDay }
 import ./desk
-import ./measures { Measure }
 import ./number_field { NumberField }
 
 pub view RatesEditor() {
@@ -12,23 +11,23 @@ pub view RatesEditor() {
   <div class="rates">
     <fieldset>
       <legend>"The sides"</legend>
-      <Rate
-        label="Tallest wall"
-        unit="m"
+      <NumberField
+        title="Tallest wall"
+        unit="(m)"
         measure={:wall_height}
         amount={trench.wall_height}
         on.enter={desk.revise(it => it.trench.wall_height = value)}
       />
-      <Rate
-        label="Width of a step"
-        unit="m, or 0 if shored"
+      <NumberField
+        title="Width of a step"
+        unit="(m, or 0 if shored)"
         measure={:step_width}
         amount={trench.step_width}
         on.enter={desk.revise(it => it.trench.step_width = value)}
       />
-      <Rate
-        label="Least room to dig in"
-        unit="m"
+      <NumberField
+        title="Least room to dig in"
+        unit="(m)"
         measure={:working_room}
         amount={trench.working_room}
         on.enter={desk.revise(it => it.trench.working_room = value)}
@@ -39,44 +38,44 @@ pub view RatesEditor() {
     </fieldset>
     <fieldset>
       <legend>"The work"</legend>
-      <Rate
-        label="One recorder finishes"
-        unit="sheets a day"
+      <NumberField
+        title="One recorder finishes"
+        unit="(sheets a day)"
         measure={:tenths_a_day}
         amount={rates.sheets_a_day}
         on.enter={desk.revise(it => it.rates.sheets_a_day = value)}
       />
-      <Rate
-        label="The floor needs"
-        unit="sheets per m²"
+      <NumberField
+        title="The floor needs"
+        unit="(sheets per m²)"
         measure={:tenths}
         amount={rates.floor_sheets}
         on.enter={desk.revise(it => it.rates.floor_sheets = value)}
       />
-      <Rate
-        label="One washer cleans"
-        unit="trays a day"
+      <NumberField
+        title="One washer cleans"
+        unit="(trays a day)"
         measure={:tenths_a_day}
         amount={rates.trays_a_day}
         on.enter={desk.revise(it => it.rates.trays_a_day = value)}
       />
-      <Rate
-        label="Places at the wash tubs"
-        unit="people"
+      <NumberField
+        title="Places at the wash tubs"
+        unit="(people)"
         measure={:hands}
         amount={rates.washing_places}
         on.enter={desk.revise(it => it.rates.washing_places = value)}
       />
-      <Rate
-        label="One person backfills"
-        unit="m³ of spoil a day"
+      <NumberField
+        title="One person backfills"
+        unit="(m³ of spoil a day)"
         measure={:soil_a_day}
         amount={rates.backfill_a_day}
         on.enter={desk.revise(it => it.rates.backfill_a_day = value)}
       />
-      <Rate
-        label="A hired machine backfills"
-        unit="m³ of spoil, or 0 if none"
+      <NumberField
+        title="A hired machine backfills"
+        unit="(m³ of spoil, or 0 if none)"
         measure={:cubic_meters}
         amount={rates.machine_backfill}
         on.enter={desk.revise(it => it.rates.machine_backfill = value)}
@@ -85,16 +84,16 @@ pub view RatesEditor() {
     <fieldset>
       <legend>"The calendar"</legend>
       <FirstDayField first_day={calendar.first_day}/>
-      <Rate
-        label="Working days"
-        unit="in each week"
+      <NumberField
+        title="Working days"
+        unit="(in each week)"
         measure={:days_in_week}
         amount={calendar.days_a_week}
         on.enter={desk.revise(it => it.calendar.days_a_week = value)}
       />
-      <Rate
-        label="Days lost"
-        unit="in a rainy week"
+      <NumberField
+        title="Days lost"
+        unit="(in a rainy week)"
         measure={:days_in_week}
         amount={calendar.days_lost_to_rain}
         on.enter={desk.revise(it => it.calendar.days_lost_to_rain = value)}
@@ -104,13 +103,6 @@ pub view RatesEditor() {
       </p>
     </fieldset>
   </div>
-}
-
-view Rate(label: Str, unit: Str, measure: Measure, amount: Int, on.enter: Int) {
-  <label>
-    <span>"{label} " <i>"({unit})"</i></span>
-    <NumberField label={label} measure={measure} amount={amount} on.enter={on.enter(value)}/>
-  </label>
 }
 
 // A date passes through others as it's typed, so it's only taken on Enter or when the field is
