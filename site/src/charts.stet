@@ -32,7 +32,7 @@ pub view Charts(season: Season, pinned: Season?, day: Day) {
   </div>
 }
 
-fn tint_of(plan: Plan, stage: Stage) -> HtmlName {
+fn stage_tint(plan: Plan, stage: Stage) -> HtmlName {
   if stage.layer() is some(layer) { return "soil-{plan.layers[layer].soil.name}" }
   match stage {
     :rained_off => "stage-rain"
@@ -68,7 +68,7 @@ view SeriesChart(series: Series, season: Season, pinned: Season?, day: Day, span
     <Plot label={series.title} season={season} span={span} height={@end} pinned={pinned_levels}>
       for at, each_day in season.days {
         <rect
-          class="column {tint_of(season.plan, each_day.stage)}"
+          class="column {stage_tint(season.plan, each_day.stage)}"
           x={at}
           width="1"
           y={if hangs { 0 } else { @end - @amounts[at] }}

@@ -3,7 +3,7 @@ import fields
 import extra/data_table
 import ./attention
 import ./figures
-import ./margins { Margin, Shrinkage, ThinnerMargin, margin, thinner_margin }
+import ./margins { Shrinkage, ThickerMargin, ThinnerMargin, thicker_margin, thinner_margin }
 import ./plan { Soil, thinnest }
 import ./readings { days_of, is_done_when_diary_ends }
 import ./season { Season }
@@ -30,7 +30,7 @@ fn describe_thinner(found: ThinnerMargin, thickness: Int) -> Text {
   }
 }
 
-fn describe_thicker(found: Margin, thickness: Int) -> Text {
+fn describe_thicker(found: ThickerMargin, thickness: Int) -> Text {
   extra = "+{found.up_to - thickness} cm"
   match found.limit {
     :time => "{extra}, then time runs out"
@@ -70,7 +70,7 @@ fn part_dug(season: Season, at: Size) -> Text? {
 
 fn entry_for(season: Season, at: Size) -> Entry {
   layer = season.plan.layers[at]
-  thicker = margin(season.plan, at)
+  thicker = thicker_margin(season.plan, at)
   Entry {
     id: layer.id,
     name: layer.name,

@@ -3,13 +3,13 @@ import ./plan { Plan, Thickness, thickest, thinner_keeps_floor, thinnest }
 import ./season { Season }
 import ./verdict { Verdict, fits }
 
-// What the next centimeter would run into.
-pub type Limit = time | sides | thickest_layer
+// What one more centimeter would run into.
+pub type ThickerLimit = time | sides | thickest_layer
 
 // The first thickness that bares less floor than the plan does, and the floor that's left there.
 pub data Shrinkage { thickness: Thickness, floor_area: Int }
 
-pub data Margin { up_to: Thickness, limit: Limit, shrinkage: Shrinkage? = none }
+pub data ThickerMargin { up_to: Thickness, limit: ThickerLimit, shrinkage: Shrinkage? = none }
 
 // A thinner layer raises the floor, so the sides can't be what stops it.
 pub type ThinnerLimit = time | thinnest_layer
@@ -40,7 +40,7 @@ fn fits_with(plan: Plan, layer: Size, thickness: Thickness) -> Bool {
 
 // Every centimeter is tried in turn. Halving the range could skip a thickness that fails, since a
 // thicker layer can save time by pushing a slow one down into a narrower step.
-pub fn margin(plan: Plan, layer: Size) -> Margin? {
+pub fn thicker_margin(plan: Plan, layer: Size) -> ThickerMargin? {
   require layer < plan.layers.size
   spec expected = plan.layers[layer].thickness
   claim (result is none) == (verdict_with(plan, layer, expected) is not :fits(_))
@@ -85,7 +85,7 @@ pub fn margin(plan: Plan, layer: Size) -> Margin? {
   if not fits_with(plan, layer, up_to) { return none }
   while up_to < thickest and fits_with(plan, layer, up_to + 1) { up_to += 1 }
 
-  Margin {
+  ThickerMargin {
     up_to,
     limit: limit_after(plan, layer, up_to),
     shrinkage: first_shrinkage(plan, layer, up_to),
@@ -102,7 +102,7 @@ fn first_shrinkage(plan: Plan, layer: Size, up_to: Thickness) -> Shrinkage? {
   none
 }
 
-fn limit_after(plan: Plan, layer: Size, thickness: Thickness) -> Limit {
+fn limit_after(plan: Plan, layer: Size, thickness: Thickness) -> ThickerLimit {
   if thickness == thickest { return :thickest_layer }
   if plan.with_thickness(layer, thickness + 1).has_room_at_floor() { :time } else { :sides }
 }

@@ -51,7 +51,7 @@ fn is_current(opening: Opening) -> Bool {
   desk.plan.trench.length == opening.length and desk.plan.trench.width == opening.width
 }
 
-fn tint_of(plan: Plan, layer: Size) -> HtmlName { "halted soil-{plan.layers[layer].soil.name}" }
+fn halt_tint(plan: Plan, layer: Size) -> HtmlName { "halted soil-{plan.layers[layer].soil.name}" }
 
 fn tip_of(plan: Plan, opening: Opening) -> Text {
   sides = figures.sides(opening.length, opening.width)
@@ -60,7 +60,7 @@ fn tip_of(plan: Plan, opening: Opening) -> Text {
 
 // From the keyboard, the sliders reach the same openings.
 view Square(plan: Plan, opening: Opening) {
-  tint: HtmlName = if opening.halt is some(halt) { tint_of(plan, halt.layer) } else { "" }
+  tint: HtmlName = if opening.halt is some(halt) { halt_tint(plan, halt.layer) } else { "" }
 
   <div
     class="square outcome-{opening.outcome.name} {tint}"
@@ -81,7 +81,7 @@ view HaltLegend(plan: Plan, openings: [Opening]) {
     <ul>
       for at, layer in plan.layers {
         if openings.any(opening => opening.halt?.layer == at) {
-          <li class={tint_of(plan, at)}>{layer.name}</li>
+          <li class={halt_tint(plan, at)}>{layer.name}</li>
         }
       }
     </ul>

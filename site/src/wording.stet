@@ -1,5 +1,5 @@
 // What the page says about a season.
-import ./crew { Job, Roster, Stage }
+import ./crew { Stage }
 import ./deadline { deadline_of }
 import ./diary { Day, longest_overrun }
 import ./figures
