@@ -155,34 +155,6 @@
   border-bottom: 1px solid var(--ink);
 }
 
-.layer-key table { font-size: 0.9rem; }
-.layer-key :is(th, td):nth-child(n + 4) { line-height: 1.2; text-wrap: balance; }
-
-/* A rule keeps a layer's days from being read as part of its margin. */
-@media (width >= 34rem) {
-  .layer-key :is(th, td):nth-child(3) { padding-inline-end: 0.7rem; }
-  .layer-key :is(th, td):nth-child(4) {
-    padding-inline-start: 0.7rem;
-    border-inline-start: 1px solid var(--faded-ink);
-  }
-}
-
-/* On a phone, a layer's two margins get a line of their own. */
-@media (width < 34rem) {
-  .layer-key :is(table, thead, tbody) { display: block; font-size: 0.85rem; }
-  .layer-key tr {
-    display: grid;
-    grid-template-columns: 50% 27% 23%;
-    padding-block: 0.15rem;
-    background: var(--row-background);
-    border-bottom: 1px solid var(--rule);
-  }
-  .layer-key thead tr { border-color: var(--ink); }
-  .layer-key tr :is(th, td) { padding-inline: 0.2rem; border: 0; box-shadow: none; }
-  .layer-key td:nth-child(-n + 3) { align-content: center; }
-  .layer-key :is(th, td):last-child { grid-column: span 2; }
-}
-
 fieldset {
   display: grid;
   gap: 0.45rem;

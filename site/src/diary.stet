@@ -1,12 +1,14 @@
 // A season's days, one after another, and the rules that any such diary keeps.
-import ./calendar { is_last_dry }
+import ./calendar { DaysInWeek, Week, is_last_dry }
 import ./crew { Roster, Stage }
 import ./day_rules { is_days_work, machines_share }
+import ./limits { limits_of }
 import ./plan { Plan }
 import ./works { Shift, Works, follows_plan }
 
 // A plan that's late is followed for this many working days past the end, to see how late it is.
 pub const longest_overrun = 30
+pub const longest_diary = limits_of<Week>().high * limits_of<DaysInWeek>().high + longest_overrun
 
 // A day's shift, and in `works`, how things stand in the evening.
 pub data Day { key number: Int, stage: Stage, roster: Roster, by_machine: Size, works: Works }

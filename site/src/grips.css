@@ -1,8 +1,10 @@
 /* A column is as wide as a grip, which never outgrows the room that the layout gives it. */
 .grip {
   --size: min(24px, var(--room));
+  /* The layers begin about 6% of the way across, so this puts a whole ◇ inside their edge. */
+  --first-column: 9%;
   position: absolute;
-  left: calc(9% + var(--column) * var(--size));
+  left: calc(var(--first-column) + var(--column) * var(--size));
   display: grid;
   place-items: center;
   width: var(--size);
@@ -22,13 +24,14 @@
 }
 .grip.held::before { background: var(--ink); }
 
-/* The label is above the finger. It slides back as its grip moves right, to stay on the drawing. */
+/* The label is above the finger. To stay on the drawing, it slides back by as large a share of its
+   own width as its grip is along the drawing's. */
 span {
   display: none;
   position: absolute;
   bottom: 130%;
   left: 50%;
-  translate: calc(-9% - var(--column) * var(--room));
+  translate: calc(-1 * var(--first-column) - var(--column) * var(--room));
   width: max-content;
   max-width: 14rem;
   padding-inline: 0.35rem;

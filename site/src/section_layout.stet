@@ -13,6 +13,12 @@ pub const bottom = 392.0
 const bank = 420.0
 pub const middle = (left + bank) / 2.0
 
+// Where the full heap's foot begins and ends. It can reach over the bank, since a frame leaves
+// 1.25 m beside the opening, and that's drawn at least 32 wide. It stops just short of `right`.
+const heap_left = bank - 24.0
+const heap_right = right - 4.0
+const heap_height = 54.0
+
 const deepest_floor = 372.0
 
 // This leaves room for a phone's larger lettering.
@@ -134,10 +140,11 @@ fn stagger(depths: [Size], clearance: Int) -> List<Int> {
 // A mound that stands beside the trench. Its area is in proportion to `share`, from 0 to 1.
 pub fn mound(share: F64) -> List<Point> {
   size = share.sqrt()
+  (center, half_width) = ((heap_left + heap_right) / 2.0, (heap_right - heap_left) / 2.0)
   List.filled_by(41, step => {
     along = F64(step) / 20.0 - 1.0
     bell = (1.0 - along * along) * (1.0 - along * along)
     height = bell * (1.0 + 0.05 * (along * 9.0 + 1.0).sin() + 0.02 * (along * 23.0).sin())
-    Point { x: 452.0 + along * 56.0 * size, y: ground - 54.0 * size * height }
+    Point { x: center + along * half_width * size, y: ground - heap_height * size * height }
   })
 }

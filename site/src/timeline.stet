@@ -3,7 +3,7 @@ import icons { Icon }
 import ./attention
 import ./calendar { Calendar }
 import ./deadline { deadline_of }
-import ./diary { Day }
+import ./diary { Day, longest_diary }
 import ./figures
 import ./season { Season }
 import ./sliding { RangeInput }
@@ -40,7 +40,12 @@ pub view HaltFlag(day: Int, span: Int) {
 
 // Where a halt is marked, in days along the axis. That's the middle of its day, or earlier in it if
 // the days are so narrow that the mark would touch the next morning's.
-pub fn halt_mark(day: Int, span: Int) -> F64 { F64(day) - max(0.5, F64(span) / 115.0) }
+pub fn halt_mark(day: Int, span: Int) -> F64 {
+  // This is just under a day of the longest diary, so the mark never leaves its own day. On a phone
+  // it's about 2.5 px, and the marks are 2 px thick.
+  least_gap = F64(span) / F64(longest_diary + 1)
+  F64(day) - max(0.5, least_gap)
+}
 
 pub view Weeks(calendar: Calendar, span: Int) {
   // At most six dates fit along the axis.
