@@ -1,7 +1,7 @@
 import test_tabs { css, open_tab }
 import ./samples { largest_site }
 import ./shown { Figure }
-import ./visits { open_trench, save_plan }
+import ./visits { enter, machine_rate, open_trench, save_plan }
 
 with test_tabs
 
@@ -20,6 +20,30 @@ test "the first screen answers the question" {
   expect shown.unwashed(tab)
     == Figure { heading: "Left unwashed", value: "16 trays", note: "of 135 found" }
   expect tab.count(css(".verdict dl > div")) == 3
+}
+
+test "the README's example runs as it's shown" {
+  tab = open_tab("/")
+  tab.click("Pin this plan")
+  tab.type("Length", "900")
+  expect shown.answer(tab) == "Not in time: 3 days over."
+  expect shown.reason(tab)
+    == "If the crew works on, the floor is reached and recorded, but 75.1 m³ is still on the heap on the last evening."
+  expect shown.remedy(tab)
+    == "Call a halt on Thu 5 Aug, at 2.51 m, in the Iron Age yard, and the trench is closed on Fri 13 Aug."
+
+  tab.type("If time runs out", "Call a halt")
+  expect tab.texts(css(".floor-note text")) == ["Earliest floor: not reached, at 2.60 m"]
+
+  enter(tab, machine_rate, "76")
+  expect shown.answer(tab) == "Yes, on the very last day."
+  expect shown.floor(tab).heading == "Floor within reach" and shown.floor(tab).value == "10.0 m²"
+  expect shown.deadline(tab).heading == "Start backfilling by"
+  expect shown.deadline(tab).value == "Thu 12 Aug"
+
+  tab.type("Day", tab.attribute("Day", "max") else panic("a slider has an end"))
+  expect tab.texts(css(".today"))
+    == ["Day 30, Fri 13 Aug. Backfilling. The machine puts back 75.1 m³."]
 }
 
 // The page runs as JavaScript, and this plan's products pass 2^53. Each of its ten layers takes a
